@@ -1,0 +1,70 @@
+// The bricks of one color that a job has drawn from the pallet, and where each millimeter went.
+import ./brick { Length, stretcher }
+
+// The saw turns this much of a brick to dust at each cut.
+pub const kerf = 3
+
+// Anything shorter goes on the waste heap.
+pub const shortest_offcut = 50
+
+pub type Source = whole | new_brick | offcut
+
+pub type Stock {
+  pub readonly drawn: Int = 0,
+  pub readonly in_wall: Int = 0,
+  pub readonly offcuts: List<Int> = [],
+  pub readonly scraps: List<Int> = [],
+  pub readonly dust: Int = 0,
+  pub readonly cuts: Int = 0,
+  pub readonly reuses: Int = 0,
+}
+  // Every brick that was drawn is in the wall, on the bench, on the heap or in the dust.
+  claim @drawn * stretcher == @in_wall + @offcuts.sum() + @scraps.sum() + @dust
+  // Nothing that's worth keeping is thrown away.
+  claim every scrap in @scraps { 0 < scrap < shortest_offcut }
+  claim 0 <= @dust <= @cuts * kerf
+
+pub fn Stock.new() -> Stock { Stock {} }
+
+pub fn Stock.waste(self) -> Int { @scraps.sum() + @dust }
+
+pub fn Stock.take_whole(edit self) {
+  claim @drawn == old @drawn + 1 and @in_wall == old @in_wall + stretcher
+  claim @offcuts == old @offcuts
+
+  @drawn += 1
+  @in_wall += stretcher
+}
+
+// Cuts a piece from the shortest offcut that will do, and opens a new brick only if none will.
+pub fn Stock.cut(edit self, length: Length) -> Source {
+  spec could_reuse = any offcut in old @offcuts { offcut >= length }
+  claim result == (if could_reuse { Source.offcut } else { Source.new_brick })
+  claim @drawn == old @drawn + (if could_reuse { 0 } else { 1 })
+  claim @in_wall == old @in_wall + length
+
+  found = best_fit(@offcuts, length)
+  var spare = stretcher - Int(length)
+  if found is some(at) {
+    spare = @offcuts.remove(at) - length
+    @reuses += 1
+  } else {
+    @drawn += 1
+  }
+
+  @cuts += 1
+  @in_wall += length
+  @dust += min(spare, kerf)
+  left = spare - kerf
+  if left >= shortest_offcut { @offcuts.push(left) } else if left > 0 { @scraps.push(left) }
+
+  if found is none { :new_brick } else { :offcut }
+}
+
+fn best_fit(offcuts: [Int], length: Int) -> Int? {
+  claim (result is none) == (every offcut in offcuts { offcut < length })
+  claim if result is some(at) { 0 <= at < offcuts.size and offcuts[at] >= length }
+
+  shortest = try offcuts.filter(offcut => offcut >= length).min()
+  offcuts.find(shortest)
+}
