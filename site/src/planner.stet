@@ -1,0 +1,75 @@
+// Plans a run: which bricks, which cuts, and how wide each joint is.
+//
+// Every choice has a price, and the plan is the cheapest way from one end to the other. It's found
+// by dynamic programming over the run's millimeters, from right to left.
+import ./brick { Brick, Joint, Length, header, stretcher, tightest_joint, widest_joint }
+import ./prices { Brief, Prices, impossible, shortest_closer }
+import ./run { Run }
+
+// Inside a run, a bricklayer cuts to the nearest centimeter and lets the joints take up the rest.
+const cut_step = 10
+
+// The cheapest way to finish the run from a place, and the length of the first thing on that way.
+data Way { cost: Int, length: Int }
+
+const no_way = Way { cost: impossible, length: 0 }
+
+// Returns none if the span can't be filled with bricks that all have something under them.
+pub fn plan(brief: Brief) -> Run? {
+  claim if result is some(run) { run.span == brief.span }
+
+  size = brief.span.length()
+  if size <= 0 { return none }
+  prices = Prices(brief)
+  var by_brick = List.filled(size, no_way), by_joint = List.filled(size, no_way)
+  for x in reverse 0..size {
+    by_joint[x] = best_joint(prices, by_brick, x)
+    by_brick[x] = best_brick(prices, by_joint, x)
+  }
+
+  if by_brick[0].cost >= impossible { return none }
+  first = Length(by_brick[0].length)
+  var run =
+    Run(Brick { from: brief.span.from, length: first, is_shaped: prices.is_shaped(0, first) })
+  while run.span.to != brief.span.to {
+    invariant run.span.from == brief.span.from
+
+    joint = Joint(by_joint[run.span.length()].length)
+    x = run.span.length() + joint
+    length = Length(by_brick[x].length)
+    run.extend(joint, length, prices.is_shaped(x, length))
+  }
+
+  run
+}
+
+fn best_joint(prices: Prices, by_brick: [Way], x: Int) -> Way {
+  var best = no_way
+  for width in tightest_joint..=min(widest_joint, by_brick.size - x - 1) {
+    rest = by_brick[x + width].cost
+    if rest < best.cost { best.consider(rest + prices.joint(x, width), width) }
+  }
+
+  best
+}
+
+fn best_brick(prices: Prices, by_joint: [Way], x: Int) -> Way {
+  var best = no_way
+  room = by_joint.size - x
+  if room <= stretcher { best.consider(prices.brick(x, room), room) }
+
+  // The first brick may be any length, since it's cut to whatever is left.
+  (shortest, step) = if x == 0 { (1, 1) } else { (shortest_closer, cut_step) }
+  var length = shortest
+  while length <= min(stretcher, room - 1) {
+    rest = by_joint[x + length].cost
+    if rest < best.cost { best.consider(rest + prices.brick(x, length), length) }
+    length += step
+  }
+
+  best
+}
+
+fn Way.consider(edit self, cost: Int, length: Int) {
+  if cost < @cost { self = Way { cost, length } }
+}

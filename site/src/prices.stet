@@ -1,0 +1,111 @@
+// What each brick and joint would cost the look of a run. This is the bricklayer's taste.
+import ./brick { header, stretcher, usual_joint }
+import ./span { Span }
+
+// What the planner has to know about one run.
+// - `slots` are the places where the bond would like its bricks.
+// - `square` is where a brick fits without being trimmed to a slope or a curve.
+// - `bed` is what there is to build on.
+// - Each joint has to be at least `offset` clear of all the `joints_below`.
+pub data Brief {
+  span: Span,
+  slots: List<Span>,
+  square: List<Span>,
+  bed: List<Span>,
+  joints_below: List<Span>,
+  offset: Int,
+}
+
+// A sliver would work loose, and at a corner or a reveal so would anything much under half a brick.
+pub const shortest_closer = 50
+pub const shortest_at_end = 100
+const shortest_shaped = 30
+
+pub const impossible = 1_000_000_000
+
+// One stacked joint costs more than all that could be ugly about a run put together.
+const stacked_joint = 1_000_000
+const any_cut = 320
+const cut_at_end = 380
+const wrong_face = 150
+
+// A joint that's this far from its mark is out of the pattern, and further is no worse.
+const worst_drift = 40
+
+// What's true of one millimeter of the run. A brick that begins here is square up to `square_to`.
+data Spot {
+  face: Int = stretcher,
+  drift: Int = 0,
+  square_to: Int = 0,
+  has_bed: Bool = false,
+  is_near_joint: Bool = false,
+}
+
+// Its methods measure from the left end of the run.
+pub type Prices { spots: List<Spot>, size: Int }
+
+pub fn Prices.new(brief: Brief) -> Prices {
+  (span, size) = (brief.span, brief.span.length())
+  var spots = List.filled(size + 1, Spot {})
+  for slot in brief.slots {
+    face = if slot.length() > stretcher - header / 2 { stretcher } else { header }
+    each_spot(edit spots, span, slot, (x, edit spot) => {
+      spot.face = face
+      spot.drift = min(min(x - slot.from, slot.to - x), worst_drift)
+    })
+  }
+
+  for part in brief.square {
+    each_spot(edit spots, span, part, (_, edit spot) => spot.square_to = part.to - span.from)
+  }
+
+  for part in brief.bed {
+    each_spot(edit spots, span, part, (_, edit spot) => spot.has_bed = true)
+  }
+
+  for joint in brief.joints_below {
+    near = joint.widened(brief.offset - 1)
+    each_spot(edit spots, span, near, (_, edit spot) => spot.is_near_joint = true)
+  }
+
+  Prices { spots, size }
+}
+
+fn each_spot(edit spots: [Spot], span: Span, part: Span, mark: fn(Int, edit Spot)) {
+  for x in max(part.from, span.from)..=min(part.to, span.to) { mark(x, edit spots[x - span.from]) }
+}
+
+pub fn Prices.is_shaped(self, x: Int, length: Int) -> Bool { x + length > @spots[x].square_to }
+
+// Squaring the error makes many small adjustments cheaper than one large one.
+pub fn Prices.joint(self, x: Int, width: Int) -> Int {
+  error = width - usual_joint
+  drift = @spots[x + width / 2].drift
+  is_stacked = @spots[x].is_near_joint or @spots[x + width].is_near_joint
+  error * error * 6 + drift * drift / 8 + (if is_stacked { stacked_joint } else { 0 })
+}
+
+// A cut shows least in a brick that has to be shaped anyway, and most at a square end, where the
+// eye runs up the edge. A long piece shows less than a short one.
+pub fn Prices.brick(self, x: Int, length: Int) -> Int {
+  middle = @spots[x + length / 2]
+  if not middle.has_bed { return impossible }
+  if length == @size { return 0 }
+
+  is_at_end = x == 0 or x + length == @size
+  shortfall = (stretcher - length) / 3
+  if @is_shaped(x, length) {
+    return if length < shortest_shaped { impossible } else { shortfall }
+  }
+
+  if length == stretcher or length == header {
+    return if is_at_end or length == middle.face { 0 } else { wrong_face }
+  }
+
+  // A piece that's longer than the bond's own brick swallows one of the pattern's joints.
+  if not is_at_end {
+    return any_cut + shortfall + (if length > middle.face { wrong_face } else { 0 })
+  }
+
+  if length < shortest_at_end { impossible } else { any_cut + cut_at_end + shortfall }
+}
