@@ -1,0 +1,93 @@
+// The apprentice's drawing of a facade, and what it asks of each course.
+import ./bond { Bond, SettingOut }
+import ./brick { gauge }
+import ./opening { Opening, sample_inset }
+import ./span { Span }
+
+pub const plot_width = 6720
+pub const levels = 52
+pub const most_corners = 32
+pub const most_openings = 12
+
+// Two heads leave room between them for a piece of brick.
+const least_pier = 60
+
+// A scrap of a course that's shorter than this, as at the tip of a gable, is left out.
+const shortest_span = 30
+
+pub data Corner { x: Int, level: Int }
+
+// The outline starts on the ground at the left, and ends on the ground at the right. `offset` is
+// how far a joint has to be from those in the course below, measured between their edges.
+pub data Sketch {
+  corners: List<Corner>,
+  openings: List<Opening> = [],
+  bond: Bond = :flemish,
+  offset: Int = 30,
+}
+
+// One course of a sketch. Bricks go in `spans`, and need no trimming in the parts that are
+// `square`. `heads` are the openings whose arch or lintel has to be built first.
+pub data Slice { spans: List<Span>, square: List<Span>, heads: List<Opening> }
+
+pub fn Sketch.footing(self) -> Span {
+  (first, last) = (@corners[0].x, @corners[@corners.size - 1].x)
+  Span { from: min(first, last), to: max(first, last) }
+}
+
+pub fn Sketch.setting_out(self) -> SettingOut { SettingOut(@bond, @footing()) }
+
+// The number of courses in the finished wall.
+pub fn Sketch.height(self) -> Int { @corners.map(corner => corner.level).max() else 0 }
+
+pub fn Sketch.slice(self, level: Int) -> Slice {
+  low = @inside_at(level * gauge + sample_inset)
+  high = @inside_at((level + 1) * gauge - sample_inset)
+  spans = span.without(span.merged(low + high), @openings.map(it => it.gap(level)))
+  Slice {
+    spans: spans.filter(it => it.length() >= shortest_span),
+    square: span.without(span.shared(low, high), @openings.map(it => it.trim(level))),
+    heads: @openings.filter(it => it.head_level() == level),
+  }
+}
+
+// Corners are on the lines between courses, and this is asked of heights within a course. So the
+// outline crosses each such height cleanly, and an even number of times.
+fn Sketch.inside_at(self, height: Int) -> List<Span> {
+  var crossings = List<Int>()
+  for i in 1..@corners.size {
+    (a, b) = (@corners[i - 1], @corners[i])
+    (a_height, b_height) = (a.level * gauge, b.level * gauge)
+    if (a_height < height) != (b_height < height) {
+      crossings.push(a.x + (b.x - a.x) * (height - a_height) / (b_height - a_height))
+    }
+  }
+
+  crossings.sort()
+  List.filled_by(crossings.size / 2, k => Span { from: crossings[2 * k], to: crossings[2 * k + 1] })
+}
+
+pub table Refusal | reason: Str {
+  outside         | "That opening isn't inside the wall."
+  crowded         | "That's too close to another opening."
+  too_many        | "This wall has all the openings that it can take."
+}
+
+// Why an opening can't be added, or none if it can.
+pub fn Sketch.refusal(self, new: Opening) -> Refusal? {
+  if @openings.size >= most_openings { return :too_many }
+  if @openings.any(other => are_crowded(new, other)) { return :crowded }
+  if new.sill < 0 or new.top() > levels { return :outside }
+  for level in new.sill..=new.head_level() {
+    gap = new.trim(level)
+    is_inside = @inside_at(level * gauge + gauge / 2).any(it => it.holds(gap))
+    if gap.length() > 0 and not is_inside { return :outside }
+  }
+
+  none
+}
+
+// One opening may be over another if there's a course between them.
+fn are_crowded(a: Opening, b: Opening) -> Bool {
+  a.extent().distance_to(b.extent()) < least_pier and a.sill <= b.top() and b.sill <= a.top()
+}

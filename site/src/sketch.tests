@@ -1,0 +1,32 @@
+const gable = Sketch {
+  corners: [
+    Corner { x: 0, level: 0 },
+    Corner { x: 0, level: 20 },
+    Corner { x: 1600, level: 30 },
+    Corner { x: 3200, level: 20 },
+    Corner { x: 3200, level: 0 },
+  ],
+  openings: [Opening { kind: :window, center: 1000, half: 300, sill: 5, spring: 12 }],
+}
+
+test "a window splits the courses beside it" {
+  expect gable.slice(4).spans == [Span { from: 0, to: 3200 }]
+  expect gable.slice(5).spans == [Span { from: 0, to: 700 }, Span { from: 1300, to: 3200 }]
+  expect gable.slice(12).heads == gable.openings and gable.slice(11).heads.is_empty()
+}
+
+test "a course under a slope is as long as its lower edge, and square only under its upper one" {
+  expect gable.slice(20).spans == [Span { from: 20, to: 3180 }]
+  expect gable.slice(20).square == [Span { from: 140, to: 3060 }]
+  expect gable.height() == 30 and gable.slice(30).spans.is_empty()
+}
+
+test "an opening has to be in the wall, and clear of the others" {
+  window = gable.openings[0]
+  expect gable.refusal(Opening { ..window, center: 1900 }) is none
+  expect gable.refusal(Opening { ..window, center: 1890 }) == :crowded
+  expect gable.refusal(Opening { ..window, sill: 15, spring: 18 }) is none
+  expect gable.refusal(Opening { ..window, sill: 14, spring: 18 }) == :crowded
+  expect gable.refusal(Opening { ..window, center: 2900 }) == :outside
+  expect gable.refusal(Opening { ..window, sill: 20, spring: 29 }) == :outside
+}
