@@ -1,0 +1,134 @@
+// The wall as it stands. Other modules can only change it through these methods, so its rules hold
+// whatever the planner proposes and whatever the apprentice draws.
+import ./brick { Brick }
+import ./head { Head }
+import ./run { Run }
+import ./span { Span }
+
+// `stacked` are the joints that are flagged as unbuildable.
+pub data Course { runs: List<Run>, stacked: List<Span> }
+
+// `unlaid` are the bricks of the top course that are still to be put in place.
+pub type Wall {
+  pub readonly offset: Int,
+  pub readonly courses: List<Course> = [],
+  pub readonly heads: List<Head> = [],
+  pub readonly unlaid: List<Brick> = [],
+}
+  // The middle of every brick is over the ground, the course below, a lintel or a closed arch.
+  claim every level, course in @courses {
+    every run in course.runs {
+      every brick in run.bricks { is_carried(@courses, @heads, level, brick.middle()) }
+    }
+  }
+  // So are the feet of every arch and lintel.
+  claim every head in @heads {
+    every foot in head.feet { is_carried(@courses, @heads, foot.level, foot.x) }
+  }
+  // A joint keeps its distance from all those in the course below, or else it's flagged.
+  claim every level in 1..@courses.size {
+    every joint in joints_of(@courses[level].runs) {
+      @courses[level].stacked.has(joint) or keeps_clear(joint, @courses[level - 1], @offset)
+    }
+  }
+  // A joint that does keep its distance is never flagged.
+  claim every level in 1..@courses.size {
+    every joint in @courses[level].stacked { not keeps_clear(joint, @courses[level - 1], @offset) }
+  }
+
+spec fn keeps_clear(joint: Span, below: Course, offset: Int) -> Bool {
+  every other in joints_of(below.runs) {
+    joint.to + offset <= other.from or other.to + offset <= joint.from
+  }
+}
+
+spec fn is_carried(courses: [Course], heads: [Head], level: Int, x: Int) -> Bool {
+  on_course = 1 <= level <= courses.size
+    and (any run in courses[level - 1].runs { run.span.from <= x <= run.span.to })
+  on_head = any head in heads {
+    head.laid == head.stones
+      and (any ledge in head.ledges {
+        ledge.level == level and ledge.span.from <= x <= ledge.span.to
+      })
+  }
+
+  level == 0 or on_course or on_head
+}
+
+fn joints_of(runs: [Run]) -> List<Span> { runs.flat_map(run => run.joints) }
+
+pub fn Wall.new(offset: Int) -> Wall { Wall { offset } }
+
+// The level of the next course.
+pub fn Wall.height(self) -> Int { @courses.size }
+
+pub fn Wall.top_joints(self) -> List<Span> {
+  if @courses.last() is some(top) { joints_of(top.runs) } else { [] }
+}
+
+// What the next course can be built on. It's none at first, when that's the whole of the ground.
+pub fn Wall.bed(self) -> List<Span>? {
+  var bed = (try @courses.last()).runs.map(run => run.span)
+  for head in @heads {
+    for ledge in head.ledges {
+      if head.is_closed() and ledge.level == @height() { bed.push(ledge.span) }
+    }
+  }
+
+  span.merged(bed)
+}
+
+fn Wall.carries(self, level: Int, x: Int) -> Bool {
+  claim result == is_carried(@courses, @heads, level, x)
+
+  level == 0
+    or (1 <= level <= @courses.size and @courses[level - 1].runs.any(run => run.span.has(x)))
+    or @heads.any(head => head.carries(level, x))
+}
+
+// Begins a course with those of the runs whose bricks are all carried, and flags its stacked
+// joints.
+pub fn Wall.begin_course(edit self, proposed: [Run]) {
+  proved require @unlaid.is_empty()
+  claim @courses.size == old @courses.size + 1 and @courses[..old @courses.size] == old @courses
+  claim every run in proposed {
+    @courses[old @courses.size].runs.has(run) == (every brick in run.bricks {
+      is_carried(old @courses, old @heads, old @courses.size, brick.middle())
+    })
+  }
+
+  claim @unlaid == @courses[old @courses.size].runs.flat_map(run => run.bricks)
+
+  runs = proposed.filter(run => run.bricks.all(brick => @carries(@height(), brick.middle())))
+  below = @top_joints()
+  stacked = joints_of(runs).filter(joint => below.any(other => joint.distance_to(other) < @offset))
+  @unlaid = runs.flat_map(run => run.bricks)
+  @courses.push(Course { runs, stacked })
+}
+
+// The bricklayer works to the right along one course, and back along the next.
+pub fn Wall.lay_brick(edit self) -> Brick? {
+  claim (result is none) == (old @unlaid).is_empty()
+  claim if result is some(brick) {
+    (old @unlaid).has(brick) and @unlaid.size == old @unlaid.size - 1
+  }
+
+  if @unlaid.is_empty() { return none }
+  @unlaid.remove(if @height() % 2 == 1 { 0 } else { @unlaid.size - 1 })
+}
+
+// Returns false if the head would have nothing to stand on.
+pub fn Wall.begin_head(edit self, take head: Head) -> Bool {
+  proved require @unlaid.is_empty()
+  claim result == (every foot in head.feet { is_carried(@courses, old @heads, foot.level, foot.x) })
+  claim @heads == (if result { old @heads + [head] } else { old @heads })
+  claim @unlaid.is_empty()
+
+  if not head.feet.all(foot => @carries(foot.level, foot.x)) { return false }
+  @heads.push(head)
+  true
+}
+
+pub fn Wall.lay_stone(edit self, head: Int) { @heads[head].lay_stone() }
+
+pub fn Wall.strike_form(edit self, head: Int) { @heads[head].strike_form() }
