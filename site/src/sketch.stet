@@ -6,7 +6,7 @@ import ./span { Span }
 
 pub const plot_width = 6720
 pub const levels = 52
-pub const most_corners = 32
+pub const most_corners = 48
 pub const most_openings = 12
 
 // Two heads leave room between them for a piece of brick.
@@ -37,8 +37,11 @@ pub fn Sketch.footing(self) -> Span {
 
 pub fn Sketch.setting_out(self) -> SettingOut { SettingOut(@bond, @footing()) }
 
-// The number of courses in the finished wall.
-pub fn Sketch.height(self) -> Int { @corners.map(corner => corner.level).max() else 0 }
+// The number of courses to build. An opening that's been left above the roof counts too, so that
+// the work comes to it and flags it.
+pub fn Sketch.height(self) -> Int {
+  (@corners.map(corner => corner.level) + @openings.map(it => it.head_level())).max() else 0
+}
 
 pub fn Sketch.slice(self, level: Int) -> Slice {
   low = @inside_at(level * gauge + sample_inset)

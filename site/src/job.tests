@@ -1,0 +1,133 @@
+import ./bond { Bond }
+import ./brick { gauge, stretcher }
+import ./facades { Facade }
+import ./opening { Kind }
+import ./sketch { Corner }
+
+fn Job.finish(edit self) -> List<Deed> {
+  var deeds = List<Deed>()
+  while @step() is some(deed) { deeds.push(deed) }
+  deeds
+}
+
+fn finished(sketch: Sketch) -> Job {
+  var job = Job(sketch)
+  _ = job.finish()
+  job
+}
+
+fn outline(points: [(Int, Int)]) -> List<Corner> { points.map(((x, level)) => Corner { x, level }) }
+
+test "the sound facades are built whole, with no flags, in any bond" {
+  set_time_limit(2m)
+  facade = each(Facade.chapel, Facade.arcade, Facade.merchant, Facade.blank)
+  for bond in Bond.all {
+    job = finished(Sketch { ..facade.sketch(), bond })
+    expect job.now.omissions == []
+    expect job.now.wall.courses.flat_map(course => course.stacked) == []
+    expect job.now.wall.heads.size == job.sketch.openings.size
+    expect job.now.wall.heads.all(head => head.is_closed() and not head.has_form)
+  }
+}
+
+test "the folly has both kinds of flag" {
+  job = finished(Facade.folly.sketch())
+  expect job.now.wall.courses.any(course => not course.stacked.is_empty())
+  expect not job.now.omissions.is_empty()
+}
+
+test "every ready-made opening could have been drawn by hand" (facade: Facade) {
+  var sketch = Sketch { ..facade.sketch(), openings: [] }
+  for opening in facade.sketch().openings {
+    expect sketch.refusal(opening) is none
+    sketch.openings.push(opening)
+  }
+}
+
+test "a steep overhang is corbelled as far as it can be, and the rest is left out" {
+  job = finished(Sketch {
+    corners: outline([(0, 0), (0, 4), (2000, 4), (2000, 2), (950, 2), (950, 0)]),
+  })
+
+  expect job.now.wall.courses.map(course => course.runs[0].span.to) == [950, 950, 995, 1040]
+  expect job.now.omissions.map(it => (it.level, it.span.from, it.span.to))
+    == [(2, 995, 2000), (3, 1040, 2000)]
+}
+
+test "a pier that's too slim to bond is flagged" {
+  job = finished(Sketch { corners: outline([(0, 0), (0, 3), (240, 3), (240, 0)]) })
+  expect job.now.wall.courses.map(course => course.stacked.size) == [0, 1, 1]
+}
+
+test "a change ahead of the work takes nothing down" {
+  var job = Job(Facade.blank.sketch())
+  while job.now.wall.height() < 5 { _ = job.step() }
+  window = Opening { kind: :window, center: 2000, half: 300, sill: 5, spring: 12 }
+  expect job.revise(Sketch { ..job.sketch, openings: [window] }) is none
+  _ = job.finish()
+  expect job.now == finished(job.sketch).now
+}
+
+test "a change to what's built takes the wall down to it, and ends as a fresh start would" {
+  var job = finished(Facade.chapel.sketch()), sketch = Facade.chapel.sketch()
+  sketch.openings[1].center += 70
+  expect job.revise(sketch) == 10 and job.now.wall.height() == 10
+  _ = job.finish()
+  expect job.now == finished(sketch).now
+
+  expect job.revise(Sketch { ..sketch, offset: 45 }) == 0 and job.now.wall.offset == 45
+}
+
+// A small wall with any corners, even ones that cross, and openings that needn't be inside it.
+fn odd_sketch(bond: Bond, points: [(u8, u8)], holes: [(Kind, u8, u8, u8)]) -> Sketch {
+  between = points[..min(points.size, 5)].map(((x, y)) => (Int(x) * 9, Int(y) % 24))
+  var sketch = Sketch { corners: outline([(0, 0), (0, 22), (2300, 22), (2300, 0)]), bond }
+  for (kind, x, y, width) in holes {
+    bottom = Int(y) % 8
+    opening = Opening.in_box(kind, Span.around(500 + Int(x) * 5, 180 + width), bottom, bottom + 10)
+    if sketch.refusal(opening) is none { sketch.openings.push(opening) }
+  }
+
+  Sketch { ..sketch, corners: outline([(0, 0), (100, 20)] + between + [(2200, 20), (2300, 0)]) }
+}
+
+// Whether a point is in an opening's lintel or ring, worked out afresh from its circles.
+fn is_in_head(opening: Opening, x: Int, y: Int) -> Bool {
+  (across, up) = ((x - opening.center).abs(), y - opening.spring * gauge)
+  if opening.kind == :window { return across <= opening.half + 120 and 0 <= up <= 2 * gauge }
+  arc = opening.arc()
+  radius = F64((across + arc.back).pow(2) + (up + arc.drop).pow(2)).sqrt()
+  F64(arc.radius) <= radius <= F64(arc.radius + opening.depth() + 11)
+}
+
+test "whatever is drawn, each brick goes on something that's already there" (
+  bond: Bond,
+  points: List<(u8, u8)>,
+  holes: List<(Kind, u8, u8, u8)>,
+) {
+  set_time_limit(2m)
+  var job = Job(odd_sketch(bond, points, holes)), laid = List<Laid>(), closed = List<Opening>()
+  for deed in job.finish() {
+    if deed is :laid_stone(opening, number, count) and number == count - 1 { closed.push(opening) }
+    :laid_brick(new) = deed else continue
+    x = new.brick.middle()
+    on_brick = laid.any(it => it.level == new.level - 1 and it.brick.span().widened(7).has(x))
+    on_head = closed.any(it => is_in_head(it, x, new.level * gauge - 10))
+    expect new.level == 0 or on_brick or on_head
+    expect not laid.any(
+      it => it.level == new.level and it.brick.span().distance_to(new.brick.span()) < 0
+    )
+    laid.push(new)
+  }
+
+  // All that was sketched is either built or flagged, and the stock accounts for what was built.
+  for level, course in job.now.wall.courses {
+    omitted = job.now.omissions.filter(it => it.level == level).map(it => it.span)
+    wanted = job.sketch.slice(level).spans
+    built = course.runs.map(run => run.span)
+    expect span.without(wanted, built + omitted) == [] and span.without(built, wanted) == []
+  }
+
+  expect job.now.stock.in_wall
+    == laid.sum(it => if it.brick.is_cut() { Int(it.brick.length) } else { stretcher })
+}
