@@ -1,0 +1,23 @@
+// The sun and the sky's light. Everything is colored by these, so that it looks like one place.
+import shading { Rgb, Vec2, direction, mix, rgb, smoothstep }
+
+// `toward` points to the sun in the plane of the wall. For each millimeter that way, a ray gets
+// `slant` further from the wall, so a small slant is a raking light. `dusk` runs from 0 to 1.
+pub data Light { toward: Vec2, slant: F32, sun: Rgb, sky: Rgb, dusk: F32, time: F32 }
+
+// The sun is at an angle counterclockwise from the right-hand horizon.
+pub fn Light.new(angle: F32, time: F32) -> Light {
+  toward = direction(angle)
+  dusk = smoothstep(0.72, 0.16, toward.y)
+  Light {
+    toward,
+    slant: mix(0.62, 0.16, dusk),
+    sun: rgb(1.0, 0.92, 0.76).mix(rgb(1.3, 0.78, 0.4), dusk),
+    sky: rgb(0.36, 0.41, 0.5).mix(rgb(0.17, 0.18, 0.31), dusk),
+    dusk,
+    time,
+  }
+}
+
+// How a surface of this color looks when it gets this much of the sun.
+pub fn Light.on(self, color: Rgb, sunshine: F32) -> Rgb { color * (@sky + @sun * sunshine) }
