@@ -2,6 +2,8 @@
 import browser
 import gpu
 import graphics
+import ./facades { Facade }
+import ./picture
 import ./world { World }
 
 var screen: HTMLCanvasElement? = none
@@ -22,17 +24,17 @@ task find_gpu {
 
 // The world keeps nothing on the GPU from one frame to the next, so it outlasts the loss of one.
 task play {
-  var world = World()
+  var world = World(Facade.chapel.sketch())
   var last_frame = await Window.next_frame()
   loop {
     now = await Window.next_frame()
 
     // A hidden tab gets no frames, so the gap is limited.
-    world.step(F32(min(now - last_frame, 250.0) / 1000.0))
+    world.step(F32(min(now - last_frame, 250.0) / 1000.0), 1)
     last_frame = now
     if @has_gpu == true and @screen is some(canvas) {
       graphics.resize_to_display(canvas)
-      world.draw(canvas)
+      picture.draw(world, canvas)
     }
   }
 }

@@ -1,5 +1,5 @@
 import test_tabs { open_tab, wait }
-import ./tabs { color, draw_frame, is_grass, is_sky, open_site }
+import ./tabs { color, draw_frame, is_brick, is_grass, is_sky, open_site }
 
 with test_tabs
 
@@ -8,6 +8,19 @@ test "the site has sky above and a meadow below" {
   tab = open_site()
   draw_frame(tab)
   expect is_sky(color(tab, 0, 4300)) and is_grass(color(tab, -100, 450))
+}
+
+test "courses rise from the ground, and leave the doorway clear" {
+  set_time_limit(2m)
+  tab = open_site()
+  draw_frame(tab)
+  expect not is_brick(color(tab, 420, 440))
+
+  wait(15s)
+  draw_frame(tab)
+  expect is_brick(color(tab, 420, 440)) and is_brick(color(tab, 6300, 440))
+  expect is_grass(color(tab, 3360, 440)) and is_grass(color(tab, 330, 440))
+  expect is_sky(color(tab, 420, 2440))
 }
 
 test "a browser with no GPU is told so" {

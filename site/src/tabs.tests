@@ -28,3 +28,5 @@ pub fn color(tab: BrowserTab, x: Int, y: Int) -> TestColor {
 pub fn is_sky(color: TestColor) -> Bool { color.b > 170 and color.b >= color.r - 8 }
 
 pub fn is_grass(color: TestColor) -> Bool { color.g > color.r and color.g > color.b + 30 }
+
+pub fn is_brick(color: TestColor) -> Bool { color.r > 90 and color.r * 10 > color.g * 13 }

@@ -1,23 +1,46 @@
-// The building site, as time passes. app.stet calls these methods.
-import browser
-import graphics as g
-import shading { black, vec2 }
-import ./landscape
-import ./lens { Lens }
+// The building site, as time passes.
+import shading { vec2 }
+import ./job { Deed, Job }
 import ./light { Light }
+import ./masonry { Masonry }
+import ./piece { Piece }
+import ./sketch { Sketch }
 
-pub type World { time: F32 = 0 }
-
-pub fn World.new() -> World { World {} }
-
-pub fn World.step(edit self, seconds: F32) { @time += seconds }
-
-pub fn World.draw(self, canvas: HTMLCanvasElement) {
-  frame = g.Frame.new(canvas)
-  lens = Lens.fitting(vec2(F32(frame.width), F32(frame.height)))
-  light = Light(2.2, @time)
-  frame.render_to_screen(black, (edit pass) => {
-    pass.camera = lens.camera
-    pass.fill(pixel => landscape.color_at(pixel.position_2d(), light, lens))
-  })
+// `owed` is the working time that has passed, and that no deed has been done for yet.
+pub type World {
+  pub readonly job: Job,
+  pub readonly masonry: Masonry = Masonry(),
+  time: F32 = 0,
+  owed: F32 = 0,
 }
+
+pub fn World.new(take sketch: Sketch) -> World { World { job: Job(sketch) } }
+
+// The work goes `pace` times as fast as usual, and everything else at its own speed.
+pub fn World.step(edit self, seconds: F32, pace: F32) {
+  @time += seconds
+  @masonry.step(seconds)
+  @owed += seconds * pace
+  while @owed > 0 {
+    if @job.step() is some(deed) {
+      @show(deed)
+      @owed -= seconds_for(deed)
+    } else {
+      @owed = 0
+    }
+  }
+}
+
+table seconds_for(deed: Deed) -> F32 {
+  :planned_course      => 0.25
+  :laid_brick(_)       => 0.055
+  :began_head          => 0.9
+  :laid_stone(_, _, _) => 0.09
+  :struck_form(_)      => 0
+}
+
+fn World.show(edit self, deed: Deed) {
+  if deed is :laid_brick(laid) { @masonry.throw(Piece.of(laid), laid.level, vec2(900, -400)) }
+}
+
+pub fn World.light(self) -> Light { Light(2.2, @time) }
