@@ -1,5 +1,5 @@
 import test_tabs { open_tab, wait }
-import ./tabs { color, draw_frame, is_brick, is_grass, is_sky, open_site }
+import ./tabs { color, draw_frame, is_brick, is_buff, is_grass, is_sky, open_site }
 
 with test_tabs
 
@@ -7,20 +7,36 @@ test "the site has sky above and a meadow below" {
   set_time_limit(2m)
   tab = open_site()
   draw_frame(tab)
-  expect is_sky(color(tab, 0, 4300)) and is_grass(color(tab, -100, 450))
+  expect is_sky(color(tab, (0, 4300))) and is_grass(color(tab, (-100, 450)))
 }
 
 test "courses rise from the ground, and leave the doorway clear" {
   set_time_limit(2m)
   tab = open_site()
   draw_frame(tab)
-  expect not is_brick(color(tab, 420, 440))
+  expect not is_brick(color(tab, (420, 440)))
 
   wait(15s)
   draw_frame(tab)
-  expect is_brick(color(tab, 420, 440)) and is_brick(color(tab, 6300, 440))
-  expect is_grass(color(tab, 3360, 440)) and is_grass(color(tab, 330, 440))
-  expect is_sky(color(tab, 420, 2440))
+  expect is_brick(color(tab, (420, 440))) and is_brick(color(tab, (6300, 440)))
+  expect is_grass(color(tab, (3360, 440))) and is_grass(color(tab, (330, 440)))
+  expect is_sky(color(tab, (420, 2440)))
+}
+
+test "an arch grows over its form, which is struck once the wall has passed it" {
+  set_time_limit(2m)
+  tab = open_site()
+  wait(41s)
+  draw_frame(tab)
+  tie_beam = (3200, 1520)
+  voussoir = (2800, 1880)
+  keystone = (3360, 2230)
+  expect is_buff(color(tab, tie_beam)) and is_buff(color(tab, keystone))
+  expect is_brick(color(tab, voussoir)) and is_sky(color(tab, (2500, 2150)))
+
+  wait(34s)
+  draw_frame(tab)
+  expect not is_buff(color(tab, tie_beam))
 }
 
 test "a browser with no GPU is told so" {

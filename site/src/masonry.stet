@@ -67,16 +67,20 @@ fn Rubble.fall(edit self, seconds: F32) {
   if @piece.at.y < 100 { @piece.half = @piece.half * max(1 - seconds * 2.5, 0) }
 }
 
-pub fn Masonry.in_wall(self) -> List<Piece> { @fixed.map(it => it.piece) }
+// A keystone stands out over the bricks that are laid after it, so it has to be drawn after them.
+pub fn Masonry.in_wall(self) -> List<Piece> {
+  pieces = @fixed.map(it => it.piece)
+  pieces.filter(it => it.proud < 10) + pieces.filter(it => it.proud >= 10)
+}
 
 pub fn Masonry.in_air(self) -> List<Piece> {
   @rubble.map(bit => bit.piece) + @flights.map(flight => flight.pose())
 }
 
-// A piece is lobbed, turns over once, and drops onto its bed from above.
+// A piece is lobbed, and drops onto its bed from above. Unless it's a lintel, it turns over once.
 fn Flight.pose(self) -> Piece {
   along = smoothstep(-0.25, 0.92, @progress) * 1.12 - 0.12
   at = @from.mix(@piece.at, along) + vec2(0, sin(@progress * pi) * 420)
-  turns: F32 = if @from.x < @piece.at.x { pi } else { -pi }
+  turns: F32 = if @piece.half.x > 200 { 0 } else if @from.x < @piece.at.x { pi } else { -pi }
   Piece { ..@piece, at, angle: @piece.angle + turns * (1 - along).powi(2) }
 }

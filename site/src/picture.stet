@@ -25,6 +25,15 @@ pub fn draw(world: World, canvas: HTMLCanvasElement) {
         light.on(mortar.color, 0.6).with_alpha(mortar.cover)
       },
     )
+    pass.draw_quads(
+      gpu.Buffer.of(world.fittings),
+      :alpha,
+      fitting => fitting.quad(),
+      (pixel, fitting) => {
+        form = try fitting.form(pixel.position_2d(), lens)
+        light.on(form.color, 0.6).with_alpha(form.cover)
+      },
+    )
     pieces = gpu.Buffer.of(world.masonry.in_wall() + world.masonry.in_air())
     pass.draw_quads(
       pieces,

@@ -62,7 +62,9 @@ pub fn Hole.to_head(self, at: Vec2) -> F32 {
 
   to_ring = abs((p + @shift).length() - @radius - @depth / 2) - @depth / 2
   if @kind == :bullseye { return to_ring }
-  max(to_ring, (p.x * @shift.y - (p.y + @shift.y) * @half) / @radius)
+
+  // The ring ends on the line from its center through the top of the opening's side.
+  max(to_ring, (p + @shift).cross(vec2(@half + @shift.x, @shift.y).normalize_or_zero()))
 }
 
 // Distances are worked out once for each centimeter of the plot. They change so evenly that

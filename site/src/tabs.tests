@@ -21,7 +21,8 @@ pub fn draw_frame(tab: BrowserTab) {
 }
 
 // The color at a place on the site, in millimeters from the plot's bottom left corner.
-pub fn color(tab: BrowserTab, x: Int, y: Int) -> TestColor {
+pub fn color(tab: BrowserTab, place: (Int, Int)) -> TestColor {
+  (x, y) = place
   tab.color_at(css("canvas"), F64(x + 180) / 10.0, F64(4480 - y) / 10.0)
 }
 
@@ -30,3 +31,8 @@ pub fn is_sky(color: TestColor) -> Bool { color.b > 170 and color.b >= color.r -
 pub fn is_grass(color: TestColor) -> Bool { color.g > color.r and color.g > color.b + 30 }
 
 pub fn is_brick(color: TestColor) -> Bool { color.r > 90 and color.r * 10 > color.g * 13 }
+
+// New timber and limestone are both a pale yellow.
+pub fn is_buff(color: TestColor) -> Bool {
+  color.r > color.g > color.b + 12 and color.r * 10 < color.g * 14 and color.r > 130
+}

@@ -1,15 +1,18 @@
 // The building site, as time passes.
 import shading { vec2 }
+import ./fittings { Fitting }
 import ./job { Deed, Job }
 import ./light { Light }
 import ./masonry { Masonry }
 import ./piece { Piece }
 import ./sketch { Sketch }
+import ./stones
 
 // `owed` is the working time that has passed, and that no deed has been done for yet.
 pub type World {
   pub readonly job: Job,
   pub readonly masonry: Masonry = Masonry(),
+  pub readonly fittings: List<Fitting> = [],
   time: F32 = 0,
   owed: F32 = 0,
 }
@@ -29,6 +32,8 @@ pub fn World.step(edit self, seconds: F32, pace: F32) {
       @owed = 0
     }
   }
+
+  fittings.follow(edit @fittings, @job.now.wall.heads, seconds)
 }
 
 table seconds_for(deed: Deed) -> F32 {
@@ -40,7 +45,13 @@ table seconds_for(deed: Deed) -> F32 {
 }
 
 fn World.show(edit self, deed: Deed) {
-  if deed is :laid_brick(laid) { @masonry.throw(Piece.of(laid), laid.level, vec2(900, -400)) }
+  match deed {
+    :laid_brick(laid) => @masonry.throw(Piece.of(laid), laid.level, vec2(900, -400))
+    :laid_stone(opening, number, count) => {
+      @masonry.throw(stones.piece(opening, number, count), opening.head_level(), vec2(900, -400))
+    }
+    else => {}
+  }
 }
 
 pub fn World.light(self) -> Light { Light(2.2, @time) }

@@ -1,0 +1,36 @@
+// What stands in each opening: first the form, and then, once that's struck, a window or a door.
+import shading { Quad, Vec2, smoothstep, vec2 }
+import ./form
+import ./head { Head }
+import ./lens { Lens }
+import ./piece { Surface }
+import ./stencil { Hole }
+
+// `age` is the seconds since the head was begun, and `freed` since it could stand by itself.
+pub data Fitting { hole: Hole, age: F32 = 0, freed: F32 = 0 }
+
+// Keeps one fitting for each of the wall's heads. Those are only ever added or removed at the end.
+pub fn follow(edit fittings: List<Fitting>, heads: [Head], seconds: F32) {
+  fittings.truncate(heads.size)
+  for k, head in heads {
+    if k == fittings.size { fittings.push(Fitting { hole: Hole.of(head.opening) }) }
+    edit fitting = fittings[k]
+    fitting.age += seconds
+    fitting.freed = if head.is_closed() and not head.has_form { fitting.freed + seconds } else { 0 }
+  }
+}
+
+pub fn Fitting.quad(self) -> Quad {
+  top = @hole.origin.y + @hole.rise
+  center = vec2(@hole.origin.x, (top + @hole.sill) / 2)
+  Quad.rectangle(center, vec2(@hole.half * 2 + 120, top - @hole.sill + 40), 0)
+}
+
+// The form is lifted into place. When it's struck it's eased down, and then taken away.
+pub fn Fitting.form(self, at: Vec2, lens: Lens) -> Surface? {
+  shown = smoothstep(0, 0.35, @age) * smoothstep(2.2, 1.6, @freed)
+  if shown == 0 or @hole.kind == :window { return none }
+  lowered = smoothstep(0.6, 0, @age) * 260 + smoothstep(0.9, 1.4, @freed) * 55
+  timber = form.surface(@hole, at + vec2(0, lowered), lens)
+  Surface { ..timber, cover: timber.cover * shown * lens.cover(@hole.to_void(at)) }
+}
