@@ -39,6 +39,15 @@ test "an arch grows over its form, which is struck once the wall has passed it" 
   expect not is_buff(color(tab, tie_beam))
 }
 
+test "the finished wall is lit from low on the right, so a keystone's shadow falls to the left" {
+  set_time_limit(2m)
+  tab = open_site()
+  wait(105s)
+  draw_frame(tab)
+  expect not is_sky(color(tab, (6800, 1700)))
+  expect color(tab, (3290, 2180)).r + 40 < color(tab, (3440, 2180)).r
+}
+
 test "a browser with no GPU is told so" {
   tab = open_tab("/")
   wait(100ms)

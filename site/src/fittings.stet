@@ -3,7 +3,7 @@ import shading { Quad, Vec2, smoothstep, vec2 }
 import ./form
 import ./head { Head }
 import ./lens { Lens }
-import ./piece { Surface }
+import ./relief { Surface }
 import ./stencil { Hole }
 
 // `age` is the seconds since the head was begun, and `freed` since it could stand by itself.

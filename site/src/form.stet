@@ -2,7 +2,7 @@
 import math { pi }
 import shading { Vec2, abs, direction, fract, noise, rgb, round, smoothstep, vec2 }
 import ./lens { Lens }
-import ./piece { Surface }
+import ./relief { Surface }
 import ./shapes
 import ./stencil { Hole }
 

@@ -1,5 +1,5 @@
 // The sun and the sky's light. Everything is colored by these, so that it looks like one place.
-import shading { Rgb, Vec2, direction, mix, rgb, smoothstep }
+import shading { Rgb, Vec2, direction, mix, noise, rgb, smoothstep, vec2 }
 
 // `toward` points to the sun in the plane of the wall. For each millimeter that way, a ray gets
 // `slant` further from the wall, so a small slant is a raking light. `dusk` runs from 0 to 1.
@@ -21,3 +21,12 @@ pub fn Light.new(angle: F32, time: F32) -> Light {
 
 // How a surface of this color looks when it gets this much of the sun.
 pub fn Light.on(self, color: Rgb, sunshine: F32) -> Rgb { color * (@sky + @sun * sunshine) }
+
+// How much of the sun gets to a place on the wall. By day the shadows of clouds drift over it, and
+// at dusk the light fades away from the sun's side, through the branches of far-off trees.
+pub fn Light.reaching(self, at: Vec2) -> F32 {
+  clouds = 0.78 + noise(at / 3100 + vec2(@time * 0.03, 0)) * 0.3
+  branches = noise(at.rotate(vec2(@toward.x, -@toward.y)) / vec2(2100, 420) + vec2(0, @time * 0.01))
+  sunward = (at.x - 3360) * @toward.x / 7000 + at.y / 7500
+  mix(clouds, 0.3 + smoothstep(-0.55, 0.75, sunward + (branches - 0.5) * 0.45) * 0.85, @dusk)
+}

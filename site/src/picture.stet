@@ -5,44 +5,67 @@ import graphics as g
 import shading { black, vec2 }
 import ./landscape
 import ./lens { Lens }
+import ./light { Light }
+import ./relief { Layer, Relief }
 import ./stencil { Stencil }
 import ./world { World }
+
+// What every part of one frame is drawn with.
+data Setting { lens: Lens, light: Light, stencil: Stencil }
 
 pub fn draw(world: World, canvas: HTMLCanvasElement) {
   var frame = g.Frame.new(canvas)
   lens = Lens.fitting(vec2(F32(frame.width), F32(frame.height)))
   light = world.light()
-  stencil = Stencil.of(world.job.sketch, edit frame)
+  setting = Setting { lens, light, stencil: Stencil.of(world.job.sketch, edit frame) }
+  relief = Relief(edit frame, lens, (edit pass, layer) => {
+    pass.camera = lens.camera
+    setting.draw_fittings(edit pass, layer, world)
+    setting.draw_wall(edit pass, layer, world)
+  })
+
   frame.render_to_screen(black, (edit pass) => {
     pass.camera = lens.camera
     pass.fill(pixel => landscape.color_at(pixel.position_2d(), light, lens))
-    pass.draw_quads(
-      gpu.Buffer.of(world.masonry.in_wall()),
-      :alpha,
-      piece => piece.quad(),
-      (pixel, piece) => {
-        mortar = piece.mortar(pixel.position_2d(), stencil, lens)
-        light.on(mortar.color, 0.6).with_alpha(mortar.cover)
-      },
-    )
-    pass.draw_quads(
-      gpu.Buffer.of(world.fittings),
-      :alpha,
-      fitting => fitting.quad(),
-      (pixel, fitting) => {
-        form = try fitting.form(pixel.position_2d(), lens)
-        light.on(form.color, 0.6).with_alpha(form.cover)
-      },
-    )
-    pieces = gpu.Buffer.of(world.masonry.in_wall() + world.masonry.in_air())
-    pass.draw_quads(
-      pieces,
-      :alpha,
-      piece => piece.quad(),
-      (pixel, piece) => {
-        face = piece.face(pixel.position_2d(), stencil, lens)
-        light.on(face.color, 0.8).with_alpha(face.cover)
-      },
-    )
+    pass.fill_with_alpha(:alpha, pixel => relief.lit(pixel.uv, light))
+    setting.draw_flying(edit pass, world)
   })
+}
+
+fn Setting.draw_fittings(self, edit pass: g.RenderPass, layer: Layer, world: World) {
+  fittings = gpu.Buffer.of(world.fittings)
+  pass.draw_quads(
+    fittings,
+    :alpha,
+    it => it.quad(),
+    (pixel, it) => (try it.form(pixel.position_2d(), @lens)).for_layer(layer),
+  )
+}
+
+fn Setting.draw_wall(self, edit pass: g.RenderPass, layer: Layer, world: World) {
+  pieces = gpu.Buffer.of(world.masonry.in_wall())
+  pass.draw_quads(
+    pieces,
+    :alpha,
+    it => it.quad(),
+    (pixel, it) => it.mortar(pixel.position_2d(), @stencil, @lens).for_layer(layer),
+  )
+  pass.draw_quads(
+    pieces,
+    :alpha,
+    it => it.quad(),
+    (pixel, it) => it.face(pixel.position_2d(), @stencil, @lens).for_layer(layer),
+  )
+}
+
+fn Setting.draw_flying(self, edit pass: g.RenderPass, world: World) {
+  pass.draw_quads(
+    gpu.Buffer.of(world.masonry.in_air()),
+    :alpha,
+    it => it.quad(),
+    (pixel, it) => {
+      face = it.face(pixel.position_2d(), @stencil, @lens)
+      @light.on(face.color, 0.9 + (face.height - it.proud) * 0.25).with_alpha(face.cover)
+    },
+  )
 }

@@ -3,11 +3,9 @@ import shading { Quad, Rgb, Vec2, direction, mix, noise, random, rgb, smoothstep
 import ./brick { gauge, header, usual_joint }
 import ./job { Laid }
 import ./lens { Lens }
+import ./relief { Surface }
 import ./shapes
 import ./stencil { Stencil }
-
-// What's at one pixel. `height` is how many millimeters it stands out from the wall's face.
-pub data Surface { color: Rgb, height: F32, cover: F32 }
 
 // `home` is its place in the wall, where it's trimmed if it `is_shaped`. A wedge gets wider along
 // its length by `taper`. `seed` runs from 0 to 1, and gives each piece its own grain.
@@ -79,6 +77,6 @@ pub fn Piece.mortar(self, at: Vec2, stencil: Stencil, lens: Lens) -> Surface {
   var edge = max(@to_edge(@local(at)) - 12, distances.wall() + 2)
   if @is_shaped { edge = max(edge, -distances.head) }
   grit = noise(at / 5)
-  color = rgb(0.56, 0.5, 0.41) * mix(0.88, 1.08, grit)
+  color = rgb(0.47, 0.42, 0.35) * mix(0.88, 1.08, grit)
   Surface { color, height: grit * 0.4 - 4.5, cover: lens.cover(edge) }
 }

@@ -1,5 +1,5 @@
 // The building site, as time passes.
-import shading { vec2 }
+import shading { mix, vec2 }
 import ./fittings { Fitting }
 import ./job { Deed, Job }
 import ./light { Light }
@@ -8,11 +8,18 @@ import ./piece { Piece }
 import ./sketch { Sketch }
 import ./stones
 
+// The sun crosses the sky as the wall goes up, and sinks to rake across it when it's finished.
+const morning: F32 = 2.35
+const afternoon: F32 = 0.72
+const evening: F32 = 0.2
+
 // `owed` is the working time that has passed, and that no deed has been done for yet.
 pub type World {
   pub readonly job: Job,
   pub readonly masonry: Masonry = Masonry(),
   pub readonly fittings: List<Fitting> = [],
+  pub readonly is_finished: Bool = false,
+  sun_angle: F32 = morning,
   time: F32 = 0,
   owed: F32 = 0,
 }
@@ -23,17 +30,27 @@ pub fn World.new(take sketch: Sketch) -> World { World { job: Job(sketch) } }
 pub fn World.step(edit self, seconds: F32, pace: F32) {
   @time += seconds
   @masonry.step(seconds)
-  @owed += seconds * pace
-  while @owed > 0 {
-    if @job.step() is some(deed) {
-      @show(deed)
-      @owed -= seconds_for(deed)
-    } else {
-      @owed = 0
-    }
-  }
-
+  @work(seconds * pace)
   fittings.follow(edit @fittings, @job.now.wall.heads, seconds)
+  @sun_angle = mix(@sun_angle, @wanted_sun_angle(), min(seconds * 0.7, 1))
+}
+
+fn World.work(edit self, seconds: F32) {
+  @owed += seconds
+  while @owed > 0 {
+    deed = @job.step() else {
+      (@is_finished, @owed) = (true, 0)
+      return
+    }
+
+    @show(deed)
+    @owed -= seconds_for(deed)
+  }
+}
+
+fn World.wanted_sun_angle(self) -> F32 {
+  risen = F32(@job.now.wall.height()) / F32(max(@job.sketch.height(), 1))
+  if @is_finished { evening } else { mix(morning, afternoon, risen) }
 }
 
 table seconds_for(deed: Deed) -> F32 {
@@ -54,4 +71,4 @@ fn World.show(edit self, deed: Deed) {
   }
 }
 
-pub fn World.light(self) -> Light { Light(2.2, @time) }
+pub fn World.light(self) -> Light { Light(@sun_angle, @time) }
