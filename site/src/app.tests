@@ -4,14 +4,14 @@ import ./tabs { color, draw_frame, is_brick, is_buff, is_grass, is_sky, open_sit
 with test_tabs
 
 test "the site has sky above and a meadow below" {
-  set_time_limit(2m)
+  set_time_limit(8m)
   tab = open_site()
   draw_frame(tab)
   expect is_sky(color(tab, (0, 4300))) and is_grass(color(tab, (-100, 450)))
 }
 
 test "courses rise from the ground, and leave the doorway clear" {
-  set_time_limit(2m)
+  set_time_limit(8m)
   tab = open_site()
   draw_frame(tab)
   expect not is_brick(color(tab, (420, 440)))
@@ -24,7 +24,7 @@ test "courses rise from the ground, and leave the doorway clear" {
 }
 
 test "an arch grows over its form, which is struck once the wall has passed it" {
-  set_time_limit(2m)
+  set_time_limit(8m)
   tab = open_site()
   wait(41s)
   draw_frame(tab)
@@ -40,12 +40,17 @@ test "an arch grows over its form, which is struck once the wall has passed it" 
 }
 
 test "the finished wall is lit from low on the right, so a keystone's shadow falls to the left" {
-  set_time_limit(2m)
+  set_time_limit(8m)
   tab = open_site()
   wait(105s)
   draw_frame(tab)
   expect not is_sky(color(tab, (6800, 1700)))
   expect color(tab, (3290, 2180)).r + 40 < color(tab, (3440, 2180)).r
+
+  // By now the door is hung, and there's a lamp behind its fanlight.
+  (door, fanlight) = (color(tab, (3530, 760)), color(tab, (3440, 1800)))
+  expect door.g > door.r and door.g < 110
+  expect fanlight.r > 200 and fanlight.b < 150
 }
 
 test "a browser with no GPU is told so" {

@@ -2,9 +2,14 @@
 import shading { Quad, Vec2, smoothstep, vec2 }
 import ./form
 import ./head { Head }
+import ./joinery
 import ./lens { Lens }
+import ./light { Light }
 import ./relief { Surface }
 import ./stencil { Hole }
+
+// This many seconds after a form is struck, it's out of the way.
+const form_gone: F32 = 2.2
 
 // `age` is the seconds since the head was begun, and `freed` since it could stand by itself.
 pub data Fitting { hole: Hole, age: F32 = 0, freed: F32 = 0 }
@@ -26,9 +31,15 @@ pub fn Fitting.quad(self) -> Quad {
   Quad.rectangle(center, vec2(@hole.half * 2 + 120, top - @hole.sill + 40), 0)
 }
 
+pub fn Fitting.surface(self, at: Vec2, light: Light, lens: Lens) -> Surface? {
+  if @freed < form_gone { return @form(at, lens) }
+  fitted = try joinery.surface(@hole, at, light, lens)
+  Surface { ..fitted, cover: fitted.cover * smoothstep(form_gone, form_gone + 0.8, @freed) }
+}
+
 // The form is lifted into place. When it's struck it's eased down, and then taken away.
-pub fn Fitting.form(self, at: Vec2, lens: Lens) -> Surface? {
-  shown = smoothstep(0, 0.35, @age) * smoothstep(2.2, 1.6, @freed)
+fn Fitting.form(self, at: Vec2, lens: Lens) -> Surface? {
+  shown = smoothstep(0, 0.35, @age) * smoothstep(form_gone, 1.6, @freed)
   if shown == 0 or @hole.kind == :window { return none }
   lowered = smoothstep(0.6, 0, @age) * 260 + smoothstep(0.9, 1.4, @freed) * 55
   timber = form.surface(@hole, at + vec2(0, lowered), lens)

@@ -20,8 +20,8 @@ pub fn draw(world: World, canvas: HTMLCanvasElement) {
   setting = Setting { lens, light, stencil: Stencil.of(world.job.sketch, edit frame) }
   relief = Relief(edit frame, lens, (edit pass, layer) => {
     pass.camera = lens.camera
-    setting.draw_fittings(edit pass, layer, world)
     setting.draw_wall(edit pass, layer, world)
+    setting.draw_fittings(edit pass, layer, world)
   })
 
   frame.render_to_screen(black, (edit pass) => {
@@ -38,7 +38,7 @@ fn Setting.draw_fittings(self, edit pass: g.RenderPass, layer: Layer, world: Wor
     fittings,
     :alpha,
     it => it.quad(),
-    (pixel, it) => (try it.form(pixel.position_2d(), @lens)).for_layer(layer),
+    (pixel, it) => (try it.surface(pixel.position_2d(), @light, @lens)).for_layer(layer),
   )
 }
 

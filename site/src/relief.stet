@@ -1,13 +1,23 @@
 // Raking light. The wall is drawn twice, once for its colors and once for its heights. Each pixel
 // then looks across the heights toward the sun, to see what's in its way.
 import graphics as g
-import shading { Rgb, Rgba, Vec2, clamp, rgb, rgba, saturate, smoothstep, tanh, vec2, vec3 }
+import shading { Rgb, Rgba, Vec2, clamp, mix, rgb, rgba, saturate, smoothstep, tanh, vec2, vec3 }
 import ./lens { Lens }
 import ./light { Light }
 
 // What's at one pixel. `height` is how many millimeters it stands out from the wall's face, and
 // `glow` is how much of its color shines by itself.
 pub data Surface { color: Rgb, height: F32, cover: F32, glow: F32 = 0 }
+
+// This surface, with another over a share of it.
+pub fn Surface.under(self, other: Surface, share: F32) -> Surface {
+  Surface {
+    color: @color.mix(other.color, share),
+    height: mix(@height, other.height, share),
+    cover: mix(@cover, other.cover, share),
+    glow: mix(@glow, other.glow, share),
+  }
+}
 
 pub type Layer = colors | heights
 
