@@ -2,12 +2,16 @@
 import browser
 import gpu
 import graphics
-import ./facades { Facade }
+import widgets/tooltips
+import ./desk
+import ./panels
 import ./picture
+import ./tally { Tally }
 import ./world { World }
 
 var screen: HTMLCanvasElement? = none
 var has_gpu: Bool? = none
+var tally = Tally {}
 
 // A browser may take its GPU away, as after a long sleep, and then have none for a while.
 task find_gpu {
@@ -24,14 +28,16 @@ task find_gpu {
 
 // The world keeps nothing on the GPU from one frame to the next, so it outlasts the loss of one.
 task play {
-  var world = World(Facade.chapel.sketch())
+  var world = World(desk.sketch)
   var last_frame = await Window.next_frame()
   loop {
     now = await Window.next_frame()
+    world.follow(desk.sketch)
 
     // A hidden tab gets no frames, so the gap is limited.
-    world.step(F32(min(now - last_frame, 250.0) / 1000.0), 1)
+    world.step(F32(min(now - last_frame, 250.0) / 1000.0), desk.pace.factor)
     last_frame = now
+    @tally = world.tally()
     if @has_gpu == true and @screen is some(canvas) {
       graphics.resize_to_display(canvas)
       picture.draw(world, canvas)
@@ -40,12 +46,14 @@ task play {
 }
 
 view Page() {
-  <main>
+  <main class="dark">
     <canvas
       role="img"
       aria-label="A brick wall going up in a meadow"
       on.mount={@screen = element}
     ></canvas>
-    if @has_gpu == false { <p>"This page needs WebGPU."</p> }
+    <div class="panels"><panels.DrawingPanel/><panels.JobPanel tally={@tally}/></div>
+    <tooltips.Tooltips/>
+    if @has_gpu == false { <p class="notice alert">"This page needs WebGPU."</p> }
   </main>
 }

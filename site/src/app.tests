@@ -1,5 +1,5 @@
 import test_tabs { open_tab, wait }
-import ./tabs { color, draw_frame, is_brick, is_buff, is_grass, is_sky, open_site }
+import ./tabs { color, draw_frame, finish_wall, is_brick, is_buff, is_grass, is_sky, open_site }
 
 with test_tabs
 
@@ -16,7 +16,8 @@ test "courses rise from the ground, and leave the doorway clear" {
   draw_frame(tab)
   expect not is_brick(color(tab, (420, 440)))
 
-  wait(15s)
+  tab.click("Brisk")
+  wait(4s)
   draw_frame(tab)
   expect is_brick(color(tab, (420, 440))) and is_brick(color(tab, (6300, 440)))
   expect is_grass(color(tab, (3360, 440))) and is_grass(color(tab, (330, 440)))
@@ -26,23 +27,28 @@ test "courses rise from the ground, and leave the doorway clear" {
 test "an arch grows over its form, which is struck once the wall has passed it" {
   set_time_limit(8m)
   tab = open_site()
-  wait(41s)
+  tab.click("Brisk")
+  wait(10s)
+  tab.click("Pause")
+  wait(1s)
   draw_frame(tab)
-  tie_beam = (3200, 1520)
+  prop = (3835, 760)
   voussoir = (2800, 1880)
   keystone = (3360, 2230)
-  expect is_buff(color(tab, tie_beam)) and is_buff(color(tab, keystone))
+  expect is_buff(color(tab, prop)) and is_buff(color(tab, keystone))
   expect is_brick(color(tab, voussoir)) and is_sky(color(tab, (2500, 2150)))
 
-  wait(34s)
+  finish_wall(tab)
+  wait(4s)
   draw_frame(tab)
-  expect not is_buff(color(tab, tie_beam))
+  expect not is_buff(color(tab, prop))
 }
 
 test "the finished wall is lit from low on the right, so a keystone's shadow falls to the left" {
   set_time_limit(8m)
   tab = open_site()
-  wait(105s)
+  finish_wall(tab)
+  wait(8s)
   draw_frame(tab)
   expect not is_sky(color(tab, (6800, 1700)))
   expect color(tab, (3290, 2180)).r + 40 < color(tab, (3440, 2180)).r

@@ -1,16 +1,33 @@
 // Helpers for the tests that open the page.
-import test_tabs { BrowserTab, TestColor, css, open_blank_tab, wait }
+import test_tabs { BrowserTab, TestColor, becomes_true, css, open_blank_tab, wait }
 
-// Opens the page with a canvas of 708 by 540, on which a pixel is a centimeter.
+// Opens the page with a canvas of 1000 by 540, on which a pixel is a centimeter.
 pub fn open_site() -> BrowserTab {
   tab = open_blank_tab()
   tab.add_gpu()
-  tab.resize(708, 540)
+  tab.resize(1000, 540)
   tab.set_frame_rate(4)
   tab.set_gpu_drawing(false)
   tab.visit("/")
   wait(300ms)
   tab
+}
+
+// Opens the page with no GPU, which is much quicker, and still builds the wall.
+pub fn open_panels() -> BrowserTab {
+  tab = open_blank_tab()
+  tab.set_frame_rate(4)
+  tab.visit("/")
+  wait(300ms)
+  tab
+}
+
+pub fn headline(tab: BrowserTab) -> Text { tab.texts(css("h2")).join("") }
+
+pub fn finish_wall(tab: BrowserTab) {
+  tab.click("Flat out")
+  wait(500ms)
+  expect becomes_true(30s, () => headline(tab).starts_with("Finished"))
 }
 
 // Drawing is slow, so it's only on for the frame that a test looks at.
@@ -23,7 +40,7 @@ pub fn draw_frame(tab: BrowserTab) {
 // The color at a place on the site, in millimeters from the plot's bottom left corner.
 pub fn color(tab: BrowserTab, place: (Int, Int)) -> TestColor {
   (x, y) = place
-  tab.color_at(css("canvas"), F64(x + 180) / 10.0, F64(4480 - y) / 10.0)
+  tab.color_at(css("canvas"), F64(x + 1640) / 10.0, F64(4480 - y) / 10.0)
 }
 
 pub fn is_sky(color: TestColor) -> Bool { color.b > 170 and color.b >= color.r - 8 }

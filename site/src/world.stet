@@ -7,6 +7,7 @@ import ./masonry { Masonry }
 import ./piece { Piece }
 import ./sketch { Sketch }
 import ./stones
+import ./tally { Tally }
 
 // The sun crosses the sky as the wall goes up, and sinks to rake across it when it's finished.
 const morning: F32 = 2.35
@@ -25,6 +26,17 @@ pub type World {
 }
 
 pub fn World.new(take sketch: Sketch) -> World { World { job: Job(sketch) } }
+
+// Takes down whatever no longer agrees with the sketch, and gives it a moment to fall.
+pub fn World.follow(edit self, sketch: Sketch) {
+  if sketch == @job.sketch { return }
+  @is_finished = false
+  if @job.revise(sketch) is some(level) {
+    @masonry.take_down(level)
+    @fittings.truncate(@job.now.wall.heads.size)
+    @owed = -0.8
+  }
+}
 
 // The work goes `pace` times as fast as usual, and everything else at its own speed.
 pub fn World.step(edit self, seconds: F32, pace: F32) {
@@ -72,3 +84,5 @@ fn World.show(edit self, deed: Deed) {
 }
 
 pub fn World.light(self) -> Light { Light(@sun_angle, @time) }
+
+pub fn World.tally(self) -> Tally { Tally.of(@job, @is_finished) }

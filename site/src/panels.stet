@@ -1,0 +1,99 @@
+// The two panels beside the site: one to draw with, and one to run the job from.
+import icons { Icon }
+import ./bond { Bond }
+import ./desk { Pace }
+import ./facades { Facade }
+import ./tally { Tally }
+
+pub view DrawingPanel() {
+  <section class="panel drawing" aria-label="Drawing">
+    <h1>"Bricks Find Their Bond"</h1>
+    <div class="history">
+      <button class="small" disabled={not desk.history.can_undo()} on.click={desk.undo_change()}>
+        <Icon name={icons.undo_2}/>
+        "Undo"
+      </button>
+      <button class="small" disabled={not desk.history.can_redo()} on.click={desk.redo_change()}>
+        <Icon name={icons.redo_2}/>
+        "Redo"
+      </button>
+    </div>
+  </section>
+}
+
+pub view JobPanel(tally: Tally) {
+  <section class="panel job" aria-label="The job">
+    <h2>{tally.headline()}</h2>
+    <Paces/>
+    <Figures tally={tally}/>
+    <Choices/>
+  </section>
+}
+
+view Paces() {
+  <div class="segmented" role="group" aria-label="Pace">
+    for pace in Pace.all {
+      <button
+        aria-label={pace.title}
+        data-tip={pace.title}
+        aria-pressed={desk.pace == pace}
+        on.click={desk.choose_pace(pace)}
+      >
+        match pace {
+          :paused => <Icon name={icons.pause}/>
+          :steady => <Icon name={icons.play}/>
+          :brisk => <Icon name={icons.fast_forward}/>
+          :flat_out => <Icon name={icons.zap}/>
+        }
+      </button>
+    }
+  </div>
+}
+
+view Figures(tally: Tally) {
+  <dl class="figures">
+    <div><dt>"Bricks used"</dt><dd>{tally.bricks.with_commas()}</dd></div>
+    <div class="from-new"><dt>"Cut from new"</dt><dd>"{tally.cuts - tally.reuses}"</dd></div>
+    <div class="from-offcut"><dt>"Cut from offcuts"</dt><dd>"{tally.reuses}"</dd></div>
+    <div><dt>"Waste"</dt><dd>"{tally.waste / 10}.{tally.waste % 10}%"</dd></div>
+    if tally.stacked > 0 {
+      <div class="flagged"><dt>"Unbuildable joints"</dt><dd>"{tally.stacked}"</dd></div>
+    }
+    if tally.unsupported > 0 {
+      <div class="flagged"><dt>"Unsupported spots"</dt><dd>"{tally.unsupported}"</dd></div>
+    }
+  </dl>
+}
+
+view Choices() {
+  <div class="choices">
+    <label>
+      "Facade"
+      <select value={desk.facade} on.change={desk.choose_facade(value)}>
+        for facade in Facade.all {
+          <option value={facade.name}>{facade.title}</option>
+        }
+      </select>
+    </label>
+    <label>
+      "Bond"
+      <select value={desk.sketch.bond} on.change={desk.choose_bond(value)}>
+        for bond in Bond.all {
+          <option value={bond.name}>{bond.title}</option>
+        }
+      </select>
+    </label>
+    <label>
+      "Least offset: {desk.sketch.offset} mm"
+      <input
+        type="range"
+        aria-label="Least offset"
+        min="20"
+        max="100"
+        step="5"
+        value={desk.sketch.offset}
+        on.change={desk.choose_offset(value)}
+      />
+    </label>
+  </div>
+}

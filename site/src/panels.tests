@@ -1,0 +1,50 @@
+import test_tabs { css, wait }
+import ./tabs { finish_wall, headline, open_panels }
+
+with test_tabs
+
+test "the work stops while it's paused" {
+  tab = open_panels()
+  tab.click("Pause")
+  before = tab.texts(css("dd"))
+  wait(3s)
+  expect tab.texts(css("dd")) == before
+  tab.click("Steady")
+  wait(3s)
+  expect tab.texts(css("dd")) != before and headline(tab).starts_with("Laying course")
+}
+
+test "the figures for a blank wall are as worked out by hand" {
+  tab = open_panels()
+  tab.type("Facade", "blank")
+  finish_wall(tab)
+
+  // Twenty courses have 25 stretchers, and twenty have 24 and a header at each end.
+  expect headline(tab) == "Finished"
+  expect tab.texts(css("dt")) == ["Bricks used", "Cut from new", "Cut from offcuts", "Waste"]
+  expect tab.texts(css("dd")) == ["1,020", "0", "0", "0.0%"]
+
+  // In English bond, twenty courses have 49 headers and two closers. A brick makes four closers,
+  // and leaves 30 mm of scrap and dust.
+  tab.type("Bond", "english")
+  finish_wall(tab)
+  expect tab.texts(css("dd")) == ["1,490", "10", "30", "0.0%"]
+}
+
+test "the folly's faults are counted" {
+  tab = open_panels()
+  tab.type("Facade", "folly")
+  finish_wall(tab)
+  expect headline(tab) == "Finished, as far as it can be"
+  expect tab.is_visible("Unbuildable joints") and tab.is_visible("Unsupported spots")
+}
+
+test "a choice can be undone and redone" {
+  tab = open_panels()
+  expect tab.is_disabled("Undo")
+  tab.type("Bond", "monk")
+  tab.click("Undo")
+  expect tab.value("Bond") == "cross"
+  tab.click("Redo")
+  expect tab.value("Bond") == "monk"
+}

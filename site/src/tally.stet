@@ -1,0 +1,48 @@
+// The figures that the page shows about a job.
+import ./brick { stretcher }
+import ./job { Job }
+
+pub type Stage = course(number: Int, of: Int) | arch | lintel | finished
+
+// `waste` is in tenths of a percent of all the bricks that were drawn. `stacked` counts the flagged
+// joints, and `unsupported` the parts of courses and the heads that were left out.
+pub data Tally {
+  stage: Stage = :course(0, 0),
+  bricks: Int = 0,
+  cuts: Int = 0,
+  reuses: Int = 0,
+  waste: Int = 0,
+  stacked: Int = 0,
+  unsupported: Int = 0,
+}
+
+pub fn Tally.of(job: Job, is_finished: Bool) -> Tally {
+  (wall, stock) = (job.now.wall, job.now.stock)
+  Tally {
+    stage: if is_finished { :finished } else { stage_of(job) },
+    bricks: stock.drawn,
+    cuts: stock.cuts,
+    reuses: stock.reuses,
+    waste: stock.waste() * 1000 / max(stock.drawn * stretcher, 1),
+    stacked: wall.courses.sum(course => course.stacked.size),
+    unsupported: job.now.omissions.size,
+  }
+}
+
+fn stage_of(job: Job) -> Stage {
+  if job.now.wall.heads.first_where(head => not head.is_closed()) is some(head) {
+    return if head.opening.kind == :window { :lintel } else { :arch }
+  }
+
+  :course(job.now.wall.height(), job.sketch.height())
+}
+
+pub fn Tally.headline(self) -> Text {
+  match @stage {
+    :course(number, of) => "Laying course {number} of {of}"
+    :arch => "Turning an arch"
+    :lintel => "Setting a lintel"
+    :finished if @stacked + @unsupported > 0 => "Finished, as far as it can be"
+    :finished => "Finished"
+  }
+}
