@@ -1,19 +1,17 @@
 import test_tabs { open_tab, wait }
-import ./tabs { color, draw_frame, finish_wall, is_brick, is_buff, is_grass, is_sky, open_site }
+import ./tabs {
+  color, draw_frame, finish_wall, is_alarm, is_along, is_blueprint, is_brick, is_buff, is_grass,
+  is_sky, open_site,
+}
 
 with test_tabs
-
-test "the site has sky above and a meadow below" {
-  set_time_limit(8m)
-  tab = open_site()
-  draw_frame(tab)
-  expect is_sky(color(tab, (0, 4300))) and is_grass(color(tab, (-100, 450)))
-}
 
 test "courses rise from the ground, and leave the doorway clear" {
   set_time_limit(8m)
   tab = open_site()
   draw_frame(tab)
+  expect is_sky(color(tab, (0, 4300))) and is_grass(color(tab, (-100, 450)))
+  expect is_blueprint(color(tab, (2400, 2920))) and not is_blueprint(color(tab, (1000, 3600)))
   expect not is_brick(color(tab, (420, 440)))
 
   tab.click("Brisk")
@@ -21,7 +19,7 @@ test "courses rise from the ground, and leave the doorway clear" {
   draw_frame(tab)
   expect is_brick(color(tab, (420, 440))) and is_brick(color(tab, (6300, 440)))
   expect is_grass(color(tab, (3360, 440))) and is_grass(color(tab, (330, 440)))
-  expect is_sky(color(tab, (420, 2440)))
+  expect is_blueprint(color(tab, (420, 2440)))
 }
 
 test "an arch grows over its form, which is struck once the wall has passed it" {
@@ -36,7 +34,7 @@ test "an arch grows over its form, which is struck once the wall has passed it" 
   voussoir = (2800, 1880)
   keystone = (3360, 2230)
   expect is_buff(color(tab, prop)) and is_buff(color(tab, keystone))
-  expect is_brick(color(tab, voussoir)) and is_sky(color(tab, (2500, 2150)))
+  expect is_brick(color(tab, voussoir)) and is_blueprint(color(tab, (2500, 2120)))
 
   finish_wall(tab)
   wait(4s)
@@ -57,6 +55,18 @@ test "the finished wall is lit from low on the right, so a keystone's shadow fal
   (door, fanlight) = (color(tab, (3530, 760)), color(tab, (3440, 1800)))
   expect door.g > door.r and door.g < 110
   expect fanlight.r > 200 and fanlight.b < 150
+}
+
+test "the folly's slim pier is flagged, and the tip of its overhang is hatched and not built" {
+  set_time_limit(8m)
+  tab = open_site()
+  tab.type("Facade", "folly")
+  finish_wall(tab)
+  wait(1s)
+  draw_frame(tab)
+  expect is_along(tab, (1480, 1100), 100, is_alarm)
+    and not is_along(tab, (1480, 900), 100, is_alarm)
+  expect is_along(tab, (6330, 3520), 100, is_alarm) and is_brick(color(tab, (6100, 3560)))
 }
 
 test "a browser with no GPU is told so" {

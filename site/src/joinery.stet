@@ -4,7 +4,7 @@ import shading { Rgb, Vec2, abs, floor, noise, random, rgb, round, sin, smoothst
 import ./lens { Lens }
 import ./light { Light }
 import ./relief { Surface }
-import ./shapes
+import ./shapes { to_lines }
 import ./stencil { Hole }
 import ./stones { limestone }
 
@@ -57,9 +57,6 @@ fn glass(at: Vec2, tint: Rgb, light: Light) -> Surface {
   flicker = 0.55 + noise(at / 300 + vec2(0, light.time * 0.4)) * 0.6 + noise(at / 30) * 0.2
   Surface { color: by_day.mix(tint * 0.2, lamp), height: -66, cover: 1, glow: lamp * flicker * 6 }
 }
-
-// The distance to the nearest of some lines that are `spacing` apart, one of which is at 0.
-fn to_lines(x: F32, spacing: F32) -> F32 { abs(x - round(x / spacing) * spacing) }
 
 fn sash_glass(hole: Hole, at: Vec2, light: Light, lens: Lens) -> Surface {
   p = hole.folded(at)

@@ -3,9 +3,11 @@ import browser
 import gpu
 import graphics as g
 import shading { black, vec2 }
+import ./chalk
 import ./landscape
 import ./lens { Lens }
 import ./light { Light }
+import ./marks { Mark }
 import ./relief { Layer, Relief }
 import ./stencil { Stencil }
 import ./world { World }
@@ -27,7 +29,10 @@ pub fn draw(world: World, canvas: HTMLCanvasElement) {
   frame.render_to_screen(black, (edit pass) => {
     pass.camera = lens.camera
     pass.fill(pixel => landscape.color_at(pixel.position_2d(), light, lens))
+    setting.draw_sheet(edit pass)
+    if not world.is_finished { setting.draw_marks(edit pass, marks.plan(world.job)) }
     pass.fill_with_alpha(:alpha, pixel => relief.lit(pixel.uv, light))
+    setting.draw_marks(edit pass, marks.flags(world.job))
     setting.draw_flying(edit pass, world)
   })
 }
@@ -66,6 +71,25 @@ fn Setting.draw_flying(self, edit pass: g.RenderPass, world: World) {
     (pixel, it) => {
       face = it.face(pixel.position_2d(), @stencil, @lens)
       @light.on(face.color, 0.9 + (face.height - it.proud) * 0.25).with_alpha(face.cover)
+    },
+  )
+}
+
+fn Setting.draw_sheet(self, edit pass: g.RenderPass) {
+  pass.fill_with_alpha(:alpha, pixel => {
+    at = pixel.position_2d()
+    chalk.sheet(at, @stencil.at(at), @lens)
+  })
+}
+
+fn Setting.draw_marks(self, edit pass: g.RenderPass, shown: [Mark]) {
+  pass.draw_quads(
+    gpu.Buffer.of(shown),
+    :alpha,
+    it => it.quad(),
+    (pixel, it) => {
+      at = pixel.position_2d()
+      it.color_at(at, @stencil.at(at), @light, @lens)
     },
   )
 }

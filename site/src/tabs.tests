@@ -53,3 +53,16 @@ pub fn is_brick(color: TestColor) -> Bool { color.r > 90 and color.r * 10 > colo
 pub fn is_buff(color: TestColor) -> Bool {
   color.r > color.g > color.b + 12 and color.r * 10 < color.g * 14 and color.r > 130
 }
+
+pub fn is_blueprint(color: TestColor) -> Bool { color.r < 165 and color.b > color.r + 25 and color.b < 205 }
+
+pub fn is_alarm(color: TestColor) -> Bool { color.r > 220 and color.g < 110 and color.b < 120 }
+
+// Whether a color is anywhere along a level line.
+pub fn is_along(tab: BrowserTab, from: (Int, Int), length: Int, is_it: fn(TestColor) -> Bool) -> Bool {
+  for x in 0..=length by 10 {
+    if is_it(color(tab, (from.0 + x, from.1))) { return true }
+  }
+
+  false
+}

@@ -1,0 +1,30 @@
+// The drawing that hangs in the air ahead of the work, like a sheet of blueprint.
+import shading { Rgba, Vec2, abs, noise, rgb }
+import ./brick { gauge }
+import ./lens { Lens }
+import ./shapes
+import ./stencil { Distances }
+
+pub const chalk_white = rgb(0.95, 0.97, 1)
+const blueprint = rgb(0.012, 0.085, 0.3)
+
+// The sheet is ruled with a line for each course.
+pub fn sheet(at: Vec2, distances: Distances, lens: Lens) -> Rgba {
+  ruling = lens.cover(shapes.to_lines(at.y, F32(gauge)) - lens.pixel * 0.3)
+  paper = blueprint.mix(chalk_white, ruling * 0.12)
+  inside = lens.cover(distances.wall())
+  line = lines(at, distances, lens)
+  paper.mix(chalk_white, line / max(line + inside * (1 - line), 0.01))
+    .with_alpha(max(inside * 0.7, line))
+}
+
+// How much chalk there is on a pixel. The lines are just inside the wall, which hides them as it
+// rises.
+pub fn lines(at: Vec2, distances: Distances, lens: Lens) -> F32 {
+  width = max(lens.pixel * 0.8, 4)
+  to_head = if distances.void > 0 { abs(distances.head + width) } else { 1000 }
+  to_line =
+    min(min(abs(distances.outline + width * 1.6), abs(distances.void - width * 1.6)), to_head)
+  is_doorway = distances.void < 0 or (at.y < 30 and distances.outline > -30 and distances.void < 30)
+  if is_doorway { 0 } else { lens.cover(to_line - width) * (0.7 + noise(at / 14) * 0.3) }
+}
