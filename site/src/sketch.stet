@@ -91,6 +91,6 @@ pub fn Sketch.refusal(self, new: Opening) -> Refusal? {
 }
 
 // One opening may be over another if there's a course between them.
-fn are_crowded(a: Opening, b: Opening) -> Bool {
+pub fn are_crowded(a: Opening, b: Opening) -> Bool {
   a.extent().distance_to(b.extent()) < least_pier and a.sill <= b.top() and b.sill <= a.top()
 }

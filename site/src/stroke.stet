@@ -1,0 +1,147 @@
+// One press and drag of a tool, and the sketch that it would leave.
+import ./brick { gauge }
+import ./opening { Kind, Opening }
+import ./outline { Point, plumb_snap, shortest_footing }
+import ./sketch { Refusal, Sketch, most_corners }
+import ./span { Span }
+import ./tools { Tool }
+
+type Grip =
+  | line(List<Point>)
+  | box(kind: Kind, from: Point)
+  | corner(Int)
+  | opening(index: Int, from: Point)
+  | eraser
+
+// `reach` is how near the pointer has to be to a corner or an edge to touch it.
+pub type Stroke {
+  pub readonly draft: Sketch,
+  pub readonly refusal: Refusal? = none,
+  before: Sketch,
+  grip: Grip,
+  reach: F64,
+}
+
+// Returns none if there's nothing here for this tool to take hold of.
+pub fn Stroke.begin(tool: Tool, take sketch: Sketch, at: Point, reach: F64) -> Stroke? {
+  grip: Grip = match tool {
+    :outline => :line([])
+    :move => try grab(edit sketch, at, reach)
+    :erase => :eraser
+    else => :box(try tool.kind, at)
+  }
+
+  var stroke = Stroke { draft: sketch, before: sketch, grip, reach }
+  stroke.move_to(at)
+  stroke
+}
+
+// Pulling on an edge makes a new corner in it.
+fn grab(edit sketch: Sketch, at: Point, reach: F64) -> Grip? {
+  if corner_near(sketch, at, reach) is some(index) { return :corner(index) }
+  if sketch.openings.find_where(it => is_on(it, at)) is some(index) { return :opening(index, at) }
+  if sketch.corners.size >= most_corners { return none }
+  for i in 1..sketch.corners.size {
+    if at.distance_to_line(Point.of(sketch.corners[i - 1]), Point.of(sketch.corners[i])) < reach {
+      sketch.corners.insert(i, at.corner())
+      return :corner(i)
+    }
+  }
+
+  none
+}
+
+fn corner_near(sketch: Sketch, at: Point, reach: F64) -> Int? {
+  nearest = try sketch.corners.min_by(corner => at.distance_to(Point.of(corner)))
+  if at.distance_to(Point.of(nearest)) < reach { sketch.corners.find(nearest) } else { none }
+}
+
+fn is_on(opening: Opening, at: Point) -> Bool {
+  trim = opening.trim(at.y.floor_div(gauge))
+  trim.length() > 0 and trim.has(at.x)
+}
+
+pub fn Stroke.move_to(edit self, at: Point) {
+  match copy @grip {
+    :line(points) => @draw_line(points + [at])
+    :box(kind, from) => @draw_opening(boxed(kind, from, at))
+    :corner(index) => @move_corner(index, at)
+    :opening(index, from) => @move_opening(index, at.x - from.x, at.y - from.y)
+    :eraser => @erase(at)
+  }
+}
+
+// The openings that are still inside the new outline stay.
+fn Stroke.draw_line(edit self, take points: List<Point>) {
+  @draft = @before
+  if outline.from_line(points) is some(corners) {
+    bare = Sketch { ..@before, corners, openings: [] }
+    @draft = Sketch { ..bare, openings: @before.openings.filter(it => bare.refusal(it) is none) }
+  }
+
+  @grip = :line(points)
+}
+
+// A tap makes an opening of a usual size. One that reaches nearly to the ground is a doorway.
+fn boxed(kind: Kind, from: Point, to: Point) -> Opening {
+  (middle, is_tap) = (from.corner().level, from.distance_to(to) < 120.0)
+  if is_tap {
+    return Opening.in_box(kind, Span.around(from.x, 310), max(middle - 6, 0), middle + 6)
+  }
+
+  (a, b) = (from.corner(), to.corner())
+  bottom = if min(a.level, b.level) <= 1 { 0 } else { min(a.level, b.level) }
+  Opening.in_box(
+    kind,
+    Span { from: min(a.x, b.x), to: max(a.x, b.x) },
+    bottom,
+    max(a.level, b.level),
+  )
+}
+
+// A new opening takes the place of any that are in its way.
+fn Stroke.draw_opening(edit self, opening: Opening) {
+  @draft.openings = @before.openings.filter(other => not sketch.are_crowded(opening, other))
+  @refusal = @draft.refusal(opening)
+  @draft.openings.push(opening)
+}
+
+fn Stroke.move_opening(edit self, index: Int, across: Int, up: Int) {
+  var moved = @before.openings[index]
+  rise = max(up / gauge, -moved.sill)
+  (moved.center, moved.sill, moved.spring) =
+    (moved.center + across / 10 * 10, moved.sill + rise, moved.spring + rise)
+
+  @draft.openings = @before.openings
+  _ = @draft.openings.remove(index)
+  @refusal = @draft.refusal(moved)
+  @draft.openings.insert(index, moved)
+}
+
+// The two ends of the outline stay on the ground, and can't pass each other.
+fn Stroke.move_corner(edit self, index: Int, at: Point) {
+  var corner = at.corner()
+  last = @draft.corners.size - 1
+  for beside in [index - 1, index + 1] {
+    if @draft.corners.get(beside) is some(other) and (other.x - corner.x).abs() < plumb_snap {
+      corner.x = other.x
+    }
+  }
+
+  if index == 0 or index == last {
+    corner.level = 0
+    other_end = @draft.corners[last - index].x
+    length = if index == 0 { other_end - corner.x } else { corner.x - other_end }
+    if length < shortest_footing { return }
+  }
+
+  @draft.corners[index] = corner
+}
+
+fn Stroke.erase(edit self, at: Point) {
+  @draft.openings.retain(opening => not is_on(opening, at))
+  index = corner_near(@draft, at, @reach) else return
+  if 0 < index < @draft.corners.size - 1 and @draft.corners.size > 3 {
+    _ = @draft.corners.remove(index)
+  }
+}

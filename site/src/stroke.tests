@@ -1,0 +1,59 @@
+import ./facades { Facade }
+import ./sketch { Corner, levels, plot_width }
+
+const blank = Facade.blank.sketch()
+
+fn dragged(tool: Tool, sketch: Sketch, from: (Int, Int), to: (Int, Int)) -> Stroke {
+  var stroke =
+    Stroke.begin(tool, sketch, Point { x: from.0, y: from.1 }, 120.0) else panic("nothing to hold")
+  stroke.move_to(Point { x: to.0, y: to.1 })
+  stroke
+}
+
+fn with_door() -> Sketch { dragged(:round, blank, (3000, 2000), (2000, 70)).draft }
+
+test "a box that reaches the ground makes a doorway" {
+  expect with_door().openings
+    == [Opening { kind: :round, center: 2500, half: 500, sill: 0, spring: 19 }]
+}
+
+test "a new opening replaces one in its way, but can't stick out of the wall" {
+  expect dragged(:window, with_door(), (2900, 800), (3500, 1600)).draft.openings.map(it => it.kind)
+    == [Kind.window]
+  expect dragged(:window, with_door(), (4900, 800), (5500, 1600)).draft.openings.size == 2
+  expect dragged(:window, blank, (100, 800), (900, 1600)).refusal == :outside
+}
+
+test "an opening can be moved, but not onto another" {
+  two = dragged(:window, with_door(), (4900, 800), (5500, 1600)).draft
+  moved = dragged(:move, two, (5200, 1000), (4700, 1250))
+  expect moved.refusal is none
+  expect moved.draft.openings[1]
+    == Opening { kind: :window, center: 4700, half: 300, sill: 13, spring: 23 }
+  expect dragged(:move, two, (5200, 1000), (3400, 1000)).refusal == :crowded
+}
+
+test "pulling an edge makes a corner, which can be erased" {
+  gabled = dragged(:move, blank, (3000, 3250), (3300, 4000)).draft
+  expect gabled.corners[2] == Corner { x: 3300, level: 50 }
+  expect dragged(:erase, gabled, (3300, 3950), (3300, 3950)).draft == blank
+  expect Stroke.begin(:move, blank, Point { x: 3000, y: 1000 }, 120.0) is none
+}
+
+test "no strokes take the outline off the plot or its ends off the ground" (
+  strokes: List<(Tool, List<(u8, u8)>)>,
+) {
+  var sketch = Facade.folly.sketch()
+  for (tool, path) in strokes {
+    points = path.map(((x, y)) => Point { x: Int(x) * 32 - 700, y: Int(y) * 22 - 700 })
+    start = points.first() else continue
+    var stroke = Stroke.begin(tool, sketch, start, 900.0) else continue
+    for point in points { stroke.move_to(point) }
+    if stroke.refusal is none { sketch = stroke.draft }
+
+    expect 3 <= sketch.corners.size <= most_corners
+    expect sketch.corners[0].level == 0 and sketch.corners[sketch.corners.size - 1].level == 0
+    expect sketch.corners.all(it => 0 <= it.x <= plot_width and 0 <= it.level <= levels)
+    expect sketch.openings.all(it => it.sill >= 0 and it.top() <= levels)
+  }
+}
