@@ -14,6 +14,13 @@ canvas { width: 100%; height: 100%; touch-action: none; cursor: crosshair; }
 .panel h2 { margin: 0; font-size: 0.95rem; font-variant-numeric: tabular-nums; }
 .notice { position: fixed; inset: 30% 0 auto; width: fit-content; margin: auto; }
 
+.tools { display: grid; grid-template-columns: repeat(auto-fit, minmax(2.2rem, 1fr)); gap: 0.25rem; }
+.tools button { min-width: 0; height: 2.4rem; padding: 0; }
+.tools button[aria-pressed="true"] { color: var(--primary-foreground); background: var(--primary); }
+.tools svg { width: 1.4rem; height: 1.4rem; fill: none; stroke: currentColor; stroke-width: 1.6; stroke-linecap: round; stroke-linejoin: round; }
+.hint { margin: 0; min-height: 2lh; font-size: 0.85rem; color: var(--muted-foreground); }
+.hint strong { color: var(--foreground); }
+
 .history, .segmented { display: flex; }
 .history { gap: 0.4rem; }
 .history button, .segmented button { flex: 1; padding-inline: 0; }
@@ -30,6 +37,7 @@ canvas { width: 100%; height: 100%; touch-action: none; cursor: crosshair; }
 @media (min-aspect-ratio: 3/2) {
   .panels { display: contents; }
   .panel { position: fixed; top: 0.6rem; box-sizing: border-box; width: 12.2rem; max-height: calc(100dvh - 1.2rem); overflow-y: auto; border-radius: 0.6rem; background: rgb(34 27 24 / 0.86); }
+  .hint { min-height: 4lh; }
   .drawing { left: 0.6rem; }
   .job { right: 0.6rem; }
 }

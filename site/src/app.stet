@@ -2,10 +2,13 @@
 import browser
 import gpu
 import graphics
+import widgets/toasts
 import widgets/tooltips
 import ./desk
+import ./keys
 import ./panels
-import ./picture
+import ./picture { Overlay }
+import ./pointer
 import ./tally { Tally }
 import ./world { World }
 
@@ -40,20 +43,33 @@ task play {
     @tally = world.tally()
     if @has_gpu == true and @screen is some(canvas) {
       graphics.resize_to_display(canvas)
-      picture.draw(world, canvas)
+      picture.draw(world, overlay(), canvas)
     }
   }
 }
 
+fn overlay() -> Overlay {
+  Overlay {
+    draft: desk.stroke?.draft,
+    is_refused: desk.stroke?.refusal is not none,
+    shows_corners: desk.tool is :move | :erase,
+  }
+}
+
 view Page() {
-  <main class="dark">
+  <main class="dark" on.keydown={keys.press(event)}>
     <canvas
       role="img"
       aria-label="A brick wall going up in a meadow"
       on.mount={@screen = element}
+      on.pointerdown={pointer.press(event)}
+      on.pointermove={pointer.move(event)}
+      on.pointerup={pointer.lift()}
+      on.pointercancel={pointer.cancel()}
     ></canvas>
     <div class="panels"><panels.DrawingPanel/><panels.JobPanel tally={@tally}/></div>
     <tooltips.Tooltips/>
+    <toasts.ToastList/>
     if @has_gpu == false { <p class="notice alert">"This page needs WebGPU."</p> }
   </main>
 }

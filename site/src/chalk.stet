@@ -6,7 +6,7 @@ import ./shapes
 import ./stencil { Distances }
 
 pub const chalk_white = rgb(0.95, 0.97, 1)
-const blueprint = rgb(0.012, 0.085, 0.3)
+pub const blueprint = rgb(0.012, 0.085, 0.3)
 
 // The sheet is ruled with a line for each course.
 pub fn sheet(at: Vec2, distances: Distances, lens: Lens) -> Rgba {
@@ -25,6 +25,5 @@ pub fn lines(at: Vec2, distances: Distances, lens: Lens) -> F32 {
   to_head = if distances.void > 0 { abs(distances.head + width) } else { 1000 }
   to_line =
     min(min(abs(distances.outline + width * 1.6), abs(distances.void - width * 1.6)), to_head)
-  is_doorway = distances.void < 0 or (at.y < 30 and distances.outline > -30 and distances.void < 30)
-  if is_doorway { 0 } else { lens.cover(to_line - width) * (0.7 + noise(at / 14) * 0.3) }
+  if distances.void < 0 { 0 } else { lens.cover(to_line - width) * (0.7 + noise(at / 14) * 0.3) }
 }

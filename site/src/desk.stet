@@ -1,8 +1,12 @@
 // What the apprentice has drawn and chosen. The world follows these.
 import extra/undo
+import widgets/toasts
 import ./bond { Bond }
 import ./facades { Facade }
+import ./outline { Point }
 import ./sketch { Sketch }
+import ./stroke { Stroke }
+import ./tools { Tool }
 
 pub table Pace | title: Str | factor: F32 {
   paused       | "Pause"    | 0.0
@@ -14,9 +18,13 @@ pub table Pace | title: Str | factor: F32 {
 pub var facade = Facade.chapel
 pub var sketch = Facade.chapel.sketch()
 pub var pace = Pace.steady
+pub var tool = Tool.round
+pub var stroke: Stroke? = none
 pub var history = undo.History<Sketch>.new(100)
 
 pub fn choose_pace(chosen: Pace) { @pace = chosen }
+
+pub fn choose_tool(chosen: Tool) { @tool = chosen }
 
 pub fn choose_facade(chosen: Facade) {
   @facade = chosen
@@ -27,10 +35,31 @@ pub fn choose_bond(bond: Bond) { redraw(Sketch { ..@sketch, bond }) }
 
 pub fn choose_offset(offset: Int) { redraw(Sketch { ..@sketch, offset }) }
 
-pub fn undo_change() { @history.undo(edit @sketch) }
+pub fn begin_stroke(at: Point, reach: F64) { @stroke = Stroke.begin(@tool, @sketch, at, reach) }
 
-pub fn redo_change() { @history.redo(edit @sketch) }
+pub fn continue_stroke(at: Point) {
+  if edit @stroke is some(held) { held.move_to(at) }
+}
+
+// The wall only hears of a stroke when it's finished, so that it's taken down once at most.
+pub fn end_stroke() {
+  done = @stroke.take() else return
+  if done.refusal is some(refusal) { toasts.show(refusal.reason) } else { redraw(done.draft) }
+}
+
+pub fn drop_stroke() { @stroke = none }
+
+pub fn undo_change() {
+  drop_stroke()
+  @history.undo(edit @sketch)
+}
+
+pub fn redo_change() {
+  drop_stroke()
+  @history.redo(edit @sketch)
+}
 
 fn redraw(take changed: Sketch) {
+  drop_stroke()
   if changed != @sketch { @history.record(replace(edit @sketch, changed)) }
 }

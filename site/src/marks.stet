@@ -7,10 +7,11 @@ import ./job { Job }
 import ./lens { Lens }
 import ./light { Light }
 import ./shapes
+import ./sketch { Sketch }
 import ./span { Span }
 import ./stencil { Distances }
 
-pub type Kind = planned | planned_cut | string_line | unsupported | stacked
+pub type Kind = planned | planned_cut | string_line | unsupported | stacked | handle
 
 pub data Mark { kind: Kind, at: Vec2, half: Vec2 }
 
@@ -51,6 +52,10 @@ pub fn flags(job: Job) -> List<Mark> {
   marks
 }
 
+pub fn handles(sketch: Sketch) -> List<Mark> {
+  sketch.corners.map(it => Mark { kind: :handle, at: stencil.place_of(it), half: vec2(150, 150) })
+}
+
 pub fn Mark.quad(self) -> Quad {
   margin: F32 = if @kind == :stacked { 190 } else if @kind == :string_line { 20 } else { 0 }
   Quad.rectangle(@at, (@half + vec2(margin, margin)) * 2, 0)
@@ -75,6 +80,11 @@ pub fn Mark.color_at(self, at: Vec2, distances: Distances, light: Light, lens: L
     :unsupported => {
       hatch = lens.cover(shapes.to_lines(at.x + at.y, 80) - 14)
       alarm.with_alpha((0.25 + hatch * 0.65) * lens.cover(distances.outline))
+    }
+    :handle => {
+      edge = p.length() - max(lens.pixel * 6, 24)
+      amber.mix(chalk.blueprint, 1 - lens.cover(edge + lens.pixel * 1.5))
+        .with_alpha(lens.cover(edge))
     }
     :stacked => pennant(p, light.time * 5 + @at.y, lens)
   }

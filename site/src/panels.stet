@@ -4,10 +4,13 @@ import ./bond { Bond }
 import ./desk { Pace }
 import ./facades { Facade }
 import ./tally { Tally }
+import ./tools { Tool }
 
 pub view DrawingPanel() {
   <section class="panel drawing" aria-label="Drawing">
     <h1>"Bricks Find Their Bond"</h1>
+    <Tools/>
+    <p class="hint"><strong>"{desk.tool.title}. "</strong>{tools.hint(desk.tool)}</p>
     <div class="history">
       <button class="small" disabled={not desk.history.can_undo()} on.click={desk.undo_change()}>
         <Icon name={icons.undo_2}/>
@@ -19,6 +22,22 @@ pub view DrawingPanel() {
       </button>
     </div>
   </section>
+}
+
+view Tools() {
+  <div class="tools" role="group" aria-label="Tools">
+    for tool in Tool.all {
+      <button
+        aria-label={tool.title}
+        data-tip={tool.title}
+        data-tip-keys={tool.key}
+        aria-pressed={desk.tool == tool}
+        on.click={desk.choose_tool(tool)}
+      >
+        <svg viewBox="0 0 24 24" aria-hidden="true"><path d={tools.picture(tool)}/></svg>
+      </button>
+    }
+  </div>
 }
 
 pub view JobPanel(tally: Tally) {

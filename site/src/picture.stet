@@ -9,17 +9,27 @@ import ./lens { Lens }
 import ./light { Light }
 import ./marks { Mark }
 import ./relief { Layer, Relief }
+import ./sketch { Sketch }
 import ./stencil { Stencil }
 import ./world { World }
+
+// What the apprentice is doing. `draft` is the sketch that the stroke in his hand would leave.
+pub data Overlay { draft: Sketch?, is_refused: Bool, shows_corners: Bool }
 
 // What every part of one frame is drawn with.
 data Setting { lens: Lens, light: Light, stencil: Stencil }
 
-pub fn draw(world: World, canvas: HTMLCanvasElement) {
+pub fn draw(world: World, overlay: Overlay, canvas: HTMLCanvasElement) {
   var frame = g.Frame.new(canvas)
   lens = Lens.fitting(vec2(F32(frame.width), F32(frame.height)))
   light = world.light()
   setting = Setting { lens, light, stencil: Stencil.of(world.job.sketch, edit frame) }
+  drafted = if overlay.draft is some(draft) {
+    Stencil.of(draft, edit frame)
+  } else {
+    setting.stencil
+  }
+
   relief = Relief(edit frame, lens, (edit pass, layer) => {
     pass.camera = lens.camera
     setting.draw_wall(edit pass, layer, world)
@@ -29,11 +39,15 @@ pub fn draw(world: World, canvas: HTMLCanvasElement) {
   frame.render_to_screen(black, (edit pass) => {
     pass.camera = lens.camera
     pass.fill(pixel => landscape.color_at(pixel.position_2d(), light, lens))
-    setting.draw_sheet(edit pass)
+    setting.draw_sheet(edit pass, drafted)
     if not world.is_finished { setting.draw_marks(edit pass, marks.plan(world.job)) }
     pass.fill_with_alpha(:alpha, pixel => relief.lit(pixel.uv, light))
     setting.draw_marks(edit pass, marks.flags(world.job))
     setting.draw_flying(edit pass, world)
+    if overlay.draft is not none { setting.draw_draft(edit pass, drafted, overlay.is_refused) }
+    if overlay.shows_corners {
+      setting.draw_marks(edit pass, marks.handles(overlay.draft else world.job.sketch))
+    }
   })
 }
 
@@ -75,10 +89,10 @@ fn Setting.draw_flying(self, edit pass: g.RenderPass, world: World) {
   )
 }
 
-fn Setting.draw_sheet(self, edit pass: g.RenderPass) {
+fn Setting.draw_sheet(self, edit pass: g.RenderPass, drafted: Stencil) {
   pass.fill_with_alpha(:alpha, pixel => {
     at = pixel.position_2d()
-    chalk.sheet(at, @stencil.at(at), @lens)
+    chalk.sheet(at, drafted.at(at), @lens)
   })
 }
 
@@ -92,4 +106,13 @@ fn Setting.draw_marks(self, edit pass: g.RenderPass, shown: [Mark]) {
       it.color_at(at, @stencil.at(at), @light, @lens)
     },
   )
+}
+
+// While a stroke is being made, its lines show over the wall too.
+fn Setting.draw_draft(self, edit pass: g.RenderPass, drafted: Stencil, is_refused: Bool) {
+  color = if is_refused { marks.alarm } else { chalk.chalk_white }
+  pass.fill_with_alpha(:alpha, pixel => {
+    at = pixel.position_2d()
+    color.with_alpha(chalk.lines(at, drafted.at(at), @lens))
+  })
 }

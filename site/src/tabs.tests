@@ -16,6 +16,7 @@ pub fn open_site() -> BrowserTab {
 // Opens the page with no GPU, which is much quicker, and still builds the wall.
 pub fn open_panels() -> BrowserTab {
   tab = open_blank_tab()
+  tab.resize(1000, 540)
   tab.set_frame_rate(4)
   tab.visit("/")
   wait(300ms)
@@ -43,6 +44,18 @@ pub fn color(tab: BrowserTab, place: (Int, Int)) -> TestColor {
   tab.color_at(css("canvas"), F64(x + 1640) / 10.0, F64(4480 - y) / 10.0)
 }
 
+pub fn point(tab: BrowserTab, place: (Int, Int)) {
+  (x, y) = place
+  tab.point_at(css("canvas"), F64(x + 1640) / 10.0, F64(4480 - y) / 10.0)
+}
+
+pub fn drag(tab: BrowserTab, path: [(Int, Int)]) {
+  point(tab, path[0])
+  tab.pointer_down()
+  for place in path[1..] { point(tab, place) }
+  tab.pointer_up()
+}
+
 pub fn is_sky(color: TestColor) -> Bool { color.b > 170 and color.b >= color.r - 8 }
 
 pub fn is_grass(color: TestColor) -> Bool { color.g > color.r and color.g > color.b + 30 }
@@ -54,12 +67,19 @@ pub fn is_buff(color: TestColor) -> Bool {
   color.r > color.g > color.b + 12 and color.r * 10 < color.g * 14 and color.r > 130
 }
 
-pub fn is_blueprint(color: TestColor) -> Bool { color.r < 165 and color.b > color.r + 25 and color.b < 205 }
+pub fn is_blueprint(color: TestColor) -> Bool {
+  color.r < 165 and color.b > color.r + 25 and color.b < 205
+}
 
 pub fn is_alarm(color: TestColor) -> Bool { color.r > 220 and color.g < 110 and color.b < 120 }
 
 // Whether a color is anywhere along a level line.
-pub fn is_along(tab: BrowserTab, from: (Int, Int), length: Int, is_it: fn(TestColor) -> Bool) -> Bool {
+pub fn is_along(
+  tab: BrowserTab,
+  from: (Int, Int),
+  length: Int,
+  is_it: fn(TestColor) -> Bool,
+) -> Bool {
   for x in 0..=length by 10 {
     if is_it(color(tab, (from.0 + x, from.1))) { return true }
   }

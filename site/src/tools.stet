@@ -1,33 +1,33 @@
 // The apprentice's tools.
 import ./opening { Kind }
 
-pub table Tool | title: Str | key: Literal | kind: Kind? {
-  round | "Round arch" | "1" | :round
-  pointed | "Pointed arch" | "2" | :pointed
-  segmental | "Segmental arch" | "3" | :segmental
-  window | "Window" | "4" | :window
-  bullseye | "Bullseye" | "5" | :bullseye
-  outline | "Outline" | "o" | none
-  move | "Move" | "m" | none
-  erase | "Erase" | "e" | none
+pub table Tool | title: Str       | key: Literal | kind: Kind? {
+  round        | "Round arch"     | "1"          | :round
+  pointed      | "Pointed arch"   | "2"          | :pointed
+  segmental    | "Segmental arch" | "3"          | :segmental
+  window       | "Window"         | "4"          | :window
+  bullseye     | "Bullseye"       | "5"          | :bullseye
+  outline      | "Outline"        | "o"          | none
+  move         | "Move"           | "m"          | none
+  erase        | "Erase"          | "e"          | none
 }
 
 pub table hint(tool: Tool) -> Str {
-  :outline => "Draw a new skyline, from one side to the other."
-  :move => "Drag a corner or an opening. Pull an edge to make a corner."
-  :erase => "Rub out an opening or a corner."
+  :outline  => "Draw a new skyline, from one side to the other."
+  :move     => "Drag a corner or an opening. Pull an edge to make a corner."
+  :erase    => "Rub out an opening or a corner."
   :bullseye => "Drag across the wall, or tap it."
-  else => "Drag a box on the wall. Reach the ground for a doorway."
+  else      => "Drag a box on the wall. Reach the ground for a doorway."
 }
 
 // Each picture is an SVG path in a square of 24, drawn like the icons beside it.
 pub table picture(tool: Tool) -> Literal {
-  :round => "M5 21V11a7 7 0 0 1 14 0v10z"
-  :pointed => "M5 21v-8q0-7 7-10q7 3 7 10v8z"
+  :round     => "M5 21V11a7 7 0 0 1 14 0v10z"
+  :pointed   => "M5 21v-8q0-7 7-10q7 3 7 10v8z"
   :segmental => "M4 21V8q8-7 16 0v13z"
-  :window => "M3 4h18M6 4v17h12V4M12 4v17M6 12h12"
-  :bullseye => "M12 3a9 9 0 1 0 .01 0M12 8a4 4 0 1 0 .01 0"
-  :outline => "M3 21V11l6-7l5 6h3V7h4v14"
-  :move => "M12 3v18M3 12h18M9 6l3-3l3 3M9 18l3 3l3-3M6 9l-3 3l3 3M18 9l3 3l-3 3"
-  :erase => "M3 15L14 4l7 7l-9 9H8zM8 10l7 7M12 20h9"
+  :window    => "M3 4h18M6 4v17h12V4M12 4v17M6 12h12"
+  :bullseye  => "M12 3a9 9 0 1 0 .01 0M12 8a4 4 0 1 0 .01 0"
+  :outline   => "M3 21V11l6-7l5 6h3V7h4v14"
+  :move      => "M12 3v18M3 12h18M9 6l3-3l3 3M9 18l3 3l3-3M6 9l-3 3l3 3M18 9l3 3l-3 3"
+  :erase     => "M3 15L14 4l7 7l-9 9H8zM8 10l7 7M12 20h9"
 }
