@@ -12,12 +12,12 @@ test "courses rise from the ground, and leave the doorway clear" {
   draw_frame(tab)
   expect is_sky(color(tab, (0, 4300))) and is_grass(color(tab, (-100, 450)))
   expect is_blueprint(color(tab, (2400, 2920))) and not is_blueprint(color(tab, (1000, 3600)))
-  expect not is_brick(color(tab, (420, 440)))
+  expect not is_brick(color(tab, (420, 920)))
 
   tab.click("Brisk")
-  wait(4s)
+  wait(8s)
   draw_frame(tab)
-  expect is_brick(color(tab, (420, 440))) and is_brick(color(tab, (6300, 440)))
+  expect is_brick(color(tab, (420, 920))) and is_brick(color(tab, (6300, 920)))
   expect is_grass(color(tab, (3360, 440))) and is_grass(color(tab, (330, 440)))
   expect is_blueprint(color(tab, (420, 2440)))
 }

@@ -1,5 +1,7 @@
 // Sketches to start from.
+import ./bond
 import ./opening { Kind, Opening }
+import ./pattern { Pattern }
 import ./sketch { Corner, Sketch }
 import ./span { Span }
 
@@ -42,6 +44,12 @@ fn chapel() -> Sketch {
       opening(:bullseye, middle, 560, 34, 42),
     ],
     bond: :cross,
+    pattern: Pattern.of((column, level) => match level {
+      0..=8 => is_on_lattice(column, level, 16)
+      30 => true
+      32..=48 => is_on_lattice(column, level, 24)
+      else => false
+    }),
   }
 }
 
@@ -61,6 +69,11 @@ fn arcade() -> Sketch {
       opening(:round, 5200, 1120, 0, 25),
     ],
     bond: :english,
+    pattern: Pattern.of((column, level) => match level {
+      0 | 1 | 6 | 11 | 16 | 35 | 41 => true
+      37..=39 => column % 8 == 0
+      else => false
+    }),
   }
 }
 
@@ -77,6 +90,10 @@ fn merchant() -> Sketch {
       opening(:bullseye, middle, 360, 42, 48),
     ],
     bond: :flemish,
+    // These are the places of the headers, which make a checkerboard.
+    pattern: Pattern.of(
+      (column, level) => level < 3 or level == 28 or (level > 28 and (column + level * 3) % 6 == 5)
+    ),
   }
 }
 
@@ -95,7 +112,17 @@ fn folly() -> Sketch {
       opening(:segmental, 5220, 900, 7, 19),
     ],
     bond: :monk,
+    pattern: Pattern.of(
+      (column, level) => (F64(level) - (F64(column) / 7.0).sin() * 2.0 - 3.0).abs() < 1.2
+    ),
   }
+}
+
+// Diagonals that cross every `period` columns. Bricklayers call it diaper work.
+fn is_on_lattice(column: Int, level: Int, period: Int) -> Bool {
+  from_middle = column - middle / bond.quarter
+  (from_middle + level + 1).floor_mod(period) <= 2
+    or (from_middle - level + 1).floor_mod(period) <= 2
 }
 
 fn opening(kind: Kind, center: Int, width: Int, bottom: Int, top: Int) -> Opening {

@@ -2,6 +2,7 @@
 import ./brick { Brick }
 import ./head { Head }
 import ./opening { Opening }
+import ./pattern { Clay }
 import ./planner
 import ./prices { Brief }
 import ./sketch { Sketch }
@@ -12,7 +13,7 @@ import ./wall { Wall }
 // How far a course may stand out beyond what's under it.
 pub const corbel = 45
 
-pub data Laid { level: Int, brick: Brick, source: Source }
+pub data Laid { level: Int, brick: Brick, clay: Clay, source: Source }
 
 pub type Deed =
   | planned_course
@@ -27,7 +28,8 @@ pub data Omission { level: Int, span: Span }
 // `due` are the heads to begin before the next course.
 pub data Progress {
   wall: Wall,
-  stock: Stock = Stock(),
+  red: Stock = Stock(),
+  dark: Stock = Stock(),
   omissions: List<Omission> = [],
   due: List<Opening> = [],
 }
@@ -66,9 +68,12 @@ pub fn Job.step(edit self) -> Deed? {
 }
 
 fn Job.supply(edit self, brick: Brick) -> Laid {
+  level = @now.wall.height() - 1
+  clay = @sketch.pattern.clay_for(brick, level)
+  edit stock = if clay == :dark { @now.dark } else { @now.red }
   var source = Source.whole
-  if brick.is_cut() { source = @now.stock.cut(brick.length) } else { @now.stock.take_whole() }
-  Laid { level: @now.wall.height() - 1, brick, source }
+  if brick.is_cut() { source = stock.cut(brick.length) } else { stock.take_whole() }
+  Laid { level, brick, clay, source }
 }
 
 // A form stays until the wall has risen over its arch, and holds the ring's sides in.

@@ -2,6 +2,7 @@ import ./bond { Bond }
 import ./brick { gauge, stretcher }
 import ./facades { Facade }
 import ./opening { Kind }
+import ./outline { Point }
 import ./sketch { Corner }
 
 fn Job.finish(edit self) -> List<Deed> {
@@ -78,6 +79,23 @@ test "a change to what's built takes the wall down to it, and ends as a fresh st
   expect job.revise(Sketch { ..sketch, offset: 45 }) == 0 and job.now.wall.offset == 45
 }
 
+test "dark bricks go where the brush went, and come from their own stock" {
+  var sketch = Facade.blank.sketch()
+  sketch.pattern.sweep(Point { x: 900, y: 200 }, Point { x: 1300, y: 200 }, 30.0, true)
+  var job = Job(sketch), dark = List<(Int, Int)>()
+  for deed in job.finish() {
+    if deed is :laid_brick(laid) and laid.clay == :dark { dark.push((laid.level, laid.brick.from)) }
+  }
+
+  expect dark == [(2, 845), (2, 1085)] and job.now.dark.drawn == 2
+
+  // Brushing the sky changes nothing, and brushing the wall takes it down to the brush.
+  sketch.pattern.sweep(Point { x: 100, y: 0 }, Point { x: 100, y: 4000 }, 95.0, true)
+  expect job.revise(sketch) is none
+  sketch.pattern.sweep(Point { x: 900, y: 1000 }, Point { x: 900, y: 2000 }, 30.0, true)
+  expect job.revise(sketch) == 12
+}
+
 // A small wall with any corners, even ones that cross, and openings that needn't be inside it.
 fn odd_sketch(bond: Bond, points: [(u8, u8)], holes: [(Kind, u8, u8, u8)]) -> Sketch {
   between = points[..min(points.size, 5)].map(((x, y)) => (Int(x) * 9, Int(y) % 24))
@@ -128,6 +146,6 @@ test "whatever is drawn, each brick goes on something that's already there" (
     expect span.without(wanted, built + omitted) == [] and span.without(built, wanted) == []
   }
 
-  expect job.now.stock.in_wall
+  expect job.now.red.in_wall
     == laid.sum(it => if it.brick.is_cut() { Int(it.brick.length) } else { stretcher })
 }

@@ -108,11 +108,13 @@ fn Setting.draw_marks(self, edit pass: g.RenderPass, shown: [Mark]) {
   )
 }
 
-// While a stroke is being made, its lines show over the wall too.
+// While a stroke is being made, its lines and its fresh ink show over the wall too.
 fn Setting.draw_draft(self, edit pass: g.RenderPass, drafted: Stencil, is_refused: Bool) {
   color = if is_refused { marks.alarm } else { chalk.chalk_white }
   pass.fill_with_alpha(:alpha, pixel => {
     at = pixel.position_2d()
-    color.with_alpha(chalk.lines(at, drafted.at(at), @lens))
+    line = chalk.lines(at, drafted.at(at), @lens)
+    fresh = max(chalk.wash(at, drafted.at(at)) - chalk.wash(at, @stencil.at(at)), 0)
+    if line > 0 { color.with_alpha(line) } else { chalk.ink.with_alpha(fresh * 0.85) }
   })
 }

@@ -3,6 +3,7 @@ import shading { Quad, Rgb, Vec2, direction, mix, noise, random, rgb, smoothstep
 import ./brick { gauge, header, usual_joint }
 import ./job { Laid }
 import ./lens { Lens }
+import ./pattern { Clay }
 import ./relief { Surface }
 import ./shapes
 import ./stencil { Stencil }
@@ -29,13 +30,18 @@ pub fn Piece.of(laid: Laid) -> Piece {
   at = vec2(F32(brick.from) + half.x, (F32(laid.level) + 0.5) * F32(gauge))
 
   // The ends of a brick burn darker in the kiln than its sides, which brings out the bond.
-  color =
-    fired_red(number) * (if brick.length == header { rgb(0.8, 0.8, 0.95) } else { rgb(1, 1, 1) })
+  color = fired(laid.clay, number)
+    * (if brick.length == header { rgb(0.8, 0.8, 0.95) } else { rgb(1, 1, 1) })
   proud = random(number + 3) * 2.4 - 1.2
   Piece { at, half, color, seed: random(number), proud, home: at, is_shaped: brick.is_shaped }
 }
 
-pub fn fired_red(number: Int) -> Rgb {
+// No two bricks come out of the kiln quite the same color.
+pub fn fired(clay: Clay, number: Int) -> Rgb {
+  if clay == :dark {
+    return rgb(0.028, 0.03, 0.042).mix(rgb(0.06, 0.058, 0.075), random(number + 1))
+  }
+
   red = rgb(0.34, 0.082, 0.042).mix(rgb(0.47, 0.165, 0.07), random(number + 1))
   red.mix(rgb(0.23, 0.075, 0.06), random(number + 2).powi(5))
 }

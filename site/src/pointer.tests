@@ -1,6 +1,6 @@
 import test_tabs { wait }
 import ./tabs {
-  color, drag, draw_frame, finish_wall, headline, is_along, is_brick, is_grass, open_panels,
+  color, drag, draw_frame, finish_wall, headline, is_along, is_brick, is_dark, open_panels,
   open_site, point,
 }
 
@@ -24,6 +24,23 @@ test "a doorway that's drawn on a finished wall shows in chalk, and is then buil
   draw_frame(tab)
   expect is_brick(color(tab, (1470, 440))) and is_brick(color(tab, (2930, 440)))
   expect not is_brick(color(tab, (1530, 440))) and not is_brick(color(tab, (2870, 440)))
+}
+
+test "a brushed line shows as ink ahead of the work, and then as dark bricks" {
+  set_time_limit(8m)
+  tab = open_site()
+  tab.type("Facade", "blank")
+  tab.click("Brush")
+  drag(tab, [(1000, 2440), (2000, 2440)])
+  wait(2s)
+  draw_frame(tab)
+  expect is_dark(color(tab, (1440, 2440))) and not is_dark(color(tab, (2640, 2440)))
+
+  finish_wall(tab)
+  wait(1s)
+  draw_frame(tab)
+  expect is_dark(color(tab, (1440, 2440))) and is_brick(color(tab, (2640, 2440)))
+  expect is_brick(color(tab, (1440, 2760)))
 }
 
 test "moving a corner takes the wall down only as far as it has to" {

@@ -2,6 +2,7 @@
 import ./bond { Bond, SettingOut }
 import ./brick { gauge }
 import ./opening { Opening, sample_inset }
+import ./pattern { Pattern }
 import ./span { Span }
 
 pub const plot_width = 6720
@@ -24,11 +25,12 @@ pub data Sketch {
   openings: List<Opening> = [],
   bond: Bond = :flemish,
   offset: Int = 30,
+  pattern: Pattern = Pattern.blank(),
 }
 
 // One course of a sketch. Bricks go in `spans`, and need no trimming in the parts that are
 // `square`. `heads` are the openings whose arch or lintel has to be built first.
-pub data Slice { spans: List<Span>, square: List<Span>, heads: List<Opening> }
+pub data Slice { spans: List<Span>, square: List<Span>, heads: List<Opening>, brushed: List<Int> }
 
 pub fn Sketch.footing(self) -> Span {
   (first, last) = (@corners[0].x, @corners[@corners.size - 1].x)
@@ -51,6 +53,7 @@ pub fn Sketch.slice(self, level: Int) -> Slice {
     spans: spans.filter(it => it.length() >= shortest_span),
     square: span.without(span.shared(low, high), @openings.map(it => it.trim(level))),
     heads: @openings.filter(it => it.head_level() == level),
+    brushed: @pattern.columns_in(spans, level),
   }
 }
 

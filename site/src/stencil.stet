@@ -1,11 +1,13 @@
 // The sketch as shaders see it: how far each place is from the outline, the holes and their heads.
 import gpu
 import graphics as g
-import shading { Camera2d, Vec2, abs, rgba, transparent, vec2 }
+import shading { Camera2d, Vec2, abs, mix, rgba, transparent, vec2 }
+import ./bond { quarter }
 import ./brick { gauge }
 import ./opening { Kind, Opening, lintel_courses }
+import ./pattern
 import ./shapes
-import ./sketch { Corner, Sketch }
+import ./sketch { Corner, Sketch, levels }
 
 pub data Edge { from: Vec2, to: Vec2 }
 
@@ -73,11 +75,15 @@ const area = Camera2d { top_left: vec2(-200, -100), size: vec2(7120, 4400) }
 
 pub type Stencil { distances: g.Texture }
 
-pub data Distances { outline: F32, void: F32, head: F32 }
+// `brushed` isn't a distance. It runs from 0 to 1, and is a half at the edge of the pattern.
+pub data Distances { outline: F32, void: F32, head: F32, brushed: F32 }
 
 pub fn Stencil.of(sketch: Sketch, edit frame: g.Frame) -> Stencil {
   sides = gpu.Buffer.of(edges(sketch))
   holes = gpu.Buffer.of(sketch.openings.map(Hole.of))
+  var brushed = g.Grid.filled(pattern.columns, levels, F32(0))
+  brushed.cells =
+    gpu.Buffer.of(sketch.pattern.cells.map(is_dark => F32(if is_dark { 1 } else { 0 })))
   distances = frame.render_to_texture(712, 440, transparent, (edit pass) => {
     pass.camera = area
     pass.fill_with_alpha(:replace, pixel => {
@@ -88,7 +94,9 @@ pub fn Stencil.of(sketch: Sketch, edit frame: g.Frame) -> Stencil {
         head = min(head, hole.to_head(at))
       }
 
-      rgba(to_outline(at, sides.items()), void, head, 1)
+      cell =
+        (at + vec2(F32(quarter) / 2, 0)) / vec2(F32(pattern.columns * quarter), F32(levels * gauge))
+      rgba(to_outline(at, sides.items()), void, head, brushed.sample(cell, mix))
     })
   })
 
@@ -109,7 +117,7 @@ fn to_outline(at: Vec2, sides: [Edge]) -> F32 {
 
 pub fn Stencil.at(self, place: Vec2) -> Distances {
   texel = @distances.sample((place - area.top_left) / area.size)
-  Distances { outline: texel.r, void: texel.g, head: texel.b }
+  Distances { outline: texel.r, void: texel.g, head: texel.b, brushed: texel.a }
 }
 
 // The distance to the wall's face, with the holes cut out of it.

@@ -6,32 +6,36 @@ import ./sketch { Refusal, Sketch, most_corners }
 import ./span { Span }
 import ./tools { Tool }
 
+const brush_radius = 90.0
+const eraser_radius = 170.0
+
 type Grip =
   | line(List<Point>)
   | box(kind: Kind, from: Point)
   | corner(Int)
   | opening(index: Int, from: Point)
-  | eraser
+  | brush(last: Point, is_dark: Bool)
+  | spent
 
-// `reach` is how near the pointer has to be to a corner or an edge to touch it.
 pub type Stroke {
   pub readonly draft: Sketch,
   pub readonly refusal: Refusal? = none,
   before: Sketch,
   grip: Grip,
-  reach: F64,
 }
 
-// Returns none if there's nothing here for this tool to take hold of.
+// Returns none if there's nothing here for this tool to take hold of. `reach` is how near the
+// pointer has to be to a corner or an edge to touch it.
 pub fn Stroke.begin(tool: Tool, take sketch: Sketch, at: Point, reach: F64) -> Stroke? {
   grip: Grip = match tool {
     :outline => :line([])
     :move => try grab(edit sketch, at, reach)
-    :erase => :eraser
+    :brush => :brush(at, true)
+    :erase => if erase(edit sketch, at, reach) { :spent } else { :brush(at, false) }
     else => :box(try tool.kind, at)
   }
 
-  var stroke = Stroke { draft: sketch, before: sketch, grip, reach }
+  var stroke = Stroke { draft: sketch, before: sketch, grip }
   stroke.move_to(at)
   stroke
 }
@@ -67,7 +71,11 @@ pub fn Stroke.move_to(edit self, at: Point) {
     :box(kind, from) => @draw_opening(boxed(kind, from, at))
     :corner(index) => @move_corner(index, at)
     :opening(index, from) => @move_opening(index, at.x - from.x, at.y - from.y)
-    :eraser => @erase(at)
+    :brush(last, is_dark) => {
+      @draft.pattern.sweep(last, at, if is_dark { brush_radius } else { eraser_radius }, is_dark)
+      @grip = :brush(at, is_dark)
+    }
+    :spent => {}
   }
 }
 
@@ -138,10 +146,15 @@ fn Stroke.move_corner(edit self, index: Int, at: Point) {
   @draft.corners[index] = corner
 }
 
-fn Stroke.erase(edit self, at: Point) {
-  @draft.openings.retain(opening => not is_on(opening, at))
-  index = corner_near(@draft, at, @reach) else return
-  if 0 < index < @draft.corners.size - 1 and @draft.corners.size > 3 {
-    _ = @draft.corners.remove(index)
+// Returns false if there's no opening here, and no corner that the outline can do without.
+fn erase(edit sketch: Sketch, at: Point, reach: F64) -> Bool {
+  if sketch.openings.find_where(it => is_on(it, at)) is some(index) {
+    _ = sketch.openings.remove(index)
+    return true
   }
+
+  index = corner_near(sketch, at, reach) else return false
+  is_spare = 0 < index < sketch.corners.size - 1 and sketch.corners.size > 3
+  if is_spare { _ = sketch.corners.remove(index) }
+  is_spare
 }

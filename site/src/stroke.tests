@@ -40,6 +40,13 @@ test "pulling an edge makes a corner, which can be erased" {
   expect Stroke.begin(:move, blank, Point { x: 3000, y: 1000 }, 120.0) is none
 }
 
+test "the eraser rubs out a pattern, and spares an opening that it only passes over" {
+  brushed = dragged(:brush, with_door(), (1000, 1000), (4000, 1000)).draft
+  expect brushed != with_door()
+  expect dragged(:erase, brushed, (1000, 1000), (4000, 1000)).draft == with_door()
+  expect dragged(:erase, with_door(), (2500, 1000), (2500, 1000)).draft == blank
+}
+
 test "no strokes take the outline off the plot or its ends off the ground" (
   strokes: List<(Tool, List<(u8, u8)>)>,
 ) {

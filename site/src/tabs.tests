@@ -86,3 +86,5 @@ pub fn is_along(
 
   false
 }
+
+pub fn is_dark(color: TestColor) -> Bool { color.r < 95 and color.g < 95 and color.b < 115 }

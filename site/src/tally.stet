@@ -17,13 +17,14 @@ pub data Tally {
 }
 
 pub fn Tally.of(job: Job, is_finished: Bool) -> Tally {
-  (wall, stock) = (job.now.wall, job.now.stock)
+  (wall, red, dark) = (job.now.wall, job.now.red, job.now.dark)
+  bricks = red.drawn + dark.drawn
   Tally {
     stage: if is_finished { :finished } else { stage_of(job) },
-    bricks: stock.drawn,
-    cuts: stock.cuts,
-    reuses: stock.reuses,
-    waste: stock.waste() * 1000 / max(stock.drawn * stretcher, 1),
+    bricks,
+    cuts: red.cuts + dark.cuts,
+    reuses: red.reuses + dark.reuses,
+    waste: (red.waste() + dark.waste()) * 1000 / max(bricks * stretcher, 1),
     stacked: wall.courses.sum(course => course.stacked.size),
     unsupported: job.now.omissions.size,
   }

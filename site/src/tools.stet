@@ -7,15 +7,17 @@ pub table Tool | title: Str       | key: Literal | kind: Kind? {
   segmental    | "Segmental arch" | "3"          | :segmental
   window       | "Window"         | "4"          | :window
   bullseye     | "Bullseye"       | "5"          | :bullseye
+  brush        | "Brush"          | "b"          | none
   outline      | "Outline"        | "o"          | none
   move         | "Move"           | "m"          | none
   erase        | "Erase"          | "e"          | none
 }
 
 pub table hint(tool: Tool) -> Str {
+  :brush    => "Brush a pattern ahead of the work, for dark bricks to pick out."
   :outline  => "Draw a new skyline, from one side to the other."
   :move     => "Drag a corner or an opening. Pull an edge to make a corner."
-  :erase    => "Rub out an opening or a corner."
+  :erase    => "Tap an opening or a corner, or rub out a pattern."
   :bullseye => "Drag across the wall, or tap it."
   else      => "Drag a box on the wall. Reach the ground for a doorway."
 }
@@ -27,6 +29,7 @@ pub table picture(tool: Tool) -> Literal {
   :segmental => "M4 21V8q8-7 16 0v13z"
   :window    => "M3 4h18M6 4v17h12V4M12 4v17M6 12h12"
   :bullseye  => "M12 3a9 9 0 1 0 .01 0M12 8a4 4 0 1 0 .01 0"
+  :brush     => "M21 3L10 12l3 3zM10 12c-4 0-3 6-7 8c5 2 10 0 10-5"
   :outline   => "M3 21V11l6-7l5 6h3V7h4v14"
   :move      => "M12 3v18M3 12h18M9 6l3-3l3 3M9 18l3 3l3-3M6 9l-3 3l3 3M18 9l3 3l-3 3"
   :erase     => "M3 15L14 4l7 7l-9 9H8zM8 10l7 7M12 20h9"
