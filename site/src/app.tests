@@ -1,6 +1,6 @@
 import test_tabs { open_tab, wait }
 import ./tabs {
-  color, draw_frame, finish_wall, is_alarm, is_along, is_blueprint, is_brick, is_buff, is_grass,
+  color, draw_frame, finish_wall, is_alarm, is_along, is_blueprint, is_brick, is_buff, is_dark, is_grass, is_red,
   is_sky, open_site,
 }
 
@@ -13,6 +13,8 @@ test "courses rise from the ground, and leave the doorway clear" {
   expect is_sky(color(tab, (0, 4300))) and is_grass(color(tab, (-100, 450)))
   expect is_blueprint(color(tab, (2400, 2920))) and not is_blueprint(color(tab, (1000, 3600)))
   expect not is_brick(color(tab, (420, 920)))
+  expect is_brick(color(tab, (740, -570))) and is_dark(color(tab, (1690, -570)))
+  expect not is_along(tab, (5850, -690), 200, is_red)
 
   tab.click("Brisk")
   wait(8s)
@@ -50,6 +52,9 @@ test "the finished wall is lit from low on the right, so a keystone's shadow fal
   draw_frame(tab)
   expect not is_sky(color(tab, (6800, 1700)))
   expect color(tab, (3290, 2180)).r + 40 < color(tab, (3440, 2180)).r
+
+  // The yard shows the offcuts that weren't needed, and the heap of waste.
+  expect is_along(tab, (3700, -650), 200, is_red) and is_along(tab, (5850, -690), 200, is_red)
 
   // By now the door is hung, and there's a lamp behind its fanlight.
   (door, fanlight) = (color(tab, (3530, 760)), color(tab, (3440, 1800)))

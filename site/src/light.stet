@@ -30,3 +30,6 @@ pub fn Light.reaching(self, at: Vec2) -> F32 {
   sunward = (at.x - 3360) * @toward.x / 7000 + at.y / 7500
   mix(clouds, 0.3 + smoothstep(-0.55, 0.75, sunward + (branches - 0.5) * 0.45) * 0.85, @dusk)
 }
+
+// How far to the right of a low thing its shadow lies on the ground.
+pub fn Light.shadow_reach(self) -> F32 { -@toward.x * 70 / max(@toward.y, 0.2) }

@@ -8,10 +8,12 @@ import ./landscape
 import ./lens { Lens }
 import ./light { Light }
 import ./marks { Mark }
+import ./puffs { Puff }
 import ./relief { Layer, Relief }
 import ./sketch { Sketch }
 import ./stencil { Stencil }
 import ./world { World }
+import ./yard
 
 // What the apprentice is doing. `draft` is the sketch that the stroke in his hand would leave.
 pub data Overlay { draft: Sketch?, is_refused: Bool, shows_corners: Bool }
@@ -39,11 +41,16 @@ pub fn draw(world: World, overlay: Overlay, canvas: HTMLCanvasElement) {
   frame.render_to_screen(black, (edit pass) => {
     pass.camera = lens.camera
     pass.fill(pixel => landscape.color_at(pixel.position_2d(), light, lens))
+    setting.draw_puffs(
+      edit pass,
+      yard.stains(world.job.now, world.job.sketch.footing(), light.shadow_reach()),
+    )
     setting.draw_sheet(edit pass, drafted)
     if not world.is_finished { setting.draw_marks(edit pass, marks.plan(world.job)) }
     pass.fill_with_alpha(:alpha, pixel => relief.lit(pixel.uv, light))
     setting.draw_marks(edit pass, marks.flags(world.job))
     setting.draw_flying(edit pass, world)
+    setting.draw_puffs(edit pass, world.dust)
     if overlay.draft is not none { setting.draw_draft(edit pass, drafted, overlay.is_refused) }
     if overlay.shows_corners {
       setting.draw_marks(edit pass, marks.handles(overlay.draft else world.job.sketch))
@@ -62,18 +69,28 @@ fn Setting.draw_fittings(self, edit pass: g.RenderPass, layer: Layer, world: Wor
 }
 
 fn Setting.draw_wall(self, edit pass: g.RenderPass, layer: Layer, world: World) {
-  pieces = gpu.Buffer.of(world.masonry.in_wall())
+  in_wall = world.masonry.in_wall()
   pass.draw_quads(
-    pieces,
+    gpu.Buffer.of(in_wall),
     :alpha,
     it => it.quad(),
     (pixel, it) => it.mortar(pixel.position_2d(), @stencil, @lens).for_layer(layer),
   )
+  pieces = yard.pieces(world.job.now, world.job.sketch.footing(), world.blade_angle) + in_wall
   pass.draw_quads(
-    pieces,
+    gpu.Buffer.of(pieces),
     :alpha,
     it => it.quad(),
     (pixel, it) => it.face(pixel.position_2d(), @stencil, @lens).for_layer(layer),
+  )
+}
+
+fn Setting.draw_puffs(self, edit pass: g.RenderPass, shown: [Puff]) {
+  pass.draw_quads(
+    gpu.Buffer.of(shown),
+    :alpha,
+    it => it.quad(),
+    (pixel, it) => it.color_at(pixel.position_2d(), @light),
   )
 }
 

@@ -88,3 +88,6 @@ pub fn is_along(
 }
 
 pub fn is_dark(color: TestColor) -> Bool { color.r < 95 and color.g < 95 and color.b < 115 }
+
+// This tells brick from the sand of the yard, even at dusk.
+pub fn is_red(color: TestColor) -> Bool { color.r > 110 and color.r * 10 > color.g * 17 }

@@ -1,13 +1,16 @@
 // The building site, as time passes.
-import shading { mix, vec2 }
+import math { tau }
+import shading { mix, modulo }
 import ./fittings { Fitting }
 import ./job { Deed, Job }
 import ./light { Light }
 import ./masonry { Masonry }
 import ./piece { Piece }
+import ./puffs { Puff }
 import ./sketch { Sketch }
 import ./stones
 import ./tally { Tally }
+import ./yard
 
 // The sun crosses the sky as the wall goes up, and sinks to rake across it when it's finished.
 const morning: F32 = 2.35
@@ -20,6 +23,8 @@ pub type World {
   pub readonly masonry: Masonry = Masonry(),
   pub readonly fittings: List<Fitting> = [],
   pub readonly is_finished: Bool = false,
+  pub readonly dust: List<Puff> = [],
+  pub readonly blade_angle: F32 = 0,
   sun_angle: F32 = morning,
   time: F32 = 0,
   owed: F32 = 0,
@@ -42,6 +47,8 @@ pub fn World.follow(edit self, sketch: Sketch) {
 pub fn World.step(edit self, seconds: F32, pace: F32) {
   @time += seconds
   @masonry.step(seconds)
+  puffs.drift(edit @dust, seconds)
+  if pace > 0 and not @is_finished { @blade_angle = modulo(@blade_angle + seconds * 5, tau) }
   @work(seconds * pace)
   fittings.follow(edit @fittings, @job.now.wall.heads, seconds)
   @sun_angle = mix(@sun_angle, @wanted_sun_angle(), min(seconds * 0.7, 1))
@@ -75,9 +82,14 @@ table seconds_for(deed: Deed) -> F32 {
 
 fn World.show(edit self, deed: Deed) {
   match deed {
-    :laid_brick(laid) => @masonry.throw(Piece.of(laid), laid.level, vec2(900, -400))
+    :laid_brick(laid) => {
+      @masonry.throw(Piece.of(laid), laid.level, yard.source_of(laid))
+      if laid.source != :whole {
+        puffs.raise(edit @dust, yard.blade, puffs.dust, laid.brick.from)
+      }
+    }
     :laid_stone(opening, number, count) => {
-      @masonry.throw(stones.piece(opening, number, count), opening.head_level(), vec2(900, -400))
+      @masonry.throw(stones.piece(opening, number, count), opening.head_level(), yard.stone_source)
     }
     else => {}
   }
