@@ -1,7 +1,7 @@
 import test_tabs { open_tab, wait }
 import ./tabs {
-  color, draw_frame, finish_wall, is_alarm, is_along, is_blueprint, is_brick, is_buff, is_dark, is_grass, is_red,
-  is_sky, open_site,
+  color, draw_frame, finish_wall, is_alarm, is_along, is_blueprint, is_brick, is_buff, is_dark,
+  is_grass, is_red, is_sky, open_site,
 }
 
 with test_tabs
@@ -19,8 +19,9 @@ test "courses rise from the ground, and leave the doorway clear" {
   tab.click("Brisk")
   wait(8s)
   draw_frame(tab)
+  expect is_buff(color(tab, (235, 300)))  // This is a scaffold pole.
   expect is_brick(color(tab, (420, 920))) and is_brick(color(tab, (6300, 920)))
-  expect is_grass(color(tab, (3360, 440))) and is_grass(color(tab, (330, 440)))
+  expect is_grass(color(tab, (3200, 440))) and is_grass(color(tab, (330, 440)))
   expect is_blueprint(color(tab, (420, 2440)))
 }
 
@@ -55,6 +56,10 @@ test "the finished wall is lit from low on the right, so a keystone's shadow fal
 
   // The yard shows the offcuts that weren't needed, and the heap of waste.
   expect is_along(tab, (3700, -650), 200, is_red) and is_along(tab, (5850, -690), 200, is_red)
+
+  // The apprentice has come down to look, in his yellow dungarees.
+  dungarees = color(tab, (6775, 700))
+  expect dungarees.r > dungarees.g + 25 and dungarees.g > dungarees.b + 40
 
   // By now the door is hung, and there's a lamp behind its fanlight.
   (door, fanlight) = (color(tab, (3530, 760)), color(tab, (3440, 1800)))

@@ -73,6 +73,9 @@ pub fn Masonry.in_wall(self) -> List<Piece> {
   pieces.filter(it => it.proud < 10) + pieces.filter(it => it.proud >= 10)
 }
 
+// Where the next piece will land.
+pub fn Masonry.landing(self) -> Vec2? { @flights.first()?.piece.at }
+
 pub fn Masonry.in_air(self) -> List<Piece> {
   @rubble.map(bit => bit.piece) + @flights.map(flight => flight.pose())
 }

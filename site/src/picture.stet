@@ -8,8 +8,10 @@ import ./landscape
 import ./lens { Lens }
 import ./light { Light }
 import ./marks { Mark }
+import ./piece { Piece }
 import ./puffs { Puff }
 import ./relief { Layer, Relief }
+import ./scaffold
 import ./sketch { Sketch }
 import ./stencil { Stencil }
 import ./world { World }
@@ -45,11 +47,16 @@ pub fn draw(world: World, overlay: Overlay, canvas: HTMLCanvasElement) {
       edit pass,
       yard.stains(world.job.now, world.job.sketch.footing(), light.shadow_reach()),
     )
+    setting.draw_loose(
+      edit pass,
+      scaffold.pieces(world.job.sketch.footing(), world.apprentice.at.y),
+    )
     setting.draw_sheet(edit pass, drafted)
+    setting.draw_apprentice(edit pass, world)
     if not world.is_finished { setting.draw_marks(edit pass, marks.plan(world.job)) }
     pass.fill_with_alpha(:alpha, pixel => relief.lit(pixel.uv, light))
     setting.draw_marks(edit pass, marks.flags(world.job))
-    setting.draw_flying(edit pass, world)
+    setting.draw_flying(edit pass, world.masonry.in_air(), relief)
     setting.draw_puffs(edit pass, world.dust)
     if overlay.draft is not none { setting.draw_draft(edit pass, drafted, overlay.is_refused) }
     if overlay.shows_corners {
@@ -94,15 +101,41 @@ fn Setting.draw_puffs(self, edit pass: g.RenderPass, shown: [Puff]) {
   )
 }
 
-fn Setting.draw_flying(self, edit pass: g.RenderPass, world: World) {
+// What flies in front of the wall throws a shadow on it.
+fn Setting.draw_flying(self, edit pass: g.RenderPass, pieces: [Piece], relief: Relief) {
+  shadows = pieces.map(it => Piece { ..it, at: it.at - @light.toward * 45 })
   pass.draw_quads(
-    gpu.Buffer.of(world.masonry.in_air()),
+    gpu.Buffer.of(shadows),
+    :alpha,
+    it => it.quad(),
+    (pixel, it) => {
+      at = pixel.position_2d()
+      black.with_alpha(it.blurred_cover(at) * relief.cover_at(at) * 0.55)
+    },
+  )
+
+  @draw_loose(edit pass, pieces)
+}
+
+// These aren't part of the relief, so their edges are simply darkened.
+fn Setting.draw_loose(self, edit pass: g.RenderPass, pieces: [Piece]) {
+  pass.draw_quads(
+    gpu.Buffer.of(pieces),
     :alpha,
     it => it.quad(),
     (pixel, it) => {
       face = it.face(pixel.position_2d(), @stencil, @lens)
-      @light.on(face.color, 0.9 + (face.height - it.proud) * 0.25).with_alpha(face.cover)
+      @light.on(face.color, 0.75 + (face.height - it.proud) * 0.25).with_alpha(face.cover)
     },
+  )
+}
+
+fn Setting.draw_apprentice(self, edit pass: g.RenderPass, world: World) {
+  pass.draw_quads(
+    gpu.Buffer.of([world.apprentice]),
+    :premultiplied,
+    it => it.quad(),
+    (pixel, it) => it.color_at(pixel.position_2d(), @light, @lens),
   )
 }
 

@@ -77,6 +77,8 @@ pub fn Piece.face(self, at: Vec2, stencil: Stencil, lens: Lens) -> Surface {
   Surface { color, height, cover: lens.cover(edge) }
 }
 
+pub fn Piece.blurred_cover(self, at: Vec2) -> F32 { smoothstep(12, -12, @to_edge(@local(at))) }
+
 // The mortar round a piece, which is raked back from the face.
 pub fn Piece.mortar(self, at: Vec2, stencil: Stencil, lens: Lens) -> Surface {
   distances = stencil.at(at)

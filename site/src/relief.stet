@@ -41,6 +41,10 @@ fn Relief.height_at(self, uv: Vec2, away: Vec2) -> F32 {
   texel.r - (1 - texel.a) * 130
 }
 
+pub fn Relief.cover_at(self, place: Vec2) -> F32 {
+  @colors.sample((place - @lens.camera.top_left) / @lens.camera.size).a
+}
+
 pub fn Relief.lit(self, uv: Vec2, light: Light) -> Rgba {
   texel = @colors.sample(uv)
   if texel.a < 0.004 { return rgba(0, 0, 0, 0) }

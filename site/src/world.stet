@@ -1,6 +1,8 @@
 // The building site, as time passes.
 import math { tau }
-import shading { mix, modulo }
+import shading { clamp, mix, modulo, vec2 }
+import ./apprentice { Apprentice }
+import ./brick { gauge }
 import ./fittings { Fitting }
 import ./job { Deed, Job }
 import ./light { Light }
@@ -25,6 +27,7 @@ pub type World {
   pub readonly is_finished: Bool = false,
   pub readonly dust: List<Puff> = [],
   pub readonly blade_angle: F32 = 0,
+  pub readonly apprentice: Apprentice = Apprentice { at: vec2(1500, 0) },
   sun_angle: F32 = morning,
   time: F32 = 0,
   owed: F32 = 0,
@@ -51,6 +54,7 @@ pub fn World.step(edit self, seconds: F32, pace: F32) {
   if pace > 0 and not @is_finished { @blade_angle = modulo(@blade_angle + seconds * 5, tau) }
   @work(seconds * pace)
   fittings.follow(edit @fittings, @job.now.wall.heads, seconds)
+  @move_apprentice(seconds)
   @sun_angle = mix(@sun_angle, @wanted_sun_angle(), min(seconds * 0.7, 1))
 }
 
@@ -65,6 +69,18 @@ fn World.work(edit self, seconds: F32) {
     @show(deed)
     @owed -= seconds_for(deed)
   }
+}
+
+// He keeps to the plank, and stays on the ground until he has walked back to it.
+fn World.move_apprentice(edit self, seconds: F32) {
+  (left, right) = (F32(@job.sketch.footing().from), F32(@job.sketch.footing().to))
+  if @is_finished { return @apprentice.rest(right + 420, seconds) }
+
+  landing = @masonry.landing()
+  x = clamp((landing else @apprentice.at).x, left + 100, right - 100)
+  is_on_plank = left - 200 < @apprentice.at.x < right + 200
+  wall_top = if is_on_plank { F32(@job.now.wall.height() * gauge) } else { 0 }
+  @apprentice.work(x, wall_top, landing is not none, seconds)
 }
 
 fn World.wanted_sun_angle(self) -> F32 {

@@ -1,0 +1,28 @@
+import ./facades { Facade }
+
+fn World.run_for(edit self, seconds: Int, pace: F32) {
+  for _ in 0..seconds * 10 { @step(0.1, pace) }
+}
+
+test "the apprentice climbs with the wall, and comes down beside it at the end" {
+  var world = World(Facade.merchant.sketch())
+  world.run_for(10, 4)
+  expect 500 < world.apprentice.at.y < F32(world.job.now.wall.height() * gauge)
+  expect 725 < world.apprentice.at.x < 5995
+
+  world.run_for(25, 16)
+  expect world.is_finished and world.apprentice.at.y < 1 and world.apprentice.at.x > 6300
+}
+
+test "the pieces on show are those of the wall, even after part of it is taken down" {
+  var world = World(Facade.chapel.sketch()), sketch = Facade.chapel.sketch()
+  world.run_for(4, 16)
+  _ = sketch.openings.remove(1)
+  world.follow(sketch)
+  world.run_for(12, 16)
+
+  wall = world.job.now.wall
+  bricks = wall.courses.sum(course => course.runs.sum(run => run.bricks.size))
+  expect world.masonry.in_wall().size == bricks + wall.heads.sum(head => head.stones)
+  expect world.masonry.in_air().is_empty() and world.fittings.size == 3
+}
