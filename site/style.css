@@ -29,6 +29,9 @@ canvas { width: 100%; height: 100%; touch-action: none; cursor: crosshair; }
 .figures div { display: flex; justify-content: space-between; }
 .figures dt { color: var(--muted-foreground); font-weight: normal; }
 .figures dd { margin: 0; font-weight: 600; font-variant-numeric: tabular-nums; }
+.from-new dt::after, .from-offcut dt::after { content: ""; display: inline-block; width: 1em; height: 0.55em; margin-left: 0.4em; border-radius: 1px; }
+.from-new dt::after { background: #f7c74f; }
+.from-offcut dt::after { background: #59cebb; }
 .figures .flagged > * { color: #ff8f80; }
 
 .choices { display: grid; grid-template-columns: repeat(auto-fit, minmax(8rem, 1fr)); gap: 0.5rem; }

@@ -53,6 +53,7 @@ fn overlay() -> Overlay {
     draft: desk.stroke?.draft,
     is_refused: desk.stroke?.refusal is not none,
     shows_corners: desk.tool is :move | :erase,
+    marks_cuts: desk.marks_cuts,
   }
 }
 

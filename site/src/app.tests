@@ -79,6 +79,23 @@ test "the folly's slim pier is flagged, and the tip of its overhang is hatched a
   expect is_along(tab, (6330, 3520), 100, is_alarm) and is_brick(color(tab, (6100, 3560)))
 }
 
+test "cuts can be marked, in gold if they opened a new brick and in green if they didn't" {
+  set_time_limit(8m)
+  tab = open_site()
+  tab.type("Facade", "blank")
+  tab.type("Bond", "english")
+  wait(9s)
+
+  // The second course's first closer is cut from a new brick, and its last from what was left.
+  draw_frame(tab)
+  expect is_brick(color(tab, (6210, 120))) and is_brick(color(tab, (510, 120)))
+  tab.click("Mark every cut")
+  draw_frame(tab)
+  (first, last) = (color(tab, (6210, 120)), color(tab, (510, 120)))
+  expect first.r > 200 and first.g > 165 and last.g > last.r + 20
+  expect is_brick(color(tab, (3360, 120)))
+}
+
 test "a browser with no GPU is told so" {
   tab = open_tab("/")
   wait(100ms)

@@ -18,11 +18,14 @@ pub table Pace | title: Str | factor: F32 {
 pub var facade = Facade.chapel
 pub var sketch = Facade.chapel.sketch()
 pub var pace = Pace.steady
+pub var marks_cuts = false
 pub var tool = Tool.round
 pub var stroke: Stroke? = none
 pub var history = undo.History<Sketch>.new(100)
 
 pub fn choose_pace(chosen: Pace) { @pace = chosen }
+
+pub fn mark_cuts(is_on: Bool) { @marks_cuts = is_on }
 
 pub fn choose_tool(chosen: Tool) { @tool = chosen }
 

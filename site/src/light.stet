@@ -1,5 +1,5 @@
 // The sun and the sky's light. Everything is colored by these, so that it looks like one place.
-import shading { Rgb, Vec2, direction, mix, noise, rgb, smoothstep, vec2 }
+import shading { Rgb, Vec2, direction, mix, noise, rgb, sign, sin, smoothstep, vec2 }
 
 // `toward` points to the sun in the plane of the wall. For each millimeter that way, a ray gets
 // `slant` further from the wall, so a small slant is a raking light. `dusk` runs from 0 to 1.
@@ -29,6 +29,12 @@ pub fn Light.reaching(self, at: Vec2) -> F32 {
   branches = noise(at.rotate(vec2(@toward.x, -@toward.y)) / vec2(2100, 420) + vec2(0, @time * 0.01))
   sunward = (at.x - 3360) * @toward.x / 7000 + at.y / 7500
   mix(clouds, 0.3 + smoothstep(-0.55, 0.75, sunward + (branches - 0.5) * 0.45) * 0.85, @dusk)
+}
+
+// A gleam that crosses the site again and again from the sun's side, from 0 to 1.
+pub fn Light.gleam(self, at: Vec2) -> F32 {
+  phase = (at.x + at.y * 0.35) * sign(@toward.x) / 1500 + @time * 0.7
+  smoothstep(-0.3, 0.9, sin(phase))
 }
 
 // How far to the right of a low thing its shadow lies on the ground.

@@ -45,6 +45,10 @@ pub view JobPanel(tally: Tally) {
     <h2>{tally.headline()}</h2>
     <Paces/>
     <Figures tally={tally}/>
+    <label class="switch">
+      <input type="checkbox" role="switch" checked={desk.marks_cuts} on.change={desk.mark_cuts(checked)}/>
+      "Mark every cut"
+    </label>
     <Choices/>
   </section>
 }

@@ -2,7 +2,7 @@
 import browser
 import gpu
 import graphics as g
-import shading { black, vec2 }
+import shading { black, smoothstep, vec2 }
 import ./chalk
 import ./landscape
 import ./lens { Lens }
@@ -18,7 +18,7 @@ import ./world { World }
 import ./yard
 
 // What the apprentice is doing. `draft` is the sketch that the stroke in his hand would leave.
-pub data Overlay { draft: Sketch?, is_refused: Bool, shows_corners: Bool }
+pub data Overlay { draft: Sketch?, is_refused: Bool, shows_corners: Bool, marks_cuts: Bool }
 
 // What every part of one frame is drawn with.
 data Setting { lens: Lens, light: Light, stencil: Stencil }
@@ -36,7 +36,7 @@ pub fn draw(world: World, overlay: Overlay, canvas: HTMLCanvasElement) {
 
   relief = Relief(edit frame, lens, (edit pass, layer) => {
     pass.camera = lens.camera
-    setting.draw_wall(edit pass, layer, world)
+    setting.draw_wall(edit pass, layer, world, overlay.marks_cuts)
     setting.draw_fittings(edit pass, layer, world)
   })
 
@@ -75,7 +75,7 @@ fn Setting.draw_fittings(self, edit pass: g.RenderPass, layer: Layer, world: Wor
   )
 }
 
-fn Setting.draw_wall(self, edit pass: g.RenderPass, layer: Layer, world: World) {
+fn Setting.draw_wall(self, edit pass: g.RenderPass, layer: Layer, world: World, marks_cuts: Bool) {
   in_wall = world.masonry.in_wall()
   pass.draw_quads(
     gpu.Buffer.of(in_wall),
@@ -83,12 +83,18 @@ fn Setting.draw_wall(self, edit pass: g.RenderPass, layer: Layer, world: World) 
     it => it.quad(),
     (pixel, it) => it.mortar(pixel.position_2d(), @stencil, @lens).for_layer(layer),
   )
+
+  // Once the sun is low on the finished wall, its gleam finds the cuts.
+  gleaming = smoothstep(3, 6, world.admired)
   pieces = yard.pieces(world.job.now, world.job.sketch.footing(), world.blade_angle) + in_wall
   pass.draw_quads(
     gpu.Buffer.of(pieces),
     :alpha,
     it => it.quad(),
-    (pixel, it) => it.face(pixel.position_2d(), @stencil, @lens).for_layer(layer),
+    (pixel, it) => {
+      marked = if marks_cuts { 1 } else { gleaming * @light.gleam(it.at) }
+      it.face(pixel.position_2d(), @stencil, @lens, marked: marked).for_layer(layer)
+    },
   )
 }
 

@@ -7,6 +7,7 @@ import ./pattern { Clay }
 import ./relief { Surface }
 import ./shapes
 import ./stencil { Stencil }
+import ./stock { Source }
 
 // `home` is its place in the wall, where it's trimmed if it `is_shaped`. A wedge gets wider along
 // its length by `taper`. `seed` runs from 0 to 1, and gives each piece its own grain.
@@ -20,6 +21,7 @@ pub data Piece {
   proud: F32 = 0,
   home: Vec2 = Vec2.zero(),
   is_shaped: Bool = false,
+  source: Source = :whole,
 }
 
 pub const half_height = F32(gauge - usual_joint) / 2
@@ -33,7 +35,7 @@ pub fn Piece.of(laid: Laid) -> Piece {
   color = fired(laid.clay, number)
     * (if brick.length == header { rgb(0.8, 0.8, 0.95) } else { rgb(1, 1, 1) })
   proud = random(number + 3) * 2.4 - 1.2
-  Piece { at, half, color, seed: random(number), proud, home: at, is_shaped: brick.is_shaped }
+  Piece { at, half, color, seed: random(number), proud, home: at, is_shaped: brick.is_shaped, source: laid.source }
 }
 
 // No two bricks come out of the kiln quite the same color.
@@ -57,7 +59,8 @@ fn Piece.to_edge(self, p: Vec2) -> F32 {
   shapes.box(p, vec2(@half.x - 3, @half.y - 3 + @taper * p.x)) - 3
 }
 
-pub fn Piece.face(self, at: Vec2, stencil: Stencil, lens: Lens) -> Surface {
+// `marked` is how strongly a cut brick is picked out, from 0 to 1.
+pub fn Piece.face(self, at: Vec2, stencil: Stencil, lens: Lens, marked: F32 = 0) -> Surface {
   p = @local(at)
   grain = p + vec2(@seed * 900, @seed * 517)
   var edge = @to_edge(p) + (noise(grain / 19) - 0.55) * 2.6
@@ -74,7 +77,18 @@ pub fn Piece.face(self, at: Vec2, stencil: Stencil, lens: Lens) -> Surface {
   tilt = (@seed - 0.5) * p.x * 0.014
   rounding = smoothstep(-6, 1, edge) * 2.5
   height = @proud + tilt + blotch * 1.3 + (sand * 0.3 - pits * 0.8) * detail - rounding
-  Surface { color, height, cover: lens.cover(edge) }
+  plain = Surface { color, height, cover: lens.cover(edge) }
+  if @source == :whole { plain } else { picked_out(plain, @source, edge, marked) }
+}
+
+const new_cut = rgb(0.95, 0.6, 0.08)
+const reused_cut = rgb(0.1, 0.62, 0.5)
+
+// A cut brick eases out of the wall to catch the light, and its edges shine.
+fn picked_out(plain: Surface, source: Source, edge: F32, marked: F32) -> Surface {
+  shine = marked * mix(marked * 0.55, 1, smoothstep(-13, -5, edge))
+  color = plain.color.mix(if source == :offcut { reused_cut } else { new_cut }, shine)
+  Surface { color, height: plain.height + marked * 7, cover: plain.cover, glow: shine * 0.35 }
 }
 
 pub fn Piece.blurred_cover(self, at: Vec2) -> F32 { smoothstep(12, -12, @to_edge(@local(at))) }

@@ -19,6 +19,7 @@ const morning: F32 = 2.35
 const afternoon: F32 = 0.72
 const evening: F32 = 0.2
 
+// `admired` is the seconds since the wall was finished.
 // `owed` is the working time that has passed, and that no deed has been done for yet.
 pub type World {
   pub readonly job: Job,
@@ -28,6 +29,7 @@ pub type World {
   pub readonly dust: List<Puff> = [],
   pub readonly blade_angle: F32 = 0,
   pub readonly apprentice: Apprentice = Apprentice { at: vec2(1500, 0) },
+  pub readonly admired: F32 = 0,
   sun_angle: F32 = morning,
   time: F32 = 0,
   owed: F32 = 0,
@@ -55,6 +57,7 @@ pub fn World.step(edit self, seconds: F32, pace: F32) {
   @work(seconds * pace)
   fittings.follow(edit @fittings, @job.now.wall.heads, seconds)
   @move_apprentice(seconds)
+  @admired = if @is_finished { @admired + seconds } else { 0 }
   @sun_angle = mix(@sun_angle, @wanted_sun_angle(), min(seconds * 0.7, 1))
 }
 
