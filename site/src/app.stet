@@ -36,6 +36,7 @@ task play {
   loop {
     now = await Window.next_frame()
     world.follow(desk.sketch)
+    world.held_sun = desk.held_sun
 
     // A hidden tab gets no frames, so the gap is limited.
     world.step(F32(min(now - last_frame, 250.0) / 1000.0), desk.pace.factor)
@@ -43,7 +44,7 @@ task play {
     @tally = world.tally()
     if @has_gpu == true and @screen is some(canvas) {
       graphics.resize_to_display(canvas)
-      picture.draw(world, overlay(), canvas)
+      picture.draw(world, overlay(), pointer.lens_of(F64(canvas.width), F64(canvas.height)), canvas)
     }
   }
 }
@@ -65,8 +66,9 @@ view Page() {
       on.mount={@screen = element}
       on.pointerdown={pointer.press(event)}
       on.pointermove={pointer.move(event)}
-      on.pointerup={pointer.lift()}
-      on.pointercancel={pointer.cancel()}
+      on.pointerup={pointer.lift(event)}
+      on.pointercancel={pointer.cancel(event)}
+      on.wheel={pointer.turn_wheel(event)}
     ></canvas>
     <div class="panels"><panels.DrawingPanel/><panels.JobPanel tally={@tally}/></div>
     <tooltips.Tooltips/>

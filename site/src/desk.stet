@@ -1,10 +1,11 @@
 // What the apprentice has drawn and chosen. The world follows these.
 import extra/undo
+import math { pi }
 import widgets/toasts
 import ./bond { Bond }
 import ./facades { Facade }
 import ./outline { Point }
-import ./sketch { Sketch }
+import ./sketch { Sketch, plot_width }
 import ./stroke { Stroke }
 import ./tools { Tool }
 
@@ -19,6 +20,7 @@ pub var facade = Facade.chapel
 pub var sketch = Facade.chapel.sketch()
 pub var pace = Pace.steady
 pub var marks_cuts = false
+pub var held_sun: F32? = none
 pub var tool = Tool.round
 pub var stroke: Stroke? = none
 pub var history = undo.History<Sketch>.new(100)
@@ -27,7 +29,17 @@ pub fn choose_pace(chosen: Pace) { @pace = chosen }
 
 pub fn mark_cuts(is_on: Bool) { @marks_cuts = is_on }
 
-pub fn choose_tool(chosen: Tool) { @tool = chosen }
+// The sun goes its own way again once its tool is put down.
+pub fn choose_tool(chosen: Tool) {
+  @tool = chosen
+  if chosen != :sun { @held_sun = none }
+}
+
+// The sun shines from the pointer's direction, as seen from the middle of the footing.
+pub fn hold_sun(at: Point) {
+  angle = F64(max(at.y, 1)).atan2(F64(at.x - plot_width / 2))
+  @held_sun = F32(angle.clamp(0.14, pi - 0.14))
+}
 
 pub fn choose_facade(chosen: Facade) {
   @facade = chosen

@@ -20,5 +20,11 @@ pub fn Lens.fitting(size: Vec2) -> Lens {
 // `uv` runs from (0, 0) at the window's top left to (1, 1).
 pub fn Lens.place_at(self, uv: Vec2) -> Vec2 { @camera.top_left + uv * @camera.size }
 
+// Enlarges the picture, with what was at `uv` in its middle.
+pub fn Lens.closer(self, scale: F32, uv: Vec2) -> Lens {
+  size = @camera.size / scale
+  Lens { camera: Camera2d { top_left: @place_at(uv) - size / 2, size }, pixel: @pixel / scale }
+}
+
 // How much of a pixel is inside a shape, given its distance from the shape's edge.
 pub fn Lens.cover(self, distance: F32) -> F32 { smoothstep(0.7, -0.7, distance / @pixel) }

@@ -3,6 +3,7 @@ import icons { Icon }
 import ./bond { Bond }
 import ./desk { Pace }
 import ./facades { Facade }
+import ./pointer
 import ./tally { Tally }
 import ./tools { Tool }
 
@@ -21,6 +22,9 @@ pub view DrawingPanel() {
         "Redo"
       </button>
     </div>
+    if pointer.zoomed.scale > 1.0 {
+      <button class="small" on.click={pointer.show_all()}>"Show the whole site"</button>
+    }
   </section>
 }
 

@@ -2,7 +2,7 @@
 import browser
 import gpu
 import graphics as g
-import shading { black, smoothstep, vec2 }
+import shading { black, smoothstep }
 import ./chalk
 import ./landscape
 import ./lens { Lens }
@@ -23,9 +23,8 @@ pub data Overlay { draft: Sketch?, is_refused: Bool, shows_corners: Bool, marks_
 // What every part of one frame is drawn with.
 data Setting { lens: Lens, light: Light, stencil: Stencil }
 
-pub fn draw(world: World, overlay: Overlay, canvas: HTMLCanvasElement) {
+pub fn draw(world: World, overlay: Overlay, lens: Lens, canvas: HTMLCanvasElement) {
   var frame = g.Frame.new(canvas)
-  lens = Lens.fitting(vec2(F32(frame.width), F32(frame.height)))
   light = world.light()
   setting = Setting { lens, light, stencil: Stencil.of(world.job.sketch, edit frame) }
   drafted = if overlay.draft is some(draft) {

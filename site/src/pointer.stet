@@ -1,30 +1,72 @@
-// Turns the pointer's events on the canvas into strokes on the sketch.
+// Turns the pointer's events on the canvas into strokes on the sketch, and moves of the view.
 import shading { vec2 }
+import extra/gestures
+import extra/zoomable/zoom { Extent, Zoom }
 import ./desk
 import ./lens { Lens }
 import ./outline { Point }
 
+const closest_zoom = 7.0
+
+pub var zoomed = Zoom()
+
+var pointers = gestures.Pointers()
+
+// A second finger means a pinch, so it gives up the stroke that the first one began.
 pub fn press(event: PointerEvent) {
   if event.button != 0 { return }
+  @pointers.press(event)
+  if @pointers.count() > 1 { return desk.drop_stroke() }
+  if desk.tool == :sun { return desk.hold_sun(place_of(event)) }
+
   reach_pixels = if event.touch { 26.0 } else { 15.0 }
   desk.begin_stroke(place_of(event), F64(lens_for(event).pixel) * reach_pixels)
 }
 
-pub fn move(event: PointerEvent) { desk.continue_stroke(place_of(event)) }
+// A drag that has hold of nothing moves the view.
+pub fn move(event: PointerEvent) {
+  moved = @pointers.move(event)
+  if desk.stroke is not none { return desk.continue_stroke(place_of(event)) }
 
-pub fn lift() { desk.end_stroke() }
-
-pub fn cancel() { desk.drop_stroke() }
-
-fn lens_for(event: PointerEvent) -> Lens {
-  Lens.fitting(vec2(F32(max(event.width, 1.0)), F32(max(event.height, 1.0))))
+  motion = moved else return
+  if desk.tool == :sun and motion.pointer_count == 1 { return desk.hold_sun(place_of(event)) }
+  follow(motion, event)
 }
+
+pub fn lift(event: PointerEvent) {
+  @pointers.lift(event)
+  desk.end_stroke()
+}
+
+pub fn cancel(event: PointerEvent) {
+  @pointers.cancel(event)
+  desk.drop_stroke()
+}
+
+pub fn turn_wheel(event: PointerEvent) {
+  event.prevent_default()
+  follow(gestures.wheel(event, always_zooms: true), event)
+}
+
+pub fn show_all() { @zoomed = Zoom() }
+
+fn follow(motion: gestures.Motion, event: PointerEvent) {
+  (across, down) = (Extent(event.width, event.width), Extent(event.height, event.height))
+  @zoomed.follow(motion, across, down, closest_zoom)
+}
+
+// The lens for a picture of this many pixels.
+pub fn lens_of(width: F64, height: F64) -> Lens {
+  whole = Lens.fitting(vec2(F32(max(width, 1.0)), F32(max(height, 1.0))))
+  whole.closer(F32(@zoomed.scale), vec2(F32(@zoomed.x), F32(@zoomed.y)))
+}
+
+fn lens_for(event: PointerEvent) -> Lens { lens_of(event.width, event.height) }
 
 fn place_of(event: PointerEvent) -> Point {
   uv = vec2(F32(event.x / max(event.width, 1.0)), F32(event.y / max(event.height, 1.0)))
   place = lens_for(event).place_at(uv)
-  Point {
-    x: place.x.round().to_int_clamped(-99_999, 99_999),
-    y: place.y.round().to_int_clamped(-99_999, 99_999),
-  }
+  Point { x: millimeters(place.x), y: millimeters(place.y) }
 }
+
+fn millimeters(amount: F32) -> Int { amount.round().to_int_clamped(-99_999, 99_999) }

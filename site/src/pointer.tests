@@ -1,4 +1,4 @@
-import test_tabs { wait }
+import test_tabs { css, wait }
 import ./tabs {
   color, drag, draw_frame, finish_wall, headline, is_along, is_brick, is_dark, open_panels,
   open_site, point,
@@ -41,6 +41,31 @@ test "a brushed line shows as ink ahead of the work, and then as dark bricks" {
   draw_frame(tab)
   expect is_dark(color(tab, (1440, 2440))) and is_brick(color(tab, (2640, 2440)))
   expect is_brick(color(tab, (1440, 2760)))
+}
+
+test "the wheel zooms in on the pointer, and a stroke still lands under it" {
+  tab = open_panels()
+  tab.type("Facade", "blank")
+  tab.scroll_by(css("canvas"), 0.0, -2000.0)
+  expect tab.is_visible("Show the whole site")
+
+  // This would be in the sky, if the view hadn't closed in on the middle of the wall.
+  drag(tab, [(3000, 3900), (3800, 3000)])
+  expect not tab.is_visible("That opening isn't inside the wall.")
+  tab.click("Show the whole site")
+  drag(tab, [(3000, 3900), (3800, 3000)])
+  expect tab.is_visible("That opening isn't inside the wall.")
+}
+
+test "the sun can be dragged down to the left, where the sky then glows" {
+  set_time_limit(8m)
+  tab = open_site()
+  tab.click("Sun")
+  drag(tab, [(3000, 3000), (600, 100)])
+  wait(1s)
+  draw_frame(tab)
+  (left, right) = (color(tab, (-1500, 1700)), color(tab, (8200, 1700)))
+  expect left.r > left.b + 60 and left.r > right.r
 }
 
 test "moving a corner takes the wall down only as far as it has to" {

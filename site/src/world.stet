@@ -19,6 +19,7 @@ const morning: F32 = 2.35
 const afternoon: F32 = 0.72
 const evening: F32 = 0.2
 
+// `held_sun` is the sun's angle, if the viewer has set it.
 // `admired` is the seconds since the wall was finished.
 // `owed` is the working time that has passed, and that no deed has been done for yet.
 pub type World {
@@ -30,6 +31,7 @@ pub type World {
   pub readonly blade_angle: F32 = 0,
   pub readonly apprentice: Apprentice = Apprentice { at: vec2(1500, 0) },
   pub readonly admired: F32 = 0,
+  pub held_sun: F32? = none,
   sun_angle: F32 = morning,
   time: F32 = 0,
   owed: F32 = 0,
@@ -58,7 +60,8 @@ pub fn World.step(edit self, seconds: F32, pace: F32) {
   fittings.follow(edit @fittings, @job.now.wall.heads, seconds)
   @move_apprentice(seconds)
   @admired = if @is_finished { @admired + seconds } else { 0 }
-  @sun_angle = mix(@sun_angle, @wanted_sun_angle(), min(seconds * 0.7, 1))
+  haste: F32 = if @held_sun is none { 0.7 } else { 9 }
+  @sun_angle = mix(@sun_angle, @held_sun else @wanted_sun_angle(), min(seconds * haste, 1))
 }
 
 fn World.work(edit self, seconds: F32) {
