@@ -1,5 +1,8 @@
 // The sky, the downs and the ground that the wall stands on.
-import shading { Rgb, Vec2, exp, noise, rgb, saturate, sin, smoothstep, vec2 }
+import shading {
+  Rgb, Rgba, Vec2, abs, exp, floor, noise, random, rgb, saturate, sin, smoothstep, transparent,
+  vec2,
+}
 import ./lens { Lens }
 import ./light { Light }
 
@@ -17,10 +20,36 @@ pub fn color_at(at: Vec2, light: Light, lens: Lens) -> Rgb {
   color = color.mix(light.on(rgb(0.13, 0.23, 0.12), 0.5).mix(haze, 0.28), lens.cover(at.y - near))
 
   leaves = noise(at / 55) * 0.6 + noise(at / 21) * 0.4
-  copse = smoothstep(0.42, 0.8, noise(vec2(at.x / 520, 21))) * 330
-  hedge = horizon + 15 + copse + leaves * (50 + copse * 0.4)
-  foliage = light.on(rgb(0.045, 0.105, 0.04), leaves * (0.3 + (at.y - horizon) / 350))
-  color.mix(foliage.mix(haze, 0.08), lens.cover(at.y - hedge))
+  for row in 0..3 {
+    tree = tree_at(at, row, leaves, light, lens)
+    color = color.mix(tree.rgb().mix(haze, 0.17 - F32(row) * 0.06), tree.a)
+  }
+
+  hedge = horizon + 25 + noise(vec2(at.x / 300, 21)) * 60 + leaves * 35
+  color.mix(light.on(rgb(0.04, 0.1, 0.03), leaves * 0.9).mix(haze, 0.05), lens.cover(at.y - hedge))
+}
+
+// Each row of trees is cut into plots, some of which have a tree in the middle.
+fn tree_at(at: Vec2, row: Int, leaves: F32, light: Light, lens: Lens) -> Rgba {
+  spacing = 470 + F32(row) * 190
+  plot = floor(at.x / spacing + F32(row) * 0.37)
+  seed = plot.to_int_clamped(-999, 999) * 7 + row * 3001
+  if random(seed) < 0.4 + F32(row) * 0.12 { return transparent }
+
+  radius = spacing * (0.2 + random(seed + 1) * 0.17)
+  middle = vec2((plot + 0.5 - F32(row) * 0.37) * spacing, horizon + radius * 1.25)
+  p = (at - middle) * vec2(1, 0.8 + random(seed + 2) * 0.3)
+  lumps = noise(at / (radius * 0.45)) * 0.7 + leaves * 0.3
+  to_crown = p.length() - radius * (0.72 + lumps * 0.5)
+  to_trunk = max(abs(p.x) - radius * 0.07, p.y)
+  sunshine = if to_crown < 0 {
+    saturate(p.dot(light.toward) / radius * 0.5 + lumps * 0.9)
+  } else {
+    0
+  }
+
+  green = rgb(0.04, 0.11, 0.035).mix(rgb(0.11, 0.16, 0.03), random(seed + 3))
+  light.on(green, sunshine).with_alpha(lens.cover(min(to_crown, to_trunk)))
 }
 
 // The clear sky, which is warmest low down on the sun's side.
