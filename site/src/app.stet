@@ -32,6 +32,7 @@ task find_gpu {
 // The world keeps nothing on the GPU from one frame to the next, so it outlasts the loss of one.
 task play {
   var world = World(desk.sketch)
+  world.get_started()
   var last_frame = await Window.next_frame()
   loop {
     now = await Window.next_frame()
@@ -47,6 +48,13 @@ task play {
       picture.draw(world, overlay(), pointer.lens_of(F64(canvas.width), F64(canvas.height)), canvas)
     }
   }
+}
+
+task tour {
+  run while desk.is_touring and desk.pace != :paused and @tally.stage == :finished
+
+  await sleep(28s)
+  desk.tour_on()
 }
 
 fn overlay() -> Overlay {

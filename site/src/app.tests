@@ -12,12 +12,12 @@ test "courses rise from the ground, and leave the doorway clear" {
   draw_frame(tab)
   expect is_sky(color(tab, (0, 4300))) and is_grass(color(tab, (-100, 450)))
   expect is_blueprint(color(tab, (2400, 2920))) and not is_blueprint(color(tab, (1000, 3600)))
-  expect not is_brick(color(tab, (420, 920)))
+  expect is_brick(color(tab, (720, 40))) and not is_brick(color(tab, (420, 920)))
   expect is_brick(color(tab, (740, -570))) and is_dark(color(tab, (1690, -570)))
   expect not is_along(tab, (5850, -690), 200, is_red)
 
   tab.click("Brisk")
-  wait(8s)
+  wait(5s)
   draw_frame(tab)
   expect is_buff(color(tab, (235, 300)))  // This is a scaffold pole.
   expect is_brick(color(tab, (420, 920))) and is_brick(color(tab, (6300, 920)))
@@ -29,7 +29,7 @@ test "an arch grows over its form, which is struck once the wall has passed it" 
   set_time_limit(8m)
   tab = open_site()
   tab.click("Brisk")
-  wait(10s)
+  wait(7500ms)
   tab.click("Pause")
   wait(1s)
   draw_frame(tab)
@@ -94,6 +94,16 @@ test "cuts can be marked, in gold if they opened a new brick and in green if the
   (first, last) = (color(tab, (6210, 120)), color(tab, (510, 120)))
   expect first.r > 200 and first.g > 165 and last.g > last.r + 20
   expect is_brick(color(tab, (3360, 120)))
+}
+
+test "the wall is still there after the GPU is lost and found again" {
+  set_time_limit(8m)
+  tab = open_site()
+  tab.click("Pause")
+  tab.lose_gpu(missing_for: 1s)
+  wait(5s)
+  draw_frame(tab)
+  expect is_brick(color(tab, (720, 40))) and not is_brick(color(tab, (420, 920)))
 }
 
 test "a browser with no GPU is told so" {

@@ -1,6 +1,6 @@
 // What the apprentice has drawn and chosen. The world follows these.
-import extra/undo
 import math { pi }
+import extra/undo
 import widgets/toasts
 import ./bond { Bond }
 import ./facades { Facade }
@@ -23,7 +23,16 @@ pub var marks_cuts = false
 pub var held_sun: F32? = none
 pub var tool = Tool.round
 pub var stroke: Stroke? = none
+pub var is_touring = true
 pub var history = undo.History<Sketch>.new(100)
+
+// Until someone makes a change of their own, one facade follows another.
+pub fn tour_on() {
+  @facade = @facade.next()
+  @sketch = @facade.sketch()
+}
+
+pub fn end_tour() { @is_touring = false }
 
 pub fn choose_pace(chosen: Pace) { @pace = chosen }
 
@@ -75,6 +84,7 @@ pub fn redo_change() {
 }
 
 fn redraw(take changed: Sketch) {
+  end_tour()
   drop_stroke()
   if changed != @sketch { @history.record(replace(edit @sketch, changed)) }
 }

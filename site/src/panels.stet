@@ -50,7 +50,12 @@ pub view JobPanel(tally: Tally) {
     <Paces/>
     <Figures tally={tally}/>
     <label class="switch">
-      <input type="checkbox" role="switch" checked={desk.marks_cuts} on.change={desk.mark_cuts(checked)}/>
+      <input
+        type="checkbox"
+        role="switch"
+        checked={desk.marks_cuts}
+        on.change={desk.mark_cuts(checked)}
+      />
       "Mark every cut"
     </label>
     <Choices/>

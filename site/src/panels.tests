@@ -48,3 +48,24 @@ test "a choice can be undone and redone" {
   tab.click("Redo")
   expect tab.value("Bond") == "monk"
 }
+
+test "left alone, the page goes on to the next facade, but it never replaces someone's own work" {
+  set_time_limit(4m)
+  tab = open_panels()
+  finish_wall(tab)
+  wait(29s)
+  expect tab.value("Facade") == "arcade"
+
+  tab.type("Bond", "monk")
+  finish_wall(tab)
+  wait(40s)
+  expect tab.value("Facade") == "arcade" and headline(tab) == "Finished"
+}
+
+test "the panels fit a phone, and leave the site in view" {
+  tab = open_panels()
+  tab.resize(390, 780)
+  wait(250ms)
+  (site, tools) = (tab.bounding_box(css("canvas")), tab.bounding_box(css(".tools")))
+  expect site.height >= 390.0 and not site.overlaps(tools) and tools.x + tools.width <= 390.0
+}

@@ -35,7 +35,16 @@ pub fn Piece.of(laid: Laid) -> Piece {
   color = fired(laid.clay, number)
     * (if brick.length == header { rgb(0.8, 0.8, 0.95) } else { rgb(1, 1, 1) })
   proud = random(number + 3) * 2.4 - 1.2
-  Piece { at, half, color, seed: random(number), proud, home: at, is_shaped: brick.is_shaped, source: laid.source }
+  Piece {
+    at,
+    half,
+    color,
+    seed: random(number),
+    proud,
+    home: at,
+    is_shaped: brick.is_shaped,
+    source: laid.source,
+  }
 }
 
 // No two bricks come out of the kiln quite the same color.

@@ -15,6 +15,7 @@ var pointers = gestures.Pointers()
 // A second finger means a pinch, so it gives up the stroke that the first one began.
 pub fn press(event: PointerEvent) {
   if event.button != 0 { return }
+  desk.end_tour()
   @pointers.press(event)
   if @pointers.count() > 1 { return desk.drop_stroke() }
   if desk.tool == :sun { return desk.hold_sun(place_of(event)) }
@@ -45,6 +46,7 @@ pub fn cancel(event: PointerEvent) {
 
 pub fn turn_wheel(event: PointerEvent) {
   event.prevent_default()
+  desk.end_tour()
   follow(gestures.wheel(event, always_zooms: true), event)
 }
 

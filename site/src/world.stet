@@ -39,6 +39,11 @@ pub type World {
 
 pub fn World.new(take sketch: Sketch) -> World { World { job: Job(sketch) } }
 
+// Runs the first few seconds unseen, so that the page opens on work that's under way.
+pub fn World.get_started(edit self) {
+  for _ in 0..110 { @step(0.1, 1) }
+}
+
 // Takes down whatever no longer agrees with the sketch, and gives it a moment to fall.
 pub fn World.follow(edit self, sketch: Sketch) {
   if sketch == @job.sketch { return }
