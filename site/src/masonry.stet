@@ -69,8 +69,13 @@ fn Rubble.fall(edit self, seconds: F32) {
 
 // A keystone stands out over the bricks that are laid after it, so it has to be drawn after them.
 pub fn Masonry.in_wall(self) -> List<Piece> {
-  pieces = @fixed.map(it => it.piece)
-  pieces.filter(it => it.proud < 10) + pieces.filter(it => it.proud >= 10)
+  var pieces = List<Piece>(), keystones = List<Piece>()
+  for fixed in @fixed {
+    if fixed.piece.proud < 10 { pieces.push(fixed.piece) } else { keystones.push(fixed.piece) }
+  }
+
+  pieces.append(keystones)
+  pieces
 }
 
 // Where the next piece will land.
