@@ -16,7 +16,6 @@ pub table Pace | title: Str | factor: F32 {
   flat_out     | "Flat out" | 16.0
 }
 
-pub var facade = Facade.chapel
 pub var sketch = Facade.chapel.sketch()
 pub var pace = Pace.steady
 pub var marks_cuts = false
@@ -26,10 +25,11 @@ pub var stroke: Stroke? = none
 pub var is_touring = true
 pub var history = undo.History<Sketch>.new(100)
 
+pub live facade = Facade.of(@sketch)
+
 // Until someone makes a change of their own, one facade follows another.
 pub fn tour_on() {
-  @facade = @facade.next()
-  @sketch = @facade.sketch()
+  if @facade is some(shown) { @sketch = shown.next().sketch() }
 }
 
 pub fn end_tour() { @is_touring = false }
@@ -51,7 +51,6 @@ pub fn hold_sun(at: Point) {
 }
 
 pub fn choose_facade(chosen: Facade) {
-  @facade = chosen
   redraw(Sketch { ..chosen.sketch(), offset: @sketch.offset })
 }
 

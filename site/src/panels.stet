@@ -101,7 +101,11 @@ view Choices() {
   <div class="choices">
     <label>
       "Facade"
-      <select value={desk.facade} on.change={desk.choose_facade(value)}>
+      <select
+        value={desk.facade}
+        on.change={if value is some(chosen) { desk.choose_facade(chosen) }}
+      >
+        if desk.facade is none { <option value="">"Your own"</option> }
         for facade in Facade.all {
           <option value={facade.name}>{facade.title}</option>
         }

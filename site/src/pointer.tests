@@ -83,7 +83,9 @@ test "a new outline sets the height of the wall" {
   tab.click("Outline")
   drag(tab, [(1000, 100), (1000, 1600), (3000, 2400), (5000, 1600), (5000, 100)])
   wait(3s)
-  expect headline(tab).ends_with("of 30")
+  expect headline(tab).ends_with("of 30") and tab.value("Facade") == ""
+  tab.click("Undo")
+  expect tab.value("Facade") == "chapel"
 }
 
 test "an opening that's off the wall is refused, with the reason" {
