@@ -68,6 +68,14 @@ pub fn Job.step(edit self) -> Deed? {
 }
 
 fn Job.supply(edit self, brick: Brick) -> Laid {
+  spec bench = if result.clay == :dark { old @now.dark.offcuts } else { old @now.red.offcuts }
+  claim (result.source == :whole) == not brick.is_cut()
+
+  // No brick is opened for a piece that an offcut of its color could have made.
+  claim if result.source == :new_brick {
+    every offcut in bench { offcut < brick.length }
+  }
+
   level = @now.wall.height() - 1
   clay = @sketch.pattern.clay_for(brick, level)
   edit stock = if clay == :dark { @now.dark } else { @now.red }

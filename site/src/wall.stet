@@ -18,16 +18,17 @@ pub type Wall {
   // The middle of every brick is over the ground, the course below, a lintel or a closed arch.
   claim every level, course in @courses {
     every run in course.runs {
-      every brick in run.bricks { is_carried(@courses, @heads, level, brick.middle()) }
+      every brick in run.bricks { is_carried(@courses, @heads, level, middle_of(brick)) }
     }
   }
+  claim every brick in @unlaid { is_carried(@courses, @heads, @courses.size - 1, middle_of(brick)) }
   // So are the feet of every arch and lintel.
   claim every head in @heads {
     every foot in head.feet { is_carried(@courses, @heads, foot.level, foot.x) }
   }
   // A joint keeps its distance from all those in the course below, or else it's flagged.
   claim every level in 1..@courses.size {
-    every joint in joints_of(@courses[level].runs) {
+    every joint in all_joints(@courses[level].runs) {
       @courses[level].stacked.has(joint) or keeps_clear(joint, @courses[level - 1], @offset)
     }
   }
@@ -36,8 +37,12 @@ pub type Wall {
     every joint in @courses[level].stacked { not keeps_clear(joint, @courses[level - 1], @offset) }
   }
 
+spec fn middle_of(brick: Brick) -> Int { brick.from + brick.length / 2 }
+
+spec fn all_joints(runs: [Run]) -> [Span] { runs.flat_map(run => run.joints) }
+
 spec fn keeps_clear(joint: Span, below: Course, offset: Int) -> Bool {
-  every other in joints_of(below.runs) {
+  every other in all_joints(below.runs) {
     joint.to + offset <= other.from or other.to + offset <= joint.from
   }
 }
@@ -93,7 +98,7 @@ pub fn Wall.begin_course(edit self, proposed: [Run]) {
   claim @courses.size == old @courses.size + 1 and @courses[..old @courses.size] == old @courses
   claim every run in proposed {
     @courses[old @courses.size].runs.has(run) == (every brick in run.bricks {
-      is_carried(old @courses, old @heads, old @courses.size, brick.middle())
+      is_carried(old @courses, old @heads, old @courses.size, middle_of(brick))
     })
   }
 
