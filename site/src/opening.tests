@@ -33,3 +33,8 @@ test "a gap widens until the head is built, and narrows from there" (kind: Kind,
 
   expect opening.trim(opening.sill - 1).length() == 0 and opening.trim(opening.top()).length() == 0
 }
+
+test "there's no ledge in the air above an arch" {
+  arch = Opening { kind: :round, center: 500, half: 285, sill: 1, spring: 8 }
+  expect arch.shoulders(13) == [Span { from: 391, to: 609 }] and arch.shoulders(14).is_empty()
+}

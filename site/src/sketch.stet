@@ -86,7 +86,10 @@ pub fn Sketch.refusal(self, new: Opening) -> Refusal? {
   if new.sill < 0 or new.top() > levels { return :outside }
   for level in new.sill..=new.head_level() {
     gap = new.trim(level)
-    is_inside = @inside_at(level * gauge + gauge / 2).any(it => it.holds(gap))
+
+    // There has to be enough wall at each side for the head to bear on, and for a brick beside it.
+    needed = gap.widened(new.depth() / 2)
+    is_inside = @inside_at(level * gauge + gauge / 2).any(it => it.holds(needed))
     if gap.length() > 0 and not is_inside { return :outside }
   }
 

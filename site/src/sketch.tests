@@ -30,3 +30,12 @@ test "an opening has to be in the wall, and clear of the others" {
   expect gable.refusal(Opening { ..window, center: 2900 }) == :outside
   expect gable.refusal(Opening { ..window, sill: 20, spring: 29 }) == :outside
 }
+
+test "an opening needs wall beside it, for its head to bear on and for a brick beside that" {
+  arch = Opening { kind: :round, center: 2370, half: 565, sill: 0, spring: 2 }
+  expect Sketch { ..gable, openings: [] }.refusal(arch) == :outside
+
+  bullseye = Opening.in_box(:bullseye, Span.around(2860, 180), 0, 9)
+  expect gable.refusal(bullseye) == :outside
+  expect gable.refusal(Opening { ..bullseye, center: 2840 }) is none
+}

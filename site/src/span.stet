@@ -39,9 +39,9 @@ pub fn shared(spans: [Span], others: [Span]) -> List<Span> {
     .filter(span => span.length() > 0)
 }
 
-// The parts of `spans` that no hole covers.
+// The parts of `spans` that no hole covers. Each has some length.
 pub fn without(spans: [Span], holes: [Span]) -> List<Span> {
-  var left: List<Span> = spans
+  var left = spans.filter(span => span.length() > 0)
   for hole in holes { left = left.flat_map(span => span.beside(hole)) }
 
   left
