@@ -79,7 +79,7 @@ pub fn Mark.color_at(self, at: Vec2, distances: Distances, light: Light, lens: L
     }
     :unsupported => {
       hatch = lens.cover(shapes.to_lines(at.x + at.y, 80) - 14)
-      alarm.with_alpha((0.25 + hatch * 0.65) * lens.cover(distances.outline))
+      alarm.with_alpha((0.25 + hatch * 0.65) * lens.cover(min(distances.outline, distances.head)))
     }
     :handle => {
       edge = p.length() - max(lens.pixel * 6, 24)

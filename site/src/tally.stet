@@ -40,6 +40,7 @@ fn stage_of(job: Job) -> Stage {
 
 pub fn Tally.headline(self) -> Text {
   match @stage {
+    :course(0, _) => "Setting out"
     :course(number, of) => "Laying course {number} of {of}"
     :arch => "Turning an arch"
     :lintel => "Setting a lintel"
