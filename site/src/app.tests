@@ -1,7 +1,7 @@
 import test_tabs { open_tab, wait }
 import ./tabs {
-  color, draw_frame, finish_wall, is_alarm, is_along, is_blueprint, is_brick, is_buff, is_dark,
-  is_grass, is_red, is_sky, open_site,
+  color, draw_frame, finish_wall, is_alarm, is_along, is_amber, is_blueprint, is_brick, is_buff,
+  is_dark, is_grass, is_red, is_sky, open_site,
 }
 
 with test_tabs
@@ -54,6 +54,9 @@ test "the finished wall is lit from low on the right, so a keystone's shadow fal
   expect not is_sky(color(tab, (6800, 1700)))
   expect color(tab, (3290, 2180)).r + 40 < color(tab, (3440, 2180)).r
 
+  // The evening's gleam is crossing the bricks that were cut to the door's arch, on the right.
+  expect is_amber(color(tab, (4190, 1640))) and not is_amber(color(tab, (2530, 1640)))
+
   // The yard shows the offcuts that weren't needed, and the heap of waste.
   expect is_along(tab, (3700, -650), 200, is_red) and is_along(tab, (5850, -690), 200, is_red)
 
@@ -94,6 +97,21 @@ test "cuts can be marked, in gold if they opened a new brick and in green if the
   (first, last) = (color(tab, (6210, 120)), color(tab, (510, 120)))
   expect first.r > 200 and first.g > 165 and last.g > last.r + 20
   expect is_brick(color(tab, (3360, 120)))
+}
+
+test "bricks fly from the pallet to a course that's chalked up ahead, with its cuts in amber" {
+  set_time_limit(8m)
+  tab = open_site()
+  tab.type("Facade", "blank")
+  tab.type("Bond", "english")
+  tab.click("Move")
+  wait(3s)
+  draw_frame(tab)
+  expect is_amber(color(tab, (510, 120))) and not is_amber(color(tab, (600, 120)))
+  expect is_along(tab, (2900, 210), 350, is_red) and not is_along(tab, (2900, 700), 350, is_red)
+
+  // The Move tool shows a handle at each corner.
+  expect is_amber(color(tab, (365, 3200))) and not is_amber(color(tab, (1365, 3200)))
 }
 
 test "the wall is still there after the GPU is lost and found again" {

@@ -91,3 +91,8 @@ pub fn is_dark(color: TestColor) -> Bool { color.r < 95 and color.g < 95 and col
 
 // This tells brick from the sand of the yard, even at dusk.
 pub fn is_red(color: TestColor) -> Bool { color.r > 110 and color.r * 10 > color.g * 17 }
+
+// This goes by hue, since the evening sun darkens it. A brick has less green than this.
+pub fn is_amber(color: TestColor) -> Bool {
+  color.r > 210 and color.r * 68 < color.g * 100 < color.r * 90 and color.b < 140
+}
