@@ -8,6 +8,7 @@ html, body { margin: 0; height: 100%; overflow: hidden; }
 /* In a tall window the panels go under the site. */
 main { position: fixed; inset: 0; display: grid; grid-template: minmax(0, 1fr) auto / 100%; background: #221b18; }
 canvas { width: 100%; height: 100%; touch-action: none; cursor: crosshair; }
+#stage { position: fixed; inset: 0; visibility: hidden; }
 .panels { display: flex; flex-wrap: wrap; max-height: 50dvh; overflow-y: auto; }
 .panel { flex: 1 1 20rem; display: flex; flex-direction: column; gap: 0.6rem; padding: 0.8rem; color: var(--foreground); }
 .panel h1 { margin: 0; font-size: 1.2rem; line-height: 1.1; }
@@ -38,6 +39,7 @@ canvas { width: 100%; height: 100%; touch-action: none; cursor: crosshair; }
 
 /* In a wide one they float on either side of the wall. */
 @media (min-aspect-ratio: 3/2) {
+  #stage { inset: 0 12.5rem; }
   .panels { display: contents; }
   .panel { position: fixed; top: 0.6rem; box-sizing: border-box; width: 12.2rem; max-height: calc(100dvh - 1.2rem); overflow-y: auto; border-radius: 0.6rem; background: rgb(34 27 24 / 0.86); }
   .hint { min-height: 4lh; }

@@ -78,6 +78,7 @@ view Page() {
       on.pointercancel={pointer.cancel(event)}
       on.wheel={pointer.turn_wheel(event)}
     ></canvas>
+    <div id="stage"></div>
     <div class="panels"><panels.DrawingPanel/><panels.JobPanel tally={@tally}/></div>
     <tooltips.Tooltips/>
     <toasts.ToastList/>

@@ -27,7 +27,9 @@ pub fn Facade.sketch(self) -> Sketch {
 
 // The facade that a sketch still is, in whatever bond, or none if it has been drawn on.
 pub fn Facade.of(sketch: Sketch) -> Facade? {
-  Facade.all.first_where(it => Sketch { ..it.sketch(), bond: sketch.bond, offset: sketch.offset } == sketch)
+  Facade.all.first_where(
+    it => Sketch { ..it.sketch(), bond: sketch.bond, offset: sketch.offset } == sketch
+  )
 }
 
 pub fn Facade.next(self) -> Facade {

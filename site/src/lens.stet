@@ -9,9 +9,10 @@ const site_center = vec2(F32(plot_width) / 2, 1780)
 // `pixel` is the size of one of the picture's pixels.
 pub data Lens { camera: Camera2d, pixel: F32 }
 
-// Shows the whole site in a picture of this many pixels. Spare height mostly goes to the sky.
-pub fn Lens.fitting(size: Vec2) -> Lens {
-  pixel = max(site_size.x / size.x, site_size.y / size.y)
+// Shows the whole site in a picture of this many pixels, of whose width only the share `clear`, in
+// the middle, isn't covered by panels. Spare height mostly goes to the sky.
+pub fn Lens.fitting(size: Vec2, clear: F32) -> Lens {
+  pixel = max(site_size.x / (size.x * clear), site_size.y / size.y)
   seen = size * pixel
   top_left = site_center + vec2(-seen.x / 2, seen.y * 0.7 - site_size.y * 0.2)
   Lens { camera: Camera2d { top_left, size: vec2(seen.x, -seen.y) }, pixel }

@@ -1,4 +1,5 @@
 // Turns the pointer's events on the canvas into strokes on the sketch, and moves of the view.
+import page
 import shading { vec2 }
 import extra/gestures
 import extra/zoomable/zoom { Extent, Zoom }
@@ -59,8 +60,15 @@ fn follow(motion: gestures.Motion, event: PointerEvent) {
 
 // The lens for a picture of this many pixels.
 pub fn lens_of(width: F64, height: F64) -> Lens {
-  whole = Lens.fitting(vec2(F32(max(width, 1.0)), F32(max(height, 1.0))))
+  whole = Lens.fitting(vec2(F32(max(width, 1.0)), F32(max(height, 1.0))), clear_share())
   whole.closer(F32(@zoomed.scale), vec2(F32(@zoomed.x), F32(@zoomed.y)))
+}
+
+// The styles decide where the panels go, and `#stage` marks the room that they leave.
+fn clear_share() -> F32 {
+  stage = page.rect("#stage") else return 1
+  canvas = page.rect("canvas") else return 1
+  F32((stage.width / max(canvas.width, 1.0)).clamp(0.3, 1.0))
 }
 
 fn lens_for(event: PointerEvent) -> Lens { lens_of(event.width, event.height) }

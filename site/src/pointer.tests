@@ -68,6 +68,21 @@ test "the sun can be dragged down to the left, where the sky then glows" {
   expect left.r > left.b + 60 and left.r > right.r
 }
 
+test "in a small window the site shrinks, so that the panels don't hide its corners" {
+  tab = open_panels()
+  tab.resize(900, 540)
+  tab.type("Facade", "blank")
+  tab.click("Move")
+
+  // The 500 pixels between the panels show 7,080 mm, which puts the top left corner here.
+  tab.point_at(css("canvas"), 238.0, 201.0)
+  tab.pointer_down()
+  tab.point_at(css("canvas"), 238.0, 156.0)
+  tab.pointer_up()
+  wait(2s)
+  expect headline(tab).ends_with("of 48")
+}
+
 test "moving a corner takes the wall down only as far as it has to" {
   tab = open_panels()
   finish_wall(tab)

@@ -1,11 +1,11 @@
 // Helpers for the tests that open the page.
 import test_tabs { BrowserTab, TestColor, becomes_true, css, open_blank_tab, wait }
 
-// Opens the page with a canvas of 1000 by 540, on which a pixel is a centimeter.
+// Opens the page with a canvas of 1120 by 540, on which a pixel is a centimeter.
 pub fn open_site() -> BrowserTab {
   tab = open_blank_tab()
   tab.add_gpu()
-  tab.resize(1000, 540)
+  tab.resize(1120, 540)
   tab.set_frame_rate(4)
   tab.set_gpu_drawing(false)
   tab.visit("/")
@@ -16,7 +16,7 @@ pub fn open_site() -> BrowserTab {
 // Opens the page with no GPU, which is much quicker, and still builds the wall.
 pub fn open_panels() -> BrowserTab {
   tab = open_blank_tab()
-  tab.resize(1000, 540)
+  tab.resize(1120, 540)
   tab.set_frame_rate(4)
   tab.visit("/")
   wait(300ms)
@@ -41,12 +41,14 @@ pub fn draw_frame(tab: BrowserTab) {
 // The color at a place on the site, in millimeters from the plot's bottom left corner.
 pub fn color(tab: BrowserTab, place: (Int, Int)) -> TestColor {
   (x, y) = place
-  tab.color_at(css("canvas"), F64(x + 1640) / 10.0, F64(4480 - y) / 10.0)
+
+  // Asking for a pixel's middle keeps rounding from choosing its neighbor.
+  tab.color_at(css("canvas"), F64((x + 2240) / 10) + 0.5, F64((4480 - y) / 10) + 0.5)
 }
 
 pub fn point(tab: BrowserTab, place: (Int, Int)) {
   (x, y) = place
-  tab.point_at(css("canvas"), F64(x + 1640) / 10.0, F64(4480 - y) / 10.0)
+  tab.point_at(css("canvas"), F64(x + 2240) / 10.0, F64(4480 - y) / 10.0)
 }
 
 pub fn drag(tab: BrowserTab, path: [(Int, Int)]) {

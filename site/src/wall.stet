@@ -21,7 +21,9 @@ pub type Wall {
       every brick in run.bricks { is_carried(@courses, @heads, level, middle_of(brick)) }
     }
   }
-  claim every brick in @unlaid { is_carried(@courses, @heads, @courses.size - 1, middle_of(brick)) }
+  claim every brick in @unlaid {
+    is_carried(@courses, @heads, @courses.size - 1, middle_of(brick))
+  }
   // So are the feet of every arch and lintel.
   claim every head in @heads {
     every foot in head.feet { is_carried(@courses, @heads, foot.level, foot.x) }
