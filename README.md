@@ -21,8 +21,8 @@ They're kept in whole millimeters. A stretcher is 230 long, a header 110, and a 
 - Only tested: that a plan is found, that the stretches match the sketch, and that every part of a course is either built or hatched in red. A scrap of a course that's under 30 mm long, as at the tip of a gable, is left out.
 
 **Joints keep their offset, or are flagged** (wall.stet). The offset is the clear distance between two joints. The joint between a brick and an arch or a lintel isn't counted.
-- Proved: each joint is at least the offset from all those in the course below, or is flagged, and none is flagged that needn't be. A flagged joint is still laid, with a red pennant in it.
-- Only tested, against a plain search on short runs: the planner stacks a joint only if no layout of that run avoids it. It plans one course at a time, and doesn't go back to change the one below.
+- Proved: each joint is at least the offset from all those in the course below, or is flagged, and only those that are too close are flagged. A flagged joint is still laid, with a red pennant in it.
+- Only tested: that the wall is given the offset that was chosen, and, against a plain search on short runs, that the planner stacks a joint only if no layout of that run avoids it. It plans one course at a time, and doesn't go back to change the one below.
 
 **No brick is laid without support** (wall.stet, head.stet).
 - Proved: the middle of every brick is over the ground, a run of the course below, or the back of a lintel or of an arch that has its keystone. So are the feet of every arch and lintel. A run is refused if and only if one of its bricks wouldn't be. A course is complete before anything more is begun, and an arch keeps its form until its keystone is in.

@@ -57,6 +57,9 @@ test "the finished wall is lit from low on the right, so a keystone's shadow fal
   // The evening's gleam is crossing the bricks that were cut to the door's arch, on the right.
   expect is_amber(color(tab, (4190, 1640))) and not is_amber(color(tab, (2530, 1640)))
 
+  // The brick at the end of this course is trimmed to the gable, so there's sky in its top corner.
+  expect color(tab, (1420, 2945)).b > 110 and color(tab, (1490, 2905)).b < 90
+
   // The yard shows the offcuts that weren't needed, and the heap of waste.
   expect is_along(tab, (3700, -650), 200, is_red) and is_along(tab, (5850, -690), 200, is_red)
 

@@ -116,9 +116,7 @@ pub fn Wall.begin_course(edit self, proposed: [Run]) {
 // The bricklayer works to the right along one course, and back along the next.
 pub fn Wall.lay_brick(edit self) -> Brick? {
   claim (result is none) == (old @unlaid).is_empty()
-  claim if result is some(brick) {
-    (old @unlaid).has(brick) and @unlaid.size == old @unlaid.size - 1
-  }
+  claim if result is some(brick) { is_permutation(@unlaid + [brick], old @unlaid) }
 
   if @unlaid.is_empty() { return none }
   @unlaid.remove(if @height() % 2 == 1 { 0 } else { @unlaid.size - 1 })
