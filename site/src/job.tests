@@ -31,6 +31,16 @@ test "the sound facades are built whole, with no flags, in any bond" {
   }
 }
 
+test "a form stays until the wall has risen over its arch" {
+  var job = Job(Facade.arcade.sketch()), struck_at = List<Int>()
+  while job.step() is some(deed) {
+    if deed is :struck_form(_) { struck_at.push(job.now.wall.height()) }
+  }
+
+  // The side arches are clear at level 28, and the middle one at level 32.
+  expect struck_at == [30, 30, 34]
+}
+
 test "the folly has both kinds of flag" {
   job = finished(Facade.folly.sketch())
   expect job.now.wall.courses.any(course => not course.stacked.is_empty())
