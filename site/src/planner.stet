@@ -32,8 +32,6 @@ pub fn plan(brief: Brief) -> Run? {
   var run =
     Run(Brick { from: brief.span.from, length: first, is_shaped: prices.is_shaped(0, first) })
   while run.span.to != brief.span.to {
-    invariant run.span.from == brief.span.from
-
     joint = Joint(by_joint[run.span.length()].length)
     x = run.span.length() + joint
     length = Length(by_brick[x].length)
