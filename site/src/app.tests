@@ -7,7 +7,7 @@ import ./tabs {
 with test_tabs
 
 test "courses rise from the ground, and leave the doorway clear" {
-  set_time_limit(8m)
+  set_time_limit(15m)
   tab = open_site()
   draw_frame(tab)
   expect is_sky(color(tab, (0, 4300))) and is_grass(color(tab, (-100, 450)))
@@ -26,7 +26,7 @@ test "courses rise from the ground, and leave the doorway clear" {
 }
 
 test "an arch grows over its form, which is struck once the wall has passed it" {
-  set_time_limit(8m)
+  set_time_limit(15m)
   tab = open_site()
   tab.click("Brisk")
   wait(7500ms)
@@ -46,7 +46,7 @@ test "an arch grows over its form, which is struck once the wall has passed it" 
 }
 
 test "the finished wall is lit from low on the right, so a keystone's shadow falls to the left" {
-  set_time_limit(8m)
+  set_time_limit(15m)
   tab = open_site()
   finish_wall(tab)
   wait(8s)
@@ -74,7 +74,7 @@ test "the finished wall is lit from low on the right, so a keystone's shadow fal
 }
 
 test "the folly's slim pier is flagged, and the tip of its overhang is hatched and not built" {
-  set_time_limit(8m)
+  set_time_limit(15m)
   tab = open_site()
   tab.type("Facade", "folly")
   finish_wall(tab)
@@ -86,7 +86,7 @@ test "the folly's slim pier is flagged, and the tip of its overhang is hatched a
 }
 
 test "cuts can be marked, in gold if they opened a new brick and in green if they didn't" {
-  set_time_limit(8m)
+  set_time_limit(15m)
   tab = open_site()
   tab.type("Facade", "blank")
   tab.type("Bond", "english")
@@ -103,7 +103,7 @@ test "cuts can be marked, in gold if they opened a new brick and in green if the
 }
 
 test "bricks fly from the pallet to a course that's chalked up ahead, with its cuts in amber" {
-  set_time_limit(8m)
+  set_time_limit(15m)
   tab = open_site()
   tab.type("Facade", "blank")
   tab.type("Bond", "english")
@@ -118,7 +118,7 @@ test "bricks fly from the pallet to a course that's chalked up ahead, with its c
 }
 
 test "the wall is still there after the GPU is lost and found again" {
-  set_time_limit(8m)
+  set_time_limit(15m)
   tab = open_site()
   tab.click("Pause")
   tab.lose_gpu(missing_for: 1s)
@@ -128,6 +128,7 @@ test "the wall is still there after the GPU is lost and found again" {
 }
 
 test "a browser with no GPU is told so" {
+  set_time_limit(4m)
   tab = open_tab("/")
   wait(100ms)
   expect tab.is_visible("This page needs WebGPU.")

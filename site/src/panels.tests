@@ -4,6 +4,7 @@ import ./tabs { finish_wall, headline, open_panels }
 with test_tabs
 
 test "the work stops while it's paused" {
+  set_time_limit(4m)
   tab = open_panels()
   tab.click("Pause")
   before = tab.texts(css("dd"))
@@ -15,6 +16,7 @@ test "the work stops while it's paused" {
 }
 
 test "the figures for a blank wall are as worked out by hand" {
+  set_time_limit(4m)
   tab = open_panels()
   tab.type("Facade", "blank")
   finish_wall(tab)
@@ -32,6 +34,7 @@ test "the figures for a blank wall are as worked out by hand" {
 }
 
 test "the folly's faults are counted" {
+  set_time_limit(4m)
   tab = open_panels()
   tab.type("Facade", "folly")
   finish_wall(tab)
@@ -40,6 +43,7 @@ test "the folly's faults are counted" {
 }
 
 test "a choice can be undone and redone" {
+  set_time_limit(4m)
   tab = open_panels()
   expect tab.is_disabled("Undo")
   tab.type("Bond", "monk")
@@ -63,6 +67,7 @@ test "left alone, the page goes on to the next facade, but it never replaces som
 }
 
 test "the panels fit a phone, and leave the site in view" {
+  set_time_limit(4m)
   tab = open_panels()
   tab.resize(390, 780)
   wait(250ms)

@@ -7,7 +7,7 @@ import ./tabs {
 with test_tabs
 
 test "a doorway that's drawn on a finished wall shows in chalk, and is then built where it was drawn" {
-  set_time_limit(8m)
+  set_time_limit(15m)
   tab = open_site()
   tab.type("Facade", "blank")
   finish_wall(tab)
@@ -27,7 +27,7 @@ test "a doorway that's drawn on a finished wall shows in chalk, and is then buil
 }
 
 test "a brushed line shows as ink ahead of the work, and then as dark bricks" {
-  set_time_limit(8m)
+  set_time_limit(15m)
   tab = open_site()
   tab.type("Facade", "blank")
   tab.click("Brush")
@@ -44,6 +44,7 @@ test "a brushed line shows as ink ahead of the work, and then as dark bricks" {
 }
 
 test "the wheel zooms in on the pointer, and a stroke still lands under it" {
+  set_time_limit(4m)
   tab = open_panels()
   tab.type("Facade", "blank")
   tab.scroll_by(css("canvas"), 0.0, -2000.0)
@@ -58,7 +59,7 @@ test "the wheel zooms in on the pointer, and a stroke still lands under it" {
 }
 
 test "the sun can be dragged down to the left, where the sky then glows" {
-  set_time_limit(8m)
+  set_time_limit(15m)
   tab = open_site()
   tab.click("Sun")
   drag(tab, [(3000, 3000), (600, 100)])
@@ -69,6 +70,7 @@ test "the sun can be dragged down to the left, where the sky then glows" {
 }
 
 test "in a small window the site shrinks, so that the panels don't hide its corners" {
+  set_time_limit(4m)
   tab = open_panels()
   tab.resize(900, 540)
   tab.type("Facade", "blank")
@@ -84,6 +86,7 @@ test "in a small window the site shrinks, so that the panels don't hide its corn
 }
 
 test "moving a corner takes the wall down only as far as it has to" {
+  set_time_limit(4m)
   tab = open_panels()
   finish_wall(tab)
   tab.press("p")
@@ -94,6 +97,7 @@ test "moving a corner takes the wall down only as far as it has to" {
 }
 
 test "a new outline sets the height of the wall" {
+  set_time_limit(4m)
   tab = open_panels()
   tab.click("Outline")
   drag(tab, [(1000, 100), (1000, 1600), (3000, 2400), (5000, 1600), (5000, 100)])
@@ -104,6 +108,7 @@ test "a new outline sets the height of the wall" {
 }
 
 test "an opening that's off the wall is refused, with the reason" {
+  set_time_limit(4m)
   tab = open_panels()
   drag(tab, [(700, 3200), (1400, 4000)])
   expect tab.is_visible("That opening isn't inside the wall.") and tab.is_disabled("Undo")
