@@ -22,6 +22,7 @@ pub type Stock {
   claim @drawn * stretcher == @in_wall + @offcuts.sum() + @scraps.sum() + @dust
   // Nothing that's worth keeping is thrown away.
   claim every scrap in @scraps { 0 < scrap < shortest_offcut }
+  claim every offcut in @offcuts { shortest_offcut <= offcut < stretcher }
   claim 0 <= @dust <= @cuts * kerf
 
 pub fn Stock.new() -> Stock { Stock {} }
@@ -29,8 +30,8 @@ pub fn Stock.new() -> Stock { Stock {} }
 pub fn Stock.waste(self) -> Int { @scraps.sum() + @dust }
 
 pub fn Stock.take_whole(edit self) {
+  claim identical(self, Stock { ..old self, drawn: @drawn, in_wall: @in_wall })
   claim @drawn == old @drawn + 1 and @in_wall == old @in_wall + stretcher
-  claim @offcuts == old @offcuts
 
   @drawn += 1
   @in_wall += stretcher
@@ -42,6 +43,16 @@ pub fn Stock.cut(edit self, length: Length) -> Source {
   claim result == (if could_reuse { Source.offcut } else { Source.new_brick })
   claim @drawn == old @drawn + (if could_reuse { 0 } else { 1 })
   claim @in_wall == old @in_wall + length
+  claim @cuts == old @cuts + 1 and @reuses == old @reuses + (if could_reuse { 1 } else { 0 })
+
+  // The shortest offcut that will do leaves the bench, what's left of it comes back, and the others
+  // stay as they were.
+  spec shortest = (old @offcuts).filter(offcut => offcut >= length).min()
+  claim if shortest is some(used) {
+    is_permutation(@offcuts + [used], old @offcuts + worth_keeping(used - length))
+  } else {
+    @offcuts == old @offcuts + worth_keeping(stretcher - length)
+  }
 
   found = best_fit(@offcuts, length)
   var spare = stretcher - Int(length)
@@ -61,9 +72,16 @@ pub fn Stock.cut(edit self, length: Length) -> Source {
   if found is none { :new_brick } else { :offcut }
 }
 
+spec fn worth_keeping(spare: Int) -> [Int] {
+  if spare - 3 >= 50 { [spare - 3] } else { [] }
+}
+
 fn best_fit(offcuts: [Int], length: Int) -> Int? {
   claim (result is none) == (every offcut in offcuts { offcut < length })
   claim if result is some(at) { 0 <= at < offcuts.size and offcuts[at] >= length }
+  claim if result is some(at) {
+    every offcut in offcuts { offcut < length or offcuts[at] <= offcut }
+  }
 
   shortest = try offcuts.filter(offcut => offcut >= length).min()
   offcuts.find(shortest)

@@ -19,3 +19,25 @@ test "a whole brick leaves the offcuts alone" {
   stock.take_whole()
   expect (stock.drawn, stock.in_wall, stock.offcuts) == (2, 280, [177])
 }
+
+test "the bench agrees with a plain list that's kept in order of length" (lengths: List<Length>) {
+  var stock = Stock(), bench = List<Int>(), opened = 0, wasted = 0
+  for length in lengths {
+    fitting = bench.find_where(offcut => offcut >= length)
+    expect stock.cut(length) == (if fitting is none { Source.new_brick } else { Source.offcut })
+
+    if fitting is none { opened += 1 }
+    spare = (if fitting is some(at) { bench.remove(at) } else { 230 }) - length
+    if spare >= 53 { bench.push(spare - 3) }
+    wasted += if spare >= 53 { 3 } else { spare }
+    bench.sort()
+    expect (stock.offcuts.sorted(), stock.drawn, stock.waste()) == (bench, opened, wasted)
+  }
+}
+
+test "an offcut of 50 mm is kept, and one of 49 is scrapped" {
+  var stock = Stock()
+  _ = stock.cut(177)
+  _ = stock.cut(178)
+  expect (stock.offcuts, stock.scraps) == ([50], [49])
+}
