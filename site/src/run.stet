@@ -17,6 +17,13 @@ pub type Run {
   claim every i, joint in @joints {
     joint.from == @bricks[i].from + @bricks[i].length and joint.to == @bricks[i + 1].from
   }
+  claim every later, brick in @bricks {
+    @span.from <= brick.from
+      and brick.from + brick.length <= @span.to
+      and (every earlier in 0..later {
+        @bricks[earlier].from + @bricks[earlier].length < brick.from
+      })
+  }
   // No joint is stretched or squeezed by more than 3 mm to make that so.
   claim every joint in @joints { 7 <= joint.to - joint.from <= 13 }
 

@@ -46,6 +46,8 @@ pub fn Sketch.height(self) -> Int {
 }
 
 pub fn Sketch.slice(self, level: Int) -> Slice {
+  claim span.are_apart(result.spans)
+
   low = @inside_at(level * gauge + sample_inset)
   high = @inside_at((level + 1) * gauge - sample_inset)
   spans = span.without(span.merged(low + high), @openings.map(it => it.gap(level)))

@@ -15,6 +15,8 @@ pub type Wall {
   pub readonly heads: List<Head> = [],
   pub readonly unlaid: List<Brick> = [],
 }
+  // The runs of a course go from left to right, and never overlap or touch.
+  claim every course in @courses { are_in_order(course.runs) }
   // The middle of every brick is over the ground, the course below, a lintel or a closed arch.
   claim every level, course in @courses {
     every run in course.runs {
@@ -38,6 +40,27 @@ pub type Wall {
   claim every level in 1..@courses.size {
     every joint in @courses[level].stacked { not keeps_clear(joint, @courses[level - 1], @offset) }
   }
+
+pub spec fn are_in_order(runs: [Run]) -> Bool {
+  every later in 0..runs.size {
+    every earlier in 0..later { runs[earlier].span.to < runs[later].span.from }
+  }
+}
+
+// No two bricks of a course are in the same place, or even touch, whichever runs they're in.
+pub proof fn bricks_keep_apart(wall: Wall) {
+  claim every course in wall.courses {
+    every i, run in course.runs {
+      every j, other_run in course.runs {
+        every m, a in run.bricks {
+          every n, b in other_run.bricks {
+            (i == j and m == n) or a.from + a.length < b.from or b.from + b.length < a.from
+          }
+        }
+      }
+    }
+  }
+}
 
 spec fn middle_of(brick: Brick) -> Int { brick.from + brick.length / 2 }
 
@@ -96,7 +119,7 @@ fn Wall.carries(self, level: Int, x: Int) -> Bool {
 // Begins a course with those of the runs whose bricks are all carried, and flags its stacked
 // joints.
 pub fn Wall.begin_course(edit self, proposed: [Run]) {
-  proved require @unlaid.is_empty()
+  proved require @unlaid.is_empty() and are_in_order(proposed)
   claim @courses.size == old @courses.size + 1 and @courses[..old @courses.size] == old @courses
   claim every run in proposed {
     @courses[old @courses.size].runs.has(run) == (every brick in run.bricks {
