@@ -70,6 +70,25 @@ test "a pier that's too slim to bond is flagged" {
   expect job.now.wall.courses.map(course => course.stacked.size) == [0, 1, 1]
 }
 
+test "a slit over a joint is flagged, until it's too wide to be one" {
+  corners = outline([(0, 0), (0, 10), (315, 10), (355, 2), (395, 10), (950, 10), (950, 0)])
+  courses = finished(Sketch { corners, bond: :stretcher }).now.wall.courses
+  expect courses[1].runs[0].joints.has(Span { from: 350, to: 360 })
+  expect courses[2].stacked == [Span { from: 354, to: 355 }]
+  expect courses[3].stacked == [Span { from: 349, to: 360 }]
+  expect courses.sum(course => course.stacked.size) == 2
+}
+
+test "the course that closes a slit keeps its joints clear of it" {
+  // Stretcher bond would put a joint at 230 to 240 in the third course.
+  slit = [(240, 0), (240, 2), (230, 2), (230, 0)]
+  corners = outline([(0, 0), (0, 4), (950, 4), (950, 0)] + slit[..] + [(950, 0)])
+  courses = finished(Sketch { corners, bond: :stretcher }).now.wall.courses
+  expect courses.map(course => course.runs.size) == [2, 2, 1, 1]
+  expect courses.map(course => course.stacked.size) == [0, 1, 0, 0]
+  expect courses[2].runs[0].joints.all(joint => joint.to <= 200 or joint.from >= 270)
+}
+
 test "a change ahead of the work takes nothing down" {
   var job = Job(Facade.blank.sketch())
   while job.now.wall.height() < 5 { _ = job.step() }

@@ -1,6 +1,6 @@
 // The wall as it stands. Other modules can only change it through these methods, so its rules hold
 // whatever the planner proposes and whatever the apprentice draws.
-import ./brick { Brick }
+import ./brick { Brick, widest_joint }
 import ./head { Head }
 import ./run { Run }
 import ./span { Span }
@@ -36,9 +36,13 @@ pub type Wall {
       @courses[level].stacked.has(joint) or keeps_clear(joint, @courses[level - 1], @offset)
     }
   }
-  // A joint that does keep its distance is never flagged.
-  claim every level in 1..@courses.size {
-    every joint in @courses[level].stacked { not keeps_clear(joint, @courses[level - 1], @offset) }
+  // Nothing is flagged but a joint that doesn't keep its distance.
+  claim every level, course in @courses {
+    every joint in course.stacked {
+      level > 0
+        and all_joints(course.runs).has(joint)
+        and not keeps_clear(joint, @courses[level - 1], @offset)
+    }
   }
 
 pub spec fn are_in_order(runs: [Run]) -> Bool {
@@ -64,7 +68,14 @@ pub proof fn bricks_keep_apart(wall: Wall) {
 
 spec fn middle_of(brick: Brick) -> Int { brick.from + brick.length / 2 }
 
-spec fn all_joints(runs: [Run]) -> [Span] { runs.flat_map(run => run.joints) }
+// A gap of up to 13 mm between two runs, as at the foot of a notch, is a joint like any other.
+spec fn all_joints(runs: [Run]) -> [Span] {
+  runs.flat_map(run => run.joints) + all_gaps(runs).filter(gap => gap.to - gap.from <= 13)
+}
+
+spec fn all_gaps(runs: [Run]) -> [Span] {
+  range_list(1, runs.size).map(i => Span { from: runs[i - 1].span.to, to: runs[i].span.from })
+}
 
 spec fn keeps_clear(joint: Span, below: Course, offset: Int) -> Bool {
   every other in all_joints(below.runs) {
@@ -85,7 +96,22 @@ spec fn is_carried(courses: [Course], heads: [Head], level: Int, x: Int) -> Bool
   level == 0 or on_course or on_head
 }
 
-fn joints_of(runs: [Run]) -> List<Span> { runs.flat_map(run => run.joints) }
+fn joints_of(runs: [Run]) -> List<Span> {
+  claim result == all_joints(runs)
+
+  runs.flat_map(run => run.joints) + gaps_of(runs).filter(gap => gap.to - gap.from <= widest_joint)
+}
+
+fn gaps_of(runs: [Run]) -> List<Span> {
+  claim result == all_gaps(runs)
+
+  var gaps = List<Span>()
+  for i in 1..runs.size {
+    gaps.push(Span { from: runs[i - 1].span.to, to: runs[i].span.from })
+  }
+
+  gaps
+}
 
 pub fn Wall.new(offset: Int) -> Wall { Wall { offset } }
 

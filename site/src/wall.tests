@@ -25,6 +25,15 @@ test "a joint is flagged when it's nearer than the offset to one below" {
   expect wall.courses[2].stacked == [Span { from: 229, to: 239 }]
 }
 
+test "a gap between two runs is a joint if it's no wider than one" {
+  (width, flags) = each((1, 1), (13, 1), (14, 0))
+  var wall = Wall(30)
+  wall.lay_course([run_of(0, [230, 230])])
+  wall.lay_course([run_of(0, [230]), run_of(230 + width, [200])])
+  wall.lay_course([run_of(0, [230, 200])])
+  expect wall.courses.map(course => course.stacked.size) == [0, flags, flags]
+}
+
 test "a run is left out if the middle of a brick would be over nothing" {
   var wall = Wall(30)
   wall.lay_course([run_of(0, [230]), run_of(1000, [230])])
