@@ -3,10 +3,11 @@
 // Every choice has a price, and the plan is the cheapest way from one end to the other. It's found
 // by dynamic programming over the run's millimeters, from right to left.
 import ./brick { Brick, Joint, Length, header, stretcher, tightest_joint, widest_joint }
-import ./prices { Brief, Prices, impossible, shortest_closer }
+import ./prices { Brief, Prices, impossible, shortest_closer, stacked_joint }
 import ./run { Run }
 
 // Inside a run, a bricklayer cuts to the nearest centimeter and lets the joints take up the rest.
+// He only measures more finely to save a stacked joint.
 const cut_step = 10
 
 // The cheapest way to finish the run from a place, and the length of the first thing on that way.
@@ -65,7 +66,17 @@ fn best_brick(prices: Prices, by_joint: [Way], x: Int) -> Way {
     length += step
   }
 
+  if best.cost >= stacked_joint { try_fine_cuts(edit best, prices, by_joint, x) }
   best
+}
+
+fn try_fine_cuts(edit best: Way, prices: Prices, by_joint: [Way], x: Int) {
+  // Any way that costs this much stacks as many joints as the best so far.
+  no_better = best.cost / stacked_joint * stacked_joint
+  for length in shortest_closer..=min(stretcher, by_joint.size - x - 1) {
+    rest = by_joint[x + length].cost
+    if rest < no_better { best.consider(rest + prices.brick(x, length), length) }
+  }
 }
 
 fn Way.consider(edit self, cost: Int, length: Int) {

@@ -1,5 +1,5 @@
+import random
 import ./bond { Bond, SettingOut }
-import ./prices { shortest_at_end }
 import ./span { Span }
 
 // A run with square ends on a sound bed, in a bond that was set out for it.
@@ -63,30 +63,119 @@ test "every length has a plan" {
   expect planned(plain_brief(:monk, 1, length)).span.length() == length
 }
 
-// Tries every brick and joint that the bricklayer may use, with no thought for how it looks.
-fn can_avoid_stacking(brief: Brief) -> Bool {
-  size = brief.span.length()
-  var can_start = List.filled(size + 1, false)
-  can_start[0] = true
+// The rest is a plain search. It takes its sizes from README.md, and nothing from the planner.
+fn is_trimmed(brief: Brief, from: Int, to: Int) -> Bool {
+  not brief.square.any(part => part.from <= from and to <= part.to)
+}
+
+fn may_lay(brief: Brief, from: Int, to: Int) -> Bool {
+  shortest = match (from == brief.span.from, to == brief.span.to) {
+    (true, true) => 1
+    (false, false) => 50
+    else => if is_trimmed(brief, from, to) { 30 } else { 100 }
+  }
+
+  middle = from + (to - from) / 2
+  shortest <= to - from <= 230 and brief.bed.any(part => part.from <= middle <= part.to)
+}
+
+fn is_stacked(brief: Brief, from: Int, to: Int) -> Bool {
+  brief.joints_below.any(it => to + brief.offset > it.from and it.to + brief.offset > from)
+}
+
+// The fewest stacked joints of any layout, to the millimeter, or none if there's no layout.
+fn fewest_stacked(brief: Brief) -> Int? {
+  (left, size, unreached) = (brief.span.from, brief.span.to - brief.span.from, 9999)
+  var to_brick = List.filled(size + 14, unreached), to_joint = List.filled(size + 1, unreached)
+  to_brick[0] = 0
   for x in 0..size {
-    if not can_start[x] { continue }
-    if x + stretcher >= size and (x == 0 or size - x >= shortest_at_end) { return true }
-    for length in shortest_closer..=stretcher {
-      if (x == 0 and length < shortest_at_end) or (x > 0 and length % 10 != 0) { continue }
-      for width in 7..=13 {
-        joint = Span { from: x + length, to: x + length + width }
-        is_clear = brief.joints_below.all(below => joint.distance_to(below) >= brief.offset)
-        if joint.to < size and is_clear { can_start[joint.to] = true }
+    for end in x + 1..=min(x + 230, size) {
+      if to_brick[x] < to_joint[end] and may_lay(brief, left + x, left + end) {
+        to_joint[end] = to_brick[x]
       }
+    }
+
+    for end in x + 7..=x + 13 {
+      added = if is_stacked(brief, left + x, left + end) { 1 } else { 0 }
+      to_brick[end] = min(to_brick[end], to_joint[x] + added)
     }
   }
 
-  false
+  if to_joint[size] < unreached { to_joint[size] } else { none }
+}
+
+// Expects a plan if there's any layout, with no sliver, and with as few stacked joints as can be.
+pub fn expect_best(brief: Brief, proposed: Run?) {
+  stacked = proposed.map(run => run.joints.count(it => is_stacked(brief, it.from, it.to)))
+  expect stacked == fewest_stacked(brief)
+  run = proposed else return
+  expect run.bricks.all(it => may_lay(brief, it.from, it.from + it.length))
+  expect run.bricks.all(it => it.is_shaped == is_trimmed(brief, it.from, it.from + it.length))
 }
 
 test "joints stack only when there's no other way" (bond: Bond, extra: u8, at: u8, offset: u8) {
   length = 231 + Int(extra)
   below = [Span.around(at, 5), Span.around(Int(at) + 180, 5)]
   brief = Brief { ..plain_brief(bond, 1, length, below), offset: 20 + Int(offset) % 90 }
-  expect (stacked_count(planned(brief), brief) == 0) == can_avoid_stacking(brief)
+  expect_best(brief, plan(brief))
+}
+
+// A run anywhere on the plot, perhaps with sloping ends, and with holes in its bed.
+fn random_brief(seed: Int) -> Brief {
+  var rng = random.new(seed)
+  from = rng.below(5000)
+  run = Span { from, to: from + 1 + rng.below([300, 700, 1700][rng.below(3)]) }
+  var joints_below = List<Span>(), x = from - rng.below(240)
+  while x < run.to + 100 {
+    joints_below.push(Span { from: x, to: x + 7 + rng.below(7) })
+    x += if rng.below(3) == 0 { 60 + rng.below(180) } else { 240 }
+  }
+
+  var slopes = List<Span>(), holes = List<Span>()
+  for at in [run.from, run.to, from + rng.below(run.length())] {
+    if rng.below(3) == 0 { slopes.push(Span.around(at, rng.below(120))) }
+    if rng.below(3) == 0 { holes.push(Span.around(at, rng.below(130))) }
+  }
+
+  Brief {
+    span: run,
+    slots: SettingOut(Bond.all[rng.below(7)], Span { from: 0, to: 6720 }).slots(rng.below(4), run),
+    square: span.without([run], slopes),
+    bed: span.without([run], holes),
+    joints_below,
+    offset: 20 + rng.below(81),
+  }
+}
+
+test "any run gets as few stacked joints as it can have, and a plan if there's one" (seed: Int) {
+  set_time_limit(2m)
+  brief = random_brief(seed)
+  expect_best(brief, plan(brief))
+}
+
+test "a joint is stacked sooner than leave under 100 mm at a square end" {
+  // 170 + 10 + 60 would clear the joint below.
+  brief = plain_brief(:stretcher, 1, 240, [Span { from: 110, to: 120 }])
+  expect stacked_count(planned(brief), brief) == 1
+  expect lengths(planned(brief)).all(length => length >= 100)
+
+  // A piece that's trimmed to a slope may be shorter, and a wider pier has room for 150 + 7 + 100.
+  sloping = Brief { ..brief, square: [Span { from: 0, to: 230 }] }
+  expect stacked_count(planned(sloping), sloping) == 0
+  wider = plain_brief(:stretcher, 1, each(256, 257), brief.joints_below)
+  expect stacked_count(planned(wider), wider) == (if wider.span.to == 257 { 0 } else { 1 })
+}
+
+test "a brick is cut to the millimeter if that saves a stacked joint" {
+  // Past the hole in the bed there's little choice, and no cut to the centimeter gets there.
+  below = [(177, 190), (285, 294), (406, 416), (470, 478), (710, 722), (805, 814), (1008, 1018)]
+  brief = Brief {
+    ..plain_brief(:stretcher, 1, 993, below.map(((from, to)) => Span { from, to })),
+    square: [Span { from: 51, to: 669 }, Span { from: 773, to: 993 }],
+    bed: [Span { from: 0, to: 634 }, Span { from: 808, to: 962 }],
+    offset: 60,
+  }
+
+  expect_best(brief, plan(brief))
+  expect planned(brief).bricks[1..5].any(it => it.length % 10 != 0)
 }

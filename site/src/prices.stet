@@ -24,7 +24,7 @@ const shortest_shaped = 30
 pub const impossible = 1_000_000_000
 
 // One stacked joint costs more than all that could be ugly about a run put together.
-const stacked_joint = 1_000_000
+pub const stacked_joint = 1_000_000
 const any_cut = 320
 const cut_at_end = 380
 const wrong_face = 150
