@@ -1,8 +1,10 @@
+import random
 import ./bond { Bond }
 import ./brick { gauge, stretcher }
 import ./facades { Facade }
 import ./opening { Kind }
 import ./outline { Point }
+import ./samples
 import ./sketch { Corner }
 
 fn Job.finish(edit self) -> List<Deed> {
@@ -106,6 +108,44 @@ test "a change to what's built takes the wall down to it, and ends as a fresh st
   expect job.now == finished(sketch).now
 
   expect job.revise(Sketch { ..sketch, offset: 45 }) == 0 and job.now.wall.offset == 45
+}
+
+test "after any changes at any moments, the job goes on just as a fresh one would" (seed: Int) {
+  set_time_limit(4m)
+  var rng = random.new(seed)
+  var sketch = samples.any_sketch(edit rng, 14)
+  var job = Job(sketch), history: List<Sketch> = [sketch]
+  for _ in 0..5 {
+    for _ in 0..[0, 1, rng.below(40), rng.below(400), 2000][rng.below(5)] { _ = job.step() }
+
+    if rng.below(4) == 0 {
+      sketch = history[rng.below(history.size)]
+    } else {
+      samples.change(edit sketch, edit rng, 14)
+    }
+
+    history.push(sketch)
+    before = copy job.now
+    if job.revise(sketch) is some(level) {
+      expect job.now.wall.courses == before.wall.courses[..level]
+    } else {
+      expect job.now == before
+    }
+  }
+
+  _ = job.finish()
+  expect job == finished(sketch)
+}
+
+test "no empty courses are left over when what called for them is rubbed out" {
+  wall = Sketch { corners: outline([(0, 0), (0, 3), (950, 3), (950, 0)]) }
+  above_the_roof = Opening { kind: :window, center: 470, half: 180, sill: 6, spring: 9 }
+  spike = outline([(0, 0), (0, 9), (0, 3), (950, 3), (950, 0)])
+  var job = finished(each(Sketch { ..wall, openings: [above_the_roof] }, Sketch { corners: spike }))
+  expect job.now.wall.height() == 9
+  expect job.revise(wall) == 3
+  _ = job.finish()
+  expect job.now == finished(wall).now
 }
 
 test "dark bricks go where the brush went, and come from their own stock" {

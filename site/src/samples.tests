@@ -1,0 +1,68 @@
+// Sketches for tests to build, made from a seed.
+import random { Rng }
+import ./bond { Bond }
+import ./opening { Kind, Opening }
+import ./outline { Point }
+import ./sketch { Corner, Sketch, plot_width }
+import ./span { Span }
+
+pub fn corners_at(points: [(Int, Int)]) -> List<Corner> {
+  points.map(((x, level)) => Corner { x, level })
+}
+
+// A wall of any width that the plot allows and up to `tallest` courses, with any bond and offset,
+// and a few changes made to it.
+pub fn any_sketch(edit rng: Rng, tallest: Int) -> Sketch {
+  width = if rng.below(4) == 0 { plot_width } else { 350 + rng.below(plot_width - 349) }
+  left = rng.below(plot_width - width + 1)
+  top = tallest - rng.below(tallest / 2)
+  var drawn = Sketch {
+    corners: corners_at([(left, 0), (left, top), (left + width, top), (left + width, 0)]),
+    bond: Bond.all[rng.below(7)],
+    offset: 20 + rng.below(17) * 5,
+  }
+
+  for _ in 0..rng.below(8) { add_opening(edit drawn, edit rng, tallest) }
+  for _ in 0..rng.below(4) { brush(edit drawn, edit rng, tallest) }
+  for _ in 0..rng.below(6) { change(edit drawn, edit rng, tallest) }
+  drawn
+}
+
+// Makes one change of a kind that the page allows. Like the page, it may leave the outline crossing
+// itself, or an opening outside it.
+pub fn change(edit drawn: Sketch, edit rng: Rng, tallest: Int) {
+  last = drawn.corners.size - 1
+  at = 1 + rng.below(last - 1)
+  corner = drawn.corners[at]
+  anywhere = Corner { x: rng.below(plot_width + 1), level: rng.below(tallest + 1) }
+  near = Corner { ..anywhere, x: (corner.x + rng.below(161) - 80).clamp(0, plot_width) }
+  match rng.below(12) {
+    0 => drawn.corners[at] = anywhere
+    1 => drawn.corners[at].level = anywhere.level
+    2 => drawn.corners.insert(at, anywhere)
+    3 => drawn.corners.insert(at, near)
+    // This makes a spike, a notch or a slit.
+    4 => drawn.corners = drawn.corners[..at + 1] + [near, Corner { ..corner, x: near.x }] + drawn.corners[at + 1..]
+    5 => if last > 2 { _ = drawn.corners.remove(at) }
+    6 => add_opening(edit drawn, edit rng, tallest)
+    7 => if drawn.openings.size > 0 { _ = drawn.openings.remove(rng.below(drawn.openings.size)) }
+    8 => brush(edit drawn, edit rng, tallest)
+    9 => drawn.bond = Bond.all[rng.below(7)]
+    10 => drawn.offset = 20 + rng.below(17) * 5
+    else => drawn.corners[last].x = max(anywhere.x, drawn.corners[0].x + 350)
+  }
+}
+
+fn add_opening(edit drawn: Sketch, edit rng: Rng, tallest: Int) {
+  footing = drawn.footing()
+  across = Span.around(footing.from + rng.below(footing.length()), 180 + rng.below(tallest * 25))
+  bottom = rng.below(tallest / 2)
+  opening = Opening.in_box(Kind.all[rng.below(5)], across, bottom, bottom + 3 + rng.below(tallest / 2))
+  if drawn.refusal(opening) is none { drawn.openings.push(opening) }
+}
+
+fn brush(edit drawn: Sketch, edit rng: Rng, tallest: Int) {
+  from = Point { x: rng.below(plot_width), y: rng.below(tallest * 80) }
+  to = Point { x: rng.below(plot_width), y: rng.below(tallest * 80) }
+  drawn.pattern.sweep(from, to, 90.0, rng.below(4) > 0)
+}
