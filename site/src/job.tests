@@ -2,10 +2,12 @@ import random
 import ./bond { Bond }
 import ./brick { gauge, stretcher }
 import ./facades { Facade }
-import ./opening { Kind }
+import ./opening { Kind, Opening }
 import ./outline { Point }
+import ./progress { Laid }
 import ./samples
 import ./sketch { Corner }
+import ./span { Span }
 
 fn Job.finish(edit self) -> List<Deed> {
   var deeds = List<Deed>()

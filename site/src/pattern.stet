@@ -25,8 +25,8 @@ fn Pattern.is_dark(self, column: Int, level: Int) -> Bool {
 }
 
 // A brick is dark if the brush went over its middle.
-pub fn Pattern.clay_for(self, brick: Brick, level: Int) -> Clay {
-  if @is_dark(column_at(brick.middle()), level) { :dark } else { :red }
+pub fn clay_for(brick: Brick, brushed_columns: [Int]) -> Clay {
+  if brushed_columns.has(column_at(brick.middle())) { :dark } else { :red }
 }
 
 // The brushed columns that could color a brick in these spans.

@@ -1,9 +1,9 @@
 // How a brick or a stone looks, in the wall or in the air.
 import shading { Quad, Rgb, Vec2, direction, mix, noise, random, rgb, smoothstep, vec2 }
 import ./brick { gauge, header, usual_joint }
-import ./job { Laid }
 import ./lens { Lens }
 import ./pattern { Clay }
+import ./progress { Laid }
 import ./relief { Surface }
 import ./shapes
 import ./stencil { Stencil }

@@ -42,7 +42,8 @@ pub fn change(edit drawn: Sketch, edit rng: Rng, tallest: Int) {
     2 => drawn.corners.insert(at, anywhere)
     3 => drawn.corners.insert(at, near)
     // This makes a spike, a notch or a slit.
-    4 => drawn.corners = drawn.corners[..at + 1] + [near, Corner { ..corner, x: near.x }] + drawn.corners[at + 1..]
+    4 => drawn.corners =
+      drawn.corners[..at + 1] + [near, Corner { ..corner, x: near.x }] + drawn.corners[at + 1..]
     5 => if last > 2 { _ = drawn.corners.remove(at) }
     6 => add_opening(edit drawn, edit rng, tallest)
     7 => if drawn.openings.size > 0 { _ = drawn.openings.remove(rng.below(drawn.openings.size)) }
@@ -57,7 +58,8 @@ fn add_opening(edit drawn: Sketch, edit rng: Rng, tallest: Int) {
   footing = drawn.footing()
   across = Span.around(footing.from + rng.below(footing.length()), 180 + rng.below(tallest * 25))
   bottom = rng.below(tallest / 2)
-  opening = Opening.in_box(Kind.all[rng.below(5)], across, bottom, bottom + 3 + rng.below(tallest / 2))
+  opening =
+    Opening.in_box(Kind.all[rng.below(5)], across, bottom, bottom + 3 + rng.below(tallest / 2))
   if drawn.refusal(opening) is none { drawn.openings.push(opening) }
 }
 

@@ -28,10 +28,17 @@ pub data Sketch {
   pattern: Pattern = Pattern.blank(),
 }
 
-// One course of a sketch. Bricks go in `spans`, and need no trimming in the parts that are
-// `square`. `heads` are the openings whose arch or lintel has to be built first. A slice that
-// `is_past_top` gets no course, and the work ends there.
-pub data Slice { spans: List<Span>, square: List<Span>, heads: List<Opening>, brushed: List<Int>, is_past_top: Bool }
+// All that the work at one level knows of the sketch. Bricks go in `spans`, and need no trimming in
+// the parts that are `square`. `heads` are the openings whose arch or lintel has to be built first.
+// A slice that `is_past_top` gets no course, and the work ends there.
+pub data Slice {
+  spans: List<Span>,
+  square: List<Span>,
+  heads: List<Opening>,
+  brushed: List<Int>,
+  setting_out: SettingOut,
+  is_past_top: Bool,
+}
 
 pub fn Sketch.footing(self) -> Span {
   (first, last) = (@corners[0].x, @corners[@corners.size - 1].x)
@@ -57,6 +64,7 @@ pub fn Sketch.slice(self, level: Int) -> Slice {
     square: span.without(span.shared(low, high), @openings.map(it => it.trim(level))),
     heads: @openings.filter(it => it.head_level() == level),
     brushed: @pattern.columns_in(spans, level),
+    setting_out: @setting_out(),
     is_past_top: level >= @height(),
   }
 }

@@ -4,10 +4,11 @@ import shading { clamp, mix, modulo, vec2 }
 import ./apprentice { Apprentice }
 import ./brick { gauge }
 import ./fittings { Fitting }
-import ./job { Deed, Job }
+import ./job { Job }
 import ./light { Light }
 import ./masonry { Masonry }
 import ./piece { Piece }
+import ./progress { Deed }
 import ./puffs { Puff }
 import ./sketch { Sketch }
 import ./stones

@@ -3,9 +3,9 @@
 import math { pi }
 import shading { Rgb, Vec2, fract, random, rgb, vec2 }
 import ./brick { stretcher }
-import ./job { Laid, Progress }
 import ./pattern { Clay }
 import ./piece { Piece, half_height }
+import ./progress { Laid, Progress }
 import ./puffs { Puff }
 import ./span { Span }
 import ./stock { Stock }
@@ -38,7 +38,7 @@ pub fn source_of(laid: Laid) -> Vec2 {
 pub fn pieces(now: Progress, footing: Span, blade_angle: F32) -> List<Piece> {
   pallets = pallet(red_pallet, 4, 5, :red, now.red) + pallet(dark_pallet, 2, 4, :dark, now.dark)
   slab = block(middle_of(footing), -38, F32(footing.length() + 200), 76, concrete, 14)
-  [slab] + pallets + saw(blade_angle) + offcuts(now) + scraps(now)
+  [slab] + pallets + saw(blade_angle) + offcuts(now.red, now.dark) + scraps(now.red, now.dark)
 }
 
 fn middle_of(span: Span) -> F32 { F32(span.from + span.to) / 2 }
@@ -103,7 +103,7 @@ fn saw(angle: F32) -> List<Piece> {
 }
 
 // Offcuts are stacked in rows on a plank. If that fills up, another stack is begun in front.
-fn offcuts(now: Progress) -> List<Piece> {
+fn offcuts(red: Stock, dark: Stock) -> List<Piece> {
   var parts: List<Piece> = [
     block(bench, floor + 58, bench_length + 120, 30, timber, 10),
     block(bench - 650, floor + 22, 110, 44, timber * 0.7),
@@ -111,7 +111,7 @@ fn offcuts(now: Progress) -> List<Piece> {
   ]
 
   var along: F32 = 0, row = 0
-  for k, (clay, length) in by_clay(now.red.offcuts, now.dark.offcuts) {
+  for k, (clay, length) in by_clay(red.offcuts, dark.offcuts) {
     room = bench_length - F32(row % 7) * 110
     if along + F32(length) > room { (along, row) = (0, row + 1) }
     left = bench - (bench_length - F32(row % 7) * 110) / 2
@@ -124,9 +124,9 @@ fn offcuts(now: Progress) -> List<Piece> {
 }
 
 // Each scrap lands on top of those before it, so the heap grows with the waste.
-fn scraps(now: Progress) -> List<Piece> {
+fn scraps(red: Stock, dark: Stock) -> List<Piece> {
   var parts = List<Piece>(), area: F32 = 0
-  for k, (clay, length) in by_clay(now.red.scraps, now.dark.scraps) {
+  for k, (clay, length) in by_clay(red.scraps, dark.scraps) {
     area += F32(length + 10) * half_height * 2
     across = fract(F32(k) * 0.618) * 2 - 1
     at = vec2(heap, floor + 20) + vec2(across * 0.95, (1 - across * across) * 0.55) * area.sqrt()

@@ -1,11 +1,9 @@
-import ./wall { Wall }
-
 test "each offcut and each scrap is in the yard, at its own length" (cuts: List<u8>) {
-  var now = Progress { wall: Wall(30) }
-  for length in cuts { _ = now.red.cut(Int(length) % stretcher + 1) }
+  var red = Stock()
+  for length in cuts { _ = red.cut(Int(length) % stretcher + 1) }
 
-  on_bench = offcuts(now).filter(it => it.half.y == half_height)
-  expect on_bench.map(it => it.half.x * 2) == now.red.offcuts.map(length => F32(length))
+  on_bench = offcuts(red, Stock()).filter(it => it.half.y == half_height)
+  expect on_bench.map(it => it.half.x * 2) == red.offcuts.map(length => F32(length))
   expect on_bench.all(it => (it.at.x - bench).abs() + it.half.x <= bench_length / 2)
-  expect scraps(now).size == now.red.scraps.size
+  expect scraps(red, Stock()).size == red.scraps.size
 }

@@ -1,0 +1,144 @@
+// The work so far, and how it goes on. It sees the sketch only a slice at a time, so a change to
+// the sketch can't matter to it unless one of those slices changes.
+import ./brick { Brick }
+import ./head { Head }
+import ./opening { Opening }
+import ./pattern { Clay }
+import ./planner
+import ./prices { Brief }
+import ./run { Run }
+import ./sketch { Slice }
+import ./span { Span }
+import ./stock { Source, Stock }
+import ./wall { Wall }
+
+// How far a course may stand out beyond what's under it.
+pub const corbel = 45
+
+pub data Laid { level: Int, brick: Brick, clay: Clay, source: Source }
+
+pub type Deed =
+  | planned_course
+  | laid_brick(Laid)
+  | began_head
+  | laid_stone(opening: Opening, number: Int, count: Int)
+  | struck_form(Opening)
+
+// A part of the sketch that was left out, because there's nothing to build it on.
+pub data Omission { level: Int, span: Span }
+
+// There's one of the `slices` for each level that's been taken up. `due` are the heads to begin
+// before the next course.
+pub type Progress {
+  pub readonly wall: Wall,
+  pub readonly red: Stock = Stock(),
+  pub readonly dark: Stock = Stock(),
+  pub readonly omissions: List<Omission> = [],
+  pub readonly slices: List<Slice> = [],
+  pub readonly due: List<Opening> = [],
+}
+  claim @wall.courses.size <= @slices.size <= @wall.courses.size + 1
+  claim every slice in @slices { span.are_apart(slice.spans) }
+
+pub fn Progress.new(offset: Int) -> Progress { Progress { wall: Wall(offset) } }
+
+// Whether each slice so far has its course, so that the next level needs a new one.
+pub fn Progress.needs_slice(self) -> Bool { @slices.size == @wall.height() }
+
+pub fn Progress.take_up(edit self, take slice: Slice) {
+  proved require @needs_slice() and span.are_apart(slice.spans)
+
+  @due = slice.heads
+  @slices.push(slice)
+}
+
+// Does the next thing, or returns none if the slices so far call for no more.
+pub fn Progress.step(edit self) -> Deed? {
+  if @lay_brick() is some(laid) { return :laid_brick(laid) }
+  if @tend_heads() is some(deed) { return deed }
+  if @needs_slice() { return none }
+  if @begin_head() { return :began_head }
+  if @slices[@wall.height()].is_past_top { return @strike_form(_ => true) }
+
+  @begin_course()
+  :planned_course
+}
+
+fn Progress.lay_brick(edit self) -> Laid? {
+  claim (result is none) == (old @wall.unlaid).is_empty()
+  claim if result is none { identical(self, old self) }
+  claim if result is some(laid) { (laid.source == :whole) == not laid.brick.is_cut() }
+
+  // No brick is opened for a piece that an offcut of its color could have made.
+  claim if result is some(laid) and laid.source == :new_brick {
+    every offcut in (if laid.clay == :dark { old @dark } else { old @red }).offcuts {
+      offcut < laid.brick.length
+    }
+  }
+
+  brick = try @wall.lay_brick()
+  level = @wall.height() - 1
+  clay = pattern.clay_for(brick, @slices[level].brushed)
+  edit stock = if clay == :dark { @dark } else { @red }
+  var source = Source.whole
+  if brick.is_cut() { source = stock.cut(brick.length) } else { stock.take_whole() }
+  Laid { level, brick, clay, source }
+}
+
+// A form stays until the wall has risen over its arch, and holds the ring's sides in.
+fn Progress.tend_heads(edit self) -> Deed? {
+  claim @wall.unlaid == old @wall.unlaid
+
+  if @wall.heads.find_where(head => not head.is_closed()) is some(at) {
+    @wall.lay_stone(at)
+    head = @wall.heads[at]
+    return :laid_stone(head.opening, head.laid - 1, head.stones)
+  }
+
+  height = @wall.height()
+  @strike_form(opening => opening.top() + 1 < height)
+}
+
+fn Progress.strike_form(edit self, is_ready: fn(Opening) -> Bool) -> Deed? {
+  at = try @wall.heads.find_where(head => head.has_form and is_ready(head.opening))
+  @wall.strike_form(at)
+  :struck_form(@wall.heads[at].opening)
+}
+
+// Returns false if no head is due.
+fn Progress.begin_head(edit self) -> Bool {
+  proved require @wall.unlaid.is_empty()
+
+  opening = @due.pop() else return false
+  if not @wall.begin_head(Head(opening)) {
+    @omissions.push(Omission { level: opening.head_level(), span: opening.extent() })
+  }
+
+  true
+}
+
+fn Progress.begin_course(edit self) {
+  proved require @wall.unlaid.is_empty() and not @needs_slice()
+
+  level = @wall.height()
+  slice = @slices[level]
+  @wall.begin_course(plan_course(@wall, slice))
+  for part in span.without(slice.spans, @wall.courses[level].runs.map(run => run.span)) {
+    @omissions.push(Omission { level, span: part })
+  }
+}
+
+fn plan_course(built: Wall, slice: Slice) -> List<Run> {
+  claim if span.are_apart(slice.spans) { wall.are_in_order(result) }
+
+  bed = built.bed() else copy slice.spans
+  in_reach = span.shared(slice.spans, span.merged(bed.map(part => part.widened(corbel))))
+  in_reach.filter_map(part => planner.plan(Brief {
+    span: part,
+    slots: slice.setting_out.slots(built.height(), part),
+    square: copy slice.square,
+    bed: copy bed,
+    joints_below: built.top_joints(),
+    offset: built.offset,
+  }))
+}
