@@ -8,6 +8,17 @@ pub type Job {
   pub readonly now: Progress,
   earlier: List<Progress> = [],
 }
+  // The work is always to the sketch as it is now, however that has been changed.
+  claim @now.wall.offset == @sketch.offset
+  claim every level, slice in @now.slices {
+    @sketch.slice(level) returns _ and slice == @sketch.slice(level)
+  }
+  claim @earlier.size == @now.slices.size
+  claim every level, start in @earlier {
+    start.wall.offset == @sketch.offset
+      and start.slices == @now.slices[..level]
+      and start.wall.courses.size == level
+  }
 
 pub fn Job.new(take sketch: Sketch) -> Job {
   now = Progress(sketch.offset)
@@ -16,6 +27,9 @@ pub fn Job.new(take sketch: Sketch) -> Job {
 
 // Does the next thing, or returns none if the wall is finished.
 pub fn Job.step(edit self) -> Deed? {
+  claim if result is none { @now.is_finished() }
+  claim if (old @now).is_finished() { result is none and identical(self, old self) }
+
   if @now.step() is some(deed) { return deed }
   if not @now.needs_slice() { return none }
 
@@ -42,4 +56,28 @@ pub fn Job.revise(edit self, take sketch: Sketch) -> Int? {
   }
 
   none
+}
+
+// A finished wall reaches the top of the sketch. All of each course is built or hatched, and so is
+// every arch and lintel.
+pub proof fn nothing_is_missed(job: Job) {
+  require job.now.is_finished()
+
+  spec courses = job.now.wall.courses
+  claim courses.size == max(job.sketch.height(), 0)
+  claim every level, course in courses {
+    progress.is_accounted_for(job.sketch.slice(level), course, job.now.omissions, level)
+  }
+
+  claim every opening in job.sketch.openings {
+    if opening.head_level() returns level and level >= 0 {
+      progress.is_dealt_with(opening, job.now.wall.heads, job.now.omissions)
+    }
+  }
+
+  prove every opening in job.sketch.openings {
+    if opening.head_level() returns level and level >= 0 {
+      level <= courses.size and job.now.slices[level].heads.has(opening)
+    }
+  }
 }

@@ -10,7 +10,7 @@ import ./run { Run }
 import ./sketch { Slice }
 import ./span { Span }
 import ./stock { Source, Stock }
-import ./wall { Wall }
+import ./wall { Course, Wall }
 
 // How far a course may stand out beyond what's under it.
 pub const corbel = 45
@@ -24,8 +24,9 @@ pub type Deed =
   | laid_stone(opening: Opening, number: Int, count: Int)
   | struck_form(Opening)
 
-// A part of the sketch that was left out, because there's nothing to build it on.
-pub data Omission { level: Int, span: Span }
+// A part of the sketch that was left out, because there's nothing to build it on. It's the
+// `head` of an opening, or else part of a course.
+pub data Omission { level: Int, span: Span, head: Opening? = none }
 
 // There's one of the `slices` for each level that's been taken up. `due` are the heads to begin
 // before the next course.
@@ -39,11 +40,69 @@ pub type Progress {
 }
   claim @wall.courses.size <= @slices.size <= @wall.courses.size + 1
   claim every slice in @slices { span.are_apart(slice.spans) }
+  claim @due.is_empty() or @slices.size > @wall.courses.size
+  claim every level in 0..@wall.courses.size { not @slices[level].is_past_top }
+  // Each millimeter of a slice is built or hatched, but not both, and no other is either.
+  claim every level, course in @wall.courses {
+    is_accounted_for(@slices[level], course, @omissions, level)
+  }
+  claim every omission in @omissions {
+    omission.head is not none or omission.level < @wall.courses.size
+  }
+  // Each arch and lintel is begun or hatched before the course that's beside it.
+  claim every slice in @slices {
+    every opening in slice.heads {
+      @due.has(opening) or is_dealt_with(opening, @wall.heads, @omissions)
+    }
+  }
+
+pub spec fn is_accounted_for(
+  slice: Slice,
+  course: Course,
+  omissions: [Omission],
+  level: Int,
+) -> Bool {
+  every x: Int {
+    if span.is_in(slice.spans, x) {
+      is_built(course, x) != is_hatched(omissions, level, x)
+    } else {
+      not is_built(course, x) and not is_hatched(omissions, level, x)
+    }
+  }
+}
+
+spec fn is_built(course: Course, x: Int) -> Bool {
+  any run in course.runs { run.span.from <= x < run.span.to }
+}
+
+spec fn is_hatched(omissions: [Omission], level: Int, x: Int) -> Bool {
+  any it in omissions {
+    it.head is none and it.level == level and it.span.from <= x < it.span.to
+  }
+}
+
+pub spec fn is_dealt_with(opening: Opening, heads: [Head], omissions: [Omission]) -> Bool {
+  (any head in heads { head.opening == opening }) or (any it in omissions { it.head == opening })
+}
 
 pub fn Progress.new(offset: Int) -> Progress { Progress { wall: Wall(offset) } }
 
 // Whether each slice so far has its course, so that the next level needs a new one.
 pub fn Progress.needs_slice(self) -> Bool { @slices.size == @wall.height() }
+
+// Every brick and stone that the slices so far call for is laid.
+pub spec fn Progress.is_caught_up(self) -> Bool {
+  @wall.unlaid.is_empty()
+    and @due.is_empty()
+    and (every head in @wall.heads { head.laid == head.stones })
+}
+
+pub spec fn Progress.is_finished(self) -> Bool {
+  @is_caught_up()
+    and @slices.size > @wall.courses.size
+    and @slices[@wall.courses.size].is_past_top
+    and (every head in @wall.heads { not head.has_form })
+}
 
 pub fn Progress.take_up(edit self, take slice: Slice) {
   proved require @needs_slice() and span.are_apart(slice.spans)
@@ -54,6 +113,12 @@ pub fn Progress.take_up(edit self, take slice: Slice) {
 
 // Does the next thing, or returns none if the slices so far call for no more.
 pub fn Progress.step(edit self) -> Deed? {
+  claim @slices == old @slices and @wall.offset == old @wall.offset
+  claim if result is none { identical(self, old self) }
+  claim if result is none { @is_caught_up() }
+  claim if result is none and not @needs_slice() { @is_finished() }
+  claim if (old self).is_finished() { result is none }
+
   if @lay_brick() is some(laid) { return :laid_brick(laid) }
   if @tend_heads() is some(deed) { return deed }
   if @needs_slice() { return none }
@@ -111,25 +176,36 @@ fn Progress.begin_head(edit self) -> Bool {
 
   opening = @due.pop() else return false
   if not @wall.begin_head(Head(opening)) {
-    @omissions.push(Omission { level: opening.head_level(), span: opening.extent() })
+    @omissions.push(Omission { level: opening.head_level(), span: opening.extent(), head: opening })
   }
 
   true
 }
 
 fn Progress.begin_course(edit self) {
-  proved require @wall.unlaid.is_empty() and not @needs_slice()
+  proved require @wall.unlaid.is_empty() and @due.is_empty() and not @needs_slice()
+  proved require not @slices[@wall.courses.size].is_past_top
 
   level = @wall.height()
   slice = @slices[level]
   @wall.begin_course(plan_course(@wall, slice))
-  for part in span.without(slice.spans, @wall.courses[level].runs.map(run => run.span)) {
-    @omissions.push(Omission { level, span: part })
+  @omissions.append(left_out(slice, @wall.courses[level], level))
+}
+
+fn left_out(slice: Slice, course: Course, level: Int) -> List<Omission> {
+  claim every it in result { it.level == level and it.head is none }
+  claim every x: Int {
+    is_hatched(result, level, x) == (span.is_in(slice.spans, x) and not is_built(course, x))
   }
+
+  span.without(slice.spans, course.runs.map(run => run.span)).map(span => Omission { level, span })
 }
 
 fn plan_course(built: Wall, slice: Slice) -> List<Run> {
   claim if span.are_apart(slice.spans) { wall.are_in_order(result) }
+  claim every run in result {
+    every x in run.span.from..run.span.to { span.is_in(slice.spans, x) }
+  }
 
   bed = built.bed() else copy slice.spans
   in_reach = span.shared(slice.spans, span.merged(bed.map(part => part.widened(corbel))))

@@ -50,11 +50,16 @@ pub fn Sketch.setting_out(self) -> SettingOut { SettingOut(@bond, @footing()) }
 // The number of courses to build. An opening that's been left above the roof counts too, so that
 // the work comes to it and flags it.
 pub fn Sketch.height(self) -> Int {
+  claim every corner in @corners { corner.level <= result }
+  claim every opening in @openings { opening.head_level() <= result }
+
   (@corners.map(corner => corner.level) + @openings.map(it => it.head_level())).max() else 0
 }
 
 pub fn Sketch.slice(self, level: Int) -> Slice {
   claim span.are_apart(result.spans)
+  claim result.is_past_top == (level >= @height())
+  claim every opening in @openings { result.heads.has(opening) == (opening.head_level() == level) }
 
   low = @inside_at(level * gauge + sample_inset)
   high = @inside_at((level + 1) * gauge - sample_inset)

@@ -153,6 +153,7 @@ pub fn Wall.begin_course(edit self, proposed: [Run]) {
     })
   }
 
+  claim every run in @courses[old @courses.size].runs { proposed.has(run) }
   claim @unlaid == @courses[old @courses.size].runs.flat_map(run => run.bricks)
 
   runs = proposed.filter(run => run.bricks.all(brick => @carries(@height(), brick.middle())))
