@@ -26,7 +26,14 @@ fn Pattern.is_dark(self, column: Int, level: Int) -> Bool {
 
 // A brick is dark if the brush went over its middle.
 pub fn clay_for(brick: Brick, brushed_columns: [Int]) -> Clay {
+  claim result == clay_of(brick, brushed_columns)
+
   if brushed_columns.has(column_at(brick.middle())) { :dark } else { :red }
+}
+
+pub spec fn clay_of(brick: Brick, brushed_columns: [Int]) -> Clay {
+  column = (brick.from + brick.length / 2 + 30).floor_div(60)
+  if any it in brushed_columns { it == column } { :dark } else { :red }
 }
 
 // The brushed columns that could color a brick in these spans.

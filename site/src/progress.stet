@@ -55,6 +55,42 @@ pub type Progress {
       @due.has(opening) or is_dealt_with(opening, @wall.heads, @omissions)
     }
   }
+  // What each stock counts as in the wall is just what the laid bricks of its color took from it.
+  claim @wall.courses.size > 0 or @wall.unlaid.is_empty()
+  claim @red.in_wall == total_laid(@wall, @slices, :red, :millimeters)
+  claim @dark.in_wall == total_laid(@wall, @slices, :dark, :millimeters)
+  claim @red.cuts == total_laid(@wall, @slices, :red, :cuts)
+  claim @dark.cuts == total_laid(@wall, @slices, :dark, :cuts)
+
+type Measure = millimeters | cuts
+
+// A header takes a whole brick, as a stretcher does.
+spec fn share_of(brick: Brick, slice: Slice, clay: Clay, measure: Measure) -> Int {
+  if pattern.clay_of(brick, slice.brushed) != clay { return 0 }
+  is_whole = not brick.is_shaped and (brick.length == 230 or brick.length == 110)
+  match measure {
+    :millimeters => if is_whole { 230 } else { Int(brick.length) }
+    :cuts => if is_whole { 0 } else { 1 }
+  }
+}
+
+spec fn total_of(bricks: [Brick], slice: Slice, clay: Clay, measure: Measure) -> Int {
+  bricks.sum(brick => share_of(brick, slice, clay, measure))
+}
+
+spec fn total_planned(courses: [Course], slices: [Slice], clay: Clay, measure: Measure) -> Int {
+  top = courses.size - 1
+  if top < 0 or top >= slices.size { return 0 }
+  total_planned(courses[..top], slices[..top], clay, measure)
+    + total_of(courses[top].runs.flat_map(run => run.bricks), slices[top], clay, measure)
+}
+
+spec fn total_laid(built: Wall, slices: [Slice], clay: Clay, measure: Measure) -> Int {
+  top = built.courses.size - 1
+  if top < 0 or top >= slices.size { return 0 }
+  total_planned(built.courses, slices[..top + 1], clay, measure)
+    - total_of(built.unlaid, slices[top], clay, measure)
+}
 
 pub spec fn is_accounted_for(
   slice: Slice,
@@ -133,6 +169,9 @@ fn Progress.lay_brick(edit self) -> Laid? {
   claim (result is none) == (old @wall.unlaid).is_empty()
   claim if result is none { identical(self, old self) }
   claim if result is some(laid) { (laid.source == :whole) == not laid.brick.is_cut() }
+  claim if result is some(laid) {
+    laid.clay == pattern.clay_of(laid.brick, @slices[laid.level].brushed)
+  }
 
   // No brick is opened for a piece that an offcut of its color could have made.
   claim if result is some(laid) and laid.source == :new_brick {
