@@ -1,4 +1,5 @@
 // Builds a sketch, one deed at a time. There's no clock here, and nothing is drawn.
+import ./history
 import ./progress { Deed, Progress }
 import ./sketch { Sketch }
 
@@ -13,15 +14,18 @@ pub type Job {
   claim every level, slice in @now.slices {
     @sketch.slice(level) returns _ and slice == @sketch.slice(level)
   }
+  claim history.is_fresh(@now) and (every start in @earlier { history.is_fresh(start) })
   claim @earlier.size == @now.slices.size
   claim every level, start in @earlier {
     start.wall.offset == @sketch.offset
       and start.slices == @now.slices[..level]
-      and start.wall.courses.size == level
+      and level <= @now.wall.courses.size
+      and start.wall.courses == @now.wall.courses[..level]
   }
 
 pub fn Job.new(take sketch: Sketch) -> Job {
   now = Progress(sketch.offset)
+  proof history.bare_ground_is_fresh(now)
   Job { sketch, now }
 }
 
@@ -30,17 +34,40 @@ pub fn Job.step(edit self) -> Deed? {
   claim if result is none { @now.is_finished() }
   claim if (old @now).is_finished() { result is none and identical(self, old self) }
 
-  if @now.step() is some(deed) { return deed }
+  if advance(edit @now) is some(deed) { return deed }
   if not @now.needs_slice() { return none }
 
+  spec before = @now
   @earlier.push(copy @now)
   @now.take_up(@sketch.slice(@now.wall.height()))
-  @now.step()
+  proof history.stays_fresh(before, @now)
+  advance(edit @now)
+}
+
+fn advance(edit now: Progress) -> Deed? {
+  proved require history.is_fresh(now)
+  claim history.is_fresh(now)
+  claim history.stepped(old now) returns _
+    and history.stepped(old now).is_done == (result is not none)
+
+  spec before = now
+  deed = try now.step()
+  proof history.stays_fresh(before, now)
+  deed
 }
 
 // Changes the sketch, and takes the wall down to the lowest course that's affected. Returns the
 // level that it was taken down to, or none if all the changes are still ahead of the work.
 pub fn Job.revise(edit self, take sketch: Sketch) -> Int? {
+  claim @sketch == old sketch
+  claim if result is none { @now == old @now }
+
+  // No more is taken down than has to be, and what's below that stays as it was.
+  claim if result is some(level) { @now.wall.courses == (old @now).wall.courses[..level] }
+  claim if result is some(level) and @sketch.offset == old @sketch.offset {
+    (old @now).slices[level] != @sketch.slice(level)
+  }
+
   if sketch.offset != @sketch.offset {
     self = Job(sketch)
     return 0
@@ -80,4 +107,16 @@ pub proof fn nothing_is_missed(job: Job) {
       level <= courses.size and job.now.slices[level].heads.has(opening)
     }
   }
+}
+
+// Two jobs that have finished the same sketch have the same wall, flags, stocks and figures,
+// whatever changes either went through, and whenever they were made. One of them may be a fresh
+// build.
+pub proof fn ends_as_a_fresh_build(job: Job, fresh: Job) {
+  require job.sketch == fresh.sketch and job.now.is_finished() and fresh.now.is_finished()
+  claim job.now == fresh.now
+
+  nothing_is_missed(job)
+  nothing_is_missed(fresh)
+  history.ends_alike(job.now, fresh.now)
 }

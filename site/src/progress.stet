@@ -123,6 +123,14 @@ pub spec fn is_dealt_with(opening: Opening, heads: [Head], omissions: [Omission]
 
 pub fn Progress.new(offset: Int) -> Progress { Progress { wall: Wall(offset) } }
 
+pub spec fn Progress.is_bare(self, offset: Int) -> Bool { self == Progress(offset) }
+
+pub spec fn Progress.is_taken_up(self, before: Progress, slice: Slice) -> Bool {
+  (@wall, @red, @dark, @omissions) == (before.wall, before.red, before.dark, before.omissions)
+    and @slices == before.slices + [slice]
+    and @due == slice.heads
+}
+
 // Whether each slice so far has its course, so that the next level needs a new one.
 pub fn Progress.needs_slice(self) -> Bool { @slices.size == @wall.height() }
 
@@ -150,6 +158,8 @@ pub fn Progress.take_up(edit self, take slice: Slice) {
 // Does the next thing, or returns none if the slices so far call for no more.
 pub fn Progress.step(edit self) -> Deed? {
   claim @slices == old @slices and @wall.offset == old @wall.offset
+  claim old @wall.courses.size <= @wall.courses.size
+    and @wall.courses[..old @wall.courses.size] == old @wall.courses
   claim if result is none { identical(self, old self) }
   claim if result is none { @is_caught_up() }
   claim if result is none and not @needs_slice() { @is_finished() }
