@@ -69,6 +69,15 @@ test "a steep overhang is corbelled as far as it can be, and the rest is left ou
     == [(2, 995, 2000), (3, 1040, 2000)]
 }
 
+test "nothing is laid over the air in a wedge-shaped notch" {
+  // The second course runs out to 1,812 along its bottom, but only to 687 along its top.
+  job = finished(Sketch {
+    corners: outline([(0, 0), (0, 4), (2000, 4), (2000, 2), (500, 2), (2000, 1), (2000, 0)]),
+  })
+
+  expect job.now.wall.courses.map(course => course.runs[0].span.to) == [2000, 1812, 732, 777]
+}
+
 test "a pier that's too slim to bond is flagged" {
   job = finished(Sketch { corners: outline([(0, 0), (0, 3), (240, 3), (240, 0)]) })
   expect job.now.wall.courses.map(course => course.stacked.size) == [0, 1, 1]

@@ -28,12 +28,15 @@ pub data Sketch {
   pattern: Pattern = Pattern.blank(),
 }
 
-// All that the work at one level knows of the sketch. Bricks go in `spans`, and need no trimming in
-// the parts that are `square`. `heads` are the openings whose arch or lintel has to be built first.
-// A slice that `is_past_top` gets no course, and the work ends there.
+// All that the work at one level knows of the sketch.
+// - Bricks go in `spans`, and need no trimming in the parts that are `square`.
+// - `full_height` is where the outline doesn't trim their tops away.
+// - `heads` are the openings whose arch or lintel has to be built first.
+// - A slice that `is_past_top` gets no course, and the work ends there.
 pub data Slice {
   spans: List<Span>,
   square: List<Span>,
+  full_height: List<Span>,
   heads: List<Opening>,
   brushed: List<Int>,
   setting_out: SettingOut,
@@ -67,6 +70,7 @@ pub fn Sketch.slice(self, level: Int) -> Slice {
   Slice {
     spans: spans.filter(it => it.length() >= shortest_span),
     square: span.without(span.shared(low, high), @openings.map(it => it.trim(level))),
+    full_height: high,
     heads: @openings.filter(it => it.head_level() == level),
     brushed: @pattern.columns_in(spans, level),
     setting_out: @setting_out(),

@@ -5,8 +5,9 @@ import ./head { Head }
 import ./run { Run }
 import ./span { Span }
 
-// `stacked` are the joints that are flagged as unbuildable.
-pub data Course { runs: List<Run>, stacked: List<Span> }
+// `stacked` are the joints that are flagged as unbuildable. A run only carries the next course
+// where it has its `full_height`, and hasn't been trimmed to a slope.
+pub data Course { runs: List<Run>, full_height: List<Span>, stacked: List<Span> }
 
 // `unlaid` are the bricks of the top course that are still to be put in place.
 pub type Wall {
@@ -86,6 +87,7 @@ spec fn keeps_clear(joint: Span, below: Course, offset: Int) -> Bool {
 spec fn is_carried(courses: [Course], heads: [Head], level: Int, x: Int) -> Bool {
   on_course = 1 <= level <= courses.size
     and (any run in courses[level - 1].runs { run.span.from <= x <= run.span.to })
+    and (any part in courses[level - 1].full_height { part.from <= x <= part.to })
   on_head = any head in heads {
     head.laid == head.stones
       and (any ledge in head.ledges {
@@ -124,7 +126,8 @@ pub fn Wall.top_joints(self) -> List<Span> {
 
 // What the next course can be built on. It's none at first, when that's the whole of the ground.
 pub fn Wall.bed(self) -> List<Span>? {
-  var bed = (try @courses.last()).runs.map(run => run.span)
+  top = try @courses.last()
+  var bed = span.shared(top.runs.map(run => run.span), top.full_height)
   for head in @heads {
     for ledge in head.ledges {
       if head.is_closed() and ledge.level == @height() { bed.push(ledge.span) }
@@ -134,19 +137,24 @@ pub fn Wall.bed(self) -> List<Span>? {
   span.merged(bed)
 }
 
+fn Course.carries(self, x: Int) -> Bool {
+  @runs.any(run => run.span.has(x)) and @full_height.any(part => part.has(x))
+}
+
 fn Wall.carries(self, level: Int, x: Int) -> Bool {
   claim result == is_carried(@courses, @heads, level, x)
 
   level == 0
-    or (1 <= level <= @courses.size and @courses[level - 1].runs.any(run => run.span.has(x)))
+    or (1 <= level <= @courses.size and @courses[level - 1].carries(x))
     or @heads.any(head => head.carries(level, x))
 }
 
 // Begins a course with those of the runs whose bricks are all carried, and flags its stacked
 // joints.
-pub fn Wall.begin_course(edit self, proposed: [Run]) {
+pub fn Wall.begin_course(edit self, proposed: [Run], take full_height: List<Span>) {
   proved require @unlaid.is_empty() and are_in_order(proposed)
   claim @courses.size == old @courses.size + 1 and @courses[..old @courses.size] == old @courses
+  claim @courses[old @courses.size].full_height == old full_height
   claim every run in proposed {
     @courses[old @courses.size].runs.has(run) == (every brick in run.bricks {
       is_carried(old @courses, old @heads, old @courses.size, middle_of(brick))
@@ -160,7 +168,7 @@ pub fn Wall.begin_course(edit self, proposed: [Run]) {
   below = @top_joints()
   stacked = joints_of(runs).filter(joint => below.any(other => joint.distance_to(other) < @offset))
   @unlaid = runs.flat_map(run => run.bricks)
-  @courses.push(Course { runs, stacked })
+  @courses.push(Course { runs, full_height, stacked })
 }
 
 // The bricklayer works to the right along one course, and back along the next.

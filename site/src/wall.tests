@@ -6,9 +6,9 @@ fn run_of(from: Int, lengths: [Int]) -> Run {
   run
 }
 
-fn Wall.lay_course(edit self, runs: [Run]) {
+fn Wall.lay_course(edit self, runs: [Run], full_height: Span = Span { from: 0, to: 2000 }) {
   while @lay_brick() is not none {}
-  if @unlaid.is_empty() { @begin_course(runs) }
+  if @unlaid.is_empty() { @begin_course(runs, [full_height]) }
   while @lay_brick() is not none {}
 }
 
@@ -39,6 +39,14 @@ test "a run is left out if the middle of a brick would be over nothing" {
   wall.lay_course([run_of(0, [230]), run_of(1000, [230])])
   wall.lay_course([run_of(115, [230]), run_of(1116, [230])])
   expect wall.courses[1].runs == [run_of(115, [230])]
+}
+
+test "a brick carries nothing where its top is trimmed away" {
+  (untrimmed_to, runs) = each((115, 1), (114, 0))
+  var wall = Wall(30)
+  wall.lay_course([run_of(0, [230])], Span { from: 0, to: untrimmed_to })
+  wall.lay_course([run_of(0, [230])])
+  expect wall.courses[1].runs.size == runs
 }
 
 // Two piers, two courses high, with a doorway between them.
