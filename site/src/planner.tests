@@ -1,5 +1,8 @@
 import random
 import ./bond { Bond, SettingOut }
+import ./job { Job }
+import ./samples
+import ./sketch { Sketch }
 import ./span { Span }
 
 // A run with square ends on a sound bed, in a bond that was set out for it.
@@ -105,7 +108,7 @@ fn fewest_stacked(brief: Brief) -> Int? {
 }
 
 // Expects a plan if there's any layout, with no sliver, and with as few stacked joints as can be.
-pub fn expect_best(brief: Brief, proposed: Run?) {
+fn expect_best(brief: Brief, proposed: Run?) {
   stacked = proposed.map(run => run.joints.count(it => is_stacked(brief, it.from, it.to)))
   expect stacked == fewest_stacked(brief)
   run = proposed else return
@@ -151,6 +154,21 @@ test "any run gets as few stacked joints as it can have, and a plan if there's o
   set_time_limit(2m)
   brief = random_brief(seed)
   expect_best(brief, plan(brief))
+}
+
+test "so does each course of a wall, at the offset that was chosen" (
+  bond: Bond,
+  extra: u8,
+  steps: u8,
+) {
+  (width, offset) = (231 + Int(extra) * 3, 20 + Int(steps) % 17 * 5)
+  corners = samples.corners_at([(0, 0), (0, 4), (width, 4), (width, 0)])
+  var building = Job(Sketch { corners, bond, offset }), below = List<Span>()
+  while building.step() is not none {}
+  for level, course in building.now.wall.courses {
+    expect_best(Brief { ..plain_brief(bond, level, width, below), offset }, course.runs[0])
+    below = course.runs[0].joints
+  }
 }
 
 test "a joint is stacked sooner than leave under 100 mm at a square end" {

@@ -10,9 +10,9 @@ pub fn corners_at(points: [(Int, Int)]) -> List<Corner> {
   points.map(((x, level)) => Corner { x, level })
 }
 
-// A wall of any width that the plot allows and up to `tallest` courses, with any bond and offset,
-// and a few changes made to it.
-pub fn any_sketch(edit rng: Rng, tallest: Int) -> Sketch {
+// A wall of any width that the plot allows and up to `tallest` courses, with any bond, offset,
+// openings and brushwork.
+pub fn plain_wall(edit rng: Rng, tallest: Int) -> Sketch {
   width = if rng.below(4) == 0 { plot_width } else { 350 + rng.below(plot_width - 349) }
   left = rng.below(plot_width - width + 1)
   top = tallest - rng.below(tallest / 2)
@@ -24,6 +24,11 @@ pub fn any_sketch(edit rng: Rng, tallest: Int) -> Sketch {
 
   for _ in 0..rng.below(8) { add_opening(edit drawn, edit rng, tallest) }
   for _ in 0..rng.below(4) { brush(edit drawn, edit rng, tallest) }
+  drawn
+}
+
+pub fn any_sketch(edit rng: Rng, tallest: Int) -> Sketch {
+  var drawn = plain_wall(edit rng, tallest)
   for _ in 0..rng.below(6) { change(edit drawn, edit rng, tallest) }
   drawn
 }

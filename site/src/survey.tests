@@ -5,9 +5,12 @@ import ./facades { Facade }
 import ./job { Job }
 import ./marks
 import ./opening { Opening }
+import ./pattern { Clay }
 import ./progress { Laid }
 import ./samples
 import ./sketch { Sketch }
+import ./stock { Source }
+import ./tally { Tally }
 
 // `courses` has the bricks that were laid at each level, and `closed` the heads, each with the
 // number of courses that had been begun by then.
@@ -154,9 +157,106 @@ fn Built.expect_supported(self) {
   }
 }
 
+// Any gap of up to 13 mm between two bricks is a joint.
+fn joints_between(course: [Laid]) -> List<(Int, Int)> {
+  bricks = course.map(it => it.brick).sorted_by(it => it.from)
+  var joints = List<(Int, Int)>()
+  for i in 1..bricks.size {
+    (from, to) = (bricks[i - 1].from + bricks[i - 1].length, bricks[i].from)
+    expect from < to
+    if to - from <= 13 { joints.push((from, to)) }
+  }
+
+  joints
+}
+
+// The middles of the joints that are too close to one below, as a pennant's place is given.
+fn Built.stacked(self) -> List<(F32, F32)> {
+  var places = List<(F32, F32)>(), below = List<(Int, Int)>()
+  offset = @job.sketch.offset
+  for level, course in @courses {
+    joints = joints_between(course)
+    for (from, to) in joints {
+      if below.any(((left, right)) => from < right + offset and left < to + offset) {
+        places.push((F32(from + to) / 2, F32(level * 80 + 40)))
+      }
+    }
+
+    below = joints
+  }
+
+  places
+}
+
+fn Built.expect_flagged(self) {
+  pennants = marks.flags(@job).filter(it => it.kind == :stacked).map(it => (it.at.x, it.at.y))
+  expect pennants.size == @stacked().size and @stacked().all(place => pennants.has(place))
+}
+
+// Goes through the bricks in the order that they were laid, with a bench for each color.
+fn Built.expect_counted(self) {
+  var figures = Tally { stage: :finished }, wasted = 0, benches = [List<Int>(), List<Int>()]
+  for laid in @courses.flat_map(course => course) {
+    (middle, length) = (laid.brick.from + laid.brick.length / 2, Int(laid.brick.length))
+    is_brushed = @job.sketch.pattern.cells[laid.level * 113 + (middle + 30) / 60]
+    expect (laid.clay == :dark) == is_brushed
+
+    edit bench = benches[Int(laid.clay)]
+    is_whole = not laid.brick.is_shaped and length is 110 | 230
+    fitting = if is_whole { none } else { bench.find_where(offcut => offcut >= length) }
+    if fitting is none { figures.bricks += 1 } else { figures.reuses += 1 }
+    expect laid.source
+      == (if is_whole {
+        Source.whole
+      } else if fitting is none {
+        Source.new_brick
+      } else {
+        Source.offcut
+      })
+
+    if is_whole { continue }
+
+    figures.cuts += 1
+    spare = (if fitting is some(at) { bench.remove(at) } else { 230 }) - length
+    if spare >= 53 { bench.push(spare - 3) }
+    wasted += if spare >= 53 { 3 } else { spare }
+    bench.sort()
+  }
+
+  expect @job.now.red.offcuts.sorted() == benches[Int(Clay.red)]
+  expect @job.now.dark.offcuts.sorted() == benches[Int(Clay.dark)]
+  figures.waste = if figures.bricks == 0 { 0 } else { wasted * 1000 / (figures.bricks * 230) }
+  figures.stacked = @stacked().size
+  figures.unsupported = marks.flags(@job).count(it => it.kind == :unsupported)
+  expect Tally.of(@job, true) == figures
+}
+
+// Hatching everything would keep the other rules. No part of a course may be left out where it and
+// the one below are solid for a brick's length each way.
+fn Built.expect_no_needless_hatching(self) {
+  for omission in @job.now.omissions.filter(it => it.head is none) {
+    level = omission.level
+    expect level > 0
+    for middle in omission.span.from..omission.span.to by 50 {
+      var is_solid = true
+      for x in middle - 230..=middle + 230 {
+        is_solid = is_bricked(@courses[level - 1], x, 7)
+          and is_surely_wall(@job.sketch, x, level * 80 - 10)
+          and is_surely_wall(@job.sketch, x, level * 80 + 10)
+        if not is_solid { break }
+      }
+
+      expect not is_solid
+    }
+  }
+}
+
 fn Built.expect_sound(self) {
   @expect_as_drawn()
   @expect_supported()
+  @expect_flagged()
+  @expect_counted()
+  @expect_no_needless_hatching()
 }
 
 test "any sketch is built as it was drawn, and by the rules" (seed: Int) {
@@ -169,4 +269,12 @@ test "so is each facade, at the least and the greatest offset" {
   set_time_limit(4m)
   facade = each(Facade.chapel, Facade.arcade, Facade.merchant, Facade.folly, Facade.blank)
   build(Sketch { ..facade.sketch(), offset: each(20, 100) }).expect_sound()
+}
+
+test "a plain wall of any size is built whole, with any openings that it accepts" (seed: Int) {
+  set_time_limit(4m)
+  var rng = random.new(seed)
+  built = build(samples.plain_wall(edit rng, [24, 52][rng.below(2)]))
+  expect built.job.now.omissions == [] and built.closed.size == built.job.sketch.openings.size
+  built.expect_sound()
 }

@@ -1,4 +1,6 @@
+import random
 import ./facades { Facade }
+import ./samples
 
 fn World.run_for(edit self, seconds: Int, pace: F32) {
   for _ in 0..seconds * 10 { @step(0.1, pace) }
@@ -25,4 +27,27 @@ test "the pieces on show are those of the wall, even after part of it is taken d
   bricks = wall.courses.sum(course => course.runs.sum(run => run.bricks.size))
   expect world.masonry.in_wall().size == bricks + wall.heads.sum(head => head.stones)
   expect world.masonry.in_air().is_empty() and world.fittings.size == 3
+}
+
+fn World.finish(edit self) {
+  while not @is_finished { @step(0.25, 16) }
+  @run_for(1, 16)
+}
+
+test "after any changes, what's on show ends as it would have on a fresh site" (seed: Int) {
+  set_time_limit(4m)
+  var rng = random.new(seed)
+  var sketch = samples.any_sketch(edit rng, 14)
+  var world = World(sketch)
+  for _ in 0..4 {
+    for _ in 0..rng.below(16) { world.step(0.25, 16) }
+    samples.change(edit sketch, edit rng, 14)
+    world.follow(sketch)
+  }
+
+  var fresh = World(sketch)
+  world.finish()
+  fresh.finish()
+  expect world.masonry.in_wall() == fresh.masonry.in_wall() and world.tally() == fresh.tally()
+  expect world.fittings.map(it => it.hole) == fresh.fittings.map(it => it.hole)
 }
