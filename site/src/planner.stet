@@ -19,11 +19,27 @@ const no_way = Way { cost: impossible, length: 0 }
 pub fn plan(brief: Brief) -> Run? {
   claim if result is some(run) { run.span == brief.span }
 
+  // No piece is a sliver, unless it's the whole of the run.
+  claim if result is some(run) {
+    every brick in run.bricks {
+      is_sound(
+        brick.from - brief.span.from,
+        brick.length,
+        brick.is_shaped,
+        brief.span.to - brief.span.from,
+      )
+    }
+  }
+
   size = brief.span.length()
   if size <= 0 { return none }
   prices = Prices(brief)
   var by_brick = List.filled(size, no_way), by_joint = List.filled(size, no_way)
   for x in reverse 0..size {
+    invariant by_brick.size == size and by_joint.size == size
+    invariant every at, way in by_brick { is_brick_way(prices, at, way) }
+    invariant every way in by_joint { way.cost >= 0 }
+
     by_joint[x] = best_joint(prices, by_brick, x)
     by_brick[x] = best_brick(prices, by_joint, x)
   }
@@ -33,6 +49,11 @@ pub fn plan(brief: Brief) -> Run? {
   var run =
     Run(Brick { from: brief.span.from, length: first, is_shaped: prices.is_shaped(0, first) })
   while run.span.to != brief.span.to {
+    invariant run.span.from == brief.span.from
+    invariant every brick in run.bricks {
+      is_sound(brick.from - brief.span.from, brick.length, brick.is_shaped, size)
+    }
+
     joint = Joint(by_joint[run.span.length()].length)
     x = run.span.length() + joint
     length = Length(by_brick[x].length)
@@ -42,7 +63,19 @@ pub fn plan(brief: Brief) -> Run? {
   run
 }
 
+spec fn is_sound(x: Int, length: Int, is_shaped: Bool, size: Int) -> Bool {
+  is_at_end = x == 0 or x + length == size
+  length == size or length >= (if not is_at_end { 50 } else if is_shaped { 30 } else { 100 })
+}
+
+spec fn is_brick_way(prices: Prices, x: Int, way: Way) -> Bool {
+  way.cost >= 0
+    and (way == no_way or is_sound(x, way.length, prices.is_shaped(x, way.length), prices.size))
+}
+
 fn best_joint(prices: Prices, by_brick: [Way], x: Int) -> Way {
+  claim if every way in by_brick { way.cost >= 0 } { result.cost >= 0 }
+
   var best = no_way
   for width in tightest_joint..=min(widest_joint, by_brick.size - x - 1) {
     rest = by_brick[x + width].cost
@@ -53,6 +86,9 @@ fn best_joint(prices: Prices, by_brick: [Way], x: Int) -> Way {
 }
 
 fn best_brick(prices: Prices, by_joint: [Way], x: Int) -> Way {
+  proved require by_joint.size == prices.size and (every way in by_joint { way.cost >= 0 })
+  claim is_brick_way(prices, x, result)
+
   var best = no_way
   room = by_joint.size - x
   if room <= stretcher { best.consider(prices.brick(x, room), room) }
@@ -61,6 +97,8 @@ fn best_brick(prices: Prices, by_joint: [Way], x: Int) -> Way {
   (shortest, step) = if x == 0 { (1, 1) } else { (shortest_closer, cut_step) }
   var length = shortest
   while length <= min(stretcher, room - 1) {
+    invariant is_brick_way(prices, x, best) and best.cost <= impossible and length >= shortest
+
     rest = by_joint[x + length].cost
     if rest < best.cost { best.consider(rest + prices.brick(x, length), length) }
     length += step
@@ -71,9 +109,15 @@ fn best_brick(prices: Prices, by_joint: [Way], x: Int) -> Way {
 }
 
 fn try_fine_cuts(edit best: Way, prices: Prices, by_joint: [Way], x: Int) {
+  proved require by_joint.size == prices.size and (every way in by_joint { way.cost >= 0 })
+  proved require is_brick_way(prices, x, best) and best.cost <= impossible
+  claim is_brick_way(prices, x, best)
+
   // Any way that costs this much stacks as many joints as the best so far.
   no_better = best.cost / stacked_joint * stacked_joint
   for length in shortest_closer..=min(stretcher, by_joint.size - x - 1) {
+    invariant is_brick_way(prices, x, best) and best.cost <= impossible
+
     rest = by_joint[x + length].cost
     if rest < no_better { best.consider(rest + prices.brick(x, length), length) }
   }

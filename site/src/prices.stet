@@ -42,9 +42,11 @@ data Spot {
 }
 
 // Its methods measure from the left end of the run.
-pub type Prices { spots: List<Spot>, size: Int }
+pub type Prices { spots: List<Spot>, pub readonly size: Int }
 
 pub fn Prices.new(brief: Brief) -> Prices {
+  claim result.size == brief.span.to - brief.span.from
+
   (span, size) = (brief.span, brief.span.length())
   var spots = List.filled(size + 1, Spot {})
   for slot in brief.slots {
@@ -79,6 +81,8 @@ pub fn Prices.is_shaped(self, x: Int, length: Int) -> Bool { x + length > @spots
 
 // Squaring the error makes many small adjustments cheaper than one large one.
 pub fn Prices.joint(self, x: Int, width: Int) -> Int {
+  claim result >= 0
+
   error = width - usual_joint
   drift = @spots[x + width / 2].drift
   is_stacked = @spots[x].is_near_joint or @spots[x + width].is_near_joint
@@ -88,6 +92,11 @@ pub fn Prices.joint(self, x: Int, width: Int) -> Int {
 // A cut shows least in a brick that has to be shaped anyway, and most at a square end, where the
 // eye runs up the edge. A long piece shows less than a short one.
 pub fn Prices.brick(self, x: Int, length: Int) -> Int {
+  claim if length <= 230 { result >= 0 }
+  claim if result < impossible and length != @size and (x == 0 or x + length == @size) {
+    length >= (if @is_shaped(x, length) { 30 } else { 100 })
+  }
+
   middle = @spots[x + length / 2]
   if not middle.has_bed { return impossible }
   if length == @size { return 0 }

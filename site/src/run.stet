@@ -36,6 +36,7 @@ pub fn Run.new(first: Brick) -> Run {
 // Adds a joint and a brick at the right-hand end.
 pub fn Run.extend(edit self, joint: Joint, length: Length, is_shaped: Bool = false) {
   claim @span.from == old @span.from and @span.to == old @span.to + joint + length
+  claim @bricks == old @bricks + [Brick { from: @span.to - length, length, is_shaped }]
 
   next = Brick { from: @span.to + joint, length, is_shaped }
   @joints.push(Span { from: @span.to, to: next.from })

@@ -61,6 +61,14 @@ pub fn Sketch.height(self) -> Int {
 
 pub fn Sketch.slice(self, level: Int) -> Slice {
   claim span.are_apart(result.spans)
+
+  // No part of a course is in a doorway or a window, or in the way of its head.
+  claim every opening in @openings {
+    every x: Int {
+      not (span.is_in(result.spans, x) and opening.gap(level).from <= x < opening.gap(level).to)
+    }
+  }
+
   claim result.is_past_top == (level >= @height())
   claim every opening in @openings { result.heads.has(opening) == (opening.head_level() == level) }
 
