@@ -116,7 +116,8 @@ pub proof fn ends_as_a_fresh_build(job: Job, fresh: Job) {
   require job.sketch == fresh.sketch and job.now.is_finished() and fresh.now.is_finished()
   claim job.now == fresh.now
 
-  nothing_is_missed(job)
-  nothing_is_missed(fresh)
+  // Both have reached the top of the sketch, so they've taken up the same slices.
+  prove job.now.slices == fresh.now.slices
+
   history.ends_alike(job.now, fresh.now)
 }

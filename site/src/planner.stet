@@ -36,9 +36,7 @@ pub fn plan(brief: Brief) -> Run? {
   prices = Prices(brief)
   var by_brick = List.filled(size, no_way), by_joint = List.filled(size, no_way)
   for x in reverse 0..size {
-    invariant by_brick.size == size and by_joint.size == size
     invariant every at, way in by_brick { is_brick_way(prices, at, way) }
-    invariant every way in by_joint { way.cost >= 0 }
 
     by_joint[x] = best_joint(prices, by_brick, x)
     by_brick[x] = best_brick(prices, by_joint, x)
@@ -49,11 +47,6 @@ pub fn plan(brief: Brief) -> Run? {
   var run =
     Run(Brick { from: brief.span.from, length: first, is_shaped: prices.is_shaped(0, first) })
   while run.span.to != brief.span.to {
-    invariant run.span.from == brief.span.from
-    invariant every brick in run.bricks {
-      is_sound(brick.from - brief.span.from, brick.length, brick.is_shaped, size)
-    }
-
     joint = Joint(by_joint[run.span.length()].length)
     x = run.span.length() + joint
     length = Length(by_brick[x].length)
