@@ -78,6 +78,20 @@ test "nothing is laid over the air in a wedge-shaped notch" {
   expect job.now.wall.courses.map(course => course.runs[0].span.to) == [2000, 1812, 732, 777]
 }
 
+test "a head that has nothing to bear on is left out, and so is the wall over it" {
+  kind = each(Kind.window, Kind.round, Kind.segmental, Kind.pointed, Kind.bullseye)
+  opening = Opening.in_box(kind, Span.around(950, 300), 0, 12)
+  job = finished(Sketch {
+    corners: outline([(0, 0), (0, 20), (950, 20), (950, 0)]),
+    openings: [opening],
+  })
+
+  expect job.now.wall.heads == [] and job.now.omissions.filter_map(it => it.head) == [opening]
+  expect job.now.omissions.any(
+    it => it.head is none and it.level == opening.top() and it.span.to == 950
+  )
+}
+
 test "a pier that's too slim to bond is flagged" {
   job = finished(Sketch { corners: outline([(0, 0), (0, 3), (240, 3), (240, 0)]) })
   expect job.now.wall.courses.map(course => course.stacked.size) == [0, 1, 1]

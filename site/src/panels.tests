@@ -42,6 +42,23 @@ test "the folly's faults are counted" {
   expect tab.is_visible("Unbuildable joints") and tab.is_visible("Unsupported spots")
 }
 
+test "the wall is built to the offset on the slider" {
+  set_time_limit(4m)
+  tab = open_panels()
+  tab.type("Facade", "blank")
+  tab.type("Least offset", "55")
+  tab.type("Bond", "english")
+  finish_wall(tab)
+
+  // English bond's joints are 50 mm clear of those below, so it has to give way for more than that.
+  expect tab.is_visible("Least offset: 55 mm")
+  expect tab.texts(css("dd")) != ["1,490", "10", "30", "0.0%"]
+
+  tab.type("Least offset", "50")
+  finish_wall(tab)
+  expect tab.texts(css("dd")) == ["1,490", "10", "30", "0.0%"]
+}
+
 test "a choice can be undone and redone" {
   set_time_limit(4m)
   tab = open_panels()

@@ -156,7 +156,7 @@ test "any run gets as few stacked joints as it can have, and a plan if there's o
   expect_best(brief, plan(brief))
 }
 
-test "so does each course of a wall, at the offset that was chosen" (
+test "no course of a wall stacks more joints than the chosen offset forces" (
   bond: Bond,
   extra: u8,
   steps: u8,

@@ -265,7 +265,7 @@ test "any sketch is built as it was drawn, and by the rules" (seed: Int) {
   build(samples.any_sketch(edit rng, [12, 24, 52][rng.below(3)])).expect_sound()
 }
 
-test "so is each facade, at the least and the greatest offset" {
+test "each facade is built by the rules, at the least and the greatest offset" {
   set_time_limit(4m)
   facade = each(Facade.chapel, Facade.arcade, Facade.merchant, Facade.folly, Facade.blank)
   build(Sketch { ..facade.sketch(), offset: each(20, 100) }).expect_sound()

@@ -1,6 +1,8 @@
 import random
 import ./facades { Facade }
+import ./opening { Opening }
 import ./samples
+import ./stencil { Hole }
 
 fn World.run_for(edit self, seconds: Int, pace: F32) {
   for _ in 0..seconds * 10 { @step(0.1, pace) }
@@ -27,6 +29,17 @@ test "the pieces on show are those of the wall, even after part of it is taken d
   bricks = wall.courses.sum(course => course.runs.sum(run => run.bricks.size))
   expect world.masonry.in_wall().size == bricks + wall.heads.sum(head => head.stones)
   expect world.masonry.in_air().is_empty() and world.fittings.size == 3
+}
+
+test "a moved window gets a new frame, even if its lintel is set again in the same frame" {
+  window = Opening { kind: :window, center: 2000, half: 300, sill: 0, spring: 2 }
+  corners = samples.corners_at([(1000, 0), (1000, 6), (3000, 6), (3000, 0)])
+  var world = World(Sketch { corners, openings: [window] })
+  world.finish()
+  moved = Opening { ..window, center: 2100 }
+  world.follow(Sketch { corners, openings: [moved] })
+  world.step(0.25, 16)
+  expect world.fittings.map(it => it.hole) == [Hole.of(moved)]
 }
 
 fn World.finish(edit self) {
