@@ -14,6 +14,7 @@ pub type Job {
   claim every level, slice in @now.slices {
     @sketch.slice(level) returns _ and slice == @sketch.slice(level)
   }
+  // Changes leave no trace: a job that had never been changed could be just where this one is.
   claim history.is_fresh(@now) and (every start in @earlier { history.is_fresh(start) })
   claim @earlier.size == @now.slices.size
   claim every level, start in @earlier {
@@ -61,6 +62,7 @@ fn advance(edit now: Progress) -> Deed? {
 pub fn Job.revise(edit self, take sketch: Sketch) -> Int? {
   claim @sketch == old sketch
   claim if result is none { @now == old @now }
+  claim if @sketch.offset != old @sketch.offset { result == 0 }
 
   // No more is taken down than has to be, and what's below that stays as it was.
   claim if result is some(level) { @now.wall.courses == (old @now).wall.courses[..level] }

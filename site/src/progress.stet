@@ -56,8 +56,8 @@ pub type Progress {
       @due.has(opening) or is_dealt_with(opening, @wall.heads, @omissions)
     }
   }
-  // What each stock counts as in the wall is just what the laid bricks of its color took from it.
   claim @wall.courses.size > 0 or @wall.unlaid.is_empty()
+  // What each stock counts as in the wall is just what the laid bricks of its color took from it.
   claim @red.in_wall == total_laid(@wall, @slices, :red, :millimeters)
   claim @dark.in_wall == total_laid(@wall, @slices, :dark, :millimeters)
   claim @red.cuts == total_laid(@wall, @slices, :red, :cuts)
