@@ -78,6 +78,21 @@ test "nothing is laid over the air in a wedge-shaped notch" {
   expect job.now.wall.courses.map(course => course.runs[0].span.to) == [2000, 1812, 732, 777]
 }
 
+test "no brick hangs in the air where the outline trims its underside away" {
+  // The first course runs out to 1,063 along its top, but is only on the ground from 4,438.
+  undercut =
+    finished(Sketch { corners: outline([(5000, 0), (500, 1), (500, 3), (6000, 3), (6000, 0)]) })
+
+  expect undercut.now.wall.courses.map(course => course.runs[0].span.from) == [4393, 4348, 4303]
+
+  // The third course runs out to 1,813 along its top, but is only on the second as far as 688.
+  notched = finished(Sketch {
+    corners: outline([(0, 0), (0, 4), (2000, 4), (2000, 3), (500, 2), (2000, 2), (2000, 0)]),
+  })
+
+  expect notched.now.wall.courses.map(course => course.runs[0].span.to) == [2000, 2000, 733, 778]
+}
+
 test "a head that has nothing to bear on is left out, and so is the wall over it" {
   kind = each(Kind.window, Kind.round, Kind.segmental, Kind.pointed, Kind.bullseye)
   opening = Opening.in_box(kind, Span.around(950, 300), 0, 12)
