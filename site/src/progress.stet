@@ -42,6 +42,7 @@ pub type Progress {
   claim every slice in @slices { span.are_apart(slice.spans) }
   claim @due.is_empty() or @slices.size > @wall.courses.size
   claim every level in 0..@wall.courses.size { not @slices[level].is_past_top }
+  claim every level, course in @wall.courses { course.underside == @slices[level].underside }
   claim every level, course in @wall.courses { course.full_height == @slices[level].full_height }
   // Each millimeter of a slice is built or hatched, but not both, and no other is either.
   claim every level, course in @wall.courses {
@@ -238,7 +239,7 @@ fn Progress.begin_course(edit self) {
 
   level = @wall.height()
   slice = @slices[level]
-  @wall.begin_course(plan_course(@wall, slice), slice.full_height)
+  @wall.begin_course(plan_course(@wall, slice), slice.underside, slice.full_height)
   @omissions.append(left_out(slice, @wall.courses[level], level))
 }
 

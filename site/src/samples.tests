@@ -33,6 +33,24 @@ pub fn any_sketch(edit rng: Rng, tallest: Int) -> Sketch {
   drawn
 }
 
+// A low wall with a wedge out of each side. Their edges are level or nearly so, and they may be on
+// the ground.
+pub fn undercut_wall(edit rng: Rng) -> Sketch {
+  var drawn = plain_wall(edit rng, 12)
+  (footing, top) = (drawn.footing(), drawn.corners[1].level)
+  left = wedge(footing.from, footing.from + rng.below(footing.length() / 2), edit rng)
+  right = wedge(footing.to, footing.to - rng.below(footing.length() / 2), edit rng)
+  drawn.corners = corners_at(left + [(footing.from, top), (footing.to, top)] + right.reversed())
+  drawn
+}
+
+// The corners of a side from the ground up, as far as the top of a wedge that's cut into it.
+fn wedge(side: Int, tip: Int, edit rng: Rng) -> List<(Int, Int)> {
+  floor = rng.below(3)
+  point = floor + rng.below(2)
+  [(side, 0), (side, floor), (tip, point), (side, point + rng.below(3))]
+}
+
 // Makes one change of a kind that the page allows. Like the page, it may leave the outline crossing
 // itself, or an opening outside it.
 pub fn change(edit drawn: Sketch, edit rng: Rng, tallest: Int) {

@@ -30,12 +30,13 @@ pub data Sketch {
 
 // All that the work at one level knows of the sketch.
 // - Bricks go in `spans`, and need no trimming in the parts that are `square`.
-// - `full_height` is where the outline doesn't trim their tops away.
+// - `underside` is where the outline doesn't trim their bottoms away, and `full_height` their tops.
 // - `heads` are the openings whose arch or lintel has to be built first.
 // - A slice that `is_past_top` gets no course, and the work ends there.
 pub data Slice {
   spans: List<Span>,
   square: List<Span>,
+  underside: List<Span>,
   full_height: List<Span>,
   heads: List<Opening>,
   brushed: List<Int>,
@@ -78,6 +79,7 @@ pub fn Sketch.slice(self, level: Int) -> Slice {
   Slice {
     spans: spans.filter(it => it.length() >= shortest_span),
     square: span.without(span.shared(low, high), @openings.map(it => it.trim(level))),
+    underside: span.merged(low),
     full_height: high,
     heads: @openings.filter(it => it.head_level() == level),
     brushed: @pattern.columns_in(spans, level),

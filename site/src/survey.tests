@@ -144,11 +144,14 @@ fn Built.expect_as_drawn(self) {
   }
 }
 
-// A brick that has been trimmed away there is no support.
+// Neither a brick nor the one that carries it may be trimmed away where they meet.
 fn Built.expect_supported(self) {
-  for level in 1..@courses.size {
-    for laid in @courses[level] {
+  for level, course in @courses {
+    for laid in course {
       (x, y) = (laid.brick.from + laid.brick.length / 2, level * 80 - 10)
+      expect may_be_inside(@job.sketch, x, level * 80 + 10)
+      if level == 0 { continue }
+
       on_brick = is_bricked(@courses[level - 1], x, 7) and may_be_inside(@job.sketch, x, y)
       on_head =
         @closed.any(((opening, by_level)) => by_level <= level and may_be(opening, :head, x, y))
@@ -277,4 +280,10 @@ test "a plain wall of any size is built whole, with any openings that it accepts
   built = build(samples.plain_wall(edit rng, [24, 52][rng.below(2)]))
   expect built.job.now.omissions == [] and built.closed.size == built.job.sketch.openings.size
   built.expect_sound()
+}
+
+test "a wall that's undercut by any wedge is built by the rules" (seed: Int) {
+  set_time_limit(4m)
+  var rng = random.new(seed)
+  build(samples.undercut_wall(edit rng)).expect_sound()
 }

@@ -5,9 +5,15 @@ import ./head { Head }
 import ./run { Run }
 import ./span { Span }
 
-// `stacked` are the joints that are flagged as unbuildable. A run only carries the next course
-// where it has its `full_height`, and hasn't been trimmed to a slope.
-pub data Course { runs: List<Run>, full_height: List<Span>, stacked: List<Span> }
+// `stacked` are the joints that are flagged as unbuildable. A run that's trimmed to a slope only
+// rests on what's below where it has its `underside`, and only carries the next course where it has
+// its `full_height`.
+pub data Course {
+  runs: List<Run>,
+  underside: List<Span>,
+  full_height: List<Span>,
+  stacked: List<Span>,
+}
 
 // `unlaid` are the bricks of the top course that are still to be put in place.
 pub type Wall {
@@ -30,6 +36,12 @@ pub type Wall {
   // So are the feet of every arch and lintel.
   claim every head in @heads {
     every foot in head.feet { is_carried(@courses, @heads, foot.level, foot.x) }
+  }
+  // No brick hangs in the air: its middle reaches down to what it's over.
+  claim every course in @courses {
+    every run in course.runs {
+      every brick in run.bricks { reaches_down(brick, course.underside) }
+    }
   }
   // A joint keeps its distance from all those in the course below, or else it's flagged.
   claim every level in 1..@courses.size {
@@ -68,6 +80,10 @@ pub proof fn bricks_keep_apart(wall: Wall) {
 }
 
 spec fn middle_of(brick: Brick) -> Int { brick.from + brick.length / 2 }
+
+spec fn reaches_down(brick: Brick, underside: [Span]) -> Bool {
+  any part in underside { part.from <= middle_of(brick) <= part.to }
+}
 
 // A gap of up to 13 mm between two runs, as at the foot of a notch, is a joint like any other.
 spec fn all_joints(runs: [Run]) -> [Span] {
@@ -151,9 +167,15 @@ fn Wall.carries(self, level: Int, x: Int) -> Bool {
 
 // Begins a course with those of the runs whose bricks are all carried, and flags its stacked
 // joints.
-pub fn Wall.begin_course(edit self, proposed: [Run], take full_height: List<Span>) {
+pub fn Wall.begin_course(
+  edit self,
+  proposed: [Run],
+  take underside: List<Span>,
+  take full_height: List<Span>,
+) {
   proved require @unlaid.is_empty() and are_in_order(proposed)
   claim @courses.size == old @courses.size + 1 and @courses[..old @courses.size] == old @courses
+  claim @courses[old @courses.size].underside == old underside
   claim @courses[old @courses.size].full_height == old full_height
   claim every run in proposed {
     @courses[old @courses.size].runs.has(run) == (every brick in run.bricks {
@@ -168,7 +190,7 @@ pub fn Wall.begin_course(edit self, proposed: [Run], take full_height: List<Span
   below = @top_joints()
   stacked = joints_of(runs).filter(joint => below.any(other => joint.distance_to(other) < @offset))
   @unlaid = runs.flat_map(run => run.bricks)
-  @courses.push(Course { runs, full_height, stacked })
+  @courses.push(Course { runs, underside, full_height, stacked })
 }
 
 // The bricklayer works to the right along one course, and back along the next.

@@ -6,9 +6,16 @@ fn run_of(from: Int, lengths: [Int]) -> Run {
   run
 }
 
-fn Wall.lay_course(edit self, runs: [Run], full_height: Span = Span { from: 0, to: 2000 }) {
+const everywhere = Span { from: 0, to: 2000 }
+
+fn Wall.lay_course(
+  edit self,
+  runs: [Run],
+  full_height: Span = everywhere,
+  underside: Span = everywhere,
+) {
   while @lay_brick() is not none {}
-  if @unlaid.is_empty() { @begin_course(runs, [full_height]) }
+  if @unlaid.is_empty() { @begin_course(runs, [underside], [full_height]) }
   while @lay_brick() is not none {}
 }
 
@@ -47,6 +54,13 @@ test "a brick carries nothing where its top is trimmed away" {
   wall.lay_course([run_of(0, [230])], Span { from: 0, to: untrimmed_to })
   wall.lay_course([run_of(0, [230])])
   expect wall.courses[1].runs.size == runs
+}
+
+test "a run is left out if a brick's underside is trimmed away at its middle" {
+  (untrimmed_to, runs) = each((115, 1), (114, 0))
+  var wall = Wall(30)
+  wall.lay_course([run_of(0, [230])], underside: Span { from: 0, to: untrimmed_to })
+  expect wall.courses[0].runs.size == runs
 }
 
 // Two piers, two courses high, with a doorway between them.
