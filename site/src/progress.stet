@@ -258,7 +258,7 @@ fn plan_course(built: Wall, slice: Slice) -> List<Run> {
     every x in run.span.from..run.span.to { span.is_in(slice.spans, x) }
   }
 
-  bed = built.bed() else copy slice.spans
+  bed = span.shared(built.bed() else copy slice.spans, slice.underside)
   in_reach = span.shared(slice.spans, span.merged(bed.map(part => part.widened(corbel))))
   in_reach.filter_map(part => planner.plan(Brief {
     span: part,

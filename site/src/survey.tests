@@ -234,18 +234,20 @@ fn Built.expect_counted(self) {
   expect Tally.of(@job, true) == figures
 }
 
+fn Built.is_solid_under(self, level: Int, x: Int) -> Bool {
+  level == 0
+    or (is_bricked(@courses[level - 1], x, 7) and is_surely_wall(@job.sketch, x, level * 80 - 10))
+}
+
 // Hatching everything would keep the other rules. No part of a course may be left out where it and
-// the one below are solid for a brick's length each way.
+// what's below it are solid for a brick's length each way.
 fn Built.expect_no_needless_hatching(self) {
   for omission in @job.now.omissions.filter(it => it.head is none) {
     level = omission.level
-    expect level > 0
     for middle in omission.span.from..omission.span.to by 50 {
       var is_solid = true
       for x in middle - 230..=middle + 230 {
-        is_solid = is_bricked(@courses[level - 1], x, 7)
-          and is_surely_wall(@job.sketch, x, level * 80 - 10)
-          and is_surely_wall(@job.sketch, x, level * 80 + 10)
+        is_solid = @is_solid_under(level, x) and is_surely_wall(@job.sketch, x, level * 80 + 10)
         if not is_solid { break }
       }
 

@@ -165,7 +165,17 @@ fn Wall.carries(self, level: Int, x: Int) -> Bool {
     or @heads.any(head => head.carries(level, x))
 }
 
-// Begins a course with those of the runs whose bricks are all carried, and flags its stacked
+fn Wall.can_bear(self, run: Run, underside: [Span]) -> Bool {
+  claim result == (every brick in run.bricks {
+    is_carried(@courses, @heads, @courses.size, middle_of(brick)) and reaches_down(brick, underside)
+  })
+
+  run.bricks.all(
+    brick => @carries(@height(), brick.middle()) and underside.any(part => part.has(brick.middle()))
+  )
+}
+
+// Begins a course with those of the runs whose bricks all rest on something, and flags its stacked
 // joints.
 pub fn Wall.begin_course(
   edit self,
@@ -180,13 +190,14 @@ pub fn Wall.begin_course(
   claim every run in proposed {
     @courses[old @courses.size].runs.has(run) == (every brick in run.bricks {
       is_carried(old @courses, old @heads, old @courses.size, middle_of(brick))
+        and reaches_down(brick, old underside)
     })
   }
 
   claim every run in @courses[old @courses.size].runs { proposed.has(run) }
   claim @unlaid == @courses[old @courses.size].runs.flat_map(run => run.bricks)
 
-  runs = proposed.filter(run => run.bricks.all(brick => @carries(@height(), brick.middle())))
+  runs = proposed.filter(run => @can_bear(run, underside))
   below = @top_joints()
   stacked = joints_of(runs).filter(joint => below.any(other => joint.distance_to(other) < @offset))
   @unlaid = runs.flat_map(run => run.bricks)
