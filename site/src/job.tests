@@ -93,6 +93,14 @@ test "no brick hangs in the air where the outline trims its underside away" {
   expect notched.now.wall.courses.map(course => course.runs[0].span.to) == [2000, 2000, 733, 778]
 }
 
+test "a leg that's too thin to carry the end of a course doesn't cost the rest of it" {
+  // No brick that ends at 5,120 has its middle over either the leg or the wall.
+  leg = [(5120, 0), (5090, 0), (5090, 2), (5000, 2), (5000, 0)]
+  job = finished(Sketch { corners: outline([(0, 0), (0, 6), (5120, 6)] + leg[..]) })
+  expect job.now.omissions.map(it => (it.level, it.span.from, it.span.to))
+    == [(2, 5045, 5120), (3, 5090, 5120)]
+}
+
 test "a head that has nothing to bear on is left out, and so is the wall over it" {
   kind = each(Kind.window, Kind.round, Kind.segmental, Kind.pointed, Kind.bullseye)
   opening = Opening.in_box(kind, Span.around(950, 300), 0, 12)
