@@ -51,6 +51,22 @@ fn wedge(side: Int, tip: Int, edit rng: Rng) -> List<(Int, Int)> {
   [(side, 0), (side, floor), (tip, point), (side, point + rng.below(3))]
 }
 
+// A low wall that stands on a row of legs. Many of those are thinner than a header, and many of the
+// gaps between them can be bridged by a brick.
+pub fn wall_on_legs(edit rng: Rng) -> Sketch {
+  var drawn = plain_wall(edit rng, 12), x = 0, legs = List<(Int, Int)>()
+  for _ in 0..1 + rng.below(5) {
+    x += 25 + rng.below([25, 110, 600][rng.below(3)])
+    (gap, height) = (1 + rng.below([90, 90, 400][rng.below(3)]), 1 + rng.below(2))
+    legs.extend([(x, 0), (x, height), (x + gap, height), (x + gap, 0)])
+    x += gap
+  }
+
+  x += 25 + rng.below(110)
+  drawn.corners = corners_at([(0, 0)] + legs + [(x, 0), (x, 8), (0, 8), (0, 0), (x, 0)])
+  Sketch { ..drawn, openings: [] }
+}
+
 // Makes one change of a kind that the page allows. Like the page, it may leave the outline crossing
 // itself, or an opening outside it.
 pub fn change(edit drawn: Sketch, edit rng: Rng, tallest: Int) {

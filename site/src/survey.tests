@@ -235,18 +235,20 @@ fn Built.expect_counted(self) {
 }
 
 fn Built.is_solid_under(self, level: Int, x: Int) -> Bool {
-  level == 0
-    or (is_bricked(@courses[level - 1], x, 7) and is_surely_wall(@job.sketch, x, level * 80 - 10))
+  if level == 0 { return true }
+  below = @job.now.wall.courses[level - 1]
+  below.runs.any(run => run.span.from <= x < run.span.to)
+    and is_surely_wall(@job.sketch, x, level * 80 - 10)
 }
 
 // Hatching everything would keep the other rules. No part of a course may be left out where it and
-// what's below it are solid for a brick's length each way.
+// what's below it are solid for as much as a header's length.
 fn Built.expect_no_needless_hatching(self) {
   for omission in @job.now.omissions.filter(it => it.head is none) {
     level = omission.level
-    for middle in omission.span.from..omission.span.to by 50 {
+    for middle in omission.span.from..omission.span.to by 10 {
       var is_solid = true
-      for x in middle - 230..=middle + 230 {
+      for x in middle - 55..middle + 55 {
         is_solid = @is_solid_under(level, x) and is_surely_wall(@job.sketch, x, level * 80 + 10)
         if not is_solid { break }
       }
@@ -288,4 +290,10 @@ test "a wall that's undercut by any wedge is built by the rules" (seed: Int) {
   set_time_limit(4m)
   var rng = random.new(seed)
   build(samples.undercut_wall(edit rng)).expect_sound()
+}
+
+test "a wall on any legs is built by the rules" (seed: Int) {
+  set_time_limit(4m)
+  var rng = random.new(seed)
+  build(samples.wall_on_legs(edit rng)).expect_sound()
 }
