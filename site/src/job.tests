@@ -101,6 +101,14 @@ test "a leg that's too thin to carry the end of a course doesn't cost the rest o
     == [(2, 5045, 5120), (3, 5090, 5120)]
 }
 
+test "a course doesn't reach out from a bed that's across a gap from it" {
+  // The second course has a gap from 244 to 262, and the part before it has a bed from 45 to 172.
+  left = [(0, 0), (45, 0), (45, 1), (0, 1), (0, 2), (244, 2), (244, 1), (172, 1), (172, 0)]
+  job = finished(Sketch { corners: outline(left[..] + [(262, 0), (262, 2), (600, 2), (600, 0)]) })
+  expect job.now.wall.courses[1].runs.map(it => (it.span.from, it.span.to))
+    == [(0, 217), (262, 600)]
+}
+
 test "a head that has nothing to bear on is left out, and so is the wall over it" {
   kind = each(Kind.window, Kind.round, Kind.segmental, Kind.pointed, Kind.bullseye)
   opening = Opening.in_box(kind, Span.around(950, 300), 0, 12)

@@ -1,6 +1,6 @@
 // The work so far, and how it goes on. It sees the sketch only a slice at a time, so a change to
 // the sketch can't matter to it unless one of those slices changes.
-import ./brick { Brick }
+import ./brick { Brick, header }
 import ./head { Head }
 import ./opening { Opening }
 import ./pattern { Clay }
@@ -258,13 +258,27 @@ fn plan_course(built: Wall, slice: Slice) -> List<Run> {
     every x in run.span.from..run.span.to { span.is_in(slice.spans, x) }
   }
 
-  bed = span.shared(built.bed() else copy slice.spans, slice.underside)
-  in_reach = span.shared(slice.spans, span.merged(bed.map(part => part.widened(corbel))))
-  in_reach.filter_map(part => planner.plan(Brief {
+  resting = span.shared(slice.spans, slice.underside)
+  bed = if built.bed() is some(below) { span.shared(below, resting) } else { resting }
+  runs = plan_runs(built, slice, bed)
+
+  // A run has no plan if it reaches out to a scrap of bed that no brick can be centered on. It's
+  // then planned again, as if its scraps weren't there.
+  scraps = bed.filter(part => part.length() < header and not runs.any(run => run.span.holds(part)))
+  if scraps.is_empty() { runs } else { plan_runs(built, slice, span.without(bed, scraps)) }
+}
+
+fn plan_runs(built: Wall, slice: Slice, bed: [Span]) -> List<Run> {
+  claim if span.are_apart(slice.spans) { wall.are_in_order(result) }
+  claim every run in result {
+    every x in run.span.from..run.span.to { span.is_in(slice.spans, x) }
+  }
+
+  span.in_reach(slice.spans, bed, corbel).filter_map(part => planner.plan(Brief {
     span: part,
     slots: slice.setting_out.slots(built.height(), part),
     square: copy slice.square,
-    bed: copy bed,
+    bed: bed.list(),
     joints_below: built.top_joints(),
     offset: built.offset,
   }))

@@ -62,6 +62,7 @@ pub fn wall_on_legs(edit rng: Rng) -> Sketch {
     x += gap
   }
 
+  // The outline has to end on the right, so it comes back along the ground.
   x += 25 + rng.below(110)
   drawn.corners = corners_at([(0, 0)] + legs + [(x, 0), (x, 8), (0, 8), (0, 0), (x, 0)])
   Sketch { ..drawn, openings: [] }

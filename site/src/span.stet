@@ -65,6 +65,25 @@ fn Span.within(self, others: [Span]) -> List<Span> {
     .filter(span => span.length() > 0)
 }
 
+// The parts of `spans` that are no more than `reach` from some `bed`. A span only reaches out from
+// the bed that's under it, and not from any that's under its neighbor.
+pub fn in_reach(spans: [Span], bed: [Span], reach: Int) -> List<Span> {
+  claim every x: Int {
+    if is_in(result, x) { is_in(spans, x) }
+  }
+
+  claim if are_apart(spans) { are_apart(result) }
+
+  proof parts_are_apart(spans, span => span.near(bed, reach))
+  spans.flat_map(span => span.near(bed, reach))
+}
+
+fn Span.near(self, bed: [Span], reach: Int) -> List<Span> {
+  claim are_apart(result) and (every part in result { @from <= part.from and part.to <= @to })
+
+  @within(merged(@within(bed).map(part => part.widened(reach))))
+}
+
 // The parts of `spans` that no hole covers. Each has some length.
 pub fn without(spans: [Span], holes: [Span]) -> List<Span> {
   claim every x: Int {
