@@ -123,6 +123,16 @@ test "a head that has nothing to bear on is left out, and so is the wall over it
   )
 }
 
+test "a lintel needs only its bearings, but an arch needs a sill to prop its form on" {
+  (kind, heads) = each((Kind.window, 1), (Kind.round, 0))
+  gateway = [(0, 0), (800, 0), (800, 4), (1200, 4), (1200, 0), (2000, 0)]
+  var sketch = Sketch { corners: outline(gateway[..] + [(2000, 20), (0, 20), (0, 0), (2000, 0)]) }
+  opening = Opening { kind, center: 1000, half: 300, sill: 5, spring: 10 }
+  expect sketch.refusal(opening) is none
+  sketch.openings.push(opening)
+  expect finished(sketch).now.wall.heads.size == heads
+}
+
 test "a pier that's too slim to bond is flagged" {
   job = finished(Sketch { corners: outline([(0, 0), (0, 3), (240, 3), (240, 0)]) })
   expect job.now.wall.courses.map(course => course.stacked.size) == [0, 1, 1]
