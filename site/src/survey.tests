@@ -258,12 +258,30 @@ fn Built.expect_no_needless_hatching(self) {
   }
 }
 
+// No head may be left out if the wall at each side of it is solid, unless it's an arch whose form
+// has no sill to stand on.
+fn Built.expect_no_needless_refusal(self) {
+  for opening in @job.now.omissions.filter_map(it => it.head) {
+    var is_solid = opening.kind == :window or @is_solid_under(opening.sill, opening.center)
+    for level in opening.spring..=opening.head_level() {
+      for x in opening.center - opening.half - 450..opening.center + opening.half + 450 {
+        y = level * 80 - 10
+        if may_be(opening, :hole, x, y) or may_be(opening, :head, x, y) { continue }
+        is_solid = is_solid and @is_solid_under(level, x)
+      }
+    }
+
+    expect not is_solid
+  }
+}
+
 fn Built.expect_sound(self) {
   @expect_as_drawn()
   @expect_supported()
   @expect_flagged()
   @expect_counted()
   @expect_no_needless_hatching()
+  @expect_no_needless_refusal()
 }
 
 test "any sketch is built as it was drawn, and by the rules" (seed: Int) {
@@ -296,4 +314,10 @@ test "a wall on any legs is built by the rules" (seed: Int) {
   set_time_limit(4m)
   var rng = random.new(seed)
   build(samples.wall_on_legs(edit rng)).expect_sound()
+}
+
+test "a wall with an opening over a gateway is built by the rules" (seed: Int) {
+  set_time_limit(4m)
+  var rng = random.new(seed)
+  build(samples.wall_over_gateway(edit rng)).expect_sound()
 }
