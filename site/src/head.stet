@@ -56,15 +56,13 @@ pub fn Head.strike_form(edit self) {
   if @is_closed() { @has_form = false }
 }
 
-// A head bears on the wall at each side, and its form is propped from the sill.
+// A head bears on the wall at each side, and an arch's form is propped from the sill.
 fn feet_of(opening: Opening) -> List<Foot> {
   level = opening.head_level()
   bearings = opening.gap(level - 1).widened(opening.depth() / 2 - 5)
-  [
-    Foot { level, x: bearings.from },
-    Foot { level, x: bearings.to },
-    Foot { level: opening.sill, x: opening.center },
-  ]
+  var feet: List<Foot> = [Foot { level, x: bearings.from }, Foot { level, x: bearings.to }]
+  if opening.kind != :window { feet.push(Foot { level: opening.sill, x: opening.center }) }
+  feet
 }
 
 // The angles at which the right-hand curve begins and ends, counterclockwise from the horizontal.
