@@ -157,6 +157,23 @@ test "the course that closes a slit keeps its joints clear of it" {
   expect courses[2].runs[0].joints.all(joint => joint.to <= 200 or joint.from >= 270)
 }
 
+test "no joint stacks on the one at the end of a lintel, or at the foot of an arch" {
+  (kind, neighbors) = each((Kind.window, [5, 8]), (Kind.round, [5, 7]), (Kind.pointed, [5, 7]))
+  opening = Opening { kind, center: 1200, half: 245, sill: 0, spring: 6 }
+  corners = outline([(5, 0), (5, 14), (2395, 14), (2395, 0)])
+  job = finished(Sketch { corners, openings: [opening], bond: each(Bond.all) })
+
+  // The head goes 110 mm into the wall at each side, and then there's a joint.
+  for level in neighbors {
+    joints = job.now.wall.courses[level].runs.flat_map(run => run.joints)
+    for upright in [Span { from: 835, to: 845 }, Span { from: 1555, to: 1565 }] {
+      expect joints.filter(joint => joint.distance_to(upright) < 30) == []
+    }
+  }
+
+  expect job.now.wall.courses.flat_map(course => course.stacked) == []
+}
+
 test "a change ahead of the work takes nothing down" {
   var job = Job(Facade.blank.sketch())
   while job.now.wall.height() < 5 { _ = job.step() }
