@@ -10,11 +10,15 @@ pub data Foot { level: Int, x: Int }
 // Where a finished head carries the course at a level.
 pub data Ledge { level: Int, span: Span }
 
+// An upright joint between a head and the course at a level.
+pub data Abutment { level: Int, joint: Span }
+
 // An arch has an odd number of stones. They go up the two sides in turn, and the last is the key.
 pub type Head {
   pub readonly opening: Opening,
   pub readonly feet: List<Foot>,
   pub readonly ledges: List<Ledge>,
+  pub readonly abutments: List<Abutment>,
   pub readonly stones: Int,
   pub readonly laid: Int = 0,
   pub readonly has_form: Bool,
@@ -26,14 +30,15 @@ pub type Head {
 pub fn Head.new(opening: Opening) -> Head {
   claim result.laid == 0 < result.stones
 
-  var ledges = List<Ledge>()
+  var ledges = List<Ledge>(), abutments = List<Abutment>()
   for level in opening.head_level()..=opening.top() {
     for span in opening.shoulders(level) { ledges.push(Ledge { level, span }) }
+    for joint in opening.upright_joints(level) { abutments.push(Abutment { level, joint }) }
   }
 
   is_arch = opening.kind != :window
   stones = if is_arch { 2 * max(stones_on_a_side(opening), 1) + 1 } else { 1 }
-  Head { opening, feet: feet_of(opening), ledges, stones, has_form: is_arch }
+  Head { opening, feet: feet_of(opening), ledges, abutments, stones, has_form: is_arch }
 }
 
 pub fn Head.is_closed(self) -> Bool { @laid == @stones }

@@ -85,6 +85,19 @@ pub fn Opening.shoulders(self, level: Int) -> List<Span> {
   if level < @head_level() { [] } else { span.without([@gap(level - 1)], [@gap(level)]) }
 }
 
+// The joints that a course has with the ends of a lintel, or with the feet of an arch that rises
+// straight up. The other joints round an arch slope or curve, so nothing can stack on them.
+pub fn Opening.upright_joints(self, level: Int) -> List<Span> {
+  courses = match @kind {
+    :window => lintel_courses
+    :round | :pointed => 1
+    :segmental | :bullseye => 0
+  }
+
+  if not (@spring <= level < @spring + courses) { return [] }
+  span.without([@extent()], [@extent().widened(-usual_joint)])
+}
+
 fn Opening.outer_radius(self) -> Int { @arc().radius + @depth() + usual_joint }
 
 fn Opening.reaches(self, level: Int) -> (Int, Int) {

@@ -71,10 +71,17 @@ pub fn wall_on_legs(edit rng: Rng) -> Sketch {
 // A wall with a gateway in its outline, and an opening close over that if it accepts one.
 pub fn wall_over_gateway(edit rng: Rng) -> Sketch {
   (half, height) = (50 + rng.below(300), 1 + rng.below(4))
-  gateway = [(0, 0), (1200 - half, 0), (1200 - half, height), (1200 + half, height), (1200 + half, 0)]
+  gateway = [
+    (0, 0),
+    (1200 - half, 0),
+    (1200 - half, height),
+    (1200 + half, height),
+    (1200 + half, 0),
+  ]
   corners = corners_at(gateway[..] + [(2400, 0), (2400, 24), (0, 24), (0, 0), (2400, 0)])
   var drawn = Sketch { ..plain_wall(edit rng, 24), corners, openings: [] }
-  (across, bottom) = (Span.around(900 + rng.below(600), 180 + rng.below(400)), height + rng.below(4))
+  (across, bottom) =
+    (Span.around(900 + rng.below(600), 180 + rng.below(400)), height + rng.below(4))
   opening = Opening.in_box(Kind.all[rng.below(5)], across, bottom, bottom + 3 + rng.below(12))
   if drawn.refusal(opening) is none { drawn.openings.push(opening) }
   drawn

@@ -173,14 +173,39 @@ fn joints_between(course: [Laid]) -> List<(Int, Int)> {
   joints
 }
 
+// The upright joints between a brick and the end of a lintel, or the foot of a round or a pointed
+// arch.
+fn Built.joints_with_heads(self, level: Int) -> List<(Int, Int)> {
+  var joints = List<(Int, Int)>()
+  for (opening, _) in @closed {
+    is_upright = match opening.kind {
+      :window => level - opening.spring is 0 | 1
+      :round | :pointed => level == opening.spring
+      else => false
+    }
+
+    edge = opening.half + (if opening.kind != :window and opening.half >= 400 { 230 } else { 110 })
+    for from in [opening.center - edge - 10, opening.center + edge] {
+      is_met = @courses[level].any(it => it.brick.from <= from + 10 and from <= it.brick.to())
+      if is_upright and is_met { joints.push((from, from + 10)) }
+    }
+  }
+
+  joints
+}
+
 // The middles of the joints that are too close to one below, as a pennant's place is given.
 fn Built.stacked(self) -> List<(F32, F32)> {
   var places = List<(F32, F32)>(), below = List<(Int, Int)>()
   offset = @job.sketch.offset
   for level, course in @courses {
-    joints = joints_between(course)
+    with_heads = @joints_with_heads(level)
+    joints = joints_between(course) + with_heads
     for (from, to) in joints {
-      if below.any(((left, right)) => from < right + offset and left < to + offset) {
+      // The joint at the end of a lintel goes on up from the course below.
+      goes_on = with_heads.has((from, to)) and @joints_with_heads(level - 1).has((from, to))
+      others = below.filter(it => not (goes_on and it == (from, to)))
+      if others.any(((left, right)) => from < right + offset and left < to + offset) {
         places.push((F32(from + to) / 2, F32(level * 80 + 40)))
       }
     }

@@ -5,13 +5,15 @@ import ./head { Head }
 import ./run { Run }
 import ./span { Span }
 
-// `stacked` are the joints that are flagged as unbuildable. A run that's trimmed to a slope only
-// rests on what's below where it has its `underside`, and only carries the next course where it has
-// its `full_height`.
+// - A run that's trimmed to a slope only rests on what's below where it has its `underside`, and
+//   only carries the next course where it has its `full_height`.
+// - `head_joints` are the upright joints between the runs and a lintel or an arch.
+// - `stacked` are the joints that are flagged as unbuildable.
 pub data Course {
   runs: List<Run>,
   underside: List<Span>,
   full_height: List<Span>,
+  head_joints: List<Span>,
   stacked: List<Span>,
 }
 
@@ -45,16 +47,17 @@ pub type Wall {
   }
   // A joint keeps its distance from all those in the course below, or else it's flagged.
   claim every level in 1..@courses.size {
-    every joint in all_joints(@courses[level].runs) {
-      @courses[level].stacked.has(joint) or keeps_clear(joint, @courses[level - 1], @offset)
+    every joint in all_joints(@courses[level]) {
+      @courses[level].stacked.has(joint)
+        or keeps_clear(joint, @courses[level], @courses[level - 1], @offset)
     }
   }
   // Nothing is flagged but a joint that doesn't keep its distance.
   claim every level, course in @courses {
     every joint in course.stacked {
       level > 0
-        and all_joints(course.runs).has(joint)
-        and not keeps_clear(joint, @courses[level - 1], @offset)
+        and all_joints(course).has(joint)
+        and not keeps_clear(joint, course, @courses[level - 1], @offset)
     }
   }
 
@@ -85,8 +88,10 @@ spec fn reaches_down(brick: Brick, underside: [Span]) -> Bool {
   any part in underside { part.from <= middle_of(brick) <= part.to }
 }
 
+spec fn all_joints(course: Course) -> [Span] { brick_joints(course.runs) + course.head_joints }
+
 // A gap of up to 13 mm between two runs, as at the foot of a notch, is a joint like any other.
-spec fn all_joints(runs: [Run]) -> [Span] {
+spec fn brick_joints(runs: [Run]) -> [Span] {
   runs.flat_map(run => run.joints) + all_gaps(runs).filter(gap => gap.to - gap.from <= 13)
 }
 
@@ -94,10 +99,22 @@ spec fn all_gaps(runs: [Run]) -> [Span] {
   range_list(1, runs.size).map(i => Span { from: runs[i - 1].span.to, to: runs[i].span.from })
 }
 
-spec fn keeps_clear(joint: Span, below: Course, offset: Int) -> Bool {
-  every other in all_joints(below.runs) {
-    joint.to + offset <= other.from or other.to + offset <= joint.from
+// A lintel is two courses high, and the joint at its end doesn't stack on itself.
+spec fn keeps_clear(joint: Span, course: Course, below: Course, offset: Int) -> Bool {
+  every other in all_joints(below) {
+    joint.to + offset <= other.from
+      or other.to + offset <= joint.from
+      or (other == joint and course.head_joints.has(joint) and below.head_joints.has(joint))
   }
+}
+
+// A head only has a joint with a course where one of the runs comes up to it.
+spec fn all_head_joints(heads: [Head], level: Int, runs: [Run]) -> [Span] {
+  heads
+    .flat_map(head => head.abutments)
+    .filter(it => it.level == level)
+    .map(it => it.joint)
+    .filter(joint => runs.any(run => run.span.from <= joint.to and joint.from <= run.span.to))
 }
 
 spec fn is_carried(courses: [Course], heads: [Head], level: Int, x: Int) -> Bool {
@@ -115,7 +132,7 @@ spec fn is_carried(courses: [Course], heads: [Head], level: Int, x: Int) -> Bool
 }
 
 fn joints_of(runs: [Run]) -> List<Span> {
-  claim result == all_joints(runs)
+  claim result == brick_joints(runs)
 
   runs.flat_map(run => run.joints) + gaps_of(runs).filter(gap => gap.to - gap.from <= widest_joint)
 }
@@ -165,6 +182,19 @@ fn Wall.carries(self, level: Int, x: Int) -> Bool {
     or @heads.any(head => head.carries(level, x))
 }
 
+fn Wall.head_joints(self, runs: [Run]) -> List<Span> {
+  claim result == all_head_joints(@heads, @courses.size, runs)
+
+  var joints = List<Span>()
+  for it in @heads.flat_map(head => head.abutments) {
+    if it.level == @height() and runs.any(run => run.span.distance_to(it.joint) <= 0) {
+      joints.push(it.joint)
+    }
+  }
+
+  joints
+}
+
 fn Wall.can_bear(self, run: Run, underside: [Span]) -> Bool {
   claim result == (every brick in run.bricks {
     is_carried(@courses, @heads, @courses.size, middle_of(brick)) and reaches_down(brick, underside)
@@ -195,13 +225,20 @@ pub fn Wall.begin_course(
   }
 
   claim every run in @courses[old @courses.size].runs { proposed.has(run) }
+  claim @courses[old @courses.size].head_joints
+    == all_head_joints(@heads, old @courses.size, @courses[old @courses.size].runs)
   claim @unlaid == @courses[old @courses.size].runs.flat_map(run => run.bricks)
 
   runs = proposed.filter(run => @can_bear(run, underside))
+  head_joints = @head_joints(runs)
   below = @top_joints()
   stacked = joints_of(runs).filter(joint => below.any(other => joint.distance_to(other) < @offset))
   @unlaid = runs.flat_map(run => run.bricks)
-  @courses.push(Course { runs, underside, full_height, stacked })
+  prove every brick in @unlaid {
+    is_carried(@courses, @heads, @courses.size, middle_of(brick))
+  }
+
+  @courses.push(Course { runs, underside, full_height, head_joints, stacked })
 }
 
 // The bricklayer works to the right along one course, and back along the next.

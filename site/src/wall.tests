@@ -91,3 +91,15 @@ test "an arch keeps its form, and carries nothing, until its keystone is in" {
   wall.strike_form(0)
   expect not wall.heads[0].has_form and wall.carries(6, 430)
 }
+
+test "the joint at a lintel's end is flagged over another, and so is one over it" {
+  var wall = piers()
+  wall.lay_course([run_of(0, [110, 110]), run_of(630, [160, 60])])
+  expect wall.try_head(Opening { ..doorway, kind: :window, spring: 3 })
+  wall.lay_stone(0)
+  for _ in 0..2 { wall.lay_course([run_of(0, [110]), run_of(750, [110])]) }
+  wall.lay_course([run_of(0, [200, 230, 200, 100, 90])])
+
+  // The lintel's joints are from 110 to 120, and from 740 to 750.
+  expect wall.courses[3..].map(course => course.stacked.map(it => it.from)) == [[110], [], [760]]
+}
