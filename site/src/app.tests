@@ -81,7 +81,7 @@ test "the folly's slim pier is flagged, and the tip of its overhang is hatched a
   wait(1s)
   draw_frame(tab)
   expect is_along(tab, (1480, 1100), 100, is_alarm)
-    and not is_along(tab, (1480, 900), 100, is_alarm)
+    and not is_along(tab, (1480, 820), 100, is_alarm)
   expect is_along(tab, (6330, 3520), 100, is_alarm) and is_brick(color(tab, (6100, 3560)))
 }
 

@@ -6,10 +6,10 @@ import ./sketch { Sketch }
 import ./span { Span }
 
 // A run with square ends on a sound bed, in a bond that was set out for it.
-fn plain_brief(bond: Bond, level: Int, length: Int, joints_below: [Span] = []) -> Brief {
+fn plain_brief(bond: Bond, level: Int, length: Int, joints_to_clear: [Span] = []) -> Brief {
   span = Span { from: 0, to: length }
   slots = SettingOut(bond, span).slots(level, span)
-  Brief { span, slots, square: [span], bed: [span], joints_below, offset: 30 }
+  Brief { span, slots, square: [span], bed: [span], joints_to_clear, offset: 30 }
 }
 
 fn planned(brief: Brief) -> Run { plan(brief) else panic("there's no plan") }
@@ -18,7 +18,7 @@ fn lengths(run: Run) -> List<Int> { run.bricks.map(it => Int(it.length)) }
 
 fn stacked_count(run: Run, brief: Brief) -> Int {
   run.joints.count(
-    joint => brief.joints_below.any(below => joint.distance_to(below) < brief.offset)
+    joint => brief.joints_to_clear.any(below => joint.distance_to(below) < brief.offset)
   )
 }
 
@@ -83,7 +83,7 @@ fn may_lay(brief: Brief, from: Int, to: Int) -> Bool {
 }
 
 fn is_stacked(brief: Brief, from: Int, to: Int) -> Bool {
-  brief.joints_below.any(it => to + brief.offset > it.from and it.to + brief.offset > from)
+  brief.joints_to_clear.any(it => to + brief.offset > it.from and it.to + brief.offset > from)
 }
 
 // The fewest stacked joints of any layout, to the millimeter, or none if there's no layout.
@@ -128,9 +128,9 @@ fn random_brief(seed: Int) -> Brief {
   var rng = random.new(seed)
   from = rng.below(5000)
   run = Span { from, to: from + 1 + rng.below([300, 700, 1700][rng.below(3)]) }
-  var joints_below = List<Span>(), x = from - rng.below(240)
+  var joints_to_clear = List<Span>(), x = from - rng.below(240)
   while x < run.to + 100 {
-    joints_below.push(Span { from: x, to: x + 7 + rng.below(7) })
+    joints_to_clear.push(Span { from: x, to: x + 7 + rng.below(7) })
     x += if rng.below(3) == 0 { 60 + rng.below(180) } else { 240 }
   }
 
@@ -145,7 +145,7 @@ fn random_brief(seed: Int) -> Brief {
     slots: SettingOut(Bond.all[rng.below(7)], Span { from: 0, to: 6720 }).slots(rng.below(4), run),
     square: span.without([run], slopes),
     bed: span.without([run], holes),
-    joints_below,
+    joints_to_clear,
     offset: 20 + rng.below(81),
   }
 }
@@ -180,7 +180,7 @@ test "a joint is stacked sooner than leave under 100 mm at a square end" {
   // A piece that's trimmed to a slope may be shorter, and a wider pier has room for 150 + 7 + 100.
   sloping = Brief { ..brief, square: [Span { from: 0, to: 230 }] }
   expect stacked_count(planned(sloping), sloping) == 0
-  wider = plain_brief(:stretcher, 1, each(256, 257), brief.joints_below)
+  wider = plain_brief(:stretcher, 1, each(256, 257), brief.joints_to_clear)
   expect stacked_count(planned(wider), wider) == (if wider.span.to == 257 { 0 } else { 1 })
 }
 

@@ -6,13 +6,14 @@ import ./span { Span }
 // - `slots` are the places where the bond would like its bricks.
 // - `square` is where a brick fits without being trimmed to a slope or a curve.
 // - `bed` is what there is to build on.
-// - Each joint has to be at least `offset` clear of all the `joints_below`.
+// - Each joint has to be at least `offset` from all the `joints_to_clear`. They're those of the
+//   course below, and any above whose places are already fixed.
 pub data Brief {
   span: Span,
   slots: List<Span>,
   square: List<Span>,
   bed: List<Span>,
-  joints_below: List<Span>,
+  joints_to_clear: List<Span>,
   offset: Int,
 }
 
@@ -65,7 +66,7 @@ pub fn Prices.new(brief: Brief) -> Prices {
     each_spot(edit spots, span, part, (_, edit spot) => spot.has_bed = true)
   }
 
-  for joint in brief.joints_below {
+  for joint in brief.joints_to_clear {
     near = joint.widened(brief.offset - 1)
     each_spot(edit spots, span, near, (_, edit spot) => spot.is_near_joint = true)
   }

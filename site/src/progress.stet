@@ -274,12 +274,13 @@ fn plan_runs(built: Wall, slice: Slice, bed: [Span]) -> List<Run> {
     every x in run.span.from..run.span.to { span.is_in(slice.spans, x) }
   }
 
+  joints_to_clear = built.top_joints() + slice.joints_above
   span.in_reach(slice.spans, bed, corbel).filter_map(part => planner.plan(Brief {
     span: part,
     slots: slice.setting_out.slots(built.height(), part),
     square: copy slice.square,
     bed: bed.list(),
-    joints_below: built.top_joints(),
+    joints_to_clear: copy joints_to_clear,
     offset: built.offset,
   }))
 }

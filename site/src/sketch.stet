@@ -32,6 +32,7 @@ pub data Sketch {
 // - Bricks go in `spans`, and need no trimming in the parts that are `square`.
 // - `underside` is where the outline doesn't trim their bottoms away, and `full_height` their tops.
 // - `heads` are the openings whose arch or lintel has to be built first.
+// - `joints_above` are those that the next course will have with its heads, which can't be moved.
 // - A slice that `is_past_top` gets no course, and the work ends there.
 pub data Slice {
   spans: List<Span>,
@@ -39,6 +40,7 @@ pub data Slice {
   underside: List<Span>,
   full_height: List<Span>,
   heads: List<Opening>,
+  joints_above: List<Span>,
   brushed: List<Int>,
   setting_out: SettingOut,
   is_past_top: Bool,
@@ -82,6 +84,7 @@ pub fn Sketch.slice(self, level: Int) -> Slice {
     underside: span.merged(low),
     full_height: high,
     heads: @openings.filter(it => it.head_level() == level),
+    joints_above: @openings.flat_map(it => it.upright_joints(level + 1)),
     brushed: @pattern.columns_in(spans, level),
     setting_out: @setting_out(),
     is_past_top: level >= @height(),

@@ -154,7 +154,7 @@ pub fn Wall.new(offset: Int) -> Wall { Wall { offset } }
 pub fn Wall.height(self) -> Int { @courses.size }
 
 pub fn Wall.top_joints(self) -> List<Span> {
-  if @courses.last() is some(top) { joints_of(top.runs) } else { [] }
+  if @courses.last() is some(top) { top.joints() } else { [] }
 }
 
 // What the next course can be built on. It's none at first, when that's the whole of the ground.
@@ -168,6 +168,29 @@ pub fn Wall.bed(self) -> List<Span>? {
   }
 
   span.merged(bed)
+}
+
+fn Course.joints(self) -> List<Span> {
+  claim result == all_joints(self)
+
+  joints_of(@runs) + @head_joints
+}
+
+// The joints that are too close to one in the course below.
+fn Course.stacked_on(self, below: Course, offset: Int) -> List<Span> {
+  claim every joint in all_joints(self) {
+    result.has(joint) or keeps_clear(joint, self, below, offset)
+  }
+
+  claim every joint in result {
+    all_joints(self).has(joint) and not keeps_clear(joint, self, below, offset)
+  }
+
+  others = below.joints()
+  @joints().filter(joint => {
+    goes_on = @head_joints.has(joint) and below.head_joints.has(joint)
+    others.any(other => joint.distance_to(other) < offset and not (goes_on and other == joint))
+  })
 }
 
 fn Course.carries(self, x: Int) -> Bool {
@@ -230,15 +253,14 @@ pub fn Wall.begin_course(
   claim @unlaid == @courses[old @courses.size].runs.flat_map(run => run.bricks)
 
   runs = proposed.filter(run => @can_bear(run, underside))
-  head_joints = @head_joints(runs)
-  below = @top_joints()
-  stacked = joints_of(runs).filter(joint => below.any(other => joint.distance_to(other) < @offset))
+  var course = Course { runs, underside, full_height, head_joints: @head_joints(runs), stacked: [] }
+  if @courses.last() is some(below) { course.stacked = course.stacked_on(below, @offset) }
   @unlaid = runs.flat_map(run => run.bricks)
   prove every brick in @unlaid {
     is_carried(@courses, @heads, @courses.size, middle_of(brick))
   }
 
-  @courses.push(Course { runs, underside, full_height, head_joints, stacked })
+  @courses.push(course)
 }
 
 // The bricklayer works to the right along one course, and back along the next.
