@@ -70,6 +70,14 @@ test "a choice can be undone and redone" {
   expect tab.value("Bond") == "monk"
 }
 
+test "B picks up the brush just after a facade is chosen, and doesn't choose the Blank wall" {
+  set_time_limit(4m)
+  tab = open_panels()
+  tab.type("Facade", "arcade")
+  tab.press_in("Facade", "b")
+  expect tab.value("Facade") == "arcade" and tab.attribute("Brush", "aria-pressed") == "true"
+}
+
 test "left alone, the page goes on to the next facade, but it never replaces someone's own work" {
   set_time_limit(4m)
   tab = open_panels()
