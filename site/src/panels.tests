@@ -1,5 +1,6 @@
 import test_tabs { css, wait }
 import ./tabs { finish_wall, headline, open_panels }
+import ./tools { Tool }
 
 with test_tabs
 
@@ -76,6 +77,26 @@ test "B picks up the brush just after a facade is chosen, and doesn't choose the
   tab.type("Facade", "arcade")
   tab.press_in("Facade", "b")
   expect tab.value("Facade") == "arcade" and tab.attribute("Brush", "aria-pressed") == "true"
+}
+
+test "wherever the focus is, each key does what it's for and leaves the drawing alone" {
+  set_time_limit(4m)
+  tab = open_panels()
+  for control in ["Steady", "Mark every cut", "Least offset", "Bond", "Facade"] {
+    for tool in Tool.all {
+      tab.press_in(control, tool.key)
+      expect tab.attribute(tool.title, "aria-pressed") == "true" and tab.is_disabled("Undo")
+    }
+
+    for is_paused in ["true", "false"] {
+      tab.press_in(control, "p")
+      expect tab.attribute("Pause", "aria-pressed") == is_paused
+    }
+  }
+
+  // A menu still has its own keys.
+  tab.press_in("Facade", "down")
+  expect tab.value("Facade") == "arcade"
 }
 
 test "left alone, the page goes on to the next facade, but it never replaces someone's own work" {
