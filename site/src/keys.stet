@@ -19,8 +19,10 @@ live commands = Tool.all.map(tool => Command {
 
 var listener = shortcuts.Listener()
 
+// The page has nowhere to type. A menu counts as a text field, and would take a tool's letter as
+// the start of one of its own choices.
 pub fn press(event: KeyEvent) {
-  action = @listener.press(event, @commands) else return
+  action = @listener.press(KeyEvent { ..event, in_text_field: false }, @commands) else return
   match action {
     :tool(tool) => desk.choose_tool(tool)
     :undo => desk.undo_change()
