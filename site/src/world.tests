@@ -1,6 +1,7 @@
 import random
 import ./facades { Facade }
 import ./opening { Opening }
+import ./outline { Point }
 import ./samples
 import ./stencil { Hole }
 
@@ -45,6 +46,16 @@ test "a moved window gets a new frame, even if its lintel is set again in the sa
 fn World.finish(edit self) {
   while not @is_finished { @step(0.25, 16) }
   @run_for(1, 16)
+}
+
+test "a finished wall is still finished if the sky is brushed while the work is paused" {
+  var sketch = Sketch { corners: samples.corners_at([(1000, 0), (1000, 6), (3000, 6), (3000, 0)]) }
+  var world = World(sketch)
+  world.finish()
+  sketch.pattern.sweep(Point { x: 1000, y: 2000 }, Point { x: 2000, y: 2000 }, 90.0, true)
+  world.follow(sketch)
+  world.step(0.25, 0)
+  expect world.tally().headline() == "Finished"
 }
 
 test "after any changes, what's on show ends as it would have on a fresh site" (seed: Int) {
