@@ -75,3 +75,19 @@ test "after any changes, what's on show ends as it would have on a fresh site" (
   expect world.masonry.in_wall() == fresh.masonry.in_wall() and world.tally() == fresh.tally()
   expect world.fittings.map(it => it.hole) == fresh.fittings.map(it => it.hole)
 }
+
+test "after any change while paused, the wall is called finished just if there's nothing to do" (
+  seed: Int,
+) {
+  set_time_limit(4m)
+  var rng = random.new(seed)
+  var sketch = samples.any_sketch(edit rng, 8)
+  var world = World(sketch)
+  world.finish()
+  samples.change(edit sketch, edit rng, 14)
+  world.follow(sketch)
+  world.step(0.25, 0)
+
+  var rest = copy world.job
+  expect (world.tally().stage == :finished) == (rest.step() is none)
+}
