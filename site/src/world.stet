@@ -48,8 +48,8 @@ pub fn World.get_started(edit self) {
 // Takes down whatever no longer agrees with the sketch, and gives it a moment to fall.
 pub fn World.follow(edit self, sketch: Sketch) {
   if sketch == @job.sketch { return }
-  @is_finished = false
   if @job.revise(sketch) is some(level) {
+    @is_finished = false
     @masonry.take_down(level)
     @fittings.truncate(@job.now.wall.heads.size)
     @owed = -0.8
