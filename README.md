@@ -16,32 +16,38 @@ Left alone, it builds one facade after another. Nothing is saved when the page i
 ## Open questions
 - **Should a short end be allowed, to save a flag?** A square end is never under 100 mm, since it would work loose. So a pier of 240 mm is flagged in every course above the first, though 170 + 10 + 60 would clear 110 + 10 + 120. The Folly's slim pier is such a case. The limit is `shortest_at_end` in prices.stet.
 - **How wide can a gap be, and still be a joint?** The spec doesn't say. Here it's 13 mm, which is the widest joint. A wider one is an opening, and isn't flagged even if it's right over a joint.
+- **Should the planner look further ahead?** It never goes back to change the course below, so it can flag a spot that could be built. At an offset of 30, a pier of 244 to 256 mm is flagged in every course above the first, one of 284 to 304 mm is flagged once, and so is the odd joint beside a lintel or an arch. Planning courses together would save flags, but take longer.
+- **Should a wall that would topple be flagged?** Only each brick's own support is weighed. A pier that's 350 mm wide can lean out by 2.3 m over its height, and be called finished with no flag.
+- **Should trimmed corners count as waste?** Waste is measured by length, so they don't. Counting them would roughly double the figure: the Chapel's 1.0% would be about 2.5%.
+- **Should the thinnest parts be hatched?** A spike that's under 30 mm wide is left out with no mark, however tall it is. Under a very shallow slope it's the other way round, and a brick may be trimmed to a few millimeters high.
+- **Should a drawing outlast a reload?** Now it's lost, with no warning. It could be kept in the browser, but the page would then open on it, and not on the tour.
+- **Should it be possible to draw without a pointer?** Keys choose the tools, the facade, the bond and the offset. None draws, brushes, moves, erases, zooms or holds the sun.
 
 ## The rules
 They're kept in whole millimeters. A stretcher is 230 long, a header 110, and a joint 10, give or take 3. A *run* is an unbroken part of a course. A *slice* is what the sketch asks of one course, measured 10 mm inside that course's top and bottom.
 
-The proofs hold for any sketch, and after any changes to it. They begin at the slices, and end at the wall and the stocks as the program records them. They don't show that the work never panics, or that it comes to an end. Tests cover the rest, on generated walls as large as the plot, in every bond, at every offset and with dark bricks. survey.tests measures those against the drawing's own edges and circles, and recounts their flags and figures from the bricks.
+The proofs hold for any sketch, and after any changes to it. They begin at the slices, and end at the wall and the stocks as the program records them. They don't show that the work never panics, or that it comes to an end. Tests cover the rest, on generated walls as large as the plot, in every bond, at every offset and with dark bricks, and on walls that are undercut or stand on thin legs. survey.tests measures those against the drawing's own edges and circles, and recounts their flags and figures from the bricks.
 
 **Bricks and joints add up exactly** (run.stet, planner.stet, progress.stet).
 - Proved: in every run they take turns with no gap or overlap, they add up to its length, and each joint in it is from 7 to 13 mm. No two runs or bricks of a course overlap or touch.
 - Proved: each millimeter of a slice is either built or recorded as left out, and nothing else is built. The work only stops at the top of the sketch, with every arch and lintel finished or recorded as left out.
-- Proved: the planner makes no sliver. A piece inside a run is at least 50 mm long, and one at an end at least 100, or 30 if it's trimmed to a slope or a curve. A run of just one piece may be shorter.
+- Proved: the planner makes no piece too short. One inside a run is at least 50 mm long, and one at an end at least 100, or 30 if it's trimmed to a slope or a curve. A run of just one piece may be shorter.
 - Checked on every call: a plan covers just the stretch that was asked for, since the planner only stops when it has reached that length.
-- Only tested: that the slices match the drawing, which bricks need trimming, and that what's left out is hatched in red. Leaving everything out would satisfy the proofs, so it's also only tested that a plan is found if there is one, and that sound sketches are built whole. A scrap of a course that's under 30 mm long, as at the tip of a gable, is neither built nor hatched.
+- Only tested: that the slices match the drawing, which bricks need trimming, and that what's left out is hatched in red. Leaving everything out would satisfy the proofs, so it's also only tested that a plan is found if there is one, that sound sketches are built whole, and that nothing is left out where it has 110 mm of solid bed. A scrap of a course that's under 30 mm long, as at the tip of a gable, is neither built nor hatched.
 
-**Joints keep their offset, or are flagged** (wall.stet). The offset is the clear distance between two joints. A gap of up to 13 mm between two runs, as at the foot of a notch, counts as a joint. The joint between a brick and an arch or a lintel isn't counted.
+**Joints keep their offset, or are flagged** (wall.stet). The offset is the clear distance between two joints. A gap of up to 13 mm between two runs, as at the foot of a notch, counts as a joint. So does the upright joint at the end of a lintel, or at the foot of a round or a pointed arch. The joints that slope or curve round an arch don't.
 - Proved: each joint is at least the sketch's offset from all those in the course below, or is flagged, and only those that are too close are flagged. A flagged joint is still laid.
-- Only tested: that the slider sets the sketch's offset, and that each flag gets a red pennant.
-- Only tested, against a search of every millimeter on runs of up to 1,700 mm: the planner stacks as few joints as any layout of that run could. A layout has to keep to the sizes of joints and pieces above, and have the middle of each brick carried. The planner takes one course at a time, and doesn't go back to change the one below.
+- Only tested: where the joints beside a lintel or an arch are, that the slider sets the sketch's offset, and that each flag gets a red pennant.
+- Only tested, against a search of every millimeter on runs of up to 1,700 mm: the planner stacks as few joints as any layout of that run could. A layout has to keep to the sizes of joints and pieces above, and have the middle of each brick carried. The planner takes one course at a time. It keeps clear of the course below, and of the joints that a lintel or an arch will have in the course above.
 
 **No brick is laid without support** (wall.stet, head.stet).
-- Proved: the middle of every brick is over the ground, a run of the course below where that has its full height, or the back of a lintel or of an arch that has its keystone. So are the feet of every arch and lintel. The wall refuses a planned run if and only if one of its bricks wouldn't be. A course is complete before anything more is begun, and an arch keeps its form until its keystone is in.
-- Only tested: where a course has its full height, and where an arch's back and feet are, which are worked out from the outline and the circles. An overhang steps out by up to 45 mm a course. Nothing weighs whether the wall as a whole would topple.
+- Proved: the middle of every brick is over the ground, a run of the course below where that has its full height, or the back of a lintel or of an arch that has its keystone. So are the feet of every arch and lintel. No brick has its underside trimmed away at its middle. The wall refuses a planned run if and only if one of its bricks would break these rules. A course is complete before anything more is begun, and an arch keeps its form until its keystone is in.
+- Only tested: where a course has its underside and its full height, and where an arch's back and feet are, which are worked out from the outline and the circles. An overhang steps out by up to 45 mm a course. A lintel needs wall under its two ends, and an arch also needs a sill to prop its form on.
 
 **Offcuts are reused before a whole brick is cut** (stock.stet, progress.stet).
 - Proved: a new brick is cut only if no offcut of that color is long enough. Otherwise the shortest that will do is used, and the others stay on the bench. Every millimeter that's drawn from the pallet is counted as in the wall, an offcut, scrap or dust, and nothing of 50 mm or more is scrapped.
 - Proved: for each color, the length that's counted as in the wall and the number of cuts agree with the bricks that have been laid.
-- Only tested: that the dark bricks are where the brush went, and the figures on the page. Waste is measured by length, so the corner that's trimmed off a shaped brick isn't counted. Headers are whole bricks laid through the wall, and the stones of arches come ready-made.
+- Only tested: that the dark bricks are where the brush went, and the figures on the page. Headers are whole bricks laid through the wall, and the stones of arches come ready-made.
 
 **A changed sketch ends as a fresh build would** (job.stet, history.stet).
 - Proved: any two jobs that have finished the same sketch have the same wall, flags, omissions and stocks, whatever changes they went through and whenever those were made. A change takes the wall down to the lowest slice that it alters, or to the ground if it alters the offset, and leaves the courses below as they were.

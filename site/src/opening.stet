@@ -86,7 +86,7 @@ pub fn Opening.shoulders(self, level: Int) -> List<Span> {
 }
 
 // The joints that a course has with the ends of a lintel, or with the feet of an arch that rises
-// straight up. The other joints round an arch slope or curve, so nothing can stack on them.
+// straight up. The other joints round an arch slope or curve, and aren't counted.
 pub fn Opening.upright_joints(self, level: Int) -> List<Span> {
   courses = match @kind {
     :window => lintel_courses

@@ -262,8 +262,8 @@ fn plan_course(built: Wall, slice: Slice) -> List<Run> {
   bed = if built.bed() is some(below) { span.shared(below, resting) } else { resting }
   runs = plan_runs(built, slice, bed)
 
-  // A run has no plan if it reaches out to a scrap of bed that no brick can be centered on. It's
-  // then planned again, as if its scraps weren't there.
+  // A run has no plan if it reaches out to a scrap of bed that no brick can be centered on. The
+  // course is then planned again, as if that run's scraps weren't there.
   scraps = bed.filter(part => part.length() < header and not runs.any(run => run.span.holds(part)))
   if scraps.is_empty() { runs } else { plan_runs(built, slice, span.without(bed, scraps)) }
 }
