@@ -16,6 +16,20 @@ test "the work stops while it's paused" {
   expect tab.texts(css("dd")) != before and headline(tab).starts_with("Laying course")
 }
 
+test "P goes on at the pace from before the pause" {
+  set_time_limit(4m)
+  tab = open_panels()
+  tab.click("Flat out")
+  tab.press("p")
+  tab.press("p")
+  expect tab.attribute("Flat out", "aria-pressed") == "true"
+
+  tab.click("Brisk")
+  tab.click("Pause")
+  tab.press("p")
+  expect tab.attribute("Brisk", "aria-pressed") == "true"
+}
+
 test "the figures for a blank wall are as worked out by hand" {
   set_time_limit(4m)
   tab = open_panels()
