@@ -1,4 +1,5 @@
 import test_tabs { css, wait }
+import ./desk { Pace }
 import ./tabs { finish_wall, headline, open_panels }
 import ./tools { Tool }
 
@@ -28,6 +29,21 @@ test "P goes on at the pace from before the pause" {
   tab.click("Pause")
   tab.press("p")
   expect tab.attribute("Brisk", "aria-pressed") == "true"
+}
+
+test "whatever the pace and however the work is paused, P goes back to that pace" {
+  set_time_limit(4m)
+  tab = open_panels()
+  for pace in Pace.all.filter(it => it != :paused) {
+    for (presses, clicks) in [(1, 0), (0, 1), (1, 1), (0, 2), (3, 0)] {
+      tab.click(pace.title)
+      for _ in 0..presses { tab.press("p") }
+      for _ in 0..clicks { tab.click("Pause") }
+      expect tab.attribute("Pause", "aria-pressed") == "true"
+      tab.press("p")
+      expect tab.attribute(pace.title, "aria-pressed") == "true"
+    }
+  }
 }
 
 test "the figures for a blank wall are as worked out by hand" {
