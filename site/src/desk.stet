@@ -25,6 +25,9 @@ pub var stroke: Stroke? = none
 pub var is_touring = true
 pub var history = undo.History<Sketch>.new(100)
 
+// The pace to go on at, after a pause.
+var working_pace = Pace.steady
+
 pub live facade = Facade.of(@sketch)
 
 // Until someone makes a change of their own, one facade follows another.
@@ -34,7 +37,12 @@ pub fn tour_on() {
 
 pub fn end_tour() { @is_touring = false }
 
-pub fn choose_pace(chosen: Pace) { @pace = chosen }
+pub fn choose_pace(chosen: Pace) {
+  @pace = chosen
+  if chosen != :paused { @working_pace = chosen }
+}
+
+pub fn pause_or_go_on() { @pace = if @pace == :paused { @working_pace } else { :paused } }
 
 pub fn mark_cuts(is_on: Bool) { @marks_cuts = is_on }
 

@@ -27,7 +27,7 @@ pub fn press(event: KeyEvent) {
     :tool(tool) => desk.choose_tool(tool)
     :undo => desk.undo_change()
     :redo => desk.redo_change()
-    :pause => desk.choose_pace(if desk.pace == :paused { :steady } else { :paused })
+    :pause => desk.pause_or_go_on()
     :drop_stroke => desk.drop_stroke()
   }
 }
