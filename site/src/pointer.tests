@@ -96,6 +96,20 @@ test "moving a corner takes the wall down only as far as it has to" {
   expect headline(tab) == "Laying course 49 of 51"
 }
 
+test "a click with Move, near a corner or an edge, leaves the wall standing" {
+  set_time_limit(4m)
+  tab = open_panels()
+  tab.type("Facade", "blank")
+  finish_wall(tab)
+  tab.click("Move")
+  for place in [(450, 3150), (450, 1600)] {
+    drag(tab, [place])
+    wait(500ms)
+    expect headline(tab) == "Finished" and tab.texts(css("dd"))[0] == "1,020"
+    expect tab.value("Facade") == "blank"
+  }
+}
+
 test "a new outline sets the height of the wall" {
   set_time_limit(4m)
   tab = open_panels()

@@ -33,6 +33,11 @@ test "an opening can be moved, but not onto another" {
   expect dragged(:move, two, (5200, 1000), (3400, 1000)).refusal == :crowded
 }
 
+test "a corner that's held from beside it doesn't jump to the pointer" {
+  expect dragged(:move, blank, (450, 3150), (1050, 3150)).draft.corners[1]
+    == Corner { x: 965, level: 40 }
+}
+
 test "pulling an edge makes a corner, which can be erased" {
   gabled = dragged(:move, blank, (3000, 3250), (3300, 4000)).draft
   expect gabled.corners[2] == Corner { x: 3300, level: 50 }
