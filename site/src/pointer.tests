@@ -110,6 +110,25 @@ test "a click with Move, near a corner or an edge, leaves the wall standing" {
   }
 }
 
+test "Move changes nothing until the pointer has gone 5 pixels, whatever it has hold of" {
+  set_time_limit(4m)
+  tab = open_panels()
+  tab.click("Move")
+
+  // These are by a corner of the Chapel, by its gable, and in its doorway. A pixel is 10 mm.
+  for (x, y) in [(3170, 3880), (1900, 3150), (3360, 800)] {
+    drag(tab, [(x, y), (x + 40, y), (x - 30, y + 30), (x + 40, y - 20)])
+    expect tab.is_disabled("Undo")
+
+    // Once it has gone that far, it follows the pointer even on the way back.
+    for path in [[(x, y), (x - 30, y), (x - 50, y)], [(x, y), (x - 90, y), (x - 30, y)]] {
+      drag(tab, path)
+      expect tab.value("Facade") == ""
+      tab.click("Undo")
+    }
+  }
+}
+
 test "a new outline sets the height of the wall" {
   set_time_limit(4m)
   tab = open_panels()

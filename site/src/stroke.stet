@@ -27,6 +27,11 @@ pub type Stroke {
 // Returns none if there's nothing here for this tool to take hold of. `reach` is how near the
 // pointer has to be to a corner or an edge to touch it.
 pub fn Stroke.begin(tool: Tool, take sketch: Sketch, at: Point, reach: F64) -> Stroke? {
+  // Taking hold of something with Move changes nothing.
+  claim if tool == :move and result is some(stroke) {
+    stroke.draft == old sketch and stroke.refusal is none
+  }
+
   grip: Grip = match tool {
     :outline => :line([])
     :move => try grab(edit sketch, at, reach)

@@ -38,6 +38,30 @@ test "a corner that's held from beside it doesn't jump to the pointer" {
     == Corner { x: 965, level: 40 }
 }
 
+test "wherever a corner or an edge is held from, it moves by as far as the pointer does" (
+  beside: (u8, u8),
+  across: u8,
+  courses: u8,
+) {
+  (x, y) = (Int(beside.0) % 161 - 80, Int(beside.1) % 161 - 80)
+  (right, up) = (Int(across) * 2 - 255, Int(courses) % 21 - 10)
+
+  // These are the top left corner, the left side and the top, each with the point that's held.
+  (near, index, held) = each(
+    ((365, 3200), 1, (365, 3200)),
+    ((365, 1600), 1, (365, 1600 + y)),
+    ((3000, 3200), 2, (3000 + x, 3200)),
+  )
+
+  from = (near.0 + x, near.1 + y)
+  corners = dragged(:move, blank, from, (from.0 + right, from.1 + up * 80)).draft.corners
+  is_plumb = (held.0 + right - 365).abs() < 60
+  expect corners[index]
+    == Corner { x: if is_plumb { 365 } else { held.0 + right }, level: (held.1 + 40) / 80 + up }
+  expect corners[..index] + corners[index + 1..]
+    == blank.corners.filter(it => Point.of(it) != Point { x: near.0, y: near.1 })
+}
+
 test "pulling an edge makes a corner, which can be erased" {
   gabled = dragged(:move, blank, (3000, 3250), (3300, 4000)).draft
   expect gabled.corners[2] == Corner { x: 3300, level: 50 }
