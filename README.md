@@ -6,7 +6,7 @@ Sketch a facade, pick a bond, and watch an apprentice build it. Each course is p
     stet prove   # proves the rules
     stet test    # runs the tests, some of them in Chromium
 
-- **Draw** round, pointed and segmental arches, windows and bullseyes by dragging a box. Draw a new skyline freehand, or pull the corners about.
+- **Draw** round, pointed and segmental arches, windows and bullseyes by dragging a box. Draw a new skyline freehand, or pull the corners about. Move does nothing until the pointer has gone 5 pixels, and then a corner goes as far as the pointer has, snapping to plumb and to courses.
 - **Brush** a pattern ahead of the work. If a change reaches what's already built, the wall is knocked down to that course and built again, and the figures go back with it.
 - **Choose** among seven bonds and five facades. The Folly asks for too much, and so does a large least offset.
 - **Look** closer with the wheel or a pinch, and drag the sun about. Each tool's tip gives its key, and P pauses, or goes on at the pace from before the pause.

@@ -17,15 +17,23 @@ pub fn Point.corner(self) -> Corner {
   Corner { x: @x.clamp(0, plot_width), level: ((@y + gauge / 2) / gauge).clamp(0, levels) }
 }
 
+pub fn Point.plus(self, other: Point) -> Point { Point { x: @x + other.x, y: @y + other.y } }
+
+pub fn Point.minus(self, other: Point) -> Point { Point { x: @x - other.x, y: @y - other.y } }
+
 pub fn Point.distance_to(self, other: Point) -> F64 {
   F64((@x - other.x).pow(2) + (@y - other.y).pow(2)).sqrt()
 }
 
 pub fn Point.distance_to_line(self, from: Point, to: Point) -> F64 {
+  @distance_to(@nearest_on_line(from, to))
+}
+
+pub fn Point.nearest_on_line(self, from: Point, to: Point) -> Point {
   (across, up) = (to.x - from.x, to.y - from.y)
   whole = max(across * across + up * up, 1)
   along = ((@x - from.x) * across + (@y - from.y) * up).clamp(0, whole)
-  @distance_to(Point { x: from.x + across * along / whole, y: from.y + up * along / whole })
+  Point { x: from.x + across * along / whole, y: from.y + up * along / whole }
 }
 
 // The line's two ends are dropped to the ground. Returns none if that leaves no wall to speak of.

@@ -9,9 +9,13 @@ import ./outline { Point }
 
 const closest_zoom = 7.0
 
+// A press with Move is only a click until the pointer has gone this many pixels.
+const least_drag = 5.0
+
 pub var zoomed = Zoom()
 
 var pointers = gestures.Pointers()
+var pressed_at = (0.0, 0.0)
 
 // A second finger means a pinch, so it gives up the stroke that the first one began.
 pub fn press(event: PointerEvent) {
@@ -21,6 +25,7 @@ pub fn press(event: PointerEvent) {
   if @pointers.count() > 1 { return desk.drop_stroke() }
   if desk.tool == :sun { return desk.hold_sun(place_of(event)) }
 
+  @pressed_at = (event.x, event.y)
   reach_pixels = if event.touch { 26.0 } else { 15.0 }
   desk.begin_stroke(place_of(event), F64(lens_for(event).pixel) * reach_pixels)
 }
@@ -28,7 +33,11 @@ pub fn press(event: PointerEvent) {
 // A drag that has hold of nothing moves the view.
 pub fn move(event: PointerEvent) {
   moved = @pointers.move(event)
-  if desk.stroke is not none { return desk.continue_stroke(place_of(event)) }
+  if desk.stroke is some(stroke) {
+    gone = (event.x - @pressed_at.0).hypot(event.y - @pressed_at.1)
+    if not stroke.is_only_held or gone >= least_drag { desk.continue_stroke(place_of(event)) }
+    return
+  }
 
   motion = moved else return
   if desk.tool == :sun and motion.pointer_count == 1 { return desk.hold_sun(place_of(event)) }

@@ -108,6 +108,12 @@ test "a click with Move, near a corner or an edge, leaves the wall standing" {
     expect headline(tab) == "Finished" and tab.texts(css("dd"))[0] == "1,020"
     expect tab.value("Facade") == "blank"
   }
+
+  // Had the corner jumped to the pointer, it would be a course lower.
+  drag(tab, [(450, 3150), (1050, 3150)])
+  drag(tab, [(6355, 3200), (6355, 2400)])
+  wait(3s)
+  expect headline(tab).ends_with("of 40") and tab.value("Facade") == ""
 }
 
 test "Move changes nothing until the pointer has gone 5 pixels, whatever it has hold of" {
@@ -121,8 +127,8 @@ test "Move changes nothing until the pointer has gone 5 pixels, whatever it has 
     expect tab.is_disabled("Undo")
 
     // Once it has gone that far, it follows the pointer even on the way back.
-    for path in [[(x, y), (x - 30, y), (x - 50, y)], [(x, y), (x - 90, y), (x - 30, y)]] {
-      drag(tab, path)
+    for path in [[(x - 20, y + 20), (x - 30, y + 40)], [(x - 90, y), (x - 10, y + 40)]] {
+      drag(tab, [(x, y), path[0], path[1]])
       expect tab.value("Facade") == ""
       tab.click("Undo")
     }

@@ -9,17 +9,21 @@ import ./tools { Tool }
 const brush_radius = 90.0
 const eraser_radius = 170.0
 
+// A corner, or the place on an edge that's to become one, keeps its `shift` from the pointer.
 type Grip =
   | line(List<Point>)
   | box(kind: Kind, from: Point)
-  | corner(Int)
+  | corner(index: Int, shift: Point)
+  | edge(index: Int, shift: Point)
   | opening(index: Int, from: Point)
   | brush(last: Point, is_dark: Bool)
   | spent
 
+// A stroke of Move `is_only_held` until it's first moved.
 pub type Stroke {
   pub readonly draft: Sketch,
   pub readonly refusal: Refusal? = none,
+  pub readonly is_only_held: Bool,
   before: Sketch,
   grip: Grip,
 }
@@ -34,27 +38,27 @@ pub fn Stroke.begin(tool: Tool, take sketch: Sketch, at: Point, reach: F64) -> S
 
   grip: Grip = match tool {
     :outline => :line([])
-    :move => try grab(edit sketch, at, reach)
+    :move => try grab(sketch, at, reach)
     :brush => :brush(at, true)
     :erase => if erase(edit sketch, at, reach) { :spent } else { :brush(at, false) }
     else => :box(try tool.kind, at)
   }
 
-  var stroke = Stroke { draft: sketch, before: sketch, grip }
-  stroke.move_to(at)
+  var stroke = Stroke { draft: sketch, is_only_held: tool == :move, before: sketch, grip }
+  if not stroke.is_only_held { stroke.move_to(at) }
   stroke
 }
 
-// Pulling on an edge makes a new corner in it.
-fn grab(edit sketch: Sketch, at: Point, reach: F64) -> Grip? {
-  if corner_near(sketch, at, reach) is some(index) { return :corner(index) }
+fn grab(sketch: Sketch, at: Point, reach: F64) -> Grip? {
+  if corner_near(sketch, at, reach) is some(index) {
+    return :corner(index, Point.of(sketch.corners[index]).minus(at))
+  }
+
   if sketch.openings.find_where(it => is_on(it, at)) is some(index) { return :opening(index, at) }
   if sketch.corners.size >= most_corners { return none }
   for i in 1..sketch.corners.size {
-    if at.distance_to_line(Point.of(sketch.corners[i - 1]), Point.of(sketch.corners[i])) < reach {
-      sketch.corners.insert(i, at.corner())
-      return :corner(i)
-    }
+    on_edge = at.nearest_on_line(Point.of(sketch.corners[i - 1]), Point.of(sketch.corners[i]))
+    if at.distance_to(on_edge) < reach { return :edge(i, on_edge.minus(at)) }
   }
 
   none
@@ -71,10 +75,17 @@ fn is_on(opening: Opening, at: Point) -> Bool {
 }
 
 pub fn Stroke.move_to(edit self, at: Point) {
+  @is_only_held = false
   match copy @grip {
     :line(points) => @draw_line(points + [at])
     :box(kind, from) => @draw_opening(boxed(kind, from, at))
-    :corner(index) => @move_corner(index, at)
+    :corner(index, shift) => @move_corner(index, at.plus(shift))
+    // Pulling on an edge makes a new corner in it.
+    :edge(index, shift) => {
+      @draft.corners.insert(index, at.plus(shift).corner())
+      @grip = :corner(index, shift)
+      @move_corner(index, at.plus(shift))
+    }
     :opening(index, from) => @move_opening(index, at.x - from.x, at.y - from.y)
     :brush(last, is_dark) => {
       @draft.pattern.sweep(last, at, if is_dark { brush_radius } else { eraser_radius }, is_dark)

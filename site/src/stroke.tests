@@ -63,7 +63,7 @@ test "wherever a corner or an edge is held from, it moves by as far as the point
 }
 
 test "pulling an edge makes a corner, which can be erased" {
-  gabled = dragged(:move, blank, (3000, 3250), (3300, 4000)).draft
+  gabled = dragged(:move, blank, (3000, 3250), (3300, 4050)).draft
   expect gabled.corners[2] == Corner { x: 3300, level: 50 }
   expect dragged(:erase, gabled, (3300, 3950), (3300, 3950)).draft == blank
   expect Stroke.begin(:move, blank, Point { x: 3000, y: 1000 }, 120.0) is none
