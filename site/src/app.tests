@@ -1,7 +1,7 @@
 import test_tabs { open_tab, wait }
 import ./tabs {
-  color, draw_frame, finish_wall, is_alarm, is_along, is_amber, is_blueprint, is_brick, is_buff,
-  is_dark, is_grass, is_red, is_sky, open_site,
+  color, drag, draw_frame, finish_wall, is_alarm, is_along, is_amber, is_blueprint, is_brick,
+  is_buff, is_dark, is_grass, is_red, is_sky, open_site,
 }
 
 with test_tabs
@@ -100,6 +100,21 @@ test "cuts can be marked, in gold if they opened a new brick and in green if the
   (first, last) = (color(tab, (6210, 120)), color(tab, (510, 120)))
   expect first.r > 200 and first.g > 165 and last.g > last.r + 20
   expect is_brick(color(tab, (3360, 120)))
+}
+
+test "a marked cut still shows whether its brick is dark or red" {
+  set_time_limit(15m)
+  tab = open_site()
+  tab.type("Facade", "blank")
+  tab.type("Bond", "english")
+  tab.click("Brush")
+  drag(tab, [(300, 120), (700, 120)])
+  tab.click("Mark every cut")
+  wait(9s)
+  draw_frame(tab)
+
+  // These are the middles of the second course's two closers.
+  expect is_dark(color(tab, (510, 120))) and is_red(color(tab, (6210, 120)))
 }
 
 test "bricks fly from the pallet to a course that's chalked up ahead, with its cuts in amber" {
