@@ -1,6 +1,6 @@
 # Bricks Find Their Bond
 
-Sketch a facade, pick a bond, and watch an apprentice build it. Each course is planned before it's laid: small errors are spread over its joints, and cuts go where they show least. Arches grow over timber forms, and dark bricks pick out whatever you brush on. When the wall is finished the sun sinks, and its raking light finds the cuts: gold for those that opened a new brick, and green for those that used an offcut. The unused offcuts and the waste lie in the yard.
+Sketch a facade, pick a bond, and watch an apprentice build it. Each course is planned before it's laid: small errors are spread over its joints, and cuts go where they show least. Arches grow over timber forms, and dark bricks pick out whatever you brush on. When the wall is finished the sun sinks, and its raking light finds the cuts: a gold rim for those that opened a new brick, and a green one for those that used an offcut, round a middle that stays dark or red. The unused offcuts and the waste lie in the yard.
 
     stet run     # serves it at http://127.0.0.1:8080, for a browser that has WebGPU
     stet prove   # proves the rules

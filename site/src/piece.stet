@@ -93,9 +93,10 @@ pub fn Piece.face(self, at: Vec2, stencil: Stencil, lens: Lens, marked: F32 = 0)
 const new_cut = rgb(0.95, 0.6, 0.08)
 const reused_cut = rgb(0.1, 0.62, 0.5)
 
-// A cut brick eases out of the wall to catch the light, and its edges shine.
+// A cut brick eases out of the wall to catch the light, and its rim shines. Its middle keeps the
+// color of its clay.
 fn picked_out(plain: Surface, source: Source, edge: F32, marked: F32) -> Surface {
-  shine = marked * mix(marked * 0.55, 1, smoothstep(-13, -5, edge))
+  shine = marked * smoothstep(-17, -12, edge)
   color = plain.color.mix(if source == :offcut { reused_cut } else { new_cut }, shine)
   Surface { color, height: plain.height + marked * 7, cover: plain.cover, glow: shine * 0.35 }
 }
