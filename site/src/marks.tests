@@ -1,0 +1,13 @@
+import ./opening { Opening }
+import ./samples
+
+test "a lintel that's left out is hatched on both of its courses" {
+  window = Opening { kind: :window, center: 950, half: 300, sill: 0, spring: 12 }
+  corners = samples.corners_at([(0, 0), (0, 14), (950, 14), (950, 0)])
+  var building = Job(Sketch { corners, openings: [window] })
+  while building.step() is not none {}
+
+  // The lintel and its joints reach from 530 to 1,370.
+  expect flags(building).map(it => (it.at, it.half))
+    == [(vec2(950, 1000), vec2(420, 40)), (vec2(950, 1080), vec2(420, 40))]
+}
