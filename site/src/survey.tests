@@ -106,6 +106,10 @@ fn may_be(opening: Opening, part: Part, x: Int, y: Int) -> Bool {
   nearby.any(((right, up)) => part_at(opening, x + right, y + up) == part)
 }
 
+fn may_only_be(opening: Opening, part: Part, x: Int, y: Int) -> Bool {
+  nearby.all(((right, up)) => part_at(opening, x + right, y + up) == part)
+}
+
 // A course is measured 10 mm inside its bottom and its top.
 fn heights_in(level: Int) -> List<Int> { [level * 80 + 10, level * 80 + 70] }
 
@@ -139,6 +143,21 @@ fn Built.expect_as_drawn(self) {
         for x in [laid.brick.from, laid.brick.from + laid.brick.length - 1] {
           expect may_be_inside(drawn, x, y) and drawn.openings.all(it => may_be(it, :wall, x, y))
         }
+      }
+    }
+  }
+}
+
+// All of a lintel or an arch that's left out is hatched.
+fn Built.expect_heads_hatched(self) {
+  hatching = marks.flags(@job).filter(it => it.kind is not :stacked)
+  for opening in @job.sketch.openings {
+    if @closed.any(((built, _)) => built == opening) { continue }
+    for level in opening.sill..=opening.top() {
+      here = hatching.filter(it => it.at.y == F32(level * 80 + 40))
+      for x in opening.center - opening.half - 240..opening.center + opening.half + 240 by 17 {
+        is_head = heights_in(level).any(y => may_only_be(opening, :head, x, y))
+        if is_head { expect here.any(it => (F32(x) - it.at.x).abs() <= it.half.x) }
       }
     }
   }
@@ -302,6 +321,7 @@ fn Built.expect_no_needless_refusal(self) {
 
 fn Built.expect_sound(self) {
   @expect_as_drawn()
+  @expect_heads_hatched()
   @expect_supported()
   @expect_flagged()
   @expect_counted()
@@ -345,4 +365,10 @@ test "a wall with an opening over a gateway is built by the rules" (seed: Int) {
   set_time_limit(4m)
   var rng = random.new(seed)
   build(samples.wall_over_gateway(edit rng)).expect_sound()
+}
+
+test "a wall that has lost one side of an opening is built by the rules" (seed: Int) {
+  set_time_limit(4m)
+  var rng = random.new(seed)
+  build(samples.wall_cut_short(edit rng)).expect_sound()
 }
