@@ -1,8 +1,9 @@
 // What the bricklayer chalks up and pins on: the plan for the next bricks, his string line, and
 // flags where the sketch can't be built.
 import shading { Quad, Rgba, Vec2, abs, rgb, sin, vec2 }
-import ./brick { gauge }
+import ./brick { gauge, usual_joint }
 import ./chalk { chalk_white }
+import ./hatching
 import ./job { Job }
 import ./lens { Lens }
 import ./light { Light }
@@ -11,7 +12,14 @@ import ./sketch { Sketch }
 import ./span { Span }
 import ./stencil { Distances }
 
-pub type Kind = planned | planned_cut | string_line | unsupported | stacked | handle
+pub type Kind =
+  | planned
+  | planned_cut
+  | string_line
+  | unsupported
+  | unsupported_head
+  | stacked
+  | handle
 
 pub data Mark { kind: Kind, at: Vec2, half: Vec2 }
 
@@ -44,7 +52,9 @@ pub fn plan(job: Job) -> List<Mark> {
 }
 
 pub fn flags(job: Job) -> List<Mark> {
-  var marks = job.now.omissions.map(it => Mark.over(:unsupported, it.span, it.level))
+  var marks = hatching.patches(job.now.omissions).map(
+    it => Mark.over(if it.is_head { :unsupported_head } else { :unsupported }, it.span, it.level)
+  )
   for level, course in job.now.wall.courses {
     for joint in course.stacked { marks.push(Mark.over(:stacked, joint, level)) }
   }
@@ -77,10 +87,8 @@ pub fn Mark.color_at(self, at: Vec2, distances: Distances, light: Light, lens: L
       to_pin = vec2(abs(p.x) - @half.x, p.y - @half.y).length() - 13
       rgb(1, 0.9, 0.35).with_alpha(lens.cover(min(abs(p.y - @half.y) - 2, to_pin)))
     }
-    :unsupported => {
-      hatch = lens.cover(shapes.to_lines(at.x + at.y, 80) - 14)
-      alarm.with_alpha((0.25 + hatch * 0.65) * lens.cover(min(distances.outline, distances.head)))
-    }
+    :unsupported => hatched(at, distances.outline, lens)
+    :unsupported_head => hatched(at, max(distances.head - F32(usual_joint), -distances.void), lens)
     :handle => {
       edge = p.length() - max(lens.pixel * 6, 24)
       amber.mix(chalk.blueprint, 1 - lens.cover(edge + lens.pixel * 1.5))
@@ -88,6 +96,12 @@ pub fn Mark.color_at(self, at: Vec2, distances: Distances, light: Light, lens: L
     }
     :stacked => pennant(p, light.time * 5 + @at.y, lens)
   }
+}
+
+// `edge` is the distance to the shape that's hatched.
+fn hatched(at: Vec2, edge: F32, lens: Lens) -> Rgba {
+  hatch = lens.cover(shapes.to_lines(at.x + at.y, 80) - 14)
+  alarm.with_alpha((0.25 + hatch * 0.65) * lens.cover(edge))
 }
 
 // The stacked joint is painted red, and a little flag is stuck in it.

@@ -1,7 +1,7 @@
 import test_tabs { css, wait }
 import ./tabs {
-  color, drag, draw_frame, finish_wall, headline, is_along, is_brick, is_dark, open_panels,
-  open_site, point,
+  color, drag, draw_frame, finish_wall, headline, is_alarm, is_along, is_brick, is_dark,
+  open_panels, open_site, point,
 }
 
 with test_tabs
@@ -41,6 +41,26 @@ test "a brushed line shows as ink ahead of the work, and then as dark bricks" {
   draw_frame(tab)
   expect is_dark(color(tab, (1440, 2440))) and is_brick(color(tab, (2640, 2440)))
   expect is_brick(color(tab, (1440, 2760)))
+}
+
+test "a lintel and an arch that have lost a side are hatched all over, but not their openings" {
+  set_time_limit(15m)
+  tab = open_site()
+  tab.type("Facade", "blank")
+  drag(tab, [(5300, 800), (6000, 2000)])
+  tab.click("Window")
+  drag(tab, [(700, 800), (1400, 1600)])
+  tab.click("Move")
+  drag(tab, [(365, 3200), (1000, 3200)])
+  drag(tab, [(365, 0), (1000, 0)])
+  drag(tab, [(6355, 3200), (5700, 3200)])
+  drag(tab, [(6355, 0), (5700, 0)])
+  finish_wall(tab)
+  wait(1s)
+  draw_frame(tab)
+  expect [1640, 1720].all(y => is_along(tab, (700, y), 100, is_alarm))
+  expect is_along(tab, (5720, 2080), 100, is_alarm) and is_along(tab, (6010, 1720), 90, is_alarm)
+  expect not is_along(tab, (5400, 1720), 500, is_alarm)
 }
 
 test "the wheel zooms in on the pointer, and a stroke still lands under it" {

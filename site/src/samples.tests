@@ -91,9 +91,11 @@ pub fn wall_over_gateway(edit rng: Rng) -> Sketch {
 pub fn wall_cut_short(edit rng: Rng) -> Sketch {
   (across, bottom) = (Span.around(1200, 180 + rng.below(400)), rng.below(6))
   opening = Opening.in_box(Kind.all[rng.below(5)], across, bottom, bottom + 8 + rng.below(8))
+  whole = Sketch { corners: corners_at([(0, 0), (0, 28), (2400, 28), (2400, 0)]) }
+  openings = [opening].filter(it => whole.refusal(it) is none)
   (side, top) = (across.from + rng.below(across.length()), 8 + rng.below(20))
   corners = corners_at([(0, 0), (0, top), (side, top), (side, 0)])
-  Sketch { ..plain_wall(edit rng, 24), corners, openings: [opening] }
+  Sketch { ..plain_wall(edit rng, 24), corners, openings }
 }
 
 // Makes one change of a kind that the page allows. Like the page, it may leave the outline crossing

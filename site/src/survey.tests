@@ -274,7 +274,7 @@ fn Built.expect_counted(self) {
   expect @job.now.dark.offcuts.sorted() == benches[Int(Clay.dark)]
   figures.waste = if figures.bricks == 0 { 0 } else { wasted * 1000 / (figures.bricks * 230) }
   figures.stacked = @stacked().size
-  figures.unsupported = marks.flags(@job).count(it => it.kind == :unsupported)
+  figures.unsupported = @job.now.omissions.size
   expect Tally.of(@job, true) == figures
 }
 

@@ -1,0 +1,20 @@
+// Where the parts that were left out are hatched.
+import ./progress { Omission }
+import ./span { Span }
+
+// A stretch of one course. If it `is_head`, it's only the lintel or the arch in it that's missing.
+pub data Patch { level: Int, span: Span, is_head: Bool = false }
+
+pub fn patches(omissions: [Omission]) -> List<Patch> { omissions.flat_map(patches_of) }
+
+fn patches_of(omission: Omission) -> List<Patch> {
+  opening = omission.head else return [Patch { level: omission.level, span: omission.span }]
+  bottom = if opening.kind == :bullseye { opening.sill } else { opening.spring }
+  var found = List<Patch>()
+  for level in bottom..opening.top() {
+    span = opening.trim(level)
+    if span.length() > 0 { found.push(Patch { level, span, is_head: true }) }
+  }
+
+  found
+}
