@@ -71,6 +71,9 @@ test "the folly's faults are counted" {
   finish_wall(tab)
   expect headline(tab) == "Finished, as far as it can be"
   expect tab.is_visible("Unbuildable joints") and tab.is_visible("Unsupported spots")
+
+  // Its one overhang is hatched on six courses.
+  expect tab.texts(css("dd")).last() == "1"
 }
 
 test "the wall is built to the offset on the slider" {
