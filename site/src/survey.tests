@@ -240,6 +240,22 @@ fn Built.expect_flagged(self) {
   expect pennants.size == @stacked().size and @stacked().all(place => pennants.has(place))
 }
 
+// Gives each hatched rectangle a number, and then all that touch it the same number.
+fn Built.spots(self) -> Int {
+  hatching = marks.flags(@job).filter(it => it.kind != :stacked)
+  var numbers = List.filled_by(hatching.size, k => k)
+  for i, a in hatching {
+    for j, b in hatching {
+      (apart, reach) = ((a.at - b.at).abs(), a.half + b.half)
+      if apart.x > reach.x or apart.y > reach.y { continue }
+      (kept, dropped) = (numbers[i], numbers[j])
+      numbers = numbers.map(number => if number == dropped { kept } else { number })
+    }
+  }
+
+  Set.of(numbers).size
+}
+
 // Goes through the bricks in the order that they were laid, with a bench for each color.
 fn Built.expect_counted(self) {
   var figures = Tally { stage: :finished }, wasted = 0, benches = [List<Int>(), List<Int>()]
@@ -274,7 +290,7 @@ fn Built.expect_counted(self) {
   expect @job.now.dark.offcuts.sorted() == benches[Int(Clay.dark)]
   figures.waste = if figures.bricks == 0 { 0 } else { wasted * 1000 / (figures.bricks * 230) }
   figures.stacked = @stacked().size
-  figures.unsupported = @job.now.omissions.size
+  figures.unsupported = @spots()
   expect Tally.of(@job, true) == figures
 }
 
