@@ -33,7 +33,7 @@ The proofs hold for any sketch, and after any changes to it. They begin at the s
 - Proved: each millimeter of a slice is either built or recorded as left out, and nothing else is built. The work only stops at the top of the sketch, with every arch and lintel finished or recorded as left out.
 - Proved: the planner makes no piece too short. One inside a run is at least 50 mm long, and one at an end at least 100, or 30 if it's trimmed to a slope or a curve. A run of just one piece may be shorter.
 - Checked on every call: a plan covers just the stretch that was asked for, since the planner only stops when it has reached that length.
-- Only tested: that the slices match the drawing, which bricks need trimming, and that what's left out is hatched in red. Leaving everything out would satisfy the proofs, so it's also only tested that a plan is found if there is one, that sound sketches are built whole, and that nothing is left out where it has 110 mm of solid bed. A scrap of a course that's under 30 mm long, as at the tip of a gable, is neither built nor hatched.
+- Only tested: that the slices match the drawing, which bricks need trimming, and that what's left out is hatched in red, with all of a missing lintel or arch. Hatched parts that touch count as one unsupported spot. Leaving everything out would satisfy the proofs, so it's also only tested that a plan is found if there is one, that sound sketches are built whole, and that nothing is left out where it has 110 mm of solid bed. A scrap of a course that's under 30 mm long, as at the tip of a gable, is neither built nor hatched.
 
 **Joints keep their offset, or are flagged** (wall.stet). The offset is the clear distance between two joints. A gap of up to 13 mm between two runs, as at the foot of a notch, counts as a joint. So does the upright joint at the end of a lintel, or at the foot of a round or a pointed arch. The joints that slope or curve round an arch don't.
 - Proved: each joint is at least the sketch's offset from all those in the course below, or is flagged, and only those that are too close are flagged. A flagged joint is still laid.

@@ -1,4 +1,4 @@
-// Where the parts that were left out are hatched.
+// Where the parts that were left out are hatched, and how many spots they make.
 import ./progress { Omission }
 import ./span { Span }
 
@@ -17,4 +17,23 @@ fn patches_of(omission: Omission) -> List<Patch> {
   }
 
   found
+}
+
+// Hatched parts that touch are one spot, even if it's only by a corner.
+pub fn count_spots(omissions: [Omission]) -> Int {
+  var apart = patches(omissions), spots = 0
+  while apart.pop() is some(first) {
+    spots += 1
+    var reached: List<Patch> = [first]
+    while reached.pop() is some(patch) {
+      reached.append(apart.filter(it => it.touches(patch)))
+      apart.retain(it => not it.touches(patch))
+    }
+  }
+
+  spots
+}
+
+fn Patch.touches(self, other: Patch) -> Bool {
+  (@level - other.level).abs() <= 1 and @span.distance_to(other.span) <= 0
 }

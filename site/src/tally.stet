@@ -1,11 +1,12 @@
 // The figures that the page shows about a job.
 import ./brick { stretcher }
+import ./hatching
 import ./job { Job }
 
 pub type Stage = course(number: Int, of: Int) | arch | lintel | finished
 
 // `waste` is in tenths of a percent of all the bricks that were drawn. `stacked` counts the flagged
-// joints, and `unsupported` the parts of courses and the heads that were left out.
+// joints, and `unsupported` the spots that were left out.
 pub data Tally {
   stage: Stage = :course(0, 0),
   bricks: Int = 0,
@@ -26,7 +27,7 @@ pub fn Tally.of(job: Job, is_finished: Bool) -> Tally {
     reuses: red.reuses + dark.reuses,
     waste: (red.waste() + dark.waste()) * 1000 / max(bricks * stretcher, 1),
     stacked: wall.courses.sum(course => course.stacked.size),
-    unsupported: job.now.omissions.size,
+    unsupported: hatching.count_spots(job.now.omissions),
   }
 }
 
