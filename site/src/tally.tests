@@ -1,3 +1,5 @@
+import ./facades { Facade }
+import ./samples
 import ./sketch { Corner, Sketch }
 
 test "a wall's figures, worked out by hand" {
@@ -11,4 +13,22 @@ test "a wall's figures, worked out by hand" {
 
   // The waste is that 24 and three cuts of 3, out of 460.
   expect Tally.of(job, true) == Tally { stage: :finished, bricks: 2, cuts: 3, reuses: 1, waste: 71 }
+}
+
+fn waste_of(drawn: Sketch) -> Int {
+  var job = Job(drawn)
+  while job.step() is not none {}
+  Tally.of(job, true).waste
+}
+
+test "the corners that are trimmed off for slopes and arches are waste" {
+  corners = samples.corners_at([(365, 0), (365, 30), (6355, 32), (6355, 0)])
+  expect 11 <= waste_of(Sketch { corners, bond: :stretcher }) <= 13
+  expect 23 <= waste_of(Facade.chapel.sketch()) <= 29
+}
+
+test "waste is rounded to the nearest tenth of a percent" {
+  // In English bond it's 300 mm, out of 1,490 bricks.
+  expect waste_of(Sketch { ..Facade.blank.sketch(), bond: :english }) == 1
+  expect waste_of(Facade.blank.sketch()) == 0
 }
