@@ -13,15 +13,26 @@ import ./stock { Source }
 import ./tally { Tally }
 
 // `courses` has the bricks that were laid at each level, and `closed` the heads, each with the
-// number of courses that had been begun by then.
-data Built { job: Job, courses: List<List<Laid>> = [], closed: List<(Opening, Int)> = [] }
+// number of courses that had been begun by then. `trimmed` has each cut brick, with how much of its
+// length the stock didn't count as in the wall.
+data Built {
+  job: Job,
+  courses: List<List<Laid>> = [],
+  closed: List<(Opening, Int)> = [],
+  trimmed: List<(Laid, Int)> = [],
+}
 
 fn build(drawn: Sketch) -> Built {
-  var built = Built { job: Job(drawn) }
+  var built = Built { job: Job(drawn) }, in_wall = 0
   while built.job.step() is some(deed) {
     match deed {
       :planned_course => built.courses.push([])
-      :laid_brick(laid) => built.courses[laid.level].push(laid)
+      :laid_brick(laid) => {
+        built.courses[laid.level].push(laid)
+        added = built.job.now.red.in_wall + built.job.now.dark.in_wall - in_wall
+        if laid.source != :whole { built.trimmed.push((laid, laid.brick.length - added)) }
+        in_wall += added
+      }
       :laid_stone(opening, number, count) if number == count - 1 =>
         built.closed.push((opening, built.courses.size))
       else => {}
@@ -256,6 +267,32 @@ fn Built.spots(self) -> Int {
   Set.of(numbers).size
 }
 
+// A brick's face is 70 mm high. This tries a place every 5 mm along each centimeter of that.
+fn Built.expect_trimmed(self) {
+  drawn = @job.sketch
+  for (laid, trimmed) in @trimmed {
+    if not laid.brick.is_shaped {
+      expect trimmed == 0
+      continue
+    }
+
+    var tried = 0, surely_gone = 0, perhaps_gone = 0
+    for y in laid.level * 80 + 10..laid.level * 80 + 80 by 10 {
+      for x in laid.brick.from..laid.brick.to() by 5 {
+        tried += 1
+        if is_surely_wall(drawn, x, y) { continue }
+        perhaps_gone += 1
+        if not may_be_inside(drawn, x, y) or drawn.openings.any(it => not may_be(it, :wall, x, y)) {
+          surely_gone += 1
+        }
+      }
+    }
+
+    length = Int(laid.brick.length)
+    expect length * surely_gone / tried - 5 <= trimmed <= length * perhaps_gone / tried + 5
+  }
+}
+
 // Goes through the bricks in the order that they were laid, with a bench for each color.
 fn Built.expect_counted(self) {
   var figures = Tally { stage: :finished }, wasted = 0, benches = [List<Int>(), List<Int>()]
@@ -288,7 +325,9 @@ fn Built.expect_counted(self) {
 
   expect @job.now.red.offcuts.sorted() == benches[Int(Clay.red)]
   expect @job.now.dark.offcuts.sorted() == benches[Int(Clay.dark)]
-  figures.waste = if figures.bricks == 0 { 0 } else { wasted * 1000 / (figures.bricks * 230) }
+  wasted += @trimmed.sum(it => it.1)
+  expect @job.now.red.waste() + @job.now.dark.waste() == wasted
+  figures.waste = (F64(wasted * 1000) / F64(max(figures.bricks, 1) * 230)).round().to_int_clamped()
   figures.stacked = @stacked().size
   figures.unsupported = @spots()
   expect Tally.of(@job, true) == figures
@@ -340,6 +379,7 @@ fn Built.expect_sound(self) {
   @expect_heads_hatched()
   @expect_supported()
   @expect_flagged()
+  @expect_trimmed()
   @expect_counted()
   @expect_no_needless_hatching()
   @expect_no_needless_refusal()

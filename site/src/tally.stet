@@ -25,10 +25,18 @@ pub fn Tally.of(job: Job, is_finished: Bool) -> Tally {
     bricks,
     cuts: red.cuts + dark.cuts,
     reuses: red.reuses + dark.reuses,
-    waste: (red.waste() + dark.waste()) * 1000 / max(bricks * stretcher, 1),
+    waste: in_thousandths(red.waste() + dark.waste(), max(bricks * stretcher, 1)),
     stacked: wall.courses.sum(course => course.stacked.size),
     unsupported: hatching.count_spots(job.now.omissions),
   }
+}
+
+fn in_thousandths(part: Int, whole: Int) -> Int {
+  require part >= 0 and whole > 0
+  // No other number of thousandths is nearer.
+  claim -whole < 2 * (result * whole - part * 1000) <= whole
+
+  part * 1000 / whole
 }
 
 fn stage_of(job: Job) -> Stage {
