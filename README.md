@@ -45,8 +45,9 @@ The proofs hold for any sketch, and after any changes to it. They begin at the s
 - Only tested: where a course has its underside and its full height, and where an arch's back and feet are, which are worked out from the outline and the circles. An overhang steps out by up to 45 mm a course. A lintel needs wall under its two ends, and an arch also needs a sill to prop its form on.
 
 **Offcuts are reused before a whole brick is cut** (stock.stet, progress.stet).
-- Proved: a new brick is cut only if no offcut of that color is long enough. Otherwise the shortest that will do is used, and the others stay on the bench. Every millimeter that's drawn from the pallet is counted as in the wall, an offcut, scrap or dust, and nothing of 50 mm or more is scrapped.
-- Proved: for each color, the length that's counted as in the wall and the number of cuts agree with the bricks that have been laid.
+- Proved: a new brick is cut only if no offcut of that color is long enough. Otherwise the shortest that will do is used, and the others stay on the bench. Every millimeter that's drawn from the pallet is counted once: as in the wall, an offcut, scrap, a trimming or dust. Nothing of 50 mm or more is scrapped, and a trimming never goes on the bench.
+- Proved: for each color, the length that's counted as in the wall and the number of cuts agree with the bricks that have been laid, less their trimmings.
+- Only tested: the size of a trimming. A shaped brick wastes its length times the share of its face that's trimmed away, which is measured along seven lines, 10 mm apart. Waste is the scraps, trimmings and dust, as a share of all that's drawn, to the nearest tenth of a percent.
 - Only tested: that the dark bricks are where the brush went, and the figures on the page. Headers are whole bricks laid through the wall, and the stones of arches come ready-made.
 
 **A changed sketch ends as a fresh build would** (job.stet, history.stet).

@@ -315,6 +315,6 @@ test "whatever is drawn, each brick goes on something that's already there" (
     expect span.without(wanted, built + omitted) == [] and span.without(built, wanted) == []
   }
 
-  expect job.now.red.in_wall
+  expect job.now.red.in_wall + job.now.red.trimmings.sum()
     == laid.sum(it => if it.brick.is_cut() { Int(it.brick.length) } else { stretcher })
 }

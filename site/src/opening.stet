@@ -80,6 +80,11 @@ pub fn Opening.trim(self, level: Int) -> Span {
   Span.around(@center, max(low, high))
 }
 
+// What the opening and its head take up of a level line, this far above the bottom of a course.
+pub fn Opening.across(self, level: Int, up: Int) -> Span {
+  Span.around(@center, if level < @sill { 0 } else { @reach((level - @spring) * gauge + up) })
+}
+
 // Where a course rests on the back of the arch or on the lintel, once that's built.
 pub fn Opening.shoulders(self, level: Int) -> List<Span> {
   if level < @head_level() { [] } else { span.without([@gap(level - 1)], [@gap(level)]) }

@@ -61,7 +61,7 @@ test "the figures for a blank wall are as worked out by hand" {
   // and leaves 30 mm of scrap and dust.
   tab.type("Bond", "english")
   finish_wall(tab)
-  expect tab.texts(css("dd")) == ["1,490", "10", "30", "0.0%"]
+  expect tab.texts(css("dd")) == ["1,490", "10", "30", "0.1%"]
 }
 
 test "the folly's faults are counted" {
@@ -86,11 +86,11 @@ test "the wall is built to the offset on the slider" {
 
   // English bond's joints are 50 mm clear of those below, so it has to give way for more than that.
   expect tab.is_visible("Least offset: 55 mm")
-  expect tab.texts(css("dd")) != ["1,490", "10", "30", "0.0%"]
+  expect tab.texts(css("dd")) != ["1,490", "10", "30", "0.1%"]
 
   tab.type("Least offset", "50")
   finish_wall(tab)
-  expect tab.texts(css("dd")) == ["1,490", "10", "30", "0.0%"]
+  expect tab.texts(css("dd")) == ["1,490", "10", "30", "0.1%"]
 }
 
 test "a choice can be undone and redone" {

@@ -66,12 +66,12 @@ pub type Progress {
 
 type Measure = millimeters | cuts
 
-// A header takes a whole brick, as a stretcher does.
+// A header takes a whole brick, as a stretcher does. What's trimmed off a brick isn't in the wall.
 spec fn share_of(brick: Brick, slice: Slice, clay: Clay, measure: Measure) -> Int {
   if pattern.clay_of(brick, slice.brushed) != clay { return 0 }
   is_whole = not brick.is_shaped and (brick.length == 230 or brick.length == 110)
   match measure {
-    :millimeters => if is_whole { 230 } else { Int(brick.length) }
+    :millimeters => if is_whole { 230 } else { slice.length_kept(brick) }
     :cuts => if is_whole { 0 } else { 1 }
   }
 }
@@ -197,7 +197,12 @@ fn Progress.lay_brick(edit self) -> Laid? {
   clay = pattern.clay_for(brick, @slices[level].brushed)
   edit stock = if clay == :dark { @dark } else { @red }
   var source = Source.whole
-  if brick.is_cut() { source = stock.cut(brick.length) } else { stock.take_whole() }
+  if brick.is_cut() {
+    source = stock.cut(brick.length, @slices[level].trimming(brick))
+  } else {
+    stock.take_whole()
+  }
+
   Laid { level, brick, clay, source }
 }
 

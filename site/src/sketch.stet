@@ -1,6 +1,6 @@
 // The apprentice's drawing of a facade, and what it asks of each course.
 import ./bond { Bond, SettingOut }
-import ./brick { gauge }
+import ./brick { Brick, gauge }
 import ./opening { Opening, sample_inset }
 import ./pattern { Pattern }
 import ./span { Span }
@@ -15,6 +15,9 @@ const least_pier = 60
 
 // A scrap of a course that's shorter than this, as at the tip of a gable, is left out.
 const shortest_span = 30
+
+// A brick's face is measured along the middle of each centimeter of its height.
+const face_lines = [10, 20, 30, 40, 50, 60, 70]
 
 pub data Corner { x: Int, level: Int }
 
@@ -31,6 +34,7 @@ pub data Sketch {
 // All that the work at one level knows of the sketch.
 // - Bricks go in `spans`, and need no trimming in the parts that are `square`.
 // - `underside` is where the outline doesn't trim their bottoms away, and `full_height` their tops.
+// - `face` is where there's wall along each of the face's lines, one line after another.
 // - `heads` are the openings whose arch or lintel has to be built first.
 // - `joints_above` are those that the next course will have with its heads, which can't be moved.
 // - A slice that `is_past_top` gets no course, and the work ends there.
@@ -39,11 +43,28 @@ pub data Slice {
   square: List<Span>,
   underside: List<Span>,
   full_height: List<Span>,
+  face: List<Span>,
   heads: List<Opening>,
   joints_above: List<Span>,
   brushed: List<Int>,
   setting_out: SettingOut,
   is_past_top: Bool,
+}
+
+// What a brick loses to a slope or a curve: its length, times the share of its face that's gone.
+pub fn Slice.trimming(self, brick: Brick) -> Int {
+  claim result == brick.length - @length_kept(brick)
+
+  if not brick.is_shaped { return 0 }
+  kept = @face.sum(part => max(min(part.to, brick.to()) - max(part.from, brick.from), 0))
+  brick.length - (kept + face_lines.size / 2) / face_lines.size
+}
+
+// The mean of a brick's length in the wall along seven lines, to the nearest millimeter.
+pub spec fn Slice.length_kept(self, brick: Brick) -> Int {
+  (from, to) = (brick.from, brick.from + brick.length)
+  total = @face.sum(part => max(min(part.to, to) - max(part.from, from), 0))
+  if brick.is_shaped { (total + 3) / 7 } else { Int(brick.length) }
 }
 
 pub fn Sketch.footing(self) -> Span {
@@ -83,6 +104,9 @@ pub fn Sketch.slice(self, level: Int) -> Slice {
     square: span.without(span.shared(low, high), @openings.map(it => it.trim(level))),
     underside: span.merged(low),
     full_height: high,
+    face: face_lines.flat_map(
+      up => span.without(@inside_at(level * gauge + up), @openings.map(it => it.across(level, up)))
+    ),
     heads: @openings.filter(it => it.head_level() == level),
     joints_above: @openings.flat_map(it => it.upright_joints(level + 1)),
     brushed: @pattern.columns_in(spans, level),

@@ -39,3 +39,11 @@ test "an opening needs wall beside it, for its head to bear on and for a brick b
   expect gable.refusal(bullseye) == :outside
   expect gable.refusal(Opening { ..bullseye, center: 2840 }) is none
 }
+
+test "a brick under a slope loses its length times the share of its face that's over it" {
+  // The slope crosses this face from 10 mm along its bottom to 150 along its top.
+  slice = gable.slice(20)
+  expect slice.trimming(Brick { from: 20, length: 230, is_shaped: true }) == 60
+  expect slice.trimming(Brick { from: 20, length: 70, is_shaped: true }) == 47
+  expect slice.trimming(Brick { from: 150, length: 230 }) == 0
+}

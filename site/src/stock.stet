@@ -9,17 +9,20 @@ pub const shortest_offcut = 50
 
 pub type Source = whole | new_brick | offcut
 
+// The heap has the `scraps`, which are too short to keep, and the `trimmings` of shaped bricks. A
+// trimming is measured by the length of brick that has as much face.
 pub type Stock {
   pub readonly drawn: Int = 0,
   pub readonly in_wall: Int = 0,
   pub readonly offcuts: List<Int> = [],
   pub readonly scraps: List<Int> = [],
+  pub readonly trimmings: List<Int> = [],
   pub readonly dust: Int = 0,
   pub readonly cuts: Int = 0,
   pub readonly reuses: Int = 0,
 }
   // Every brick that was drawn is in the wall, on the bench, on the heap or in the dust.
-  claim @drawn * stretcher == @in_wall + @offcuts.sum() + @scraps.sum() + @dust
+  claim @drawn * stretcher == @in_wall + @offcuts.sum() + @scraps.sum() + @trimmings.sum() + @dust
   // Nothing that's worth keeping is thrown away.
   claim every scrap in @scraps { 0 < scrap < shortest_offcut }
   claim every offcut in @offcuts { shortest_offcut <= offcut < stretcher }
@@ -27,7 +30,7 @@ pub type Stock {
 
 pub fn Stock.new() -> Stock { Stock {} }
 
-pub fn Stock.waste(self) -> Int { @scraps.sum() + @dust }
+pub fn Stock.waste(self) -> Int { @scraps.sum() + @trimmings.sum() + @dust }
 
 pub fn Stock.take_whole(edit self) {
   claim identical(self, Stock { ..old self, drawn: @drawn, in_wall: @in_wall })
@@ -38,11 +41,15 @@ pub fn Stock.take_whole(edit self) {
 }
 
 // Cuts a piece from the shortest offcut that will do, and opens a new brick only if none will.
-pub fn Stock.cut(edit self, length: Length) -> Source {
+// Then it takes the `trimming` off that piece.
+pub fn Stock.cut(edit self, length: Length, trimming: Int = 0) -> Source {
+  require 0 <= trimming <= length
+
   spec could_reuse = any offcut in old @offcuts { offcut >= length }
   claim result == (if could_reuse { Source.offcut } else { Source.new_brick })
   claim @drawn == old @drawn + (if could_reuse { 0 } else { 1 })
-  claim @in_wall == old @in_wall + length
+  claim @in_wall == old @in_wall + length - trimming
+  claim @trimmings.sum() == (old @trimmings).sum() + trimming
   claim @cuts == old @cuts + 1 and @reuses == old @reuses + (if could_reuse { 1 } else { 0 })
 
   // The shortest offcut that will do leaves the bench, what's left of it comes back, and the others
@@ -64,7 +71,8 @@ pub fn Stock.cut(edit self, length: Length) -> Source {
   }
 
   @cuts += 1
-  @in_wall += length
+  @in_wall += length - trimming
+  if trimming > 0 { @trimmings.push(trimming) }
   @dust += min(spare, kerf)
   left = spare - kerf
   if left >= shortest_offcut { @offcuts.push(left) } else if left > 0 { @scraps.push(left) }

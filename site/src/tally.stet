@@ -33,10 +33,11 @@ pub fn Tally.of(job: Job, is_finished: Bool) -> Tally {
 
 fn in_thousandths(part: Int, whole: Int) -> Int {
   require part >= 0 and whole > 0
+
   // No other number of thousandths is nearer.
   claim -whole < 2 * (result * whole - part * 1000) <= whole
 
-  part * 1000 / whole
+  (part * 2000 + whole) / (whole * 2)
 }
 
 fn stage_of(job: Job) -> Stage {

@@ -11,8 +11,8 @@ test "a wall's figures, worked out by hand" {
   expect Tally.of(job, false).headline() == "Laying course 1 of 3"
   while job.step() is not none {}
 
-  // The waste is that 24 and three cuts of 3, out of 460.
-  expect Tally.of(job, true) == Tally { stage: :finished, bricks: 2, cuts: 3, reuses: 1, waste: 71 }
+  // The waste is that 24 and three cuts of 3, out of 460, which is 7.17%.
+  expect Tally.of(job, true) == Tally { stage: :finished, bricks: 2, cuts: 3, reuses: 1, waste: 72 }
 }
 
 fn waste_of(drawn: Sketch) -> Int {

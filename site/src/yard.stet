@@ -123,10 +123,10 @@ fn offcuts(red: Stock, dark: Stock) -> List<Piece> {
   parts
 }
 
-// Each scrap lands on top of those before it, so the heap grows with the waste.
+// Each scrap or trimming lands on top of those before it, so the heap grows with the waste.
 fn scraps(red: Stock, dark: Stock) -> List<Piece> {
   var parts = List<Piece>(), area: F32 = 0
-  for k, (clay, length) in by_clay(red.scraps, dark.scraps) {
+  for k, (clay, length) in by_clay(on_heap(red), on_heap(dark)) {
     area += F32(length + 10) * half_height * 2
     across = fract(F32(k) * 0.618) * 2 - 1
     at = vec2(heap, floor + 20) + vec2(across * 0.95, (1 - across * across) * 0.55) * area.sqrt()
@@ -140,13 +140,15 @@ fn scraps(red: Stock, dark: Stock) -> List<Piece> {
   parts
 }
 
+fn on_heap(stock: Stock) -> List<Int> { stock.scraps + stock.trimmings }
+
 fn by_clay(red: [Int], dark: [Int]) -> List<(Clay, Int)> {
   red.map(length => (Clay.red, length)) + dark.map(length => (Clay.dark, length))
 }
 
 // The shadows on the ground, which stretch away from the sun, and the dust that the saw has made.
 pub fn stains(now: Progress, footing: Span, shadow_reach: F32) -> List<Puff> {
-  scrap = F32(now.red.scraps.size + now.dark.scraps.size).sqrt() * 60
+  scrap = F32(on_heap(now.red).size + on_heap(now.dark).size).sqrt() * 60
   things = [
     (red_pallet, F32(520)),
     (dark_pallet, F32(290)),
