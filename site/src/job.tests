@@ -138,6 +138,28 @@ test "a pier that's too slim to bond is flagged" {
   expect job.now.wall.courses.map(course => course.stacked.size) == [0, 1, 1]
 }
 
+fn flags_by_course(job: Job) -> List<Int> {
+  job.now.wall.courses.map(course => course.stacked.size)
+}
+
+test "a pier of 250 mm beside a doorway has no flag, but one of 240 can't be bonded" {
+  (left, flags) = each((750, 0), (760, 18))
+  job = finished(Sketch {
+    corners: outline([(left, 0), (left, 30), (6355, 30), (6355, 0)]),
+    openings: [Opening.in_box(:segmental, Span { from: 1000, to: 1700 }, 0, 20)],
+    bond: :stretcher,
+  })
+
+  expect flags_by_course(job).sum() == flags
+}
+
+test "the course under a sill leaves room for the joint of a slim pier" {
+  window = Opening.in_box(:window, Span { from: 4150, to: 6050 }, 10, 22)
+  job = finished(Sketch { ..Facade.blank.sketch(), openings: [window], bond: :flemish })
+  expect job.now.wall.courses[10].runs[1].span.length() == 305
+  expect flags_by_course(job)[9..11] == [0, 0]
+}
+
 test "a slit over a joint is flagged, until it's too wide to be one" {
   corners = outline([(0, 0), (0, 10), (315, 10), (355, 2), (395, 10), (950, 10), (950, 0)])
   courses = finished(Sketch { corners, bond: :stretcher }).now.wall.courses
