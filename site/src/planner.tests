@@ -83,11 +83,16 @@ fn may_lay(brief: Brief, from: Int, to: Int) -> Bool {
 }
 
 fn is_stacked(brief: Brief, from: Int, to: Int) -> Bool {
-  brief.joints_to_clear.any(it => to + brief.offset > it.from and it.to + brief.offset > from)
+  is_near(brief.joints_to_clear, brief.offset, from, to)
 }
 
-// The fewest stacked joints of any layout, to the millimeter, or none if there's no layout.
-fn fewest_stacked(brief: Brief) -> Int? {
+fn is_near(joints: [Span], offset: Int, from: Int, to: Int) -> Bool {
+  joints.any(it => to + offset > it.from and it.to + offset > from)
+}
+
+// The fewest stacked joints of any layout, to the millimeter, or none if there's no layout. A
+// layout has to keep clear of all the `reserved` joints.
+fn fewest_stacked(brief: Brief, reserved: [Span] = []) -> Int? {
   (left, size, unreached) = (brief.span.from, brief.span.to - brief.span.from, 9999)
   var to_brick = List.filled(size + 14, unreached), to_joint = List.filled(size + 1, unreached)
   to_brick[0] = 0
@@ -99,6 +104,7 @@ fn fewest_stacked(brief: Brief) -> Int? {
     }
 
     for end in x + 7..=x + 13 {
+      if is_near(reserved, brief.offset, left + x, left + end) { continue }
       added = if is_stacked(brief, left + x, left + end) { 1 } else { 0 }
       to_brick[end] = min(to_brick[end], to_joint[x] + added)
     }
@@ -196,4 +202,85 @@ test "a brick is cut to the millimeter if that saves a stacked joint" {
 
   expect_best(brief, plan(brief))
   expect planned(brief).bricks[1..5].any(it => it.length % 10 != 0)
+}
+
+// The joints of each way to lay a slim run that stacks none. A wider joint, or one that the run can
+// do without, would only be harder to keep clear of.
+fn clear_layouts(brief: Brief) -> List<List<Span>> {
+  (left, right) = (brief.span.from, brief.span.to)
+  joints = List
+    .filled_by(right - left, k => Span { from: left + k, to: left + k + 7 })
+    .filter(it => not is_stacked(brief, it.from, it.to))
+  firsts = joints.filter(it => may_lay(brief, left, it.from))
+  lasts = joints.filter(it => may_lay(brief, it.to, right))
+  var layouts = firsts.filter(it => lasts.has(it)).map(it => [it].list())
+  for first in firsts.filter(it => not lasts.has(it)) {
+    for last in lasts.filter(it => not firsts.has(it) and may_lay(brief, first.to, it.from)) {
+      layouts.push([first, last])
+    }
+  }
+
+  layouts
+}
+
+fn is_slim(brief: Brief) -> Bool {
+  (left, right) = (brief.span.from, brief.span.to)
+  right - left <= 350
+    and not is_trimmed(brief, left, left + 1)
+    and not is_trimmed(brief, right - 1, right)
+}
+
+// Builds a sketch, and gives each run of each course with what it had to be laid on.
+fn runs_as_built(drawn: Sketch) -> List<List<(Run, Brief)>> {
+  var building = Job(drawn), courses = List<List<(Run, Brief)>>()
+  loop {
+    (bed, joints_to_clear) = (building.now.wall.bed(), building.now.wall.top_joints())
+    deed = building.step() else return courses
+    if deed != :planned_course { continue }
+    slice = drawn.slice(courses.size)
+    courses.push(
+      building.now.wall.courses[courses.size].runs.map(
+        run => (
+          run,
+          Brief {
+            span: run.span,
+            slots: [],
+            square: slice.square,
+            bed: span.shared(slice.underside, bed else slice.underside),
+            joints_to_clear,
+            offset: drawn.offset,
+          },
+        )
+      )
+    )
+  }
+}
+
+// Every run stacks as few joints as it can. If a slim one stacks any, no run under it could have
+// made room for it, except by stacking more of its own or by taking the room of another slim run.
+fn expect_no_needless_flag(drawn: Sketch) {
+  courses = runs_as_built(drawn)
+  for level, course in courses {
+    for (run, brief) in course { expect_best(brief, run) }
+
+    slim = course.filter(((_, brief)) => level > 0 and is_slim(brief))
+    others =
+      slim.filter(((run, brief)) => stacked_count(run, brief) == 0).flat_map(it => it.0.joints)
+    for (_, brief) in slim.filter(((run, brief)) => stacked_count(run, brief) > 0) {
+      for (under, under_brief) in courses[level - 1] {
+        if under.span.distance_to(brief.span) > 0 { continue }
+        staying = brief.joints_to_clear.filter(it => not under.joints.has(it))
+        for layout in clear_layouts(Brief { ..brief, joints_to_clear: staying }) {
+          fewest = fewest_stacked(under_brief, reserved: layout + others)
+          expect fewest != stacked_count(under, under_brief)
+        }
+      }
+    }
+  }
+}
+
+test "no slim run has a flag that the course under it could have saved" (seed: Int) {
+  set_time_limit(4m)
+  var rng = random.new(seed)
+  expect_no_needless_flag(samples.wall_with_piers(edit rng))
 }

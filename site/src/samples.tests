@@ -98,6 +98,33 @@ pub fn wall_cut_short(edit rng: Rng) -> Sketch {
   Sketch { ..plain_wall(edit rng, 24), corners, openings }
 }
 
+// A short wall with up to three slim piers on it. It may have a slit or a window under them, or
+// stand on a leg that its courses have to step out from.
+pub fn wall_with_piers(edit rng: Rng) -> Sketch {
+  base = 2 + rng.below(3)
+  var x = rng.below(2) * rng.below(200), top = List<(Int, Int)>()
+  for _ in 0..1 + rng.below(3) {
+    width = [231 + rng.below(120), 240 + rng.below(20), 335 + rng.below(16)][rng.below(3)]
+    top.extend([(x, base), (x, base + 2), (x + width, base + 2), (x + width, base)])
+    x += width + 20 + rng.below(100)
+  }
+
+  right = top[top.size - 1].0 + rng.below(2) * rng.below(200)
+  at = 100 + rng.below(right - 200)
+  var bottom = List<(Int, Int)>(), openings = List<Opening>()
+  match rng.below(5) {
+    0 => bottom = [(at + 10, 0), (at + 10, base), (at, base), (at, 0)]
+    1 => bottom = [(right, 1), (min(at, 300), 1), (min(at, 300), 0)]
+    2 | 3 => if right > 800 and base == 4 {
+      openings.push(Opening { kind: :window, center: 400, half: 180, sill: 0, spring: 2 })
+    }
+    else => {}
+  }
+
+  outline = [(0, 0), (0, base)] + top + [(right, base), (right, 0)] + bottom + [(right, 0)]
+  Sketch { ..plain_wall(edit rng, 12), corners: corners_at(outline), openings }
+}
+
 // Makes one change of a kind that the page allows. Like the page, it may leave the outline crossing
 // itself, or an opening outside it.
 pub fn change(edit drawn: Sketch, edit rng: Rng, tallest: Int) {
