@@ -7,7 +7,7 @@ Sketch a facade, pick a bond, and watch an apprentice build it. Each course is p
     stet test    # runs the tests, some of them in Chromium
 
 - **Draw** round, pointed and segmental arches, windows and bullseyes by dragging a box. Draw a new skyline freehand, or pull the corners about. Move does nothing until the pointer has gone 5 pixels, and then a corner goes as far as the pointer has, snapping to plumb and to courses.
-- **Brush** a pattern ahead of the work. If a change reaches what's already built, the wall is knocked down to that course and built again, and the figures go back with it.
+- **Brush** a pattern ahead of the work. If a change reaches what's already built, the wall is knocked down to that course and built again, or to the one under it if the change is to its shape, and the figures go back with it.
 - **Choose** among seven bonds and five facades. The Folly asks for too much, and so does a large least offset.
 - **Look** closer with the wheel or a pinch, and drag the sun about. Each tool's tip gives its key, and P pauses, or goes on at the pace from before the pause.
 
@@ -24,7 +24,7 @@ Left alone, it builds one facade after another. Nothing is saved when the page i
 - **Should it be possible to draw without a pointer?** Keys choose the tools, the facade, the bond and the offset. None draws, brushes, moves, erases, zooms or holds the sun.
 
 ## The rules
-They're kept in whole millimeters. A stretcher is 230 long, a header 110, and a joint 10, give or take 3. A *run* is an unbroken part of a course. A *slice* is what the sketch asks of one course, measured 10 mm inside that course's top and bottom.
+They're kept in whole millimeters. A stretcher is 230 long, a header 110, and a joint 10, give or take 3. A *run* is an unbroken part of a course. A *slice* is what the sketch asks of one course, measured 10 mm inside that course's top and bottom. It has the shape of the next course too.
 
 The proofs hold for any sketch, and after any changes to it. They begin at the slices, and end at the wall and the stocks as the program records them. They don't show that the work never panics, or that it comes to an end. Tests cover the rest, on generated walls as large as the plot, in every bond, at every offset and with dark bricks, and on walls that are undercut or stand on thin legs. survey.tests measures those against the drawing's own edges and circles, and recounts their flags and figures from the bricks.
 
@@ -35,10 +35,11 @@ The proofs hold for any sketch, and after any changes to it. They begin at the s
 - Checked on every call: a plan covers just the stretch that was asked for, since the planner only stops when it has reached that length.
 - Only tested: that the slices match the drawing, which bricks need trimming, and that what's left out is hatched in red, with all of a missing lintel or arch. Hatched parts that touch count as one unsupported spot. Leaving everything out would satisfy the proofs, so it's also only tested that a plan is found if there is one, that sound sketches are built whole, and that nothing is left out where it has 110 mm of solid bed. A scrap of a course that's under 30 mm long, as at the tip of a gable, is neither built nor hatched.
 
-**Joints keep their offset, or are flagged** (wall.stet). The offset is the clear distance between two joints. A gap of up to 13 mm between two runs, as at the foot of a notch, counts as a joint. So does the upright joint at the end of a lintel, or at the foot of a round or a pointed arch. The joints that slope or curve round an arch don't.
+**Joints keep their offset, or are flagged** (wall.stet, planner.stet, outlook.stet). The offset is the clear distance between two joints. A gap of up to 13 mm between two runs, as at the foot of a notch, counts as a joint. So does the upright joint at the end of a lintel, or at the foot of a round or a pointed arch. The joints that slope or curve round an arch don't.
 - Proved: each joint is at least the sketch's offset from all those in the course below, or is flagged, and only those that are too close are flagged. A flagged joint is still laid.
 - Only tested: where the joints beside a lintel or an arch are, that the slider sets the sketch's offset, and that each flag gets a red pennant.
-- Only tested, against a search of every millimeter on runs of up to 1,700 mm: the planner stacks as few joints as any layout of that run could. A layout has to keep to the sizes of joints and pieces above, and have the middle of each brick carried. The planner takes one course at a time. It keeps clear of the course below, and of the joints that a lintel or an arch will have in the course above.
+- Only tested, against a search of every millimeter on runs of up to 1,700 mm: the planner stacks as few joints as any layout of that run could. A layout has to keep to the sizes of joints and pieces above, and have the middle of each brick carried.
+- Only tested, against the same search: a course is planned with the next one's *slim runs* in view, which are those of up to 350 mm with square ends. It leaves each of them a layout with no flag, wherever it can do so without an extra flag of its own. After that, it keeps clear of the joints that a lintel or an arch will have in the next course. It looks no further ahead.
 
 **No brick is laid without support** (wall.stet, head.stet).
 - Proved: the middle of every brick is over the ground, a run of the course below where that has its full height, or the back of a lintel or of an arch that has its keystone. So are the feet of every arch and lintel. No brick has its underside trimmed away at its middle. The wall refuses a planned run if and only if one of its bricks would break these rules. A course is complete before anything more is begun, and an arch keeps its form until its keystone is in.
@@ -61,7 +62,7 @@ It's all in site/src.
 
 | Part | Start with | And then |
 |-|-|-|
-| The rules | job.stet, which builds a sketch one deed at a time | progress, sketch, opening, bond, pattern, planner, prices, run, wall, head, stock, and history, which is only a proof |
+| The rules | job.stet, which builds a sketch one deed at a time | progress, sketch, opening, bond, pattern, planner, prices, outlook, run, wall, head, stock, and history, which is only a proof |
 | The site in time | world.stet | masonry, fittings, apprentice, puffs |
 | The picture | picture.stet | relief (the raking light), stencil, piece, form, joinery, chalk, marks, yard, landscape |
 | The page | app.stet | desk, pointer, stroke, outline, panels, keys |

@@ -42,7 +42,9 @@ pub fn choose_pace(chosen: Pace) {
   if chosen != :paused { @working_pace = chosen }
 }
 
-pub fn pause_or_go_on() { @pace = if @pace == :paused { @working_pace } else { :paused } }
+pub fn pause_or_go_on() {
+  @pace = if @pace == :paused { @working_pace } else { :paused }
+}
 
 pub fn mark_cuts(is_on: Bool) { @marks_cuts = is_on }
 

@@ -160,6 +160,13 @@ test "the course under a sill leaves room for the joint of a slim pier" {
   expect flags_by_course(job)[9..11] == [0, 0]
 }
 
+test "a pier that can't keep clear of a lintel's joint doesn't stack on its own as well" {
+  window = Opening { kind: :window, center: 550, half: 300, sill: 0, spring: 6 }
+  corners = outline([(0, 0), (0, 10), (1790, 10), (1790, 0)])
+  job = finished(Sketch { corners, openings: [window], bond: each(Bond.all) })
+  expect job.now.wall.courses.flat_map(course => course.stacked) == [Span { from: 130, to: 140 }]
+}
+
 test "a slit over a joint is flagged, until it's too wide to be one" {
   corners = outline([(0, 0), (0, 10), (315, 10), (355, 2), (395, 10), (950, 10), (950, 0)])
   courses = finished(Sketch { corners, bond: :stretcher }).now.wall.courses
@@ -199,7 +206,7 @@ test "no joint stacks on the one at the end of a lintel, or at the foot of an ar
 test "a change ahead of the work takes nothing down" {
   var job = Job(Facade.blank.sketch())
   while job.now.wall.height() < 5 { _ = job.step() }
-  window = Opening { kind: :window, center: 2000, half: 300, sill: 5, spring: 12 }
+  window = Opening { kind: :window, center: 2000, half: 300, sill: 6, spring: 12 }
   expect job.revise(Sketch { ..job.sketch, openings: [window] }) is none
   _ = job.finish()
   expect job.now == finished(job.sketch).now
@@ -208,7 +215,9 @@ test "a change ahead of the work takes nothing down" {
 test "a change to what's built takes the wall down to it, and ends as a fresh start would" {
   var job = finished(Facade.chapel.sketch()), sketch = Facade.chapel.sketch()
   sketch.openings[1].center += 70
-  expect job.revise(sketch) == 10 and job.now.wall.height() == 10
+
+  // The sill is at level 10, and the course under it was planned with that in view.
+  expect job.revise(sketch) == 9 and job.now.wall.height() == 9
   _ = job.finish()
   expect job.now == finished(sketch).now
 
@@ -246,9 +255,11 @@ test "no empty courses are left over when what called for them is rubbed out" {
   wall = Sketch { corners: outline([(0, 0), (0, 3), (950, 3), (950, 0)]) }
   above_the_roof = Opening { kind: :window, center: 470, half: 180, sill: 6, spring: 9 }
   spike = outline([(0, 0), (0, 9), (0, 3), (950, 3), (950, 0)])
-  var job = finished(each(Sketch { ..wall, openings: [above_the_roof] }, Sketch { corners: spike }))
+  (drawn, level) =
+    each((Sketch { ..wall, openings: [above_the_roof] }, 3), (Sketch { corners: spike }, 2))
+  var job = finished(drawn)
   expect job.now.wall.height() == 9
-  expect job.revise(wall) == 3
+  expect job.revise(wall) == level
   _ = job.finish()
   expect job.now == finished(wall).now
 }

@@ -1,6 +1,7 @@
 import random
 import ./bond { Bond, SettingOut }
 import ./job { Job }
+import ./outlook { SlimRun }
 import ./samples
 import ./sketch { Sketch }
 import ./span { Span }
@@ -12,7 +13,9 @@ fn plain_brief(bond: Bond, level: Int, length: Int, joints_to_clear: [Span] = []
   Brief { span, slots, square: [span], bed: [span], joints_to_clear, offset: 30 }
 }
 
-fn planned(brief: Brief) -> Run { plan(brief) else panic("there's no plan") }
+fn plan_alone(brief: Brief) -> Run? { plan(brief, Outlook(brief)) }
+
+fn planned(brief: Brief) -> Run { plan_alone(brief) else panic("there's no plan") }
 
 fn lengths(run: Run) -> List<Int> { run.bricks.map(it => Int(it.length)) }
 
@@ -57,8 +60,10 @@ test "a brick bridges a hole in the bed, and none hangs over a wide one" {
   brief = plain_brief(:stretcher, 0, 710)
   run = planned(Brief { ..brief, bed: [Span { from: 0, to: 320 }, Span { from: 400, to: 710 }] })
   expect run.bricks.all(it => not (320 < it.middle() < 400))
-  expect plan(Brief { ..brief, bed: [Span { from: 0, to: 200 }, Span { from: 500, to: 710 }] })
-    is none
+  expect plan_alone(Brief {
+    ..brief,
+    bed: [Span { from: 0, to: 200 }, Span { from: 500, to: 710 }],
+  }) is none
 }
 
 test "every length has a plan" {
@@ -126,7 +131,7 @@ test "joints stack only when there's no other way" (bond: Bond, extra: u8, at: u
   length = 231 + Int(extra)
   below = [Span.around(at, 5), Span.around(Int(at) + 180, 5)]
   brief = Brief { ..plain_brief(bond, 1, length, below), offset: 20 + Int(offset) % 90 }
-  expect_best(brief, plan(brief))
+  expect_best(brief, plan_alone(brief))
 }
 
 // A run anywhere on the plot, perhaps with sloping ends, and with holes in its bed.
@@ -159,7 +164,7 @@ fn random_brief(seed: Int) -> Brief {
 test "any run gets as few stacked joints as it can have, and a plan if there's one" (seed: Int) {
   set_time_limit(2m)
   brief = random_brief(seed)
-  expect_best(brief, plan(brief))
+  expect_best(brief, plan_alone(brief))
 }
 
 test "no course of a wall stacks more joints than the chosen offset forces" (
@@ -200,7 +205,7 @@ test "a brick is cut to the millimeter if that saves a stacked joint" {
     offset: 60,
   }
 
-  expect_best(brief, plan(brief))
+  expect_best(brief, plan_alone(brief))
   expect planned(brief).bricks[1..5].any(it => it.length % 10 != 0)
 }
 
@@ -283,4 +288,26 @@ test "no slim run has a flag that the course under it could have saved" (seed: I
   set_time_limit(4m)
   var rng = random.new(seed)
   expect_no_needless_flag(samples.wall_with_piers(edit rng))
+}
+
+test "a run keeps its bond if that leaves a slim run room, even if it's only for three bricks" {
+  (run, pier) = (plain_brief(:stretcher, 0, 950), Span { from: 60, to: 410 })
+  for (offset, is_plain) in [(30, true), (60, true), (100, false)] {
+    brief = Brief { ..run, offset }
+    above = Brief { ..brief, span: pier }
+    slim = SlimRun.of(above) else panic("it isn't slim")
+    laid = plan(brief, Outlook(brief, [slim])) else panic("there's no plan")
+    expect (laid == planned(brief)) == is_plain
+
+    on_it = Brief { ..above, joints_to_clear: laid.joints }
+    expect stacked_count(planned(on_it), on_it) == 0
+    if offset == 60 { expect planned(on_it).bricks.size == 3 }
+  }
+}
+
+test "a run is slim up to 350 mm, if both of its ends are square" {
+  expect SlimRun.of(plain_brief(:stretcher, 1, 350)) is not none
+  expect SlimRun.of(plain_brief(:stretcher, 1, 351)) is none
+  sloping = Brief { ..plain_brief(:stretcher, 1, 300), square: [Span { from: 0, to: 290 }] }
+  expect SlimRun.of(sloping) is none
 }

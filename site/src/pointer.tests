@@ -113,7 +113,7 @@ test "moving a corner takes the wall down only as far as it has to" {
   tab.press("m")
   drag(tab, [(3120, 4080), (2900, 4080)])
   wait(500ms)
-  expect headline(tab) == "Laying course 49 of 51"
+  expect headline(tab) == "Laying course 48 of 51"
 }
 
 test "a click with Move, near a corner or an edge, leaves the wall standing" {

@@ -6,14 +6,15 @@ import ./span { Span }
 // - `slots` are the places where the bond would like its bricks.
 // - `square` is where a brick fits without being trimmed to a slope or a curve.
 // - `bed` is what there is to build on.
-// - Each joint has to be at least `offset` from all the `joints_to_clear`. They're those of the
-//   course below, and any above whose places are already fixed.
+// - Each joint has to be at least `offset` from all the `joints_to_clear`, which are those
+//   of the course below. So should it be from the `joints_above`, whose places are already fixed.
 pub data Brief {
   span: Span,
   slots: List<Span>,
   square: List<Span>,
   bed: List<Span>,
   joints_to_clear: List<Span>,
+  joints_above: List<Span> = [],
   offset: Int,
 }
 
@@ -24,8 +25,12 @@ const shortest_shaped = 30
 
 pub const impossible = 1_000_000_000
 
-// One stacked joint costs more than all that could be ugly about a run put together.
-pub const stacked_joint = 1_000_000
+// A flag in the next course costs more than all that could be ugly about a run put together. It
+// costs double on a slim run, where it's apt to come back in every course. And one stacked joint of
+// the run's own costs more than all of those.
+pub const flag_above = 100_000
+pub const spoiled_slim_run = 2 * flag_above
+pub const stacked_joint = 100 * flag_above
 const any_cut = 320
 const cut_at_end = 380
 const wrong_face = 150
@@ -40,6 +45,7 @@ data Spot {
   square_to: Int = 0,
   has_bed: Bool = false,
   is_near_joint: Bool = false,
+  is_near_joint_above: Bool = false,
 }
 
 // Its methods measure from the left end of the run.
@@ -71,6 +77,11 @@ pub fn Prices.new(brief: Brief) -> Prices {
     each_spot(edit spots, span, near, (_, edit spot) => spot.is_near_joint = true)
   }
 
+  for joint in brief.joints_above {
+    near = joint.widened(brief.offset - 1)
+    each_spot(edit spots, span, near, (_, edit spot) => spot.is_near_joint_above = true)
+  }
+
   Prices { spots, size }
 }
 
@@ -86,8 +97,10 @@ pub fn Prices.joint(self, x: Int, width: Int) -> Int {
 
   error = width - usual_joint
   drift = @spots[x + width / 2].drift
-  is_stacked = @spots[x].is_near_joint or @spots[x + width].is_near_joint
-  error * error * 6 + drift * drift / 8 + (if is_stacked { stacked_joint } else { 0 })
+  (left, right) = (@spots[x], @spots[x + width])
+  own = if left.is_near_joint or right.is_near_joint { stacked_joint } else { 0 }
+  above = if left.is_near_joint_above or right.is_near_joint_above { flag_above } else { 0 }
+  error * error * 6 + drift * drift / 8 + own + above
 }
 
 // A cut shows least in a brick that has to be shaped anyway, and most at a square end, where the

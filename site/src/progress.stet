@@ -3,6 +3,7 @@
 import ./brick { Brick, header }
 import ./head { Head }
 import ./opening { Opening }
+import ./outlook { Outlook, SlimRun }
 import ./pattern { Clay }
 import ./planner
 import ./prices { Brief }
@@ -279,13 +280,33 @@ fn plan_runs(built: Wall, slice: Slice, bed: [Span]) -> List<Run> {
     every x in run.span.from..run.span.to { span.is_in(slice.spans, x) }
   }
 
-  joints_to_clear = built.top_joints() + slice.joints_above
-  span.in_reach(slice.spans, bed, corbel).filter_map(part => planner.plan(Brief {
+  parts = span.in_reach(slice.spans, bed, corbel)
+  slim_runs = slim_runs_over(parts, built, slice)
+  parts.filter_map(part => {
+    brief = Brief {
+      span: part,
+      slots: slice.setting_out.slots(built.height(), part),
+      square: copy slice.square,
+      bed: bed.list(),
+      joints_to_clear: built.top_joints(),
+      joints_above: copy slice.joints_above,
+      offset: built.offset,
+    }
+
+    planner.plan(brief, Outlook(brief, slim_runs, parts.filter(other => other != part)))
+  })
+}
+
+// The slim runs that the next course will have, if these parts of this one are built.
+fn slim_runs_over(parts: [Span], built: Wall, slice: Slice) -> List<SlimRun> {
+  resting = span.shared(slice.above.spans, slice.above.underside)
+  bed = span.shared(built.bed_over(parts, slice.full_height, built.height() + 1), resting)
+  span.in_reach(slice.above.spans, bed, corbel).filter_map(part => SlimRun.of(Brief {
     span: part,
-    slots: slice.setting_out.slots(built.height(), part),
-    square: copy slice.square,
-    bed: bed.list(),
-    joints_to_clear: copy joints_to_clear,
+    slots: [],
+    square: copy slice.above.square,
+    bed: copy bed,
+    joints_to_clear: built.joints_beside(parts),
     offset: built.offset,
   }))
 }

@@ -31,12 +31,21 @@ pub data Sketch {
   pattern: Pattern = Pattern.blank(),
 }
 
+// The shape of a course. A Slice says what these mean.
+pub data Section {
+  spans: List<Span>,
+  square: List<Span>,
+  underside: List<Span>,
+  full_height: List<Span>,
+}
+
 // All that the work at one level knows of the sketch.
 // - Bricks go in `spans`, and need no trimming in the parts that are `square`.
 // - `underside` is where the outline doesn't trim their bottoms away, and `full_height` their tops.
 // - `face` is where there's wall along each of the face's lines, one line after another.
 // - `heads` are the openings whose arch or lintel has to be built first.
-// - `joints_above` are those that the next course will have with its heads, which can't be moved.
+// - `above` is the next course, and `joints_above` are those that it will have with its heads,
+//   which can't be moved.
 // - A slice that `is_past_top` gets no course, and the work ends there.
 pub data Slice {
   spans: List<Span>,
@@ -45,6 +54,7 @@ pub data Slice {
   full_height: List<Span>,
   face: List<Span>,
   heads: List<Opening>,
+  above: Section,
   joints_above: List<Span>,
   brushed: List<Int>,
   setting_out: SettingOut,
@@ -96,22 +106,33 @@ pub fn Sketch.slice(self, level: Int) -> Slice {
   claim result.is_past_top == (level >= @height())
   claim every opening in @openings { result.heads.has(opening) == (opening.head_level() == level) }
 
-  low = @inside_at(level * gauge + sample_inset)
-  high = @inside_at((level + 1) * gauge - sample_inset)
-  spans = span.without(span.merged(low + high), @openings.map(it => it.gap(level)))
+  Section { spans, square, underside, full_height } = @section(level)
   Slice {
-    spans: spans.filter(it => it.length() >= shortest_span),
-    square: span.without(span.shared(low, high), @openings.map(it => it.trim(level))),
-    underside: span.merged(low),
-    full_height: high,
+    spans,
+    square,
+    underside,
+    full_height,
     face: face_lines.flat_map(
       up => span.without(@inside_at(level * gauge + up), @openings.map(it => it.across(level, up)))
     ),
     heads: @openings.filter(it => it.head_level() == level),
+    above: @section(level + 1),
     joints_above: @openings.flat_map(it => it.upright_joints(level + 1)),
     brushed: @pattern.columns_in(spans, level),
     setting_out: @setting_out(),
     is_past_top: level >= @height(),
+  }
+}
+
+fn Sketch.section(self, level: Int) -> Section {
+  low = @inside_at(level * gauge + sample_inset)
+  high = @inside_at((level + 1) * gauge - sample_inset)
+  spans = span.without(span.merged(low + high), @openings.map(it => it.gap(level)))
+  Section {
+    spans: spans.filter(it => it.length() >= shortest_span),
+    square: span.without(span.shared(low, high), @openings.map(it => it.trim(level))),
+    underside: span.merged(low),
+    full_height: high,
   }
 }
 

@@ -160,14 +160,32 @@ pub fn Wall.top_joints(self) -> List<Span> {
 // What the next course can be built on. It's none at first, when that's the whole of the ground.
 pub fn Wall.bed(self) -> List<Span>? {
   top = try @courses.last()
-  var bed = span.shared(top.runs.map(run => run.span), top.full_height)
+  @bed_over(top.runs.map(run => run.span), top.full_height, @height())
+}
+
+// What the course at a level could be built on, with these runs under it.
+pub fn Wall.bed_over(self, runs: [Span], full_height: [Span], level: Int) -> List<Span> {
+  var bed = span.shared(runs, full_height)
   for head in @heads {
     for ledge in head.ledges {
-      if head.is_closed() and ledge.level == @height() { bed.push(ledge.span) }
+      if head.is_closed() and ledge.level == level { bed.push(ledge.span) }
     }
   }
 
   span.merged(bed)
+}
+
+// The joints that the next course would have beside these runs, however they were laid.
+pub fn Wall.joints_beside(self, runs: [Span]) -> List<Span> {
+  var joints =
+    @heads.flat_map(head => head.abutments).filter(it => it.level == @height()).map(it => it.joint)
+  joints.retain(joint => runs.any(run => run.distance_to(joint) <= 0))
+  for i in 1..runs.size {
+    gap = Span { from: runs[i - 1].to, to: runs[i].from }
+    if gap.length() <= widest_joint { joints.push(gap) }
+  }
+
+  joints
 }
 
 fn Course.joints(self) -> List<Span> {

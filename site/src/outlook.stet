@@ -1,0 +1,112 @@
+// The slim runs of the next course, as the run under them sees them. Such a run has so few places
+// for its joints that the course below can easily spoil them all.
+//
+// A slim run can be laid with no flag if it has room for a first joint, and room for a last. Mostly
+// those are the same joint. From left to right, each of these needs is either met by a brick that
+// has no joint near one of its places, or lost. A *stage* is how many have been settled so far.
+import ./brick { stretcher, tightest_joint, widest_joint }
+import ./prices { Brief, Prices, impossible, spoiled_slim_run, stacked_joint }
+import ./span { Span }
+
+const longest_slim_run = 350
+
+// Only the slim run that's overhead can be in doubt, so there are at most this many stages at once.
+const most_stages = 3
+
+// `firsts` and `lasts` are the millimeters at which those joints could begin.
+pub data SlimRun { span: Span, firsts: List<Span>, lasts: List<Span> }
+
+// Returns none unless the run is slim, has square ends, and can't be a single brick.
+pub fn SlimRun.of(brief: Brief) -> SlimRun? {
+  (run, size) = (brief.span, brief.span.length())
+  has_square_ends = [run.from, run.to].all(end => brief.square.any(part => part.has(end)))
+  if size > longest_slim_run or not has_square_ends { return none }
+
+  prices = Prices(brief)
+  if size <= stretcher and prices.brick(0, size) < impossible { return none }
+
+  var firsts = List<Span>(), lasts = List<Span>()
+  for x in 1..size - tightest_joint {
+    if prices.joint(x, tightest_joint) >= stacked_joint { continue }
+    (place, next) = (Span { from: run.from + x, to: run.from + x + 1 }, x + tightest_joint)
+    if x <= stretcher and prices.brick(0, x) < impossible { firsts.push(place) }
+    if size - next <= stretcher and prices.brick(next, size - next) < impossible {
+      lasts.push(place)
+    }
+  }
+
+  SlimRun { span: run, firsts: span.merged(firsts), lasts: span.merged(lasts) }
+}
+
+// Room for a joint at one of the `places`. It's no use to look before `opens`, and if there's no
+// room, the plan goes on to the stage `after_run`.
+data Need { places: List<Span>, opens: Int, after_run: Int }
+
+fn Need.closes(self) -> Int { @places[@places.size - 1].to }
+
+// Its methods measure from the left end of the run that's being planned.
+pub type Outlook { run: Span, offset: Int, needs: List<Need> }
+
+// `neighbors` are the other runs of this course. What's over those is left to them.
+pub fn Outlook.new(brief: Brief, slim_runs: [SlimRun] = [], neighbors: [Span] = []) -> Outlook {
+  var needs = List<Need>()
+  for slim in slim_runs {
+    (firsts, lasts) = (span.without(slim.firsts, neighbors), span.without(slim.lasts, neighbors))
+    if slim.span.distance_to(brief.span) >= 0 or firsts.is_empty() or lasts.is_empty() { continue }
+
+    wanted: List<List<Span>> = if firsts == lasts { [firsts] } else { [firsts, lasts] }
+    after_run = needs.size + wanted.size
+    for places in wanted {
+      needs.push(Need { places, opens: firsts[0].from, after_run })
+    }
+  }
+
+  Outlook { run: brief.span, offset: brief.offset, needs }
+}
+
+// The planner keeps this many tables, and the stages take turns in them.
+pub fn Outlook.tables(self) -> Int {
+  if @needs.is_empty() { 1 } else { most_stages }
+}
+
+// The first and the last stage that a plan could be in at `x`, which may be just past a joint.
+pub fn Outlook.stages_at(self, x: Int) -> (Int, Int) {
+  at = @run.from + x
+  earliest = @needs.find_where(need => x == 0 or at < need.closes() + widest_joint) else @needs.size
+  (earliest, @needs.count(need => need.opens < at))
+}
+
+// The stage after a brick, that stage's table, and the cost of the slim runs that it has left with
+// no room. A longer brick would do just the same, `up_to` that length.
+pub data Passing { stage: Int, table: Int, cost: Size, up_to: Int }
+
+pub fn Outlook.past_brick(self, stage: Int, x: Int, length: Int) -> Passing {
+  from = @run.from + x
+  var next = stage, spoiled = 0, changes_at = @run.to
+  while @needs.get(next) is some(need) {
+    (met_at, lost_at) = (@end_for_room(need, from), min(need.closes(), @run.to))
+    if from + length >= met_at {
+      next += 1
+    } else if from + length >= lost_at {
+      (next, spoiled, changes_at) = (need.after_run, spoiled + 1, min(changes_at, met_at))
+    } else {
+      changes_at = min(changes_at, min(met_at, lost_at))
+      break
+    }
+  }
+
+  Passing {
+    stage: next,
+    table: next % most_stages,
+    cost: spoiled * spoiled_slim_run,
+    up_to: changes_at - from - 1,
+  }
+}
+
+// How far a brick has to reach for one of a need's places to be clear of the joints at its ends.
+// That's beyond the run if it can't. There's no joint at either end of the run.
+fn Outlook.end_for_room(self, need: Need, from: Int) -> Int {
+  clear_from = if from == @run.from { need.places[0].from } else { from + @offset }
+  places = need.places.first_where(it => clear_from < it.to) else return @run.to + 1
+  min(max(places.from, clear_from) + tightest_joint + @offset, @run.to)
+}
