@@ -8,6 +8,7 @@ import ./progress { Laid }
 import ./samples
 import ./sketch { Corner }
 import ./span { Span }
+import ./tally { Tally }
 
 fn Job.finish(edit self) -> List<Deed> {
   var deeds = List<Deed>()
@@ -107,6 +108,36 @@ test "a course doesn't reach out from a bed that's across a gap from it" {
   job = finished(Sketch { corners: outline(left[..] + [(262, 0), (262, 2), (600, 2), (600, 0)]) })
   expect job.now.wall.courses[1].runs.map(it => (it.span.from, it.span.to))
     == [(0, 217), (262, 600)]
+}
+
+fn courses_built(job: Job) -> Int {
+  job.now.wall.courses.count(course => not course.runs.is_empty())
+}
+
+test "a leaning pier stops before it would fall over" {
+  job = finished(Sketch {
+    corners: outline([(1000, 0), (3300, 52), (3650, 52), (1350, 0)]),
+    bond: :stretcher,
+  })
+
+  expect 7 <= courses_built(job) <= 9
+  expect job.now.omissions.map(it => it.level) == List.filled_by(52, k => k)[courses_built(job)..]
+  figures = Tally.of(job, true)
+  expect figures.headline() == "Finished, as far as it can be" and figures.unsupported == 1
+}
+
+test "a wall that leans or spreads is built whole, so long as it balances" {
+  leaning = [(1000, 0), (1200, 40), (1550, 40), (1350, 0)]
+  spreading = [(3000, 0), (2200, 20), (4510, 20), (3710, 0)]
+  job = finished(Sketch { corners: outline(each(leaning, spreading)), bond: :stretcher })
+  expect job.now.omissions == []
+}
+
+test "a leaning chimney stops, though the wall as a whole would balance" {
+  chimney = [(1000, 20), (2200, 50), (2550, 50), (1350, 20)]
+  corners = outline([(365, 0), (365, 20)] + chimney[..] + [(6355, 20), (6355, 0)])
+  job = finished(Sketch { corners, bond: :stretcher })
+  expect job.now.omissions.all(it => it.level >= 20) and 8 <= courses_built(job) - 20 <= 10
 }
 
 test "a head that has nothing to bear on is left out, and so is the wall over it" {
