@@ -125,6 +125,27 @@ pub fn wall_with_piers(edit rng: Rng) -> Sketch {
   Sketch { ..plain_wall(edit rng, 12), corners: corners_at(outline), openings }
 }
 
+// A wall that stands on a narrow foot or a wide one, and leans or spreads. It may fork into two
+// horns that lean their own ways, and may have openings.
+pub fn leaning_wall(edit rng: Rng) -> Sketch {
+  (foot, waist, top) = (150 + rng.below([400, 1600][rng.below(2)]), 1 + rng.below(16), 30)
+  (left, right) = (2500, 2500 + foot)
+  drift = rng.below(91) - 45
+  (low, high) = (left + min(drift, rng.below(46)) * waist, right + drift * waist)
+  var horns = List<(Int, Int)>()
+  fork = low + rng.below(high - low)
+  for (from, to) in [(low, fork), (fork + rng.below(high - fork), high)] {
+    lean = (rng.below(91) - 45) * (top - waist)
+    horns.extend([(from, waist), (from + lean, top), (to + lean, top), (to, waist)])
+  }
+
+  if rng.below(2) == 0 { horns = [horns[0], horns[1], horns[6], horns[7]] }
+  corners = corners_at([(left, 0)] + horns + [(right, 0)])
+  var drawn = Sketch { ..plain_wall(edit rng, top), corners, openings: [] }
+  for _ in 0..8 { add_opening(edit drawn, edit rng, 16) }
+  drawn
+}
+
 // Makes one change of a kind that the page allows. Like the page, it may leave the outline crossing
 // itself, or an opening outside it.
 pub fn change(edit drawn: Sketch, edit rng: Rng, tallest: Int) {

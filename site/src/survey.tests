@@ -1,7 +1,9 @@
 // Surveys finished walls against the drawing itself: its edges, circles and brushed cells. Nothing
-// here uses the program's slices, or its sums on spans.
+// here uses the program's slices, or its sums on spans. Only the weighing takes the tops and the
+// undersides of courses and heads as the wall records them.
 import random
 import ./facades { Facade }
+import ./head { Head }
 import ./job { Job }
 import ./marks
 import ./opening { Opening }
@@ -9,6 +11,7 @@ import ./pattern { Clay }
 import ./progress { Laid }
 import ./samples
 import ./sketch { Sketch }
+import ./span { Span }
 import ./stock { Source }
 import ./tally { Tally }
 
@@ -333,6 +336,100 @@ fn Built.expect_counted(self) {
   expect Tally.of(@job, true) == figures
 }
 
+// A run, or a head, which weighs nothing. It's `on` earlier bodies, each from one place to another.
+// The ground is -1.
+data Body { level: Int, from: Int, to: Int, head: Head? = none, on: List<(Int, Int, Int)> = [] }
+
+// Finds where a body's underside meets the ground, a run's top or a head's back.
+fn Built.placed(self, take body: Body, earlier: [Body]) -> Body {
+  (level, courses) = (body.level, @job.now.wall.courses)
+  soles = if body.head is some(head) {
+    head.feet[..2].map(foot => Span.around(foot.x, head.opening.depth() / 2 - 5))
+  } else {
+    courses[level].underside
+  }
+
+  for k in (if level == 0 { -1 } else { 0 })..earlier.size {
+    var tops: List<Span> = [Span { from: body.from, to: body.to }]
+    if earlier.get(k) is some(under) {
+      if under.head is some(head) {
+        tops = head.ledges.filter(it => it.level == level).map(it => it.span)
+      } else if under.level == level - 1 {
+        tops = courses[under.level].full_height.map(it => Span {
+          from: max(it.from, under.from),
+          to: min(it.to, under.to),
+        })
+      } else {
+        continue
+      }
+    }
+
+    for top in tops {
+      for sole in soles {
+        (from, to) = (max(body.from, max(top.from, sole.from)), min(body.to, min(top.to, sole.to)))
+        if from < to { body.on.push((k, from, to)) }
+      }
+    }
+  }
+
+  body
+}
+
+// Goes down the bed joints from the top, and numbers the connected parts over each.
+fn would_stand(bodies: [Body]) -> Bool {
+  var parts = List.filled_by(bodies.size, k => k)
+  for joint in reverse 0..(bodies.map(it => it.level + 1).max() else 0) {
+    var rests = List<(Int, Int, Int)>()
+    for k, body in bodies {
+      for (under, from, to) in body.on {
+        if body.level < joint { continue }
+        if under < 0 or bodies[under].level < joint {
+          rests.push((k, from, to))
+        } else if parts[k] != parts[under] {
+          (kept, dropped) = (parts[k], parts[under])
+          parts = parts.map(part => if part == dropped { kept } else { part })
+        }
+      }
+    }
+
+    var weights = List.filled(bodies.size, 0.0), moments = List.filled(bodies.size, 0.0)
+    for k, body in bodies {
+      if body.level < joint or body.head is not none { continue }
+      weights[parts[k]] += F64(body.to - body.from)
+      moments[parts[k]] += F64(body.to - body.from) * F64(body.from + body.to) / 2.0
+    }
+
+    for part, weight in weights {
+      if weight == 0.0 { continue }
+      (center, own) = (moments[part] / weight, rests.filter(it => parts[it.0] == part))
+      if own.all(it => center < F64(it.1)) or own.all(it => F64(it.2) < center) { return false }
+    }
+  }
+
+  true
+}
+
+// The runs and heads, in the order that they were begun.
+fn Built.bodies(self) -> List<Body> {
+  var bodies = List<Body>()
+  for level, course in @job.now.wall.courses {
+    for head in @job.now.wall.heads.filter(it => it.opening.head_level() == level) {
+      bodies.push(@placed(Body { level, from: -9999, to: 9999, head }, bodies))
+    }
+
+    for run in course.runs {
+      bodies.push(@placed(Body { level, from: run.span.from, to: run.span.to }, bodies))
+    }
+  }
+
+  bodies
+}
+
+fn Built.expect_balanced(self) {
+  bodies = @bodies()
+  for level in 0..@courses.size { expect would_stand(bodies.filter(it => it.level <= level)) }
+}
+
 fn Built.is_solid_under(self, level: Int, x: Int) -> Bool {
   if level == 0 { return true }
   below = @job.now.wall.courses[level - 1]
@@ -378,6 +475,7 @@ fn Built.expect_sound(self) {
   @expect_as_drawn()
   @expect_heads_hatched()
   @expect_supported()
+  @expect_balanced()
   @expect_flagged()
   @expect_trimmed()
   @expect_counted()
@@ -427,4 +525,10 @@ test "a wall that has lost one side of an opening is built by the rules" (seed: 
   set_time_limit(4m)
   var rng = random.new(seed)
   build(samples.wall_cut_short(edit rng)).expect_sound()
+}
+
+test "a wall that leans any way is built by the rules" (seed: Int) {
+  set_time_limit(4m)
+  var rng = random.new(seed)
+  build(samples.leaning_wall(edit rng)).expect_sound()
 }
