@@ -33,7 +33,7 @@ The proofs hold for any sketch, and after any changes to it. They begin at the s
 - Proved: each millimeter of a slice is either built or recorded as left out, and nothing else is built. The work only stops at the top of the sketch, with every arch and lintel finished or recorded as left out.
 - Proved: the planner makes no piece too short. One inside a run is at least 50 mm long, and one at an end at least 100, or 30 if it's trimmed to a slope or a curve. A run of just one piece may be shorter.
 - Checked on every call: a plan covers just the stretch that was asked for, since the planner only stops when it has reached that length.
-- Only tested: that the slices match the drawing, which bricks need trimming, and that what's left out is hatched in red, with all of a missing lintel or arch. Hatched parts that touch count as one unsupported spot. Leaving everything out would satisfy the proofs, so it's also only tested that a plan is found if there is one, that sound sketches are built whole, and that nothing is left out where it has 110 mm of solid bed. A scrap of a course that's under 30 mm long, as at the tip of a gable, is neither built nor hatched.
+- Only tested: that the slices match the drawing, which bricks need trimming, and that what's left out is hatched in red, with all of a missing lintel or arch. Hatched parts that touch count as one unsupported spot. Leaving everything out would satisfy the proofs, so it's also only tested that a plan is found if there is one, that sound sketches are built whole, and that nothing is left out where it has 110 mm of solid bed, unless it would tip the wall. A scrap of a course that's under 30 mm long, as at the tip of a gable, is neither built nor hatched.
 
 **Joints keep their offset, or are flagged** (wall.stet, planner.stet, outlook.stet). The offset is the clear distance between two joints. A gap of up to 13 mm between two runs, as at the foot of a notch, counts as a joint. So does the upright joint at the end of a lintel, or at the foot of a round or a pointed arch. The joints that slope or curve round an arch don't.
 - Proved: each joint is at least the sketch's offset from all those in the course below, or is flagged, and only those that are too close are flagged. A flagged joint is still laid.
@@ -42,8 +42,14 @@ The proofs hold for any sketch, and after any changes to it. They begin at the s
 - Only tested, against the same search: a course is planned with the next one's *slim runs* in view, which are those of up to 350 mm with square ends. It leaves each of them a layout with no flag, wherever it can do so without an extra flag of its own. After that, it keeps clear of the joints that a lintel or an arch will have in the next course. It looks no further ahead.
 
 **No brick is laid without support** (wall.stet, head.stet).
-- Proved: the middle of every brick is over the ground, a run of the course below where that has its full height, or the back of a lintel or of an arch that has its keystone. So are the feet of every arch and lintel. No brick has its underside trimmed away at its middle. The wall refuses a planned run if and only if one of its bricks would break these rules. A course is complete before anything more is begun, and an arch keeps its form until its keystone is in.
+- Proved: the middle of every brick is over the ground, a run of the course below where that has its full height, or the back of a lintel or of an arch that has its keystone. So are the feet of every arch and lintel. No brick has its underside trimmed away at its middle. The wall refuses a planned run if and only if one of its bricks would break these rules, or it would tip the wall. A course is complete before anything more is begun, and an arch keeps its form until its keystone is in.
 - Only tested: where a course has its underside and its full height, and where an arch's back and feet are, which are worked out from the outline and the circles. An overhang steps out by up to 45 mm a course. A lintel needs wall under its two ends, and an arch also needs a sill to prop its form on.
+
+**The wall balances** (balance.stet, wall.stet). At the ground and at every bed joint, each connected part of the brickwork above has its center of weight between the outermost points on which it rests. A run weighs its length. A course's runs are taken from left to right, and one that would tip a part is left out and hatched.
+
+*A lintel or an arch weighs nothing, and ties together what's under its two bearings and what's laid on its back.* It belongs to the course at which it's begun. For the bed joints above that, its back is something to rest on. The balance doesn't weigh an arch's thrust, a form, a door or a window, the corners that are trimmed off a run, or a course that's only partly laid. Mortar holds nothing sideways, so two runs of a course are only connected through what's over or under them.
+- Proved: the wall balances after every run and head that it takes, and so after every course. All of its runs and heads are in the balance, once each. A run is only left out for tipping if the wall wouldn't balance with it, and a head never is.
+- Only tested: where one run or head lies on another, and that no more is hatched than the run that would tip. The survey finds the connected parts and weighs them afresh, on walls that lean, spread and fork too.
 
 **Offcuts are reused before a whole brick is cut** (stock.stet, progress.stet).
 - Proved: a new brick is cut only if no offcut of that color is long enough. Otherwise the shortest that will do is used, and the others stay on the bench. Every millimeter that's drawn from the pallet is counted once: as in the wall, an offcut, scrap, a trimming or dust. Nothing of 50 mm or more is scrapped, and a trimming never goes on the bench.
@@ -62,9 +68,9 @@ It's all in site/src.
 
 | Part | Start with | And then |
 |-|-|-|
-| The rules | job.stet, which builds a sketch one deed at a time | progress, sketch, opening, bond, pattern, planner, prices, outlook, run, wall, head, stock, and history, which is only a proof |
+| The rules | job.stet, which builds a sketch one deed at a time | progress, sketch, opening, bond, pattern, planner, prices, outlook, run, wall, balance, head, stock, and history, which is only a proof |
 | The site in time | world.stet | masonry, fittings, apprentice, puffs |
-| The picture | picture.stet | relief (the raking light), stencil, piece, form, joinery, chalk, marks, yard, landscape |
+| The picture | picture.stet | relief (the raking light), stencil, piece, form, joinery, chalk, marks, hatching, yard, landscape |
 | The page | app.stet | desk, pointer, stroke, outline, panels, keys |
 
 The page uses Stet's look, icons, tooltips, toasts, shortcuts, undo and gestures. From extra/zoomable it takes the rules of zooming, but not the `Zoomable` view, which enlarges markup and takes drags for itself. Here the GPU has to draw afresh at each scale, and a drag is usually a stroke.

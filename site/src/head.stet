@@ -1,5 +1,6 @@
 // What spans an opening: a lintel, which is one stone, or an arch, which is built over a form.
 import math { pi }
+import ./balance { Block }
 import ./brick { gauge }
 import ./opening { Opening }
 import ./span { Span }
@@ -17,12 +18,15 @@ pub data Abutment { level: Int, joint: Span }
 pub type Head {
   pub readonly opening: Opening,
   pub readonly feet: List<Foot>,
+  pub readonly block: Block,
   pub readonly ledges: List<Ledge>,
   pub readonly abutments: List<Abutment>,
   pub readonly stones: Int,
   pub readonly laid: Int = 0,
   pub readonly has_form: Bool,
 }
+  // In the wall's balance it weighs nothing, and only ties together what's on it and under it.
+  claim not @block.is_run
   claim 0 <= @laid <= @stones
   // An arch that has no keystone yet always has its form under it.
   claim @has_form or @laid == @stones or @opening.kind == :window
@@ -38,7 +42,15 @@ pub fn Head.new(opening: Opening) -> Head {
 
   is_arch = opening.kind != :window
   stones = if is_arch { 2 * max(stones_on_a_side(opening), 1) + 1 } else { 1 }
-  Head { opening, feet: feet_of(opening), ledges, abutments, stones, has_form: is_arch }
+  block = Block {
+    level: opening.head_level(),
+    span: opening.extent(),
+    is_run: false,
+    underside: bearings_of(opening),
+    ledges: copy ledges,
+  }
+
+  Head { opening, feet: feet_of(opening), block, ledges, abutments, stones, has_form: is_arch }
 }
 
 pub fn Head.is_closed(self) -> Bool { @laid == @stones }
@@ -61,11 +73,16 @@ pub fn Head.strike_form(edit self) {
   if @is_closed() { @has_form = false }
 }
 
-// A head bears on the wall at each side, and an arch's form is propped from the sill.
+// A head bears on the wall at each side.
+fn bearings_of(opening: Opening) -> List<Span> {
+  (gap, reach) = (opening.gap(opening.head_level() - 1), opening.depth() / 2 - 5)
+  [Span.around(gap.from - reach, reach), Span.around(gap.to + reach, reach)]
+}
+
+// It has a foot in the middle of each bearing, and an arch's form is propped from the sill.
 fn feet_of(opening: Opening) -> List<Foot> {
   level = opening.head_level()
-  bearings = opening.gap(level - 1).widened(opening.depth() / 2 - 5)
-  var feet: List<Foot> = [Foot { level, x: bearings.from }, Foot { level, x: bearings.to }]
+  var feet = bearings_of(opening).map(it => Foot { level, x: it.from + it.length() / 2 })
   if opening.kind != :window { feet.push(Foot { level: opening.sill, x: opening.center }) }
   feet
 }

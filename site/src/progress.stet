@@ -25,8 +25,8 @@ pub type Deed =
   | laid_stone(opening: Opening, number: Int, count: Int)
   | struck_form(Opening)
 
-// A part of the sketch that was left out, because there's nothing to build it on. It's the
-// `head` of an opening, or else part of a course.
+// A part of the sketch that was left out, because there's nothing to build it on or it would tip
+// the wall. It's the `head` of an opening, or else part of a course.
 pub data Omission { level: Int, span: Span, head: Opening? = none }
 
 // There's one of the `slices` for each level that's been taken up. `due` are the heads to begin

@@ -14,6 +14,11 @@ pub fn Span.holds(self, other: Span) -> Bool { @from <= other.from and other.to 
 
 pub fn Span.widened(self, margin: Int) -> Span { Span { from: @from - margin, to: @to + margin } }
 
+// The part that's in the other span too, which has no length if they don't overlap.
+pub fn Span.clipped(self, other: Span) -> Span {
+  Span { from: max(@from, other.from), to: min(@to, other.to) }
+}
+
 // The clear distance between two spans, which is negative if they overlap.
 pub fn Span.distance_to(self, other: Span) -> Int { max(other.from - @to, @from - other.to) }
 

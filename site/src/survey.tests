@@ -1,6 +1,6 @@
 // Surveys finished walls against the drawing itself: its edges, circles and brushed cells. Nothing
-// here uses the program's slices, or its sums on spans. Only the weighing takes the tops and the
-// undersides of courses and heads as the wall records them.
+// here uses the program's slices, or its sums on spans, except that the weighing merges spans, and
+// takes the tops and the undersides of courses and heads as the wall records them.
 import random
 import ./facades { Facade }
 import ./head { Head }
@@ -437,12 +437,28 @@ fn Built.is_solid_under(self, level: Int, x: Int) -> Bool {
     and is_surely_wall(@job.sketch, x, level * 80 - 10)
 }
 
+// The runs that could have been laid in a hatched part of a course, but would have tipped the wall.
+// A run reaches 45 mm beyond its bed, and may do without the scraps of bed that are under 110 long.
+fn Built.toppling_in(self, hatched: Span, level: Int, bodies: [Body]) -> List<Span> {
+  bed = @placed(Body { level, from: hatched.from, to: hatched.to }, bodies).on
+  parts = span.merged(bed.map(((_, from, to)) => Span { from, to }))
+  [parts, parts.filter(it => it.length() >= 110)]
+    .flat_map(some_parts => span.merged(some_parts.map(it => it.widened(45).clipped(hatched))))
+    .filter(run => {
+      before = bodies.filter(it => it.level < level or (it.level == level and it.from < run.from))
+      not would_stand(before + [@placed(Body { level, from: run.from, to: run.to }, before)])
+    })
+}
+
 // Hatching everything would keep the other rules. No part of a course may be left out where it and
-// what's below it are solid for as much as a header's length.
+// what's below it are solid for as much as a header's length, unless its run would tip the wall.
 fn Built.expect_no_needless_hatching(self) {
+  bodies = @bodies()
   for omission in @job.now.omissions.filter(it => it.head is none) {
     level = omission.level
+    toppling = @toppling_in(omission.span, level, bodies)
     for middle in omission.span.from..omission.span.to by 10 {
+      if toppling.any(run => run.has(middle)) { continue }
       var is_solid = true
       for x in middle - 55..middle + 55 {
         is_solid = @is_solid_under(level, x) and is_surely_wall(@job.sketch, x, level * 80 + 10)

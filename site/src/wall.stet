@@ -1,5 +1,6 @@
 // The wall as it stands. Other modules can only change it through these methods, so its rules hold
 // whatever the planner proposes and whatever the apprentice draws.
+import ./balance { Balance, Block }
 import ./brick { Brick, widest_joint }
 import ./head { Head }
 import ./run { Run }
@@ -17,12 +18,14 @@ pub data Course {
   stacked: List<Span>,
 }
 
-// `unlaid` are the bricks of the top course that are still to be put in place.
+// `unlaid` are the bricks of the top course that are still to be put in place. The `balance` has a
+// block for the ground, and for each run and head.
 pub type Wall {
   pub readonly offset: Int,
   pub readonly courses: List<Course> = [],
   pub readonly heads: List<Head> = [],
   pub readonly unlaid: List<Brick> = [],
+  balance: Balance = Balance(),
 }
   // The runs of a course go from left to right, and never overlap or touch.
   claim every course in @courses { are_in_order(course.runs) }
@@ -45,6 +48,15 @@ pub type Wall {
       every brick in run.bricks { reaches_down(brick, course.underside) }
     }
   }
+  // A Balance always balances, and this one has just the ground, and each run and head once.
+  claim @balance.blocks.has(balance.ground)
+  claim every head in @heads { @balance.blocks.has(head.block) }
+  claim every level, course in @courses {
+    every run in course.runs {
+      @balance.blocks.has(block_of(run, level, course.underside, course.full_height))
+    }
+  }
+  claim @balance.blocks.size == 1 + @heads.size + @courses.sum(course => course.runs.size)
   // A joint keeps its distance from all those in the course below, or else it's flagged.
   claim every level in 1..@courses.size {
     every joint in all_joints(@courses[level]) {
@@ -80,6 +92,26 @@ pub proof fn bricks_keep_apart(wall: Wall) {
       }
     }
   }
+}
+
+spec fn block_of(run: Run, level: Int, underside: List<Span>, full_height: List<Span>) -> Block {
+  Block { level, span: run.span, is_run: true, underside, full_height }
+}
+
+// The wall would balance with this run, and with those of the `kept` runs that are to its left.
+spec fn tips_nothing(
+  run: Run,
+  kept: [Run],
+  before: [Block],
+  level: Int,
+  underside: List<Span>,
+  full_height: List<Span>,
+) -> Bool {
+  opaque
+  left = kept
+    .filter(it => it.span.to < run.span.from)
+    .map(it => block_of(it, level, underside, full_height))
+  balance.is_balanced(before + left + [block_of(run, level, underside, full_height)])
 }
 
 spec fn middle_of(brick: Brick) -> Int { brick.from + brick.length / 2 }
@@ -246,8 +278,43 @@ fn Wall.can_bear(self, run: Run, underside: [Span]) -> Bool {
   )
 }
 
-// Begins a course with those of the runs whose bricks all rest on something, and flags its stacked
-// joints.
+// Takes the runs from left to right, and returns those that tip nothing.
+fn keep_balanced(
+  edit weighed: Balance,
+  runs: [Run],
+  level: Int,
+  underside: List<Span>,
+  full_height: List<Span>,
+) -> List<Run> {
+  proved require are_in_order(runs)
+  claim are_in_order(result) and (every run in result { runs.has(run) })
+  claim weighed.blocks
+    == old weighed.blocks + result.map(it => block_of(it, level, underside, full_height))
+  claim every run in runs {
+    result.has(run) == tips_nothing(run, result, old weighed.blocks, level, underside, full_height)
+  }
+
+  var kept = List<Run>()
+  for at, run in runs {
+    invariant are_in_order(kept) and (every it in kept { runs[..at].has(it) })
+    invariant weighed.blocks
+      == old weighed.blocks + kept.map(it => block_of(it, level, underside, full_height))
+    invariant every it in runs[..at] {
+      kept.has(it) == tips_nothing(it, kept, old weighed.blocks, level, underside, full_height)
+    }
+
+    prove every it in kept { it.span.to < run.span.from }
+    prove kept.filter(it => it.span.to < run.span.from) == kept
+    if weighed.add(Block { level, span: run.span, is_run: true, underside, full_height }) {
+      kept.push(run)
+    }
+  }
+
+  kept
+}
+
+// Begins a course with those of the runs whose bricks all rest on something and that tip nothing,
+// and flags its stacked joints.
 pub fn Wall.begin_course(
   edit self,
   proposed: [Run],
@@ -259,10 +326,19 @@ pub fn Wall.begin_course(
   claim @courses[old @courses.size].underside == old underside
   claim @courses[old @courses.size].full_height == old full_height
   claim every run in proposed {
-    @courses[old @courses.size].runs.has(run) == (every brick in run.bricks {
-      is_carried(old @courses, old @heads, old @courses.size, middle_of(brick))
-        and reaches_down(brick, old underside)
-    })
+    @courses[old @courses.size].runs.has(run)
+      == ((every brick in run.bricks {
+        is_carried(old @courses, old @heads, old @courses.size, middle_of(brick))
+          and reaches_down(brick, old underside)
+      })
+        and tips_nothing(
+          run,
+          @courses[old @courses.size].runs,
+          old @balance.blocks,
+          old @courses.size,
+          old underside,
+          old full_height,
+        ))
   }
 
   claim every run in @courses[old @courses.size].runs { proposed.has(run) }
@@ -270,7 +346,9 @@ pub fn Wall.begin_course(
     == all_head_joints(@heads, old @courses.size, @courses[old @courses.size].runs)
   claim @unlaid == @courses[old @courses.size].runs.flat_map(run => run.bricks)
 
-  runs = proposed.filter(run => @can_bear(run, underside))
+  carried = proposed.filter(run => @can_bear(run, underside))
+  var weighed = copy @balance
+  runs = keep_balanced(edit weighed, carried, @height(), underside, full_height)
   var course = Course { runs, underside, full_height, head_joints: @head_joints(runs), stacked: [] }
   if @courses.last() is some(below) { course.stacked = course.stacked_on(below, @offset) }
   @unlaid = runs.flat_map(run => run.bricks)
@@ -279,6 +357,7 @@ pub fn Wall.begin_course(
   }
 
   @courses.push(course)
+  @balance = weighed
 }
 
 // The bricklayer works to the right along one course, and back along the next.
@@ -298,6 +377,7 @@ pub fn Wall.begin_head(edit self, take head: Head) -> Bool {
   claim @unlaid.is_empty()
 
   if not head.feet.all(foot => @carries(foot.level, foot.x)) { return false }
+  _ = @balance.add(head.block)
   @heads.push(head)
   true
 }
