@@ -204,21 +204,9 @@ fn still_stands(blocks: [Block], contacts: [Contact]) -> Bool {
   proved require is_balanced(blocks[..blocks.size - 1])
   claim result == is_balanced(blocks)
 
-  top = blocks[blocks.size - 1].level
-  prove every joint: Int {
-    if joint >= 0 and joint > top { all_stand(blocks, joint) }
-  } by {
-    all_stand_as_before(blocks, joint)
-  }
-
-  for joint in 0..top + 1 {
-    invariant every done in 0..joint { all_stand(blocks, done) }
-
+  for joint in 0..blocks[blocks.size - 1].level + 1 {
     members = last_part(blocks, contacts, joint)
-    if not part_stands(blocks, contacts, joint, members) {
-      proof one_falls(blocks, joint, Part { members })
-      return false
-    }
+    if not part_stands(blocks, contacts, joint, members) { return false }
 
     prove every part: Part {
       if is_part(blocks, joint, part.members) { stands(blocks, joint, part.members) }
@@ -244,14 +232,10 @@ fn last_part(blocks: [Block], contacts: [Contact], joint: Int) -> List<Bool> {
     invariant goes_with_last(blocks, joint, members)
 
     for _, tie in reverse ties {
-      invariant goes_with_last(blocks, joint, members)
-
       if members[tie.upper] { members[tie.lower] = true }
     }
 
     for tie in ties {
-      invariant goes_with_last(blocks, joint, members)
-
       if members[tie.lower] { members[tie.upper] = true }
     }
   }
@@ -292,12 +276,6 @@ fn part_stands(blocks: [Block], contacts: [Contact], joint: Int, members: [Bool]
       and rests.any(it => moment <= it.span.to * 2 * weight))
 }
 
-proof fn one_falls(blocks: [Block], joint: Int, part: Part) {
-  require joint >= 0 and is_part(blocks, joint, part.members)
-  require not stands(blocks, joint, part.members)
-  claim not is_balanced(blocks)
-}
-
 // A part that gets no weight from the last block stood without it, and has lost no rest.
 proof fn stands_as_before(blocks: [Block], joint: Int, part: Part) {
   require blocks.size > 0 and is_balanced(blocks[..blocks.size - 1])
@@ -306,7 +284,6 @@ proof fn stands_as_before(blocks: [Block], joint: Int, part: Part) {
   claim stands(blocks, joint, part.members)
 
   prove is_part(blocks[..blocks.size - 1], joint, part.members)
-  prove stands(blocks[..blocks.size - 1], joint, part.members)
 }
 
 proof fn all_stand_as_before(blocks: [Block], joint: Int) {
@@ -333,12 +310,8 @@ proof fn stands_around(blocks: [Block], joint: Int, own: [Bool], part: Part) {
       members: range_list(0, blocks.size).map(i => is_member(part.members, i) and not own[i]),
     }
 
-    prove is_split(blocks.size, part.members, own, others.members)
-    prove is_part(blocks, joint, others.members)
     stands_as_before(blocks, joint, others)
     stand_together(blocks, joint, part.members, own, others.members)
-  } else {
-    stands_as_before(blocks, joint, part)
   }
 }
 
@@ -362,6 +335,7 @@ proof fn stand_together(blocks: [Block], joint: Int, whole: [Bool], a: [Bool], b
     }
   }
 
+  // Whichever of two rests is further out would do for both parts.
   prove every one: Span {
     every other: Span {
       if is_rest(blocks, joint, a, one) and is_rest(blocks, joint, b, other) {

@@ -296,7 +296,6 @@ fn keep_balanced(
 
   var kept = List<Run>()
   for at, run in runs {
-    invariant are_in_order(kept) and (every it in kept { runs[..at].has(it) })
     invariant weighed.blocks
       == old weighed.blocks + kept.map(it => block_of(it, level, underside, full_height))
     invariant every it in runs[..at] {
