@@ -7,21 +7,19 @@ Sketch a facade, pick a bond, and watch an apprentice build it. Each course is p
     stet test    # runs the tests, some of them in Chromium
 
 - **Draw** round, pointed and segmental arches, windows and bullseyes by dragging a box. Draw a new skyline freehand, or pull the corners about. Move does nothing until the pointer has gone 5 pixels, and then a corner goes as far as the pointer has, snapping to plumb and to courses.
-- **Brush** a pattern ahead of the work. If a change reaches what's already built, the wall is knocked down to that course and built again, or to the one under it if the change is to its shape, and the figures go back with it.
+- **Brush** a pattern ahead of the work. If a change reaches what's already built, the wall is knocked down to that course and built again, and the figures go back with it. A change of shape takes down the course under it too, since that was planned with it in view.
 - **Choose** among seven bonds and five facades. The Folly asks for too much, and so does a large least offset.
 - **Look** closer with the wheel or a pinch, and drag the sun about. Each tool's tip gives its key, and P pauses, or goes on at the pace from before the pause.
 
-Left alone, it builds one facade after another. Nothing is saved when the page is closed.
+Left alone, it builds one facade after another.
 
-## Open questions
-- **Should a short end be allowed, to save a flag?** A square end is never under 100 mm, since it would work loose. So a pier of 240 mm is flagged in every course above the first, though 170 + 10 + 60 would clear 110 + 10 + 120. The Folly's slim pier is such a case. The limit is `shortest_at_end` in prices.stet.
-- **How wide can a gap be, and still be a joint?** The spec doesn't say. Here it's 13 mm, which is the widest joint. A wider one is an opening, and isn't flagged even if it's right over a joint.
-- **Should the planner look further ahead?** It never goes back to change the course below, so it can flag a spot that could be built. At an offset of 30, a pier of 244 to 256 mm is flagged in every course above the first, one of 284 to 304 mm is flagged once, and so is the odd joint beside a lintel or an arch. Planning courses together would save flags, but take longer.
-- **Should a wall that would topple be flagged?** Only each brick's own support is weighed. A pier that's 350 mm wide can lean out by 2.3 m over its height, and be called finished with no flag.
-- **Should trimmed corners count as waste?** Waste is measured by length, so they don't. Counting them would roughly double the figure: the Chapel's 1.0% would be about 2.5%.
-- **Should the thinnest parts be hatched?** A spike that's under 30 mm wide is left out with no mark, however tall it is. Under a very shallow slope it's the other way round, and a brick may be trimmed to a few millimeters high.
-- **Should a drawing outlast a reload?** Now it's lost, with no warning. It could be kept in the browser, but the page would then open on it, and not on the tour.
-- **Should it be possible to draw without a pointer?** Keys choose the tools, the facade, the bond and the offset. None draws, brushes, moves, erases, zooms or holds the sun.
+## Limits
+- **A square end is at least 100 mm,** since a shorter one would work loose. So a pier of 240 mm is flagged in every course above the first, though 170 + 10 + 60 would clear 110 + 10 + 120. The Folly's slim pier is such a case.
+- **The widest gap that's a joint is 13 mm.** A wider one is an opening, and isn't flagged even if it's right over a joint.
+- **The thinnest parts get no special care.** A spike that's under 30 mm wide is left out with no mark, however tall it is. Under a very shallow slope, a brick may be trimmed to a few millimeters high.
+- **Nothing is saved.** A reload loses the drawing, with no warning.
+- **Drawing needs a pointer.** Keys choose the tools, the facade, the bond and the offset. None draws, brushes, moves, erases, zooms or holds the sun.
+- **The planner looks one course ahead, and only at slim runs and the joints of heads.** So a wider run, a sloping one or the joint beside a lintel can still get a flag that other courses below would have saved.
 
 ## The rules
 They're kept in whole millimeters. A stretcher is 230 long, a header 110, and a joint 10, give or take 3. A *run* is an unbroken part of a course. A *slice* is what the sketch asks of one course, measured 10 mm inside that course's top and bottom. It has the shape of the next course too.
@@ -39,7 +37,7 @@ The proofs hold for any sketch, and after any changes to it. They begin at the s
 - Proved: each joint is at least the sketch's offset from all those in the course below, or is flagged, and only those that are too close are flagged. A flagged joint is still laid.
 - Only tested: where the joints beside a lintel or an arch are, that the slider sets the sketch's offset, and that each flag gets a red pennant.
 - Only tested, against a search of every millimeter on runs of up to 1,700 mm: the planner stacks as few joints as any layout of that run could. A layout has to keep to the sizes of joints and pieces above, and have the middle of each brick carried.
-- Only tested, against the same search: a course is planned with the next one's *slim runs* in view, which are those of up to 350 mm with square ends. It leaves each of them a layout with no flag, wherever it can do so without an extra flag of its own. After that, it keeps clear of the joints that a lintel or an arch will have in the next course. It looks no further ahead.
+- Only tested, against the same search on short walls with slim piers: a course is planned with the next one's *slim runs* in view, which are those of up to 350 mm with square ends. It leaves each of them a layout with no flag, wherever it can do so without an extra flag of its own. Two slim runs may compete for room, and then only one gets it. Each run sees to the places that are over it, and supposes that the rest of its course will be built. Where it still has a choice, it keeps clear of the joints that a lintel or an arch will have in the next course. It looks no further ahead.
 
 **No brick is laid without support** (wall.stet, head.stet).
 - Proved: the middle of every brick is over the ground, a run of the course below where that has its full height, or the back of a lintel or of an arch that has its keystone. So are the feet of every arch and lintel. No brick has its underside trimmed away at its middle. The wall refuses a planned run if and only if one of its bricks would break these rules, or it would tip the wall. A course is complete before anything more is begun, and an arch keeps its form until its keystone is in.
@@ -47,7 +45,7 @@ The proofs hold for any sketch, and after any changes to it. They begin at the s
 
 **The wall balances** (balance.stet, wall.stet). At the ground and at every bed joint, each connected part of the brickwork above has its center of weight between the outermost points on which it rests. A run weighs its length. A course's runs are taken from left to right, and one that would tip a part is left out and hatched.
 
-*A lintel or an arch weighs nothing, and ties together what's under its two bearings and what's laid on its back.* It belongs to the course at which it's begun. For the bed joints above that, its back is something to rest on. The balance doesn't weigh an arch's thrust, a form, a door or a window, the corners that are trimmed off a run, or a course that's only partly laid. Mortar holds nothing sideways, so two runs of a course are only connected through what's over or under them.
+*A lintel or an arch weighs nothing, and ties together what's under its two bearings and what's laid on its back.* It belongs to the course at which it's begun. For the bed joints above that, its back is something to rest on. The balance doesn't weigh an arch's thrust, a form, a door or a window, or a course that's only partly laid, and it takes nothing off a run for its trimmed corners. Mortar holds nothing sideways, so two runs of a course are only connected through what's over or under them.
 - Proved: the wall balances after every run and head that it takes, and so after every course. All of its runs and heads are in the balance, once each. A run is only left out for tipping if the wall wouldn't balance with it, and a head never is.
 - Only tested: where one run or head lies on another, and that no more is hatched than the run that would tip. The survey finds the connected parts and weighs them afresh, on walls that lean, spread and fork too.
 
