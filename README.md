@@ -7,11 +7,24 @@ Sketch a facade, pick a bond, and watch an apprentice build it. Each course is p
     stet test    # runs the tests, some of them in Chromium
 
 - **Draw** round, pointed and segmental arches, windows and bullseyes by dragging a box. Draw a new skyline freehand, or pull the corners about. Move does nothing until the pointer has gone 5 pixels, and then a corner goes as far as the pointer has, snapping to plumb and to courses.
-- **Brush** a pattern ahead of the work. If a change reaches what's already built, the wall is knocked down to that course and built again, and the figures go back with it. A change of shape takes down the course under it too, since that was planned with it in view.
+- **Measure** with the tape, and turn on **Brick sizes** to set the wall out so that its piers and openings take whole and half bricks.
+- **Brush** a pattern ahead of the work. If a change reaches what's already built, the wall is knocked down to that course and built again, and the figures go back with it. A change of shape takes down the course under it too, and a change to the joints of a head the two under it, since those were planned with it in view.
 - **Choose** among seven bonds and five facades. The Folly asks for too much, and so does a large least offset.
 - **Look** closer with the wheel or a pinch, and drag the sun about. Each tool's tip gives its key, and P pauses, or goes on at the pace from before the pause.
 
 Left alone, it builds one facade after another.
+
+## Brick sizes
+There's a mark every 120 mm, both ways from the left foot. The *faces* are the two feet, the outline's plumb edges, and the sides of every opening but a bullseye. A face with brickwork to its right is *true* on a mark, and one with brickwork to its left is true 10 mm left of a mark. So piers are 230, 350, 470 mm and so on, and openings 370, 490, 610.
+
+**Turning the switch on** makes every face true, and turning it off moves nothing. Either is one step of Undo.
+- A foot or a plumb edge goes to the nearest true place on the plot. A tie goes toward the middle of the footing, or else left. Other corners, bullseyes, all levels and the pattern stay.
+- Then the openings are taken from left to right. Each gets the true sides that move least in total, each by under 120 mm, among those that the page would accept beside the bullseyes and the openings already done. Ties go to the narrower, and then left.
+- If an opening can't be fitted, two faces would pass each other, or a face would still be untrue, nothing changes, and the page says that there isn't room.
+
+**While it's on,** the marks stay put, and each stroke is made true as it's drawn, or is refused. A new opening gets the nearest true sides that make it 370 to 2,530 mm wide, and a moved one keeps its width. Moving a corner can still strand an opening. A chosen facade is set out from its own left foot.
+
+**The tape** lies across the wall with an opening tool, Outline or Move, whether the switch is on or off. It gives each length of wall and each gap along the middle of one course, and a head and its joints count as gap. That course is the one under the pointer, or the lowest of an opening that's being drawn or moved. Lengths that aren't brick sizes are amber.
 
 ## Limits
 - **A square end is at least 100 mm,** since a shorter one would work loose. So a pier of 240 mm is flagged in every course above the first, though 170 + 10 + 60 would clear 110 + 10 + 120. The Folly's slim pier is such a case.
@@ -19,7 +32,7 @@ Left alone, it builds one facade after another.
 - **The thinnest parts get no special care.** A spike that's under 30 mm wide is left out with no mark, however tall it is. Under a very shallow slope, a brick may be trimmed to a few millimeters high.
 - **Nothing is saved.** A reload loses the drawing, with no warning.
 - **Drawing needs a pointer.** Keys choose the tools, the facade, the bond and the offset. None draws, brushes, moves, erases, zooms or holds the sun.
-- **The planner looks one course ahead, and only at slim runs and the joints of heads.** So a wider run, a sloping one or the joint beside a lintel can still get a flag that other courses below would have saved.
+- **The planner looks one course ahead at slim runs, and two at the joints of heads.** So a wider run, a sloping one or the joint beside a lintel can still get a flag that other courses below would have saved.
 
 ## The rules
 They're kept in whole millimeters. A stretcher is 230 long, a header 110, and a joint 10, give or take 3. A *run* is an unbroken part of a course. A *slice* is what the sketch asks of one course, measured 10 mm inside that course's top and bottom. It has the shape of the next course too.
@@ -37,7 +50,8 @@ The proofs hold for any sketch, and after any changes to it. They begin at the s
 - Proved: each joint is at least the sketch's offset from all those in the course below, or is flagged, and only those that are too close are flagged. A flagged joint is still laid.
 - Only tested: where the joints beside a lintel or an arch are, that the slider sets the sketch's offset, and that each flag gets a red pennant.
 - Only tested, against a search of every millimeter on runs of up to 1,700 mm: the planner stacks as few joints as any layout of that run could. A layout has to keep to the sizes of joints and pieces above, and have the middle of each brick carried.
-- Only tested, against the same search on short walls with slim piers: a course is planned with the next one's *slim runs* in view, which are those of up to 350 mm with square ends. It leaves each of them a layout with no flag, wherever it can do so without an extra flag of its own. Two slim runs may compete for room, and then only one gets it. Each run sees to the places that are over it, and supposes that the rest of its course will be built. Where it still has a choice, it keeps clear of the joints that a lintel or an arch will have in the next course. It looks no further ahead.
+- Only tested, against the same search on short walls with slim piers: a course is planned with the next one's *slim runs* in view, which are those of up to 350 mm with square ends. It leaves each of them a layout with no flag, wherever it can do so without an extra flag of its own. Two slim runs may compete for room, and then only one gets it. Each run sees to the places that are over it, and supposes that the rest of its course will be built. Where it still has a choice, it keeps clear of the joints that a lintel or an arch will have in the next course.
+- A course also leaves the next one room to clear the joints of the heads above that, wherever this costs no flag of its own or on a slim run. It looks no further ahead.
 
 **No brick is laid without support** (wall.stet, head.stet).
 - Proved: the middle of every brick is over the ground, a run of the course below where that has its full height, or the back of a lintel or of an arch that has its keystone. So are the feet of every arch and lintel. No brick has its underside trimmed away at its middle. The wall refuses a planned run if and only if one of its bricks would break these rules, or it would tip the wall. A course is complete before anything more is begun, and an arch keeps its form until its keystone is in.
