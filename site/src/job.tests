@@ -234,6 +234,20 @@ test "no joint stacks on the one at the end of a lintel, or at the foot of an ar
   expect job.now.wall.courses.flat_map(course => course.stacked) == []
 }
 
+test "a closer two courses down leaves room to clear the feet of an arch" {
+  door = Opening { kind: :round, center: 3360, half: 605, sill: 0, spring: 19 }
+  job = finished(Sketch { ..Facade.blank.sketch(), openings: [door], bond: each(Bond.all) })
+  expect flags_by_course(job).sum() == 0
+}
+
+test "a change to a head takes down the two courses that were planned with its joints in view" {
+  door = Opening { kind: :round, center: 3360, half: 605, sill: 0, spring: 19 }
+  var job = finished(Sketch { ..Facade.blank.sketch(), openings: [door], bond: :flemish })
+  expect job.revise(Sketch { ..job.sketch, openings: [Opening { ..door, spring: 20 }] }) == 17
+  _ = job.finish()
+  expect job.now == finished(job.sketch).now
+}
+
 test "a change ahead of the work takes nothing down" {
   var job = Job(Facade.blank.sketch())
   while job.now.wall.height() < 5 { _ = job.step() }

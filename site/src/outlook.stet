@@ -3,9 +3,11 @@
 //
 // A slim run can be laid with no flag if it has room for a first joint, and room for a last. Mostly
 // those are the same joint. From left to right, each of these needs is either met by a brick that
-// has no joint near one of its places, or lost. A *stage* is how many have been settled so far.
+// has no joint near one of its places, or lost. A *stage* is how many have been settled so far,
+// together with the stage of the run's headroom.
 import ./brick { stretcher, tightest_joint, widest_joint }
-import ./prices { Brief, Prices, impossible, spoiled_slim_run, stacked_joint }
+import ./headroom { Headroom }
+import ./prices { Brief, Prices, impossible, no_headroom, spoiled_slim_run, stacked_joint }
 import ./span { Span }
 
 const longest_slim_run = 350
@@ -45,7 +47,9 @@ data Need { places: List<Span>, opens: Int, after_run: Int }
 fn Need.closes(self) -> Int { @places[@places.size - 1].to }
 
 // Its methods measure from the left end of the run that's being planned.
-pub type Outlook { run: Span, offset: Int, needs: List<Need> }
+pub type Outlook { run: Span, offset: Int, needs: List<Need>, pub headroom: Headroom }
+
+pub data Stage { needs: Int = 0, headroom: Int = 0 }
 
 // `neighbors` are the other runs of this course. What's over those is left to them.
 pub fn Outlook.new(brief: Brief, slim_runs: [SlimRun] = [], neighbors: [Span] = []) -> Outlook {
@@ -61,28 +65,33 @@ pub fn Outlook.new(brief: Brief, slim_runs: [SlimRun] = [], neighbors: [Span] = 
     }
   }
 
-  Outlook { run: brief.span, offset: brief.offset, needs }
+  Outlook { run: brief.span, offset: brief.offset, needs, headroom: Headroom(brief) }
 }
 
 // The planner keeps this many tables, and the stages take turns in them.
 pub fn Outlook.tables(self) -> Int {
-  if @needs.is_empty() { 1 } else { most_stages }
+  (if @needs.is_empty() { 1 } else { most_stages }) * @headroom.tables()
 }
 
-// The first and the last stage that a plan could be in at `x`, which may be just past a joint.
-pub fn Outlook.stages_at(self, x: Int) -> (Int, Int) {
+pub fn Outlook.table_for(self, stage: Stage) -> Int {
+  stage.needs % most_stages * @headroom.tables() + stage.headroom % @headroom.tables()
+}
+
+// The fewest and the most needs that a plan could have settled at `x`, which may be just past a
+// joint.
+pub fn Outlook.needs_at(self, x: Int) -> (Int, Int) {
   at = @run.from + x
   earliest = @needs.find_where(need => x == 0 or at < need.closes() + widest_joint) else @needs.size
   (earliest, @needs.count(need => need.opens < at))
 }
 
-// The stage after a brick, that stage's table, and the cost of the slim runs that it has left with
-// no room. A longer brick would do just the same, `up_to` that length.
-pub data Passing { stage: Int, table: Int, cost: Size, up_to: Int }
+// The stage after a brick, that stage's table, and the cost of what it has left with no room. A
+// longer brick would do just the same, `up_to` that length.
+pub data Passing { stage: Stage, table: Int, cost: Size, up_to: Int }
 
-pub fn Outlook.past_brick(self, stage: Int, x: Int, length: Int) -> Passing {
+pub fn Outlook.past_brick(self, stage: Stage, x: Int, length: Int) -> Passing {
   from = @run.from + x
-  var next = stage, spoiled = 0, changes_at = @run.to
+  var next = stage.needs, spoiled = 0, changes_at = @run.to
   while @needs.get(next) is some(need) {
     (met_at, lost_at) = (@end_for_room(need, from), min(need.closes(), @run.to))
     if from + length >= met_at {
@@ -95,12 +104,15 @@ pub fn Outlook.past_brick(self, stage: Int, x: Int, length: Int) -> Passing {
     }
   }
 
-  Passing {
-    stage: next,
-    table: next % most_stages,
-    cost: spoiled * spoiled_slim_run,
-    up_to: changes_at - from - 1,
+  var headroom = stage.headroom, cost = spoiled * spoiled_slim_run, up_to = changes_at - from - 1
+  if not @headroom.is_settled(headroom) {
+    crossing = @headroom.past_brick(headroom, x, length)
+    (headroom, up_to) = (crossing.stage, min(up_to, crossing.up_to))
+    cost += crossing.flags * no_headroom
   }
+
+  after = Stage { needs: next, headroom }
+  Passing { stage: after, table: @table_for(after), cost, up_to }
 }
 
 // How far a brick has to reach for one of a need's places to be clear of the joints at its ends.

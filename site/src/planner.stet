@@ -4,8 +4,8 @@
 // by dynamic programming over the run's millimeters, from right to left, and over the stages of its
 // outlook on the next course.
 import ./brick { Brick, Joint, Length, header, stretcher, tightest_joint, widest_joint }
-import ./outlook { Outlook }
-import ./prices { Brief, Prices, flag_above, impossible, shortest_closer }
+import ./outlook { Outlook, Stage }
+import ./prices { Brief, Prices, impossible, no_headroom, shortest_closer }
 import ./run { Run }
 
 // Inside a run, a bricklayer cuts to the nearest centimeter and lets the joints take up the rest.
@@ -42,24 +42,38 @@ pub fn plan(brief: Brief, ahead: Outlook) -> Run? {
   for x in reverse 0..size {
     invariant every ways in by_brick { are_brick_ways(prices, ways) }
 
-    (earliest, latest) = ahead.stages_at(x)
-    for stage in earliest..latest + 1 {
+    (earliest, latest) = ahead.needs_at(x)
+    (least_room, most_room) = ahead.headroom.stages_at(x)
+    for needs in earliest..latest + 1 {
       invariant every ways in by_brick { are_brick_ways(prices, ways) }
 
-      by_joint[stage % tables][x] = best_joint(prices, by_brick[stage % tables], x)
-      by_brick[stage % tables][x] = best_brick(prices, ahead, by_joint, stage, x)
+      var way = no_way
+      for headroom in reverse least_room..most_room + 1 {
+        invariant every ways in by_brick { are_brick_ways(prices, ways) }
+        invariant is_brick_way(prices, x, way)
+
+        // Less headroom is never cheaper, so a brick that costs no more with it is still the best.
+        stage = Stage { needs, headroom }
+        if headroom == most_room or costs_more(way, prices, ahead, by_joint, stage, x) {
+          way = best_brick(prices, ahead, by_joint, stage, x)
+        }
+
+        own = ahead.table_for(stage)
+        by_joint[own][x] = best_joint(prices, by_brick[own], x)
+        by_brick[own][x] = way
+      }
     }
   }
 
   if by_brick[0][0].cost >= impossible { return none }
   first = Length(by_brick[0][0].length)
-  var stage = ahead.past_brick(0, 0, first).stage
+  var stage = ahead.past_brick(Stage {}, 0, first).stage
   var run =
     Run(Brick { from: brief.span.from, length: first, is_shaped: prices.is_shaped(0, first) })
   while run.span.to != brief.span.to {
-    joint = Joint(by_joint[stage % tables][run.span.length()].length)
+    joint = Joint(by_joint[ahead.table_for(stage)][run.span.length()].length)
     x = run.span.length() + joint
-    length = Length(by_brick[stage % tables][x].length)
+    length = Length(by_brick[ahead.table_for(stage)][x].length)
     stage = ahead.past_brick(stage, x, length).stage
     run.extend(joint, length, prices.is_shaped(x, length))
   }
@@ -90,7 +104,7 @@ fn best_joint(prices: Prices, by_brick: [Way], x: Int) -> Way {
   best
 }
 
-fn best_brick(prices: Prices, ahead: Outlook, by_joint: [List<Way>], stage: Int, x: Int) -> Way {
+fn best_brick(prices: Prices, ahead: Outlook, by_joint: [List<Way>], stage: Stage, x: Int) -> Way {
   claim is_brick_way(prices, x, result)
 
   var best = no_way
@@ -111,8 +125,27 @@ fn best_brick(prices: Prices, ahead: Outlook, by_joint: [List<Way>], stage: Int,
     length += step
   }
 
-  if best.cost >= flag_above { try_fine_cuts(edit best, prices, ahead, by_joint, stage, x) }
+  if best.cost >= no_headroom { try_fine_cuts(edit best, prices, ahead, by_joint, stage, x) }
   best
+}
+
+fn costs_more(
+  way: Way,
+  prices: Prices,
+  ahead: Outlook,
+  by_joint: [List<Way>],
+  stage: Stage,
+  x: Int,
+) -> Bool {
+  if way == no_way { return false }
+  passing = ahead.past_brick(stage, x, way.length)
+  rest = if x + way.length == prices.size {
+    0
+  } else {
+    by_joint[passing.table][x + way.length].cost
+  }
+
+  passing.cost + rest + prices.brick(x, way.length) > way.cost
 }
 
 fn try_fine_cuts(
@@ -120,14 +153,14 @@ fn try_fine_cuts(
   prices: Prices,
   ahead: Outlook,
   by_joint: [List<Way>],
-  stage: Int,
+  stage: Stage,
   x: Int,
 ) {
   proved require is_brick_way(prices, x, best) and best.cost <= impossible
   claim is_brick_way(prices, x, best)
 
   // Any way that costs this much has flags that are as bad as those of the best so far.
-  no_better = best.cost / flag_above * flag_above
+  no_better = best.cost / no_headroom * no_headroom
   var passing = ahead.past_brick(stage, x, shortest_closer)
   for length in shortest_closer..=min(stretcher, prices.size - x - 1) {
     invariant is_brick_way(prices, x, best) and best.cost <= impossible

@@ -1,5 +1,6 @@
 import random
 import ./bond { Bond, SettingOut }
+import ./headroom { Headroom }
 import ./job { Job }
 import ./outlook { SlimRun }
 import ./samples
@@ -253,6 +254,7 @@ fn runs_as_built(drawn: Sketch) -> List<List<(Run, Brief)>> {
             square: slice.square,
             bed: span.shared(slice.underside, bed else slice.underside),
             joints_to_clear,
+            joints_above: drawn.openings.flat_map(it => it.upright_joints(courses.size + 1)),
             offset: drawn.offset,
           },
         )
@@ -310,4 +312,103 @@ test "a run is slim up to 350 mm, if both of its ends are square" {
   expect SlimRun.of(plain_brief(:stretcher, 1, 351)) is none
   sloping = Brief { ..plain_brief(:stretcher, 1, 300), square: [Span { from: 0, to: 290 }] }
   expect SlimRun.of(sloping) is none
+}
+
+// Whether two runs, one on the other, could both be laid with each joint clear of the other run's,
+// and in a place that `may_joint` allows in that run. The joints of both are taken from left to
+// right. For each place where the latest could begin or end, this keeps how far the other has got.
+fn can_bond(runs: [Brief], may_joint: fn(Int, Span) -> Bool) -> Bool {
+  (left, right) = (min(runs[0].span.from, runs[1].span.from), max(runs[0].span.to, runs[1].span.to))
+  var begins = List.filled(2, List<Int?>.filled(right - left + 1, none)), ends = copy begins
+  for k in 0..2 { ends[k][runs[k].span.from - left] = runs[1 - k].span.from }
+  for x in left..right {
+    for k in 0..2 {
+      if begins[k][x - left] is some(other) {
+        for end in x + 7..=min(x + 13, right) {
+          if not may_joint(k, Span { from: x, to: end }) { continue }
+          ends[k][end - left] = max(other, ends[k][end - left] else other)
+        }
+      }
+
+      other = ends[k][x - left] else continue
+      if may_lay(runs[k], x, runs[k].span.to) and may_lay(runs[1 - k], other, runs[1 - k].span.to) {
+        return true
+      }
+
+      for (next, from, beside) in [(k, x, other), (1 - k, other, x)] {
+        for to in x + 1..=min(from + 230, runs[next].span.to - 8) {
+          is_clear = beside == runs[1 - next].span.from or to >= beside + runs[0].offset
+          if is_clear and may_lay(runs[next], from, to) {
+            begins[next][to - left] = max(beside, begins[next][to - left] else beside)
+          }
+        }
+      }
+    }
+  }
+
+  false
+}
+
+fn is_flagged(brief: Brief, joint: Span) -> Bool {
+  is_near(brief.joints_to_clear + brief.joints_above, brief.offset, joint.from, joint.to)
+}
+
+// The runs that stack a joint under a head's, though a run under them could have left room for them
+// to have no flag at all, with no new flag of its own or on a slim run.
+fn needless_head_flags(drawn: Sketch) -> List<(Int, Span)> {
+  courses = runs_as_built(drawn)
+  var found = List<(Int, Span)>()
+  for level in 1..courses.size {
+    for (run, brief) in courses[level] {
+      heads = brief.joints_above.filter(it => it.distance_to(run.span) < 0)
+      if not run.joints.any(it => is_near(heads, brief.offset, it.from, it.to)) { continue }
+
+      // A run that has room may give it up to a slim run, whose flag is apt to come back.
+      is_under_slim = (courses.get(level + 1) else []).any(
+        it => is_slim(it.1) and it.1.span.distance_to(run.span) < 0
+      )
+      if is_under_slim and fewest_stacked(brief, reserved: heads) == 0 { continue }
+
+      slim = courses[level].filter(it => it.0 != run and is_slim(it.1)).flat_map(it => it.0.joints)
+      for (under, under_brief) in courses[level - 1] {
+        if under.span.distance_to(run.span) >= 0 { continue }
+        staying = brief.joints_to_clear.filter(it => not under.joints.has(it))
+        pair = [under_brief, Brief { ..brief, joints_to_clear: staying }]
+        could = can_bond(pair, (k, joint) => {
+          takes_room = k == 0 and is_near(slim, brief.offset, joint.from, joint.to)
+          (k == 0 and under.joints.has(joint)) or not (is_flagged(pair[k], joint) or takes_room)
+        })
+
+        if could { found.push((level, run.span)) }
+      }
+    }
+  }
+
+  found
+}
+
+test "no head's joint has a flag that the course two below it could have saved" (seed: Int) {
+  set_time_limit(4m)
+  var rng = random.new(seed)
+  expect needless_head_flags(samples.wall_with_heads(edit rng)) == []
+}
+
+test "headroom costs no run a flag of its own, and no slim run its room" (seed: Int) {
+  set_time_limit(4m)
+  var rng = random.new(seed)
+  expect_no_needless_flag(samples.wall_with_heads(edit rng))
+}
+
+test "room that the next course can't get to is no headroom" {
+  brief = plain_brief(:english, 1, 484)
+  room = Headroom(brief, [Brief { ..brief, joints_above: [Span { from: 364, to: 374 }] }])
+
+  // On the first, a joint at 247 would clear the head's, but it's too close to one by 230 and too
+  // far for the first brick to reach.
+  cases: List<(List<Int>, Bool)> = [([50, 110, 184], false), ([230, 124], true)]
+  for (lengths, has_room) in cases {
+    var run = Run(Brick { from: 0, length: 110 })
+    for length in lengths { run.extend(10, Length(length)) }
+    expect room.is_left_by(run) == has_room
+  }
 }

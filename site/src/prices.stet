@@ -25,10 +25,12 @@ const shortest_shaped = 30
 
 pub const impossible = 1_000_000_000
 
-// A flag in the next course costs more than all that could be ugly about a run put together. It
-// costs double on a slim run, where it's apt to come back in every course. And one stacked joint of
-// the run's own costs more than all of those.
-pub const flag_above = 100_000
+// Leaving the next course no room to clear a head's joint costs more than all that could be ugly
+// about a run put together, and a flag in that course costs more again. It costs double on a slim
+// run, where it's apt to come back in every course. And one stacked joint of the run's own costs
+// more than all of those.
+pub const no_headroom = 50_000
+pub const flag_above = 4 * no_headroom
 pub const spoiled_slim_run = 2 * flag_above
 pub const stacked_joint = 100 * flag_above
 const any_cut = 320

@@ -2,6 +2,7 @@
 // the sketch can't matter to it unless one of those slices changes.
 import ./brick { Brick, header }
 import ./head { Head }
+import ./headroom { Headroom }
 import ./opening { Opening }
 import ./outlook { Outlook, SlimRun }
 import ./pattern { Clay }
@@ -281,7 +282,8 @@ fn plan_runs(built: Wall, slice: Slice, bed: [Span]) -> List<Run> {
   }
 
   parts = span.in_reach(slice.spans, bed, corbel)
-  slim_runs = slim_runs_over(parts, built, slice)
+  next_runs = runs_over(parts, built, slice)
+  slim_runs = next_runs.filter_map(SlimRun.of)
   parts.filter_map(part => {
     brief = Brief {
       span: part,
@@ -293,20 +295,32 @@ fn plan_runs(built: Wall, slice: Slice, bed: [Span]) -> List<Run> {
       offset: built.offset,
     }
 
-    planner.plan(brief, Outlook(brief, slim_runs, parts.filter(other => other != part)))
+    ahead = Outlook(brief, slim_runs, parts.filter(other => other != part))
+    plan_with_headroom(brief, ahead, Headroom(brief, next_runs))
   })
 }
 
-// The slim runs that the next course will have, if these parts of this one are built.
-fn slim_runs_over(parts: [Span], built: Wall, slice: Slice) -> List<SlimRun> {
+// It's slow to plan for headroom, and most runs leave it anyway.
+fn plan_with_headroom(brief: Brief, take ahead: Outlook, take room: Headroom) -> Run? {
+  claim if result is some(run) { run.span == brief.span }
+
+  run = try planner.plan(brief, ahead)
+  if room.is_left_by(run) { return run }
+  ahead.headroom = room
+  planner.plan(brief, ahead)
+}
+
+// The runs that the next course will have, if these parts of this one are built.
+fn runs_over(parts: [Span], built: Wall, slice: Slice) -> List<Brief> {
   resting = span.shared(slice.above.spans, slice.above.underside)
   bed = span.shared(built.bed_over(parts, slice.full_height, built.height() + 1), resting)
-  span.in_reach(slice.above.spans, bed, corbel).filter_map(part => SlimRun.of(Brief {
+  span.in_reach(slice.above.spans, bed, corbel).map(part => Brief {
     span: part,
     slots: [],
     square: copy slice.above.square,
     bed: copy bed,
     joints_to_clear: built.joints_beside(parts),
+    joints_above: copy slice.joints_beyond,
     offset: built.offset,
-  }))
+  })
 }

@@ -125,6 +125,24 @@ pub fn wall_with_piers(edit rng: Rng) -> Sketch {
   Sketch { ..plain_wall(edit rng, 12), corners: corners_at(outline), openings }
 }
 
+// A low wall with two or three openings, whose heads are at about the same level. Its piers are
+// mostly short.
+pub fn wall_with_heads(edit rng: Rng) -> Sketch {
+  var x = 0, openings = List<Opening>()
+  for _ in 0..2 + rng.below(2) {
+    kind = [Kind.window, Kind.round, Kind.pointed][rng.below(3)]
+    (half, sill, spring) = (180 + rng.below(80) * 5, rng.below(4), 5 + rng.below(4) / 3)
+    opening = Opening { kind, center: 0, half, sill, spring }
+    x += opening.extent().to + 60 + rng.below([120, 500][rng.below(2)])
+    openings.push(Opening { ..opening, center: x })
+    x += opening.extent().to
+  }
+
+  right = x + 120 + rng.below(500)
+  corners = corners_at([(0, 0), (0, 8), (right, 8), (right, 0)])
+  Sketch { ..plain_wall(edit rng, 8), corners, openings }
+}
+
 // A wall that stands on a narrow foot or a wide one, and leans or spreads. It may fork into two
 // horns that lean their own ways, and may have openings.
 pub fn leaning_wall(edit rng: Rng) -> Sketch {

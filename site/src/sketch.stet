@@ -45,7 +45,7 @@ pub data Section {
 // - `face` is where there's wall along each of the face's lines, one line after another.
 // - `heads` are the openings whose arch or lintel has to be built first.
 // - `above` is the next course, and `joints_above` are those that it will have with its heads,
-//   which can't be moved.
+//   which can't be moved. `joints_beyond` are those of the course above that.
 // - A slice that `is_past_top` gets no course, and the work ends there.
 pub data Slice {
   spans: List<Span>,
@@ -56,6 +56,7 @@ pub data Slice {
   heads: List<Opening>,
   above: Section,
   joints_above: List<Span>,
+  joints_beyond: List<Span>,
   brushed: List<Int>,
   setting_out: SettingOut,
   is_past_top: Bool,
@@ -118,6 +119,7 @@ pub fn Sketch.slice(self, level: Int) -> Slice {
     heads: @openings.filter(it => it.head_level() == level),
     above: @section(level + 1),
     joints_above: @openings.flat_map(it => it.upright_joints(level + 1)),
+    joints_beyond: @openings.flat_map(it => it.upright_joints(level + 2)),
     brushed: @pattern.columns_in(spans, level),
     setting_out: @setting_out(),
     is_past_top: level >= @height(),
