@@ -1,0 +1,182 @@
+// Sets a sketch out to brick sizes, so that its piers and openings take whole and half bricks.
+import ./brick { header, usual_joint }
+import ./opening { Opening, narrowest, widest }
+import ./sketch { Corner, Sketch, plot_width }
+import ./span { Span }
+
+// From one mark to the next.
+pub const spacing = header + usual_joint
+
+// The side of a face that its brickwork is on, and how far left of a mark it's then true.
+table Side | back: Int {
+  left     | usual_joint
+  right    | 0
+}
+
+// A foot, or a plumb edge that ends at this `corner`.
+data Face { corner: Int, side: Side, levels: Span }
+
+// Every face is true, to the marks that go both ways from the left foot.
+pub spec fn is_in_brick_sizes(corners: [Corner], openings: [Opening]) -> Bool {
+  corners.size > 0
+    and has_true_faces(corners, corners[0].x)
+    and (every opening in openings { has_true_sides(opening, corners[0].x) })
+}
+
+pub spec fn has_true_faces(corners: [Corner], mark: Int) -> Bool {
+  corners.size > 0
+    and (corners[0].x - mark).floor_mod(120) == 0
+    and (corners[corners.size - 1].x - mark).floor_mod(120) == 110
+    and (every i in 1..corners.size {
+      if corners[i - 1].x == corners[i].x {
+        (if has_brickwork(corners, i, :right) { (corners[i].x - mark).floor_mod(120) == 0 })
+          and (if has_brickwork(corners, i, :left) { (corners[i].x - mark).floor_mod(120) == 110 })
+      }
+    })
+}
+
+pub spec fn has_true_sides(opening: Opening, mark: Int) -> Bool {
+  opening.kind == :bullseye
+    or ((opening.center - opening.half - mark).floor_mod(120) == 110
+      and (opening.center + opening.half - mark).floor_mod(120) == 0)
+}
+
+// Makes every face true, or returns none if there isn't room.
+pub fn set_out(drawn: Sketch) -> Sketch? {
+  mark = drawn.corners[0].x
+  if is_true(drawn) { return drawn }
+
+  corners = try true_outline(drawn.corners, mark)
+  (before, after) = (Sketch { corners: drawn.corners }, Sketch { corners })
+  bullseyes = drawn.openings.filter(it => it.kind == :bullseye)
+  if bullseyes.any(it => before.refusal(it) is none and after.refusal(it) is not none) {
+    return none
+  }
+
+  var done = Sketch { corners, openings: bullseyes }, openings = drawn.openings
+  for at in left_to_right(openings) {
+    if openings[at].kind == :bullseye { continue }
+    openings[at] = try true_choices(openings[at], mark).first_where(it => done.refusal(it) is none)
+    done.openings.push(openings[at])
+  }
+
+  Sketch { ..drawn, corners, openings }
+}
+
+fn left_to_right(openings: [Opening]) -> List<Int> {
+  List
+    .filled_by(openings.size, at => at)
+    .sorted_by(at => (openings[at].center - openings[at].half, openings[at].sill))
+}
+
+fn is_true(drawn: Sketch) -> Bool {
+  mark = drawn.corners[0].x
+  are_faces_true(drawn.corners, mark)
+    and drawn.openings.all(
+      it => it.kind == :bullseye
+        or (past_true(it.center - it.half, :left, mark) == 0
+          and past_true(it.center + it.half, :right, mark) == 0)
+    )
+}
+
+fn are_faces_true(corners: [Corner], mark: Int) -> Bool {
+  faces(corners).all(face => past_true(corners[face.corner].x, face.side, mark) == 0)
+}
+
+// How far a face is to the right of the last place where it would be true.
+fn past_true(x: Int, side: Side, mark: Int) -> Int { (x + side.back - mark).floor_mod(spacing) }
+
+// The true places that are less than a spacing away, from left to right.
+fn true_places(x: Int, side: Side, mark: Int) -> List<Int> {
+  past = past_true(x, side, mark)
+  if past == 0 { [x] } else { [x - past, x - past + spacing] }
+}
+
+// Moves the feet and the plumb edges to the nearest true places. Returns none if two of them would
+// pass each other, or if a face would still be untrue.
+pub fn true_outline(corners: [Corner], mark: Int) -> List<Corner>? {
+  found = faces(corners)
+  moved = List.filled_by(corners.size, at => {
+    face = found.first_where(it => are_plumb(corners, at, it.corner)) else return corners[at]
+    Corner { ..corners[at], x: nearest_place(corners, face, mark) }
+  })
+
+  for a in found {
+    for b in found.filter(it => it.levels.distance_to(a.levels) <= 0) {
+      if corners[a.corner].x < corners[b.corner].x and moved[a.corner].x > moved[b.corner].x {
+        return none
+      }
+    }
+  }
+
+  if are_faces_true(moved, mark) { moved } else { none }
+}
+
+// Whether the outline goes straight up or down, all the way from one corner to another.
+fn are_plumb(corners: [Corner], a: Int, b: Int) -> Bool {
+  corners[min(a, b)..max(a, b) + 1].all(it => it.x == corners[a].x)
+}
+
+fn nearest_place(corners: [Corner], face: Face, mark: Int) -> Int {
+  (x, twice_middle) = (corners[face.corner].x, corners[0].x + corners[corners.size - 1].x)
+  true_places(x, face.side, mark)
+      .filter(it => 0 <= it <= plot_width)
+      .min_by(it => ((it - x).abs(), (2 * it - twice_middle).abs(), it))
+    else panic("a face is off the plot")
+}
+
+// An edge that crosses or doubles back on the outline may have brickwork on both sides, or neither.
+fn faces(corners: [Corner]) -> List<Face> {
+  ground = Span { from: 0, to: 0 }
+  var found: List<Face> = [
+    Face { corner: 0, side: :right, levels: ground },
+    Face { corner: corners.size - 1, side: :left, levels: ground },
+  ]
+
+  for corner in 1..corners.size {
+    if corners[corner - 1].x != corners[corner].x { continue }
+    for side in Side.all {
+      if has_brickwork(corners, corner, side) {
+        found.push(Face { corner, side, levels: levels_of(corners, corner) })
+      }
+    }
+  }
+
+  found
+}
+
+// From the bottom to the top of the edge that ends at a corner.
+fn levels_of(corners: [Corner], corner: Int) -> Span {
+  (a, b) = (corners[corner - 1].level, corners[corner].level)
+  Span { from: min(a, b), to: max(a, b) }
+}
+
+// Whether there's wall on this side of a plumb edge, along the middle of any course. There is if
+// the outline crosses that line an odd number of times on the way to it from the left.
+fn has_brickwork(corners: [Corner], corner: Int, side: Side) -> Bool {
+  (x, levels) = (corners[corner].x, levels_of(corners, corner))
+  for level in levels.from..levels.to {
+    var crossings = 0
+    for i in 1..corners.size {
+      (a, b) = (corners[i - 1], corners[i])
+      if (a.level <= level) == (b.level <= level) { continue }
+      rise = b.level - a.level
+      to_the_right = (2 * (a.x - x) * rise + (b.x - a.x) * (2 * (level - a.level) + 1)) * rise
+      if to_the_right < 0 or (to_the_right == 0 and side == :right) { crossings += 1 }
+    }
+
+    if crossings % 2 == 1 { return true }
+  }
+
+  false
+}
+
+// The ways to give an opening true sides, with the one that moves them least first.
+fn true_choices(opening: Opening, mark: Int) -> List<Opening> {
+  (left, right) = (opening.center - opening.half, opening.center + opening.half)
+  true_places(left, :left, mark)
+    .flat_map(from => true_places(right, :right, mark).map(to => Span { from, to }))
+    .filter(it => narrowest <= it.length() <= widest)
+    .sorted_by(it => ((it.from - left).abs() + (it.to - right).abs(), it.length(), it.from))
+    .map(it => Opening { ..opening, center: (it.from + it.to) / 2, half: it.length() / 2 })
+}
