@@ -180,3 +180,12 @@ fn true_choices(opening: Opening, mark: Int) -> List<Opening> {
     .sorted_by(it => ((it.from - left).abs() + (it.to - right).abs(), it.length(), it.from))
     .map(it => Opening { ..opening, center: (it.from + it.to) / 2, half: it.length() / 2 })
 }
+
+// A new opening, with the nearest true sides that make it a width that the page allows.
+pub fn true_opening(opening: Opening, mark: Int) -> Opening {
+  if opening.kind == :bullseye { return opening }
+  true_choices(opening, mark).first() else panic("an opening is too narrow or too wide")
+}
+
+// The nearest distance that leaves a true face true. A tie goes left.
+pub fn true_shift(across: Int) -> Int { (across + spacing / 2 - 1).floor_div(spacing) * spacing }

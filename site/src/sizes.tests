@@ -1,4 +1,5 @@
 import random
+import ./faces { is_true_to, model_faces }
 import ./facades { Facade }
 import ./job { Job }
 import ./opening { Kind }
@@ -122,47 +123,6 @@ test "set out, the sound facades are built whole, with no flags and fewer cuts" 
 test "set out, the Folly's two small windows are 370 and 490 mm wide" {
   windows = fitted(Facade.folly.sketch()).openings.filter(it => it.kind == :window)
   expect windows.map(it => 2 * it.half) == [370, 490]
-}
-
-// The rest is a plain model, from the ticket's words. It looks for brickwork by counting the edges
-// overhead, a hair's breadth to one side of an edge.
-fn is_inside(corners: [Corner], x: F64, level: Int) -> Bool {
-  var edges_above = 0
-  for i in 1..corners.size {
-    (a, b) = (corners[i - 1], corners[i])
-    if (F64(a.x) < x) == (F64(b.x) < x) { continue }
-    height = F64(a.level) + (x - F64(a.x)) / F64(b.x - a.x) * F64(b.level - a.level)
-    if height > F64(level) + 0.5 { edges_above += 1 }
-  }
-
-  edges_above % 2 == 1
-}
-
-// Each face of an outline, as a corner and how far left of a mark that has to be.
-fn model_faces(corners: [Corner]) -> List<(Int, Int)> {
-  var found: List<(Int, Int)> = [(0, 0), (corners.size - 1, 10)]
-  for i in 1..corners.size {
-    (a, b) = (corners[i - 1], corners[i])
-    for level in min(a.level, b.level)..max(a.level, b.level) {
-      for (hair, back) in [(0.001, 0), (-0.001, 10)] {
-        if a.x == b.x and is_inside(corners, F64(a.x) + hair, level) {
-          found.extend([(i - 1, back), (i, back)])
-        }
-      }
-    }
-  }
-
-  found
-}
-
-pub fn is_true_to(drawn: Sketch, mark: Int) -> Bool {
-  model_faces(drawn.corners).all(((at, back)) => (drawn.corners[at].x + back - mark) % 120 == 0)
-    and drawn.openings
-      .filter(it => it.kind != :bullseye)
-      .all(
-        it => (it.center - it.half + 10 - mark) % 120 == 0
-          and (it.center + it.half - mark) % 120 == 0
-      )
 }
 
 // Tries every millimeter for both sides of each opening. Returns none if one can't be fitted.

@@ -158,6 +158,7 @@ pub table Refusal | reason: Str {
   outside         | "That opening isn't inside the wall."
   crowded         | "That's too close to another opening."
   too_many        | "This wall has all the openings that it can take."
+  no_room         | "There isn't room for brick sizes here."
 }
 
 // Why an opening can't be added, or none if it can.

@@ -2,7 +2,8 @@
 import ./brick { gauge }
 import ./opening { Kind, Opening }
 import ./outline { Point, plumb_snap, shortest_footing }
-import ./sketch { Refusal, Sketch, most_corners }
+import ./sizes
+import ./sketch { Corner, Refusal, Sketch, most_corners }
 import ./span { Span }
 import ./tools { Tool }
 
@@ -19,18 +20,27 @@ type Grip =
   | brush(last: Point, is_dark: Bool)
   | spent
 
-// A stroke of Move `is_only_held` until it's first moved.
+// A stroke of Move `is_only_held` until it's first moved. `corners` are where it has put them,
+// before they're made true. There's a `mark` if it has to keep to brick sizes.
 pub type Stroke {
   pub readonly draft: Sketch,
   pub readonly refusal: Refusal? = none,
   pub readonly is_only_held: Bool,
   before: Sketch,
   grip: Grip,
+  corners: List<Corner>,
+  mark: Int?,
 }
 
 // Returns none if there's nothing here for this tool to take hold of. `reach` is how near the
 // pointer has to be to a corner or an edge to touch it.
-pub fn Stroke.begin(tool: Tool, take sketch: Sketch, at: Point, reach: F64) -> Stroke? {
+pub fn Stroke.begin(
+  tool: Tool,
+  take sketch: Sketch,
+  at: Point,
+  reach: F64,
+  has_brick_sizes: Bool = false,
+) -> Stroke? {
   // Taking hold of something with Move changes nothing.
   claim if tool == :move and result is some(stroke) {
     stroke.draft == old sketch and stroke.refusal is none
@@ -40,11 +50,20 @@ pub fn Stroke.begin(tool: Tool, take sketch: Sketch, at: Point, reach: F64) -> S
     :outline => :line([])
     :move => try grab(sketch, at, reach)
     :brush => :brush(at, true)
-    :erase => if erase(edit sketch, at, reach) { :spent } else { :brush(at, false) }
+    :erase => :brush(at, false)
     else => :box(try tool.kind, at)
   }
 
-  var stroke = Stroke { draft: sketch, is_only_held: tool == :move, before: sketch, grip }
+  var stroke = Stroke {
+    draft: sketch,
+    is_only_held: tool == :move,
+    before: sketch,
+    grip,
+    corners: sketch.corners,
+    mark: if has_brick_sizes { sketch.corners[0].x } else { none },
+  }
+
+  if tool == :erase and stroke.erase(at, reach) { stroke.grip = :spent }
   if not stroke.is_only_held { stroke.move_to(at) }
   stroke
 }
@@ -82,7 +101,7 @@ pub fn Stroke.move_to(edit self, at: Point) {
     :corner(index, shift) => @move_corner(index, at.plus(shift))
     // Pulling on an edge makes a new corner in it.
     :edge(index, shift) => {
-      @draft.corners.insert(index, at.plus(shift).corner())
+      @corners.insert(index, at.plus(shift).corner())
       @grip = :corner(index, shift)
       @move_corner(index, at.plus(shift))
     }
@@ -97,13 +116,22 @@ pub fn Stroke.move_to(edit self, at: Point) {
 
 // The openings that are still inside the new outline stay.
 fn Stroke.draw_line(edit self, take points: List<Point>) {
-  @draft = @before
+  (@draft, @refusal) = (@before, none)
   if outline.from_line(points) is some(corners) {
-    bare = Sketch { ..@before, corners, openings: [] }
-    @draft = Sketch { ..bare, openings: @before.openings.filter(it => bare.refusal(it) is none) }
+    @draw_outline(corners)
+    bare = Sketch { ..@draft, openings: [] }
+    @draft.openings = @before.openings.filter(it => bare.refusal(it) is none)
   }
 
   @grip = :line(points)
+}
+
+// An outline that can't be made true shows as it was drawn.
+fn Stroke.draw_outline(edit self, take corners: List<Corner>) {
+  made_true = if @mark is some(mark) { sizes.true_outline(corners, mark) } else { some(corners) }
+  @refusal = if made_true is none { :no_room } else { none }
+  @draft.corners = made_true else corners
+  @corners = corners
 }
 
 // A tap makes an opening of a usual size. One that reaches nearly to the ground is a doorway.
@@ -124,7 +152,8 @@ fn boxed(kind: Kind, from: Point, to: Point) -> Opening {
 }
 
 // A new opening takes the place of any that are in its way.
-fn Stroke.draw_opening(edit self, opening: Opening) {
+fn Stroke.draw_opening(edit self, drawn: Opening) {
+  opening = if @mark is some(mark) { sizes.true_opening(drawn, mark) } else { drawn }
   @draft.openings = @before.openings.filter(other => not sketch.are_crowded(opening, other))
   @refusal = @draft.refusal(opening)
   @draft.openings.push(opening)
@@ -133,8 +162,10 @@ fn Stroke.draw_opening(edit self, opening: Opening) {
 fn Stroke.move_opening(edit self, index: Int, across: Int, up: Int) {
   var moved = @before.openings[index]
   rise = max(up / gauge, -moved.sill)
+  has_faces = @mark is not none and moved.kind != :bullseye
+  shift = if has_faces { sizes.true_shift(across) } else { across / 10 * 10 }
   (moved.center, moved.sill, moved.spring) =
-    (moved.center + across / 10 * 10, moved.sill + rise, moved.spring + rise)
+    (moved.center + shift, moved.sill + rise, moved.spring + rise)
 
   @draft.openings = @before.openings
   _ = @draft.openings.remove(index)
@@ -144,33 +175,34 @@ fn Stroke.move_opening(edit self, index: Int, across: Int, up: Int) {
 
 // The two ends of the outline stay on the ground, and can't pass each other.
 fn Stroke.move_corner(edit self, index: Int, at: Point) {
-  var corner = at.corner()
-  last = @draft.corners.size - 1
+  var corner = at.corner(), corners = @corners
+  last = corners.size - 1
   for beside in [index - 1, index + 1] {
-    if @draft.corners.get(beside) is some(other) and (other.x - corner.x).abs() < plumb_snap {
+    if corners.get(beside) is some(other) and (other.x - corner.x).abs() < plumb_snap {
       corner.x = other.x
     }
   }
 
   if index == 0 or index == last {
     corner.level = 0
-    other_end = @draft.corners[last - index].x
+    other_end = corners[last - index].x
     length = if index == 0 { other_end - corner.x } else { corner.x - other_end }
     if length < shortest_footing { return }
   }
 
-  @draft.corners[index] = corner
+  corners[index] = corner
+  @draw_outline(corners)
 }
 
 // Returns false if there's no opening here, and no corner that the outline can do without.
-fn erase(edit sketch: Sketch, at: Point, reach: F64) -> Bool {
-  if sketch.openings.find_where(it => is_on(it, at)) is some(index) {
-    _ = sketch.openings.remove(index)
+fn Stroke.erase(edit self, at: Point, reach: F64) -> Bool {
+  if @draft.openings.find_where(it => is_on(it, at)) is some(index) {
+    _ = @draft.openings.remove(index)
     return true
   }
 
-  index = corner_near(sketch, at, reach) else return false
-  is_spare = 0 < index < sketch.corners.size - 1 and sketch.corners.size > 3
-  if is_spare { _ = sketch.corners.remove(index) }
+  index = corner_near(@draft, at, reach) else return false
+  is_spare = 0 < index < @corners.size - 1 and @corners.size > 3
+  if is_spare { @draw_outline(@corners[..index] + @corners[index + 1..]) }
   is_spare
 }

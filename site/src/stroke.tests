@@ -1,4 +1,7 @@
+import random
 import ./facades { Facade }
+import ./faces { is_true_to }
+import ./samples { corners_at }
 import ./sketch { Corner, levels, plot_width }
 
 const blank = Facade.blank.sketch()
@@ -91,5 +94,117 @@ test "no strokes take the outline off the plot or its ends off the ground" (
     expect sketch.corners[0].level == 0 and sketch.corners[sketch.corners.size - 1].level == 0
     expect sketch.corners.all(it => 0 <= it.x <= plot_width and 0 <= it.level <= levels)
     expect sketch.openings.all(it => it.sill >= 0 and it.top() <= levels)
+  }
+}
+
+// A stroke along a path, with Brick sizes on.
+fn sized(tool: Tool, sketch: Sketch, path: [(Int, Int)]) -> Stroke {
+  points = path.map(((x, y)) => Point { x, y })
+  var stroke = Stroke.begin(tool, sketch, points[0], 120.0, has_brick_sizes: true)
+    else panic("nothing to hold")
+  for point in points[1..] { stroke.move_to(point) }
+  stroke
+}
+
+fn sides_of(stroke: Stroke) -> List<(Int, Int)> {
+  stroke.draft.openings.map(it => (it.center - it.half, it.center + it.half))
+}
+
+fn with_true_window() -> Sketch { sized(:window, blank, [(1000, 800), (1900, 1760)]).draft }
+
+test "in brick sizes, a new opening gets the nearest true sides, from 370 to 2,530 mm apart" {
+  expect sides_of(sized(:window, blank, [(1000, 800), (1900, 1760)])) == [(955, 1925)]
+  expect sides_of(sized(:round, blank, [(2760, 0), (3960, 2080)])) == [(2755, 3965)]
+  expect sides_of(sized(:window, blank, [(1200, 800), (1300, 1760)])) == [(1075, 1445)]
+  expect sides_of(sized(:window, blank, [(1000, 800), (5000, 1760)])) == [(1675, 4205)]
+  expect sized(:bullseye, blank, [(1000, 800), (1900, 1760)]).draft
+    == dragged(:bullseye, blank, (1000, 800), (1900, 1760)).draft
+}
+
+test "in brick sizes, it's the true opening that's refused or put in place of others" {
+  expect dragged(:window, blank, (545, 800), (1300, 1760)).refusal is none
+  expect sized(:window, blank, [(530, 800), (1300, 1760)]).refusal == :outside
+
+  // From 2,155 its lintel would crowd the first window's, and from 2,275 it doesn't.
+  expect sides_of(sized(:window, with_true_window(), [(2200, 800), (3000, 1760)])) == [(2155, 3005)]
+  expect sides_of(sized(:window, with_true_window(), [(2220, 800), (3000, 1760)]))
+    == [(955, 1925), (2275, 3005)]
+}
+
+test "in brick sizes, a moved opening keeps its width and goes to the nearest true place" {
+  (across, left) = each((200, 1195), (59, 955), (60, 955), (61, 1075), (-60, 835), (-59, 955))
+  expect sides_of(sized(:move, with_true_window(), [(1400, 1000), (1400 + across, 1000)]))
+    == [(left, left + 970)]
+}
+
+test "in brick sizes, a foot goes from mark to mark, and the marks stay put" {
+  moved = sized(:move, with_true_window(), [(365, 0), (565, 0)])
+  expect moved.draft.corners == corners_at([(605, 0), (365, 40), (6355, 40), (6355, 0)])
+  expect moved.refusal is none and sides_of(moved) == [(955, 1925)]
+
+  // The window is stranded, and stays.
+  stranded = sized(:move, with_true_window(), [(365, 0), (1500, 0)])
+  expect stranded.refusal is none and sides_of(stranded) == [(955, 1925)]
+}
+
+test "in brick sizes, an edge is true while it's plumb, and goes back if the pointer moves on" {
+  gable = Sketch {
+    ..blank,
+    corners: corners_at([(365, 0), (365, 20), (3000, 40), (6355, 20), (6355, 0)]),
+  }
+
+  plumb = sized(:move, gable, [(365, 1600), (2980, 1600)]).draft
+  expect plumb.corners[1..3] == corners_at([(3005, 20), (3005, 40)])
+  passed = sized(:move, gable, [(365, 1600), (2980, 1600), (2500, 1600)]).draft
+  expect passed.corners[1..3] == corners_at([(2500, 20), (3000, 40)])
+}
+
+test "in brick sizes, erasing a corner makes true the plumb edge that it leaves" {
+  tower = [(1000, 20), (700, 25), (1000, 30)]
+  drawn = Sketch { ..blank, corners: corners_at([(365, 0)] + tower[..] + [(6355, 0)]) }
+  expect sized(:erase, drawn, [(700, 2000)]).draft.corners
+    == corners_at([(365, 0), (965, 20), (965, 30), (6355, 0)])
+}
+
+test "in brick sizes, a new outline is set out from the old marks" {
+  drawn = sized(:outline, with_true_window(), [(700, 100), (700, 2400), (5000, 2400), (5000, 100)])
+  expect drawn.draft.corners == corners_at([(725, 0), (725, 30), (5035, 30), (5035, 0)])
+  expect drawn.refusal is none and sides_of(drawn) == [(955, 1925)]
+}
+
+test "in brick sizes, a stroke is refused for just as long as it can't be made true" {
+  spike = [(965, 20), (965, 30), (1040, 30), (1300, 20)]
+  drawn = Sketch { ..blank, corners: corners_at([(365, 0), (365, 20)] + spike[..] + [(6355, 0)]) }
+
+  // This leaves a plumb edge that's crossed by the slope, with brickwork on both sides.
+  path = [(1300, 1600), (700, 1600)]
+  expect sized(:move, drawn, path).refusal == :no_room
+  expect sized(:move, drawn, path[..] + [(1400, 1600)]).refusal is none
+}
+
+test "in brick sizes, every face is true after any strokes, to the same marks" (seed: Int) {
+  set_time_limit(2m)
+  var rng = random.new(seed)
+  var sketch = sizes.set_out(Facade.all[rng.below(5)].sketch()) else panic("there isn't room")
+  mark = sketch.corners[0].x
+  for _ in 0..12 {
+    // Most places are near a corner, so that edges come plumb and cross.
+    points = List.filled_by(2 + rng.below(4), _ => {
+      near = Point.of(sketch.corners[rng.below(sketch.corners.size)])
+      spread = [100, 100, 900, 5000][rng.below(4)]
+      near.plus(Point { x: rng.below(spread) - spread / 2, y: rng.below(spread) - spread / 2 })
+    })
+
+    tool = [Tool.move, Tool.erase, Tool.all[rng.below(9)]][rng.below(3)]
+    var stroke = Stroke.begin(tool, sketch, points[0], 200.0, has_brick_sizes: true) else continue
+    for point in points {
+      stroke.move_to(point)
+      expect stroke.refusal is not none or is_true_to(stroke.draft, mark)
+    }
+
+    if stroke.refusal is none { sketch = stroke.draft }
+    expect sketch.corners.all(it => 0 <= it.x <= plot_width)
+      and sketch.corners[0].x < sketch.corners[sketch.corners.size - 1].x
+    expect sketch.openings.all(it => it.kind == :bullseye or 370 <= 2 * it.half <= 2530)
   }
 }
