@@ -3,9 +3,10 @@ import math { pi }
 import extra/undo
 import widgets/toasts
 import ./bond { Bond }
+import ./drawing { Drawing }
 import ./facades { Facade }
 import ./outline { Point }
-import ./sketch { Sketch, plot_width }
+import ./sketch { Refusal, Sketch, plot_width }
 import ./stroke { Stroke }
 import ./tools { Tool }
 
@@ -16,23 +17,24 @@ pub table Pace | title: Str | factor: F32 {
   flat_out     | "Flat out" | 16.0
 }
 
-pub var sketch = Facade.chapel.sketch()
+pub var drawn = Drawing { sketch: Facade.chapel.sketch() }
 pub var pace = Pace.steady
 pub var marks_cuts = false
 pub var held_sun: F32? = none
 pub var tool = Tool.round
 pub var stroke: Stroke? = none
 pub var is_touring = true
-pub var history = undo.History<Sketch>.new(100)
+pub var history = undo.History<Drawing>.new(100)
 
 // The pace to go on at, after a pause.
 var working_pace = Pace.steady
 
+pub live sketch = @drawn.sketch
 pub live facade = Facade.of(@sketch)
 
 // Until someone makes a change of their own, one facade follows another.
 pub fn tour_on() {
-  if @facade is some(shown) { @sketch = shown.next().sketch() }
+  if @facade is some(shown) { @drawn = Drawing { sketch: shown.next().sketch() } }
 }
 
 pub fn end_tour() { @is_touring = false }
@@ -60,6 +62,8 @@ pub fn hold_sun(at: Point) {
   @held_sun = F32(angle.clamp(0.14, pi - 0.14))
 }
 
+pub fn switch_brick_sizes(is_on: Bool) { change_to(Drawing.of(@sketch, is_on)) }
+
 pub fn choose_facade(chosen: Facade) {
   redraw(Sketch { ..chosen.sketch(), offset: @sketch.offset })
 }
@@ -68,7 +72,9 @@ pub fn choose_bond(bond: Bond) { redraw(Sketch { ..@sketch, bond }) }
 
 pub fn choose_offset(offset: Int) { redraw(Sketch { ..@sketch, offset }) }
 
-pub fn begin_stroke(at: Point, reach: F64) { @stroke = Stroke.begin(@tool, @sketch, at, reach) }
+pub fn begin_stroke(at: Point, reach: F64) {
+  @stroke = Stroke.begin(@tool, @sketch, at, reach, has_brick_sizes: @drawn.has_brick_sizes)
+}
 
 pub fn continue_stroke(at: Point) {
   if edit @stroke is some(held) { held.move_to(at) }
@@ -84,16 +90,19 @@ pub fn drop_stroke() { @stroke = none }
 
 pub fn undo_change() {
   drop_stroke()
-  @history.undo(edit @sketch)
+  @history.undo(edit @drawn)
 }
 
 pub fn redo_change() {
   drop_stroke()
-  @history.redo(edit @sketch)
+  @history.redo(edit @drawn)
 }
 
-fn redraw(take changed: Sketch) {
+fn redraw(take changed: Sketch) { change_to(Drawing.of(changed, @drawn.has_brick_sizes)) }
+
+fn change_to(take wanted: Drawing?) {
   end_tour()
   drop_stroke()
-  if changed != @sketch { @history.record(replace(edit @sketch, changed)) }
+  changed = wanted else return toasts.show(Refusal.no_room.reason)
+  if changed != @drawn { @history.record(replace(edit @drawn, changed)) }
 }

@@ -2,6 +2,7 @@
 import ./bond
 import ./opening { Kind, Opening }
 import ./pattern { Pattern }
+import ./sizes
 import ./sketch { Corner, Sketch }
 import ./span { Span }
 
@@ -25,11 +26,13 @@ pub fn Facade.sketch(self) -> Sketch {
   }
 }
 
-// The facade that a sketch still is, in whatever bond, or none if it has been drawn on.
+// The facade that a sketch still is, in whatever bond and whether or not it's been set out, or none
+// if it has been drawn on.
 pub fn Facade.of(sketch: Sketch) -> Facade? {
-  Facade.all.first_where(
-    it => Sketch { ..it.sketch(), bond: sketch.bond, offset: sketch.offset } == sketch
-  )
+  Facade.all.first_where(it => {
+    plain = Sketch { ..it.sketch(), bond: sketch.bond, offset: sketch.offset }
+    plain == sketch or (plain.pattern == sketch.pattern and sizes.set_out(plain) == sketch)
+  })
 }
 
 pub fn Facade.next(self) -> Facade {

@@ -1,5 +1,5 @@
-// A plain model of a sketch's faces, from README.md's words. It looks for brickwork a hair's breadth
-// to one side of an edge, by counting the edges overhead.
+// A plain model of a sketch's faces, from README.md's words. It looks for brickwork a hair's
+// breadth to one side of an edge, by counting the edges overhead.
 import ./sketch { Corner, Sketch }
 
 fn is_inside(corners: [Corner], x: F64, level: Int) -> Bool {

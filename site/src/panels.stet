@@ -12,6 +12,15 @@ pub view DrawingPanel() {
     <h1>"Bricks Find Their Bond"</h1>
     <Tools/>
     <p class="hint"><strong>"{desk.tool.title}. "</strong>{tools.hint(desk.tool)}</p>
+    <label class="switch">
+      <input
+        type="checkbox"
+        role="switch"
+        checked={desk.drawn.has_brick_sizes}
+        on.change={desk.switch_brick_sizes(checked)}
+      />
+      "Brick sizes"
+    </label>
     <div class="history">
       <button class="small" disabled={not desk.history.can_undo()} on.click={desk.undo_change()}>
         <Icon name={icons.undo_2}/>

@@ -1,6 +1,7 @@
 import test_tabs { css, wait }
 import ./desk { Pace }
-import ./tabs { finish_wall, headline, open_panels }
+import ./facades { Facade }
+import ./tabs { drag, finish_wall, headline, open_panels }
 import ./tools { Tool }
 
 with test_tabs
@@ -104,6 +105,62 @@ test "a choice can be undone and redone" {
   expect tab.value("Bond") == "monk"
 }
 
+test "turning Brick sizes on or off is one step of Undo, and a true wall stays standing" {
+  set_time_limit(4m)
+  tab = open_panels()
+  tab.type("Facade", "blank")
+  finish_wall(tab)
+  tab.click("Pause")
+  expect not tab.is_checked("Brick sizes")
+  for (control, is_on) in [
+    ("Brick sizes", true), ("Brick sizes", false), ("Undo", true), ("Undo", false), ("Redo", true),
+  ] {
+    tab.click(control)
+    wait(500ms)
+    expect tab.is_checked("Brick sizes") == is_on and tab.value("Facade") == "blank"
+    expect headline(tab) == "Finished" and tab.texts(css("dd"))[0] == "1,020"
+  }
+}
+
+test "with Brick sizes on, each facade keeps its name, and so does a change of bond" {
+  set_time_limit(4m)
+  tab = open_panels()
+  tab.click("Brick sizes")
+  expect tab.value("Facade") == "chapel"
+  for facade in Facade.all.reversed() {
+    tab.type("Facade", facade.name)
+    tab.type("Bond", "garden")
+    expect tab.is_checked("Brick sizes") and tab.value("Facade") == facade.name
+  }
+}
+
+test "if there's no room for brick sizes, the page says so and nothing changes" {
+  set_time_limit(4m)
+  tab = open_panels()
+  tab.type("Facade", "blank")
+
+  // This pulls out a spike from 1,030 to 1,060. A spare corner keeps its sides from snapping
+  // together, and is then erased.
+  tab.click("Move")
+  drag(tab, [(2000, 3200), (1030, 3200)])
+  drag(tab, [(3000, 3200), (1030, 4000)])
+  drag(tab, [(3690, 3600), (2000, 4160)])
+  drag(tab, [(4180, 3680), (1060, 4000)])
+  drag(tab, [(3710, 3600), (1060, 3200)])
+  tab.click("Erase")
+  drag(tab, [(2000, 4160)])
+  finish_wall(tab)
+  tab.click("Pause")
+  (before, figures) = (headline(tab), tab.texts(css("dd")))
+  tab.click("Brick sizes")
+  wait(500ms)
+  expect tab.is_visible("There isn't room for brick sizes here.")
+  expect not tab.is_checked("Brick sizes")
+  expect headline(tab) == before and tab.texts(css("dd")) == figures
+  for _ in 0..6 { tab.click("Undo") }
+  expect tab.value("Facade") == "blank"
+}
+
 test "B picks up the brush just after a facade is chosen, and doesn't choose the Blank wall" {
   set_time_limit(4m)
   tab = open_panels()
@@ -115,7 +172,7 @@ test "B picks up the brush just after a facade is chosen, and doesn't choose the
 test "wherever the focus is, each key does what it's for and leaves the drawing alone" {
   set_time_limit(4m)
   tab = open_panels()
-  for control in ["Steady", "Mark every cut", "Least offset", "Bond", "Facade"] {
+  for control in ["Steady", "Brick sizes", "Mark every cut", "Least offset", "Bond", "Facade"] {
     for tool in Tool.all {
       tab.press_in(control, tool.key)
       expect tab.attribute(tool.title, "aria-pressed") == "true" and tab.is_disabled("Undo")
