@@ -113,9 +113,7 @@ pub fn Sketch.slice(self, level: Int) -> Slice {
     square,
     underside,
     full_height,
-    face: face_lines.flat_map(
-      up => span.without(@inside_at(level * gauge + up), @openings.map(it => it.across(level, up)))
-    ),
+    face: face_lines.flat_map(up => @wall_along(level, up)),
     heads: @openings.filter(it => it.head_level() == level),
     above: @section(level + 1),
     joints_above: @openings.flat_map(it => it.upright_joints(level + 1)),
@@ -124,6 +122,11 @@ pub fn Sketch.slice(self, level: Int) -> Slice {
     setting_out: @setting_out(),
     is_past_top: level >= @height(),
   }
+}
+
+// Where there's wall along a level line, this far above the bottom of a course.
+pub fn Sketch.wall_along(self, level: Int, up: Int) -> List<Span> {
+  span.without(@inside_at(level * gauge + up), @openings.map(it => it.across(level, up)))
 }
 
 fn Sketch.section(self, level: Int) -> Section {
