@@ -5,7 +5,9 @@ import graphics
 import widgets/toasts
 import widgets/tooltips
 import ./desk
+import ./dimensions
 import ./keys
+import ./lens { Lens }
 import ./panels
 import ./picture { Overlay }
 import ./pointer
@@ -15,6 +17,7 @@ import ./world { World }
 var screen: HTMLCanvasElement? = none
 var has_gpu: Bool? = none
 var tally = Tally {}
+var drawn_through: Lens? = none
 
 // A browser may take its GPU away, as after a long sleep, and then have none for a while.
 task find_gpu {
@@ -45,7 +48,9 @@ task play {
     @tally = world.tally()
     if @has_gpu == true and @screen is some(canvas) {
       graphics.resize_to_display(canvas)
-      picture.draw(world, overlay(), pointer.lens_of(F64(canvas.width), F64(canvas.height)), canvas)
+      lens = pointer.lens_of(F64(canvas.width), F64(canvas.height))
+      picture.draw(world, overlay(), lens, canvas)
+      @drawn_through = lens
     }
   }
 }
@@ -78,6 +83,9 @@ view Page() {
       on.pointercancel={pointer.cancel(event)}
       on.wheel={pointer.turn_wheel(event)}
     ></canvas>
+    if desk.measured is some(shown) and @drawn_through is some(lens) {
+      <dimensions.DimensionLine shown={shown} lens={lens}/>
+    }
     <div id="stage"></div>
     <div class="panels"><panels.DrawingPanel/><panels.JobPanel tally={@tally}/></div>
     <tooltips.Tooltips/>

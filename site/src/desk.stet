@@ -3,11 +3,13 @@ import math { pi }
 import extra/undo
 import widgets/toasts
 import ./bond { Bond }
+import ./brick { gauge }
 import ./drawing { Drawing }
 import ./facades { Facade }
 import ./outline { Point }
 import ./sketch { Refusal, Sketch, plot_width }
 import ./stroke { Stroke }
+import ./tape { Tape }
 import ./tools { Tool }
 
 pub table Pace | title: Str | factor: F32 {
@@ -29,8 +31,17 @@ pub var history = undo.History<Drawing>.new(100)
 // The pace to go on at, after a pause.
 var working_pace = Pace.steady
 
+// Until there's a pointer to follow, the tape lies across the Chapel's windows.
+var tape_level = 15
+
 pub live sketch = @drawn.sketch
 pub live facade = Facade.of(@sketch)
+
+pub live measured: Tape? = if @tool.has_tape() {
+  Tape.across(@stroke?.draft else @sketch, @tape_level)
+} else {
+  none
+}
 
 // Until someone makes a change of their own, one facade follows another.
 pub fn tour_on() {
@@ -63,6 +74,8 @@ pub fn hold_sun(at: Point) {
 }
 
 pub fn switch_brick_sizes(is_on: Bool) { change_to(Drawing.of(@sketch, is_on)) }
+
+pub fn move_tape(to: Point) { @tape_level = @stroke?.sill else to.y.floor_div(gauge) }
 
 pub fn choose_facade(chosen: Facade) {
   redraw(Sketch { ..chosen.sketch(), offset: @sketch.offset })

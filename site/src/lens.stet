@@ -21,6 +21,8 @@ pub fn Lens.fitting(size: Vec2, clear: F32) -> Lens {
 // `uv` runs from (0, 0) at the window's top left to (1, 1).
 pub fn Lens.place_at(self, uv: Vec2) -> Vec2 { @camera.top_left + uv * @camera.size }
 
+pub fn Lens.uv_of(self, place: Vec2) -> Vec2 { (place - @camera.top_left) / @camera.size }
+
 // Enlarges the picture, with what was at `uv` in its middle.
 pub fn Lens.closer(self, scale: F32, uv: Vec2) -> Lens {
   size = @camera.size / scale

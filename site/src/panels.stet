@@ -2,6 +2,7 @@
 import icons { Icon }
 import ./bond { Bond }
 import ./desk { Pace }
+import ./dimensions
 import ./facades { Facade }
 import ./pointer
 import ./tally { Tally }
@@ -34,6 +35,7 @@ pub view DrawingPanel() {
     if pointer.zoomed.scale > 1.0 {
       <button class="small" on.click={pointer.show_all()}>"Show the whole site"</button>
     }
+    if desk.measured is some(shown) { <dimensions.Readings shown={shown}/> }
   </section>
 }
 

@@ -28,10 +28,17 @@ pub fn press(event: PointerEvent) {
   @pressed_at = (event.x, event.y)
   reach_pixels = if event.touch { 26.0 } else { 15.0 }
   desk.begin_stroke(place_of(event), F64(lens_for(event).pixel) * reach_pixels)
+  desk.move_tape(place_of(event))
+}
+
+// The tape follows one pointer, and stays where it is during a pinch.
+pub fn move(event: PointerEvent) {
+  carry_on(event)
+  if @pointers.count() <= 1 { desk.move_tape(place_of(event)) }
 }
 
 // A drag that has hold of nothing moves the view.
-pub fn move(event: PointerEvent) {
+fn carry_on(event: PointerEvent) {
   moved = @pointers.move(event)
   if desk.stroke is some(stroke) {
     gone = (event.x - @pressed_at.0).hypot(event.y - @pressed_at.1)
@@ -58,6 +65,7 @@ pub fn turn_wheel(event: PointerEvent) {
   event.prevent_default()
   desk.end_tour()
   follow(gestures.wheel(event, always_zooms: true), event)
+  desk.move_tape(place_of(event))
 }
 
 pub fn show_all() { @zoomed = Zoom() }

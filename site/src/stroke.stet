@@ -20,12 +20,14 @@ type Grip =
   | brush(last: Point, is_dark: Bool)
   | spent
 
-// A stroke of Move `is_only_held` until it's first moved. `corners` are where it has put them,
-// before they're made true. There's a `mark` if it has to keep to brick sizes.
+// A stroke of Move `is_only_held` until it's first moved. `sill` is that of the opening that's
+// being drawn or moved. `corners` are where the stroke has put them, before they're made true.
+// There's a `mark` if it has to keep to brick sizes.
 pub type Stroke {
   pub readonly draft: Sketch,
   pub readonly refusal: Refusal? = none,
   pub readonly is_only_held: Bool,
+  pub readonly sill: Int? = none,
   before: Sketch,
   grip: Grip,
   corners: List<Corner>,
@@ -157,6 +159,7 @@ fn Stroke.draw_opening(edit self, drawn: Opening) {
   @draft.openings = @before.openings.filter(other => not sketch.are_crowded(opening, other))
   @refusal = @draft.refusal(opening)
   @draft.openings.push(opening)
+  @sill = opening.sill
 }
 
 fn Stroke.move_opening(edit self, index: Int, across: Int, up: Int) {
@@ -171,6 +174,7 @@ fn Stroke.move_opening(edit self, index: Int, across: Int, up: Int) {
   _ = @draft.openings.remove(index)
   @refusal = @draft.refusal(moved)
   @draft.openings.insert(index, moved)
+  @sill = moved.sill
 }
 
 // The two ends of the outline stay on the ground, and can't pass each other.

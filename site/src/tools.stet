@@ -15,6 +15,8 @@ pub table Tool | title: Str       | key: Literal | kind: Kind? {
   sun          | "Sun"            | "s"          | none
 }
 
+pub fn Tool.has_tape(self) -> Bool { @kind is not none or self is :outline | :move }
+
 pub table hint(tool: Tool) -> Str {
   :brush    => "Brush a pattern ahead of the work, for dark bricks to pick out."
   :outline  => "Draw a new skyline, from one side to the other."
