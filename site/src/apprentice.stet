@@ -18,6 +18,11 @@ pub data Apprentice {
 
 // He likes the top of the wall to be about this far above his feet.
 const working_height: F32 = 640
+
+// How far his trowel reaches while he works, and his boots and his cap while he stands.
+pub const working_reach: F32 = 640
+pub const standing_reach: F32 = 210
+
 const highest_deck: F32 = 3000
 const top_speed: F32 = 1700
 const climbing_speed: F32 = 1300

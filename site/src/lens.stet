@@ -1,10 +1,16 @@
 // Which part of the site the window shows. The picture is in millimeters too, with y running up.
-import shading { Camera2d, Vec2, smoothstep, vec2 }
+import shading { Camera2d, Vec2, clamp, smoothstep, vec2 }
 import ./sketch { plot_width }
 
 // The plot, with some sky over it and the yard in front of it.
 const site_size = vec2(F32(plot_width) + 360, 5400)
 const site_center = vec2(F32(plot_width) / 2, 1780)
+
+// The nearest place to `x` that's this far inside the site's sides, which any window shows.
+pub fn within_site(x: F32, margin: F32) -> F32 {
+  reach = site_size.x / 2 - margin
+  clamp(x, site_center.x - reach, site_center.x + reach)
+}
 
 // `pixel` is the size of one of the picture's pixels.
 pub data Lens { camera: Camera2d, pixel: F32 }

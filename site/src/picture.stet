@@ -32,6 +32,7 @@ pub fn draw(world: World, overlay: Overlay, lens: Lens, canvas: HTMLCanvasElemen
     draw_behind_wall(edit pass, setting, world, drafted)
     pass.fill_with_alpha(:alpha, pixel => relief.lit(pixel.uv, light))
     setting.draw_marks(edit pass, marks.flags(world.job))
+    if world.is_apprentice_in_front() { setting.draw_apprentice(edit pass, world.apprentice) }
     setting.draw_flying(edit pass, world.masonry.in_air(), relief)
     setting.draw_puffs(edit pass, world.dust)
     if overlay.draft is not none { setting.draw_draft(edit pass, drafted, overlay.is_refused) }
@@ -57,6 +58,6 @@ fn draw_behind_wall(edit pass: g.RenderPass, setting: Setting, world: World, dra
   setting.draw_puffs(edit pass, yard.stains(world.job.now, footing, setting.light.shadow_reach()))
   setting.draw_loose(edit pass, scaffold.pieces(footing, world.apprentice.at.y))
   setting.draw_sheet(edit pass, drafted)
-  setting.draw_apprentice(edit pass, world.apprentice)
+  if not world.is_apprentice_in_front() { setting.draw_apprentice(edit pass, world.apprentice) }
   if not world.is_finished { setting.draw_marks(edit pass, marks.plan(world.job)) }
 }

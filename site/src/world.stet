@@ -1,10 +1,11 @@
 // The building site, as time passes.
 import math { tau }
 import shading { clamp, mix, modulo, vec2 }
-import ./apprentice { Apprentice }
+import ./apprentice { Apprentice, standing_reach, working_reach }
 import ./brick { gauge }
 import ./fittings { Fitting }
 import ./job { Job }
+import ./lens
 import ./light { Light }
 import ./masonry { Masonry }
 import ./piece { Piece }
@@ -86,13 +87,23 @@ fn World.work(edit self, seconds: F32) {
 // He keeps to the plank, and stays on the ground until he has walked back to it.
 fn World.move_apprentice(edit self, seconds: F32) {
   (left, right) = (F32(@job.sketch.footing().from), F32(@job.sketch.footing().to))
-  if @is_finished { return @apprentice.rest(right + 420, seconds) }
+  if @is_finished { return @apprentice.rest(@resting_place(), seconds) }
 
   landing = @masonry.landing()
-  x = clamp((landing else @apprentice.at).x, left + 100, right - 100)
+  wanted = clamp((landing else @apprentice.at).x, left + 100, right - 100)
+  x = lens.within_site(wanted, working_reach)
   is_on_plank = left - 200 < @apprentice.at.x < right + 200
   wall_top = if is_on_plank { F32(@job.now.wall.height() * gauge) } else { 0 }
   @apprentice.work(x, wall_top, landing is not none, seconds)
+}
+
+fn World.resting_place(self) -> F32 {
+  lens.within_site(F32(@job.sketch.footing().to + 420), standing_reach)
+}
+
+// He steps round the end of the wall to admire it, since a long one leaves him no room beside it.
+pub fn World.is_apprentice_in_front(self) -> Bool {
+  @is_finished and (@apprentice.at.x - @resting_place()).abs() < 40
 }
 
 fn World.wanted_sun_angle(self) -> F32 {

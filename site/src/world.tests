@@ -1,5 +1,7 @@
 import random
+import ./bond { Bond }
 import ./facades { Facade }
+import ./lens { Lens }
 import ./opening { Opening }
 import ./outline { Point }
 import ./samples
@@ -17,6 +19,37 @@ test "the apprentice climbs with the wall, and comes down beside it at the end" 
 
   world.run_for(25, 16)
   expect world.is_finished and world.apprentice.at.y < 1 and world.apprentice.at.x > 6300
+}
+
+// Whether any of the apprentice is on or beyond the side of a phone's picture.
+fn World.is_apprentice_cut_off(self) -> Bool {
+  phone = Lens.fitting(vec2(390, 390), 1)
+  (left, right) = (phone.place_at(vec2(0, 0)).x, phone.place_at(vec2(1, 0)).x)
+  for up in 0..1500 by 10 {
+    for x in [left, right] {
+      if @apprentice.color_at(vec2(x, @apprentice.at.y + F32(up)), @light(), phone).a > 0 {
+        return true
+      }
+    }
+  }
+
+  not (left < @apprentice.at.x < right)
+}
+
+test "on a phone the apprentice is wholly in the picture, at work and at rest" {
+  set_time_limit(4m)
+  (left, right) = each((365, 6355), (0, 6720), (0, 350), (6370, 6720))
+  corners = samples.corners_at([(left, 0), (left, 12), (right, 12), (right, 0)])
+  var world = World(Sketch { corners })
+  for bond in [Bond.flemish, Bond.english] {
+    world.follow(Sketch { corners, bond })
+    while not world.is_finished or world.admired < 10 {
+      world.step(0.1, 1)
+      expect not world.is_apprentice_cut_off()
+    }
+
+    expect world.is_apprentice_in_front()
+  }
 }
 
 test "the pieces on show are those of the wall, even after part of it is taken down" {
