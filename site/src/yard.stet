@@ -15,7 +15,11 @@ const red_pallet: F32 = 850
 const dark_pallet: F32 = 1800
 const bench: F32 = 4350
 const bench_length: F32 = 1700
-const heap: F32 = 5950
+const heap: F32 = 6080
+
+// The heap spreads no further than this from its middle, which keeps it between the bench and the
+// side of the picture.
+const widest_spread: F32 = 690
 
 pub const blade = vec2(2850, floor + 400)
 pub const stone_source = vec2(red_pallet, floor + 380)
@@ -129,7 +133,8 @@ fn scraps(red: Stock, dark: Stock) -> List<Piece> {
   for k, (clay, length) in by_clay(on_heap(red), on_heap(dark)) {
     area += F32(length + 10) * half_height * 2
     across = fract(F32(k) * 0.618) * 2 - 1
-    at = vec2(heap, floor + 20) + vec2(across * 0.95, (1 - across * across) * 0.55) * area.sqrt()
+    (spread, height) = (min(area.sqrt() * 0.95, widest_spread), area.sqrt() * 0.55)
+    at = vec2(heap + across * spread, floor + 20 + (1 - across * across) * height)
     parts.push(Piece {
       ..loose(at, length, clay, k * 5),
       angle: random(k) * pi,
@@ -154,7 +159,7 @@ pub fn stains(now: Progress, footing: Span, shadow_reach: F32) -> List<Puff> {
     (dark_pallet, F32(290)),
     (blade.x, F32(330)),
     (bench, F32(920)),
-    (heap, scrap),
+    (heap, min(scrap, widest_spread + 200)),
   ]
   var stains = things.map(
     ((x, reach)) => puffs.shadow(vec2(x, floor), reach, shadow_reach * min(reach / 300, 1))
