@@ -19,7 +19,7 @@ pub table Pace | title: Str | factor: F32 {
   flat_out     | "Flat out" | 16.0
 }
 
-pub var drawn = Drawing { sketch: Facade.chapel.sketch() }
+pub var drawn = Drawing(Facade.chapel.sketch())
 pub var pace = Pace.steady
 pub var marks_cuts = false
 pub var held_sun: F32? = none
@@ -45,7 +45,7 @@ pub live measured: Tape? = if @tool.has_tape() {
 
 // Until someone makes a change of their own, one facade follows another.
 pub fn tour_on() {
-  if @facade is some(shown) { @drawn = Drawing { sketch: shown.next().sketch() } }
+  if @facade is some(shown) { @drawn = Drawing(shown.next().sketch()) }
 }
 
 pub fn end_tour() { @is_touring = false }

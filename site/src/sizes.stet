@@ -41,8 +41,34 @@ pub spec fn has_true_sides(opening: Opening, mark: Int) -> Bool {
       and (opening.center + opening.half - mark).floor_mod(120) == 0)
 }
 
+spec fn are_shifted(before: [Corner], after: [Corner]) -> Bool {
+  after.size == before.size
+    and (every i, corner in before {
+      after[i].level == corner.level and -120 < after[i].x - corner.x < 120
+    })
+}
+
+spec fn is_shifted(before: Opening, after: Opening) -> Bool {
+  (after.kind, after.sill, after.spring) == (before.kind, before.sill, before.spring)
+    and (before.kind != :bullseye or after == before)
+    and -120 < (after.center - after.half) - (before.center - before.half) < 120
+    and -120 < (after.center + after.half) - (before.center + before.half) < 120
+}
+
 // Makes every face true, or returns none if there isn't room.
 pub fn set_out(drawn: Sketch) -> Sketch? {
+  claim if result is some(after) { is_in_brick_sizes(after.corners, after.openings) }
+  claim if is_in_brick_sizes(drawn.corners, drawn.openings) { result == drawn }
+
+  // No corner or opening is lost, and they only move sideways, by less than a mark.
+  claim if result is some(after) {
+    are_shifted(drawn.corners, after.corners)
+      and after.corners[0].x == drawn.corners[0].x
+      and after.openings.size == drawn.openings.size
+      and (every i, opening in drawn.openings { is_shifted(opening, after.openings[i]) })
+      and after == Sketch { ..drawn, corners: after.corners, openings: after.openings }
+  }
+
   mark = drawn.corners[0].x
   if is_true(drawn) { return drawn }
 
@@ -54,9 +80,15 @@ pub fn set_out(drawn: Sketch) -> Sketch? {
   }
 
   var done = Sketch { corners, openings: bullseyes }, openings = drawn.openings
-  for at in left_to_right(openings) {
+  order = left_to_right(openings)
+  for step, at in order {
+    invariant openings.size == drawn.openings.size
+    invariant every i, opening in drawn.openings { is_shifted(opening, openings[i]) }
+    invariant every i in order[..step] { has_true_sides(openings[i], mark) }
+
     if openings[at].kind == :bullseye { continue }
-    openings[at] = try true_choices(openings[at], mark).first_where(it => done.refusal(it) is none)
+    openings[at] =
+      try true_choices(drawn.openings[at], mark).first_where(it => done.refusal(it) is none)
     done.openings.push(openings[at])
   }
 
@@ -64,12 +96,17 @@ pub fn set_out(drawn: Sketch) -> Sketch? {
 }
 
 fn left_to_right(openings: [Opening]) -> List<Int> {
+  claim every at in 0..openings.size { result.has(at) }
+  claim every at in result { 0 <= at < openings.size }
+
   List
     .filled_by(openings.size, at => at)
     .sorted_by(at => (openings[at].center - openings[at].half, openings[at].sill))
 }
 
 fn is_true(drawn: Sketch) -> Bool {
+  claim result == is_in_brick_sizes(drawn.corners, drawn.openings)
+
   mark = drawn.corners[0].x
   are_faces_true(drawn.corners, mark)
     and drawn.openings.all(
@@ -80,6 +117,9 @@ fn is_true(drawn: Sketch) -> Bool {
 }
 
 fn are_faces_true(corners: [Corner], mark: Int) -> Bool {
+  require corners.size > 0
+  claim result == has_true_faces(corners, mark)
+
   faces(corners).all(face => past_true(corners[face.corner].x, face.side, mark) == 0)
 }
 
@@ -88,6 +128,8 @@ fn past_true(x: Int, side: Side, mark: Int) -> Int { (x + side.back - mark).floo
 
 // The true places that are less than a spacing away, from left to right.
 fn true_places(x: Int, side: Side, mark: Int) -> List<Int> {
+  claim every place in result { past_true(place, side, mark) == 0 and -120 < place - x < 120 }
+
   past = past_true(x, side, mark)
   if past == 0 { [x] } else { [x - past, x - past + spacing] }
 }
@@ -95,6 +137,8 @@ fn true_places(x: Int, side: Side, mark: Int) -> List<Int> {
 // Moves the feet and the plumb edges to the nearest true places. Returns none if two of them would
 // pass each other, or if a face would still be untrue.
 pub fn true_outline(corners: [Corner], mark: Int) -> List<Corner>? {
+  claim if result is some(after) { has_true_faces(after, mark) and are_shifted(corners, after) }
+
   found = faces(corners)
   moved = List.filled_by(corners.size, at => {
     face = found.first_where(it => are_plumb(corners, at, it.corner)) else return corners[at]
@@ -125,8 +169,20 @@ fn nearest_place(corners: [Corner], face: Face, mark: Int) -> Int {
     else panic("a face is off the plot")
 }
 
+spec fn is_face(corners: [Corner], corner: Int, side: Side) -> Bool {
+  (corner == 0 and side == :right)
+    or (corner == corners.size - 1 and side == :left)
+    or (1 <= corner < corners.size
+      and corners[corner - 1].x == corners[corner].x
+      and has_brickwork(corners, corner, side))
+}
+
 // An edge that crosses or doubles back on the outline may have brickwork on both sides, or neither.
 fn faces(corners: [Corner]) -> List<Face> {
+  claim every face in result { is_face(corners, face.corner, face.side) }
+  claim has_face(result, 0, :right) and has_face(result, corners.size - 1, :left)
+  claim every corner in 1..corners.size { has_faces_of(result, corners, corner) }
+
   ground = Span { from: 0, to: 0 }
   var found: List<Face> = [
     Face { corner: 0, side: :right, levels: ground },
@@ -134,15 +190,25 @@ fn faces(corners: [Corner]) -> List<Face> {
   ]
 
   for corner in 1..corners.size {
+    invariant has_face(found, 0, :right) and has_face(found, corners.size - 1, :left)
+    invariant every earlier in 1..corner { has_faces_of(found, corners, earlier) }
+
     if corners[corner - 1].x != corners[corner].x { continue }
-    for side in Side.all {
-      if has_brickwork(corners, corner, side) {
-        found.push(Face { corner, side, levels: levels_of(corners, corner) })
-      }
-    }
+    levels = levels_of(corners, corner)
+    if has_brickwork(corners, corner, :left) { found.push(Face { corner, side: :left, levels }) }
+    if has_brickwork(corners, corner, :right) { found.push(Face { corner, side: :right, levels }) }
   }
 
   found
+}
+
+spec fn has_face(found: [Face], corner: Int, side: Side) -> Bool {
+  any it in found { it.corner == corner and it.side == side }
+}
+
+spec fn has_faces_of(found: [Face], corners: [Corner], corner: Int) -> Bool {
+  (if is_face(corners, corner, :left) { has_face(found, corner, :left) })
+    and (if is_face(corners, corner, :right) { has_face(found, corner, :right) })
 }
 
 // From the bottom to the top of the edge that ends at a corner.
@@ -173,19 +239,42 @@ fn has_brickwork(corners: [Corner], corner: Int, side: Side) -> Bool {
 
 // The ways to give an opening true sides, with the one that moves them least first.
 fn true_choices(opening: Opening, mark: Int) -> List<Opening> {
+  claim every choice in result {
+    has_true_sides(choice, mark)
+      and 370 <= 2 * choice.half <= 2530
+      and (opening.kind == :bullseye or is_shifted(opening, choice))
+  }
+
   (left, right) = (opening.center - opening.half, opening.center + opening.half)
-  true_places(left, :left, mark)
-    .flat_map(from => true_places(right, :right, mark).map(to => Span { from, to }))
-    .filter(it => narrowest <= it.length() <= widest)
-    .sorted_by(it => ((it.from - left).abs() + (it.to - right).abs(), it.length(), it.from))
-    .map(it => Opening { ..opening, center: (it.from + it.to) / 2, half: it.length() / 2 })
+  var choices = List<Opening>()
+  for from in true_places(left, :left, mark) {
+    for to in true_places(right, :right, mark) {
+      half = (to - from) / 2
+      prove 2 * half == to - from and (to - from).floor_mod(120) == 10
+      if narrowest <= to - from <= widest {
+        choices.push(Opening { ..opening, center: from + half, half })
+      }
+    }
+  }
+
+  choices.sorted_by(it => {
+    moved = (it.center - it.half - left).abs() + (it.center + it.half - right).abs()
+    (moved, it.half, it.center)
+  })
 }
 
 // A new opening, with the nearest true sides that make it a width that the page allows.
 pub fn true_opening(opening: Opening, mark: Int) -> Opening {
+  claim has_true_sides(result, mark) and is_shifted(opening, result)
+  claim opening.kind == :bullseye or 370 <= 2 * result.half <= 2530
+
   if opening.kind == :bullseye { return opening }
   true_choices(opening, mark).first() else panic("an opening is too narrow or too wide")
 }
 
 // The nearest distance that leaves a true face true. A tie goes left.
-pub fn true_shift(across: Int) -> Int { (across + spacing / 2 - 1).floor_div(spacing) * spacing }
+pub fn true_shift(across: Int) -> Int {
+  claim result.floor_mod(120) == 0 and -60 <= result - across < 60
+
+  (across + spacing / 2 - 1).floor_div(spacing) * spacing
+}

@@ -11,6 +11,14 @@ pub data Tape { level: Int, readings: List<Reading> }
 
 // Over the top of the wall or under the ground, it measures the nearest course.
 pub fn Tape.across(drawn: Sketch, wanted_level: Int) -> Tape {
+  // Walls and gaps take turns from one end of the wall to the other, and leave nothing out.
+  claim every i, reading in result.readings {
+    reading.is_wall == (i % 2 == 0)
+      and (i == 0 or reading.span.from == result.readings[i - 1].span.to)
+  }
+
+  claim result.readings.is_empty() or result.readings.size % 2 == 1
+
   top = drawn.corners.map(corner => corner.level).max() else 0
   level = max(min(wanted_level, top - 1), 0)
   var readings = List<Reading>()
