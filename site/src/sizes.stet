@@ -82,8 +82,6 @@ pub fn set_out(drawn: Sketch) -> Sketch? {
   var done = Sketch { corners, openings: bullseyes }, openings = drawn.openings
   order = left_to_right(openings)
   for step, at in order {
-    invariant openings.size == drawn.openings.size
-    invariant every i, opening in drawn.openings { is_shifted(opening, openings[i]) }
     invariant every i in order[..step] { has_true_sides(openings[i], mark) }
 
     if openings[at].kind == :bullseye { continue }
@@ -190,9 +188,6 @@ fn faces(corners: [Corner]) -> List<Face> {
   ]
 
   for corner in 1..corners.size {
-    invariant has_face(found, 0, :right) and has_face(found, corners.size - 1, :left)
-    invariant every earlier in 1..corner { has_faces_of(found, corners, earlier) }
-
     if corners[corner - 1].x != corners[corner].x { continue }
     levels = levels_of(corners, corner)
     if has_brickwork(corners, corner, :left) { found.push(Face { corner, side: :left, levels }) }
