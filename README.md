@@ -24,18 +24,26 @@ There's a mark every 120 mm, both ways from the left foot. The *faces* are the t
 
 **While it's on,** the marks stay put, and each stroke is made true as it's drawn, or is refused. A new opening gets the nearest true sides that make it 370 to 2,530 mm wide, and a moved one keeps its width. Moving a corner can still strand an opening. A chosen facade is set out from its own left foot.
 
-**The tape** lies across the wall with an opening tool, Outline or Move, whether the switch is on or off. It gives each length of wall and each gap along the middle of one course, and a head and its joints count as gap. That course is the one under the pointer, or the lowest of an opening that's being drawn or moved. Lengths that aren't brick sizes are amber.
+**The tape** lies across the wall with an opening tool, Outline or Move, whether the switch is on or off. It gives each length of wall and each gap along the middle of one course, and a head and its joints count as gap. That course is the one under the pointer, or the lowest of an opening that's being drawn or moved. Lengths that aren't brick sizes are amber, and the panel has the same figures.
+
+These cases were left open, and are settled so for now:
+- A sketch that's already true takes the switch as it is, even if an opening is stranded. Any other with a stranded opening is refused, unless that's a bullseye or can be fitted. So is one whose bullseye would be stranded by the edge that moves beside it.
+- Two faces only pass each other if they share a level. Openings are taken in the order of their left sides. A moved opening that's halfway between two true places goes left.
+- A plumb edge with brickwork on both sides, as where the outline crosses itself, can't be true. One with brickwork on neither is true anywhere.
+- A facade that's been set out keeps its name when the switch goes off.
+- Over the wall or under it, the tape measures the nearest course. It starts at course 16, and the panel counts courses from 1.
 
 ## Limits
 - **A square end is at least 100 mm,** since a shorter one would work loose. So a pier of 240 mm is flagged in every course above the first, though 170 + 10 + 60 would clear 110 + 10 + 120. The Folly's slim pier is such a case.
 - **The widest gap that's a joint is 13 mm.** A wider one is an opening, and isn't flagged even if it's right over a joint.
 - **The thinnest parts get no special care.** A spike that's under 30 mm wide is left out with no mark, however tall it is. Under a very shallow slope, a brick may be trimmed to a few millimeters high.
 - **Nothing is saved.** A reload loses the drawing, with no warning.
-- **Drawing needs a pointer.** Keys choose the tools, the facade, the bond and the offset. None draws, brushes, moves, erases, zooms or holds the sun.
-- **The planner looks one course ahead at slim runs, and two at the joints of heads.** So a wider run, a sloping one or the joint beside a lintel can still get a flag that other courses below would have saved.
+- **Drawing needs a pointer.** Keys choose the tools, the facade, the bond and the offset. None draws, brushes, moves, erases, zooms, moves the tape or holds the sun.
+- **The planner looks one course ahead at slim runs, and two at the joints of heads.** So a wider run, a sloping one or the joint beside a lintel can still get a flag that other courses below would have saved. At an offset of 60 or so, where flags come back course after course, making room for a head can cost more of them higher up.
+- **A doorway over 1,110 mm wide gets no door.** So the Chapel's is an open archway once it's set out to 1,210.
 
 ## The rules
-They're kept in whole millimeters. A stretcher is 230 long, a header 110, and a joint 10, give or take 3. A *run* is an unbroken part of a course. A *slice* is what the sketch asks of one course, measured 10 mm inside that course's top and bottom. It has the shape of the next course too.
+They're kept in whole millimeters. A stretcher is 230 long, a header 110, and a joint 10, give or take 3. A *run* is an unbroken part of a course. A *slice* is what the sketch asks of one course, measured 10 mm inside that course's top and bottom. It has the shape of the next course too, and the joints of heads in the next two.
 
 The proofs hold for any sketch, and after any changes to it. They begin at the slices, and end at the wall and the stocks as the program records them. They don't show that the work never panics, or that it comes to an end. Tests cover the rest, on generated walls as large as the plot, in every bond, at every offset and with dark bricks, and on walls that are undercut or stand on thin legs. survey.tests measures those against the drawing's own edges and circles, and recounts their flags and figures from the bricks.
 
@@ -46,12 +54,12 @@ The proofs hold for any sketch, and after any changes to it. They begin at the s
 - Checked on every call: a plan covers just the stretch that was asked for, since the planner only stops when it has reached that length.
 - Only tested: that the slices match the drawing, which bricks need trimming, and that what's left out is hatched in red, with all of a missing lintel or arch. Hatched parts that touch count as one unsupported spot. Leaving everything out would satisfy the proofs, so it's also only tested that a plan is found if there is one, that sound sketches are built whole, and that nothing is left out where it has 110 mm of solid bed, unless it would tip the wall. A scrap of a course that's under 30 mm long, as at the tip of a gable, is neither built nor hatched.
 
-**Joints keep their offset, or are flagged** (wall.stet, planner.stet, outlook.stet). The offset is the clear distance between two joints. A gap of up to 13 mm between two runs, as at the foot of a notch, counts as a joint. So does the upright joint at the end of a lintel, or at the foot of a round or a pointed arch. The joints that slope or curve round an arch don't.
+**Joints keep their offset, or are flagged** (wall.stet, planner.stet, outlook.stet, headroom.stet). The offset is the clear distance between two joints. A gap of up to 13 mm between two runs, as at the foot of a notch, counts as a joint. So does the upright joint at the end of a lintel, or at the foot of a round or a pointed arch. The joints that slope or curve round an arch don't.
 - Proved: each joint is at least the sketch's offset from all those in the course below, or is flagged, and only those that are too close are flagged. A flagged joint is still laid.
 - Only tested: where the joints beside a lintel or an arch are, that the slider sets the sketch's offset, and that each flag gets a red pennant.
 - Only tested, against a search of every millimeter on runs of up to 1,700 mm: the planner stacks as few joints as any layout of that run could. A layout has to keep to the sizes of joints and pieces above, and have the middle of each brick carried.
 - Only tested, against the same search on short walls with slim piers: a course is planned with the next one's *slim runs* in view, which are those of up to 350 mm with square ends. It leaves each of them a layout with no flag, wherever it can do so without an extra flag of its own. Two slim runs may compete for room, and then only one gets it. Each run sees to the places that are over it, and supposes that the rest of its course will be built. Where it still has a choice, it keeps clear of the joints that a lintel or an arch will have in the next course.
-- A course also leaves the next one room to clear the joints of the heads above that, wherever this costs no flag of its own or on a slim run. It looks no further ahead.
+- Only tested, against a search of every millimeter of two courses at once: a course also leaves the next one room to clear the joints of the heads above that, wherever this costs no flag of its own or on a slim run. A flag on a head's joint in the very next course counts as its own. It sees to the 460 mm on each side of such a joint, and the next course may still give that room up to a slim run. It looks no further ahead.
 
 **No brick is laid without support** (wall.stet, head.stet).
 - Proved: the middle of every brick is over the ground, a run of the course below where that has its full height, or the back of a lintel or of an arch that has its keystone. So are the feet of every arch and lintel. No brick has its underside trimmed away at its middle. The wall refuses a planned run if and only if one of its bricks would break these rules, or it would tip the wall. A course is complete before anything more is begun, and an arch keeps its form until its keystone is in.
@@ -73,6 +81,15 @@ The proofs hold for any sketch, and after any changes to it. They begin at the s
 - Proved: any two jobs that have finished the same sketch have the same wall, flags, omissions and stocks, whatever changes they went through and whenever those were made. A change takes the wall down to the lowest slice that it alters, or to the ground if it alters the offset, and leaves the courses below as they were.
 - Only tested: that the pieces, frames and figures on show end the same too.
 
+**While Brick sizes is on, every face is true** (drawing.stet, sizes.stet).
+- Proved: every drawing that has the switch on is true, including those that Undo and Redo bring back. For the outline that's checked on every call, and one that's still untrue is refused. Which side of a plumb edge has brickwork is only tested.
+- Proved: setting out leaves a true sketch just as it is, and so does turning the switch off. It keeps every corner and opening, in order, and moves no corner or side by as much as 120 mm. Levels, bullseyes, the left foot, the bond and the pattern stay.
+- Only tested: that faces go to the nearest true places, how ties are settled, that other corners stay, and that an untrue sketch is only refused if there's no room. So is what each stroke does: that it's true while it's drawn, that the marks stay put, and that a moved opening keeps its width.
+
+**The tape** (tape.stet).
+- Proved: its walls and gaps take turns, from a wall to a wall, and each begins where the last one ends.
+- Only tested: that they match the drawing, which are amber, which course is measured, and what the page shows.
+
 Where cuts show least is a matter of taste, which prices.stet sets out and a few examples test. Nothing about the picture is proved. Tests open the page on a software GPU and read its pixels, for the sketch, the plan, bricks, arches, forms, flags, patterns, the yard, the apprentice and the light. It hasn't been run on a real GPU.
 
 ## The code
@@ -80,9 +97,9 @@ It's all in site/src.
 
 | Part | Start with | And then |
 |-|-|-|
-| The rules | job.stet, which builds a sketch one deed at a time | progress, sketch, opening, bond, pattern, planner, prices, outlook, run, wall, balance, head, stock, and history, which is only a proof |
+| The rules | job.stet, which builds a sketch one deed at a time | progress, sketch, opening, bond, pattern, planner, prices, outlook, headroom, run, wall, balance, head, stock, and history, which is only a proof |
 | The site in time | world.stet | masonry, fittings, apprentice, puffs |
 | The picture | picture.stet | relief (the raking light), stencil, piece, form, joinery, chalk, marks, hatching, yard, landscape |
-| The page | app.stet | desk, pointer, stroke, outline, panels, keys |
+| The page | app.stet | desk, drawing, sizes, tape, dimensions, pointer, stroke, outline, panels, keys |
 
-The page uses Stet's look, icons, tooltips, toasts, shortcuts, undo and gestures. From extra/zoomable it takes the rules of zooming, but not the `Zoomable` view, which enlarges markup and takes drags for itself. Here the GPU has to draw afresh at each scale, and a drag is usually a stroke.
+The page uses Stet's look, icons, tooltips, toasts, shortcuts, undo and gestures. From extra/zoomable it takes the rules of zooming, but not the `Zoomable` view, which enlarges markup and takes drags for itself. Here the GPU has to draw afresh at each scale, and a drag is usually a stroke. The tape's line is markup over the picture, so that its figures are one size at any zoom.
