@@ -7,7 +7,7 @@ Sketch a facade, pick a bond, and watch an apprentice build it. Each course is p
     stet test    # runs the tests, some of them in Chromium
 
 - **Draw** round, pointed and segmental arches, windows and bullseyes by dragging a box. Draw a new skyline freehand, or pull the corners about. Move does nothing until the pointer has gone 5 pixels, and then a corner goes as far as the pointer has, snapping to plumb and to courses.
-- **Measure** with the tape, and turn on **Brick sizes** to set the wall out so that its piers and openings take whole and half bricks.
+- **Measure** with the tape, **Center** an opening with a tap, and turn on **Brick sizes** to set the wall out so that its piers and openings take whole and half bricks.
 - **Brush** a pattern ahead of the work. If a change reaches what's already built, the wall is knocked down to that course and built again, and the figures go back with it. A change of shape takes down the course under it too, and a change to the joints of a head the two under it, since those were planned with it in view.
 - **Choose** among seven bonds and five facades. The Folly asks for too much, and so does a large least offset.
 - **Look** closer with the wheel or a pinch, and drag the sun about. Each tool's tip gives its key, and P pauses, or goes on at the pace from before the pause.
@@ -24,7 +24,7 @@ There's a mark every 120 mm, both ways from the left foot. The *faces* are the t
 
 **While it's on,** the marks stay put, and each stroke is made true as it's drawn, or is refused. A new opening gets the nearest true sides that make it 370 to 2,530 mm wide, and a moved one keeps its width. Moving a corner can still strand an opening. A chosen facade is set out from its own left foot.
 
-**The tape** lies across the wall with an opening tool, Outline or Move, whether the switch is on or off. It gives each length of wall and each gap along the middle of one course, and a head and its joints count as gap. That course is the one under the pointer, or the lowest of an opening that's being drawn or moved. Lengths that aren't brick sizes are amber, and the panel has the same figures.
+**The tape** lies across the wall with an opening tool, Outline, Move or Center, whether the switch is on or off. It gives each length of wall and each gap along the middle of one course, and a head and its joints count as gap. That course is the one under the pointer, or the lowest of an opening that's being drawn or moved. Lengths that aren't brick sizes are amber, and the panel has the same figures.
 
 These cases were left open, and are settled so for now:
 - A sketch that's already true takes the switch as it is, even if an opening is stranded. Any other with a stranded opening is refused, unless that's a bullseye or can be fitted. So is one whose bullseye would be stranded by the edge that moves beside it.
@@ -33,14 +33,29 @@ These cases were left open, and are settled so for now:
 - A facade that's been set out keeps its name when the switch goes off.
 - Over the wall or under it, the tape measures the nearest course. It starts at course 16, and the panel counts courses from 1.
 
+## Centering
+Tap an opening with **Center** (C), and it slides sideways just far enough to make the two lengths of wall beside it equal, to within 1 mm. Its width and levels never change, nothing else moves, and centering it a second time changes nothing.
+- Those lengths are the tape's, along the opening's lowest course, or for a bullseye the course that begins at its center. After a tap on an opening the tape lies along that course, until the pointer moves.
+- A tap takes the opening under the press, and acts when the pointer lifts. Dragging does nothing more.
+- If Move would refuse the new place, nothing changes, and the page gives Move's reason. If one side has no wall against it, the page says that the opening isn't inside the wall.
+- Centering is one step of Undo. A tap that moves nothing knocks down no brick, and leaves nothing new to undo.
+
+These cases were left open, and are settled so for now:
+- **While Brick sizes is on, every face stays true, so the two lengths may differ by up to 120 mm.** The opening goes to the true place that's nearest the middle, and a tie goes to the shorter slide. So the windows of the set-out Chapel stay between their 830 and 950. A bullseye has no faces, and is still centered to within 1 mm.
+- An opening that was stranded across a notch may slide clear of it. It then goes on to the middle of the stretch of wall that it has come to, or else a second tap would move it again.
+- An opening that's already in the middle, in a place that Move would refuse, gets Move's reason.
+- A drag that begins on no opening moves the view, as it does with Move.
+
+## Doors
+A *doorway* is any opening on the ground but a bullseye. A wall's only doorway gets a door if it's up to 1,210 mm wide. Where a sketch has several, each gets one if it's up to 1,080, and a stranded doorway counts among them. The rest are open archways.
+
 ## Limits
 - **A square end is at least 100 mm,** since a shorter one would work loose. So a pier of 240 mm is flagged in every course above the first, though 170 + 10 + 60 would clear 110 + 10 + 120. The Folly's slim pier is such a case.
 - **The widest gap that's a joint is 13 mm.** A wider one is an opening, and isn't flagged even if it's right over a joint.
 - **The thinnest parts get no special care.** A spike that's under 30 mm wide is left out with no mark, however tall it is. Under a very shallow slope, a brick may be trimmed to a few millimeters high.
 - **Nothing is saved.** A reload loses the drawing, with no warning.
-- **Drawing needs a pointer.** Keys choose the tools, the facade, the bond and the offset. None draws, brushes, moves, erases, zooms, moves the tape or holds the sun.
+- **Drawing needs a pointer.** Keys choose the tools, the facade, the bond and the offset. None draws, brushes, moves, centers, erases, zooms, moves the tape or holds the sun.
 - **The planner looks one course ahead at slim runs, and two at the joints of heads.** So a wider run, a sloping one or the joint beside a lintel can still get a flag that other courses below would have saved. At an offset of 60 or so, where flags come back course after course, making room for a head can cost more of them higher up.
-- **A doorway over 1,110 mm wide gets no door.** So the Chapel's is an open archway once it's set out to 1,210.
 
 ## The rules
 They're kept in whole millimeters. A stretcher is 230 long, a header 110, and a joint 10, give or take 3. A *run* is an unbroken part of a course. A *slice* is what the sketch asks of one course, measured 10 mm inside that course's top and bottom. It has the shape of the next course too, and the joints of heads in the next two.
