@@ -1,6 +1,7 @@
 // The windows and doors that go into the finished openings.
 import math { pi }
 import shading { Rgb, Vec2, abs, floor, noise, random, rgb, round, sin, smoothstep, vec2 }
+import ./doors { Filling }
 import ./lens { Lens }
 import ./light { Light }
 import ./relief { Surface }
@@ -8,8 +9,6 @@ import ./shapes { to_lines }
 import ./stencil { Hole }
 import ./stones { limestone }
 
-// An opening on the ground that's wider than this is left as an archway.
-const widest_door: F32 = 1110
 const sill_height: F32 = 56
 const frame_width: F32 = 36
 
@@ -20,9 +19,12 @@ const emerald = rgb(0.04, 0.3, 0.08)
 const lamplight = rgb(1, 0.44, 0.08)
 const lead = rgb(0.025, 0.025, 0.03)
 
-pub fn surface(hole: Hole, at: Vec2, light: Light, lens: Lens) -> Surface? {
-  if hole.sill > 0 or hole.kind == :bullseye { return window(hole, at, light, lens) }
-  if hole.half * 2 > widest_door { none } else { door(hole, at, light, lens) }
+pub fn surface(filling: Filling, hole: Hole, at: Vec2, light: Light, lens: Lens) -> Surface? {
+  match filling {
+    :window => window(hole, at, light, lens)
+    :door => door(hole, at, light, lens)
+    :archway => none
+  }
 }
 
 fn window(hole: Hole, at: Vec2, light: Light, lens: Lens) -> Surface {

@@ -64,7 +64,7 @@ pub fn World.step(edit self, seconds: F32, pace: F32) {
   puffs.drift(edit @dust, seconds)
   if pace > 0 and not @is_finished { @blade_angle = modulo(@blade_angle + seconds * 5, tau) }
   @work(seconds * pace)
-  fittings.follow(edit @fittings, @job.now.wall.heads, seconds)
+  fittings.follow(edit @fittings, @job.now.wall.heads, @job.sketch, seconds)
   @move_apprentice(seconds)
   @admired = if @is_finished { @admired + seconds } else { 0 }
   haste: F32 = if @held_sun is none { 0.7 } else { 9 }

@@ -1,5 +1,6 @@
 import random
 import ./bond { Bond }
+import ./doors { Filling }
 import ./facades { Facade }
 import ./lens { Lens }
 import ./opening { Opening }
@@ -76,6 +77,22 @@ test "a moved window gets a new frame, even if its lintel is set again in the sa
   expect world.fittings.map(it => it.hole) == [Hole.of(moved)]
 }
 
+test "a doorway that stays standing gains or loses its door, as a stranded one goes or comes" {
+  wide = Opening { kind: :window, center: 2000, half: 600, sill: 0, spring: 2 }
+  stranded = Opening { ..wide, center: 5000, spring: 9 }
+  corners = samples.corners_at([(1000, 0), (1000, 10), (3000, 10), (3000, 0)])
+  var world = World(Sketch { corners, openings: [wide, stranded] })
+  world.finish()
+
+  // The work is paused, so nothing is built again.
+  world.follow(Sketch { corners, openings: [wide] })
+  world.step(0.25, 0)
+  expect world.fittings.map(it => it.filling) == [Filling.door]
+  world.follow(Sketch { corners, openings: [wide, stranded] })
+  world.step(0.25, 0)
+  expect world.fittings.map(it => it.filling) == [Filling.archway]
+}
+
 fn World.finish(edit self) {
   while not @is_finished { @step(0.25, 16) }
   @run_for(1, 16)
@@ -107,6 +124,7 @@ test "after any changes, what's on show ends as it would have on a fresh site" (
   fresh.finish()
   expect world.masonry.in_wall() == fresh.masonry.in_wall() and world.tally() == fresh.tally()
   expect world.fittings.map(it => it.hole) == fresh.fittings.map(it => it.hole)
+  expect world.fittings.map(it => it.filling) == fresh.fittings.map(it => it.filling)
 }
 
 test "after any change while paused, the wall is called finished just if there's nothing to do" (
