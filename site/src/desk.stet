@@ -75,7 +75,7 @@ pub fn hold_sun(at: Point) {
 
 pub fn switch_brick_sizes(is_on: Bool) { change_to(Drawing.of(@sketch, is_on)) }
 
-pub fn move_tape(to: Point) { @tape_level = @stroke?.sill else to.y.floor_div(gauge) }
+pub fn move_tape(to: Point) { @tape_level = @stroke?.tape_level else to.y.floor_div(gauge) }
 
 pub fn choose_facade(chosen: Facade) {
   redraw(Sketch { ..chosen.sketch(), offset: @sketch.offset })
@@ -95,7 +95,8 @@ pub fn continue_stroke(at: Point) {
 
 // The wall only hears of a stroke when it's finished, so that it's taken down once at most.
 pub fn end_stroke() {
-  done = @stroke.take() else return
+  var done = @stroke.take() else return
+  done.finish()
   if done.refusal is some(refusal) { toasts.show(refusal.reason) } else { redraw(done.draft) }
 }
 

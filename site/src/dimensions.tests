@@ -1,15 +1,10 @@
 import test_tabs { BrowserTab, css, open_blank_tab, wait }
-import ./tabs { drag, draw_frame, finish_wall, headline, open_panels, open_site, point }
+import ./tabs {
+  drag, draw_frame, figures, figures_at, finish_wall, headline, open_panels, open_site, point,
+}
 import ./tools { Tool }
 
 with test_tabs
-
-fn figures(tab: BrowserTab) -> Text { tab.texts(css(".readings li")).join(" ") }
-
-fn figures_at(tab: BrowserTab, level: Int) -> Text {
-  point(tab, (5000, level * 80 + 40))
-  figures(tab)
-}
 
 fn amber(tab: BrowserTab) -> Text { tab.texts(css(".readings .amber")).join(" ") }
 
@@ -70,7 +65,7 @@ test "a facade that's chosen with Brick sizes on arrives set out" {
   expect headline(tab) == "Finished"
 }
 
-test "the tape is out with the tools for openings, Outline and Move, and no others" {
+test "the tape is out with the tools for openings, Outline, Move and Center, and no others" {
   set_time_limit(4m)
   tab = open_panels()
   for tool in Tool.all {

@@ -1,5 +1,6 @@
 // One press and drag of a tool, and the sketch that it would leave.
 import ./brick { gauge }
+import ./centering
 import ./opening { Kind, Opening }
 import ./outline { Point, plumb_snap, shortest_footing }
 import ./sizes
@@ -17,17 +18,18 @@ type Grip =
   | corner(index: Int, shift: Point)
   | edge(index: Int, shift: Point)
   | opening(index: Int, from: Point)
+  | tapped(index: Int)
   | brush(last: Point, is_dark: Bool)
   | spent
 
-// A stroke of Move `is_only_held` until it's first moved. `sill` is that of the opening that's
-// being drawn or moved. `corners` are where the stroke has put them, before they're made true.
-// There's a `mark` if it has to keep to brick sizes.
+// A stroke of Move `is_only_held` until it's first moved. `tape_level` is the course to measure, if
+// the stroke has an opening in hand. `corners` are where the stroke has put them, before they're
+// made true. There's a `mark` if it has to keep to brick sizes.
 pub type Stroke {
   pub readonly draft: Sketch,
   pub readonly refusal: Refusal? = none,
   pub readonly is_only_held: Bool,
-  pub readonly sill: Int? = none,
+  pub readonly tape_level: Int? = none,
   before: Sketch,
   grip: Grip,
   corners: List<Corner>,
@@ -51,6 +53,7 @@ pub fn Stroke.begin(
   grip: Grip = match tool {
     :outline => :line([])
     :move => try grab(sketch, at, reach)
+    :center => :tapped(try sketch.openings.find_where(it => is_on(it, at)))
     :brush => :brush(at, true)
     :erase => :brush(at, false)
     else => :box(try tool.kind, at)
@@ -108,11 +111,21 @@ pub fn Stroke.move_to(edit self, at: Point) {
       @move_corner(index, at.plus(shift))
     }
     :opening(index, from) => @move_opening(index, at.x - from.x, at.y - from.y)
+    :tapped(index) => @tape_level = centering.level_of(@before.openings[index])
     :brush(last, is_dark) => {
       @draft.pattern.sweep(last, at, if is_dark { brush_radius } else { eraser_radius }, is_dark)
       @grip = :brush(at, is_dark)
     }
     :spent => {}
+  }
+}
+
+// The pointer has lifted, which is when Center acts.
+pub fn Stroke.finish(edit self) {
+  :tapped(index) = @grip else return
+  @draft = centering.centered(@before, index, @mark is not none) catch refusal {
+    @refusal = refusal
+    return
   }
 }
 
@@ -159,7 +172,7 @@ fn Stroke.draw_opening(edit self, drawn: Opening) {
   @draft.openings = @before.openings.filter(other => not sketch.are_crowded(opening, other))
   @refusal = @draft.refusal(opening)
   @draft.openings.push(opening)
-  @sill = opening.sill
+  @tape_level = opening.sill
 }
 
 fn Stroke.move_opening(edit self, index: Int, across: Int, up: Int) {
@@ -174,7 +187,7 @@ fn Stroke.move_opening(edit self, index: Int, across: Int, up: Int) {
   _ = @draft.openings.remove(index)
   @refusal = @draft.refusal(moved)
   @draft.openings.insert(index, moved)
-  @sill = moved.sill
+  @tape_level = moved.sill
 }
 
 // The two ends of the outline stay on the ground, and can't pass each other.

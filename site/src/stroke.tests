@@ -88,6 +88,7 @@ test "no strokes take the outline off the plot or its ends off the ground" (
     start = points.first() else continue
     var stroke = Stroke.begin(tool, sketch, start, 900.0) else continue
     for point in points { stroke.move_to(point) }
+    stroke.finish()
     if stroke.refusal is none { sketch = stroke.draft }
 
     expect 3 <= sketch.corners.size <= most_corners
@@ -195,14 +196,16 @@ test "in brick sizes, every face is true after any strokes, to the same marks" (
       near.plus(Point { x: rng.below(spread) - spread / 2, y: rng.below(spread) - spread / 2 })
     })
 
-    tool = [Tool.move, Tool.erase, Tool.all[rng.below(9)]][rng.below(3)]
+    tool = [Tool.move, Tool.erase, Tool.all[rng.below(10)]][rng.below(3)]
     var stroke = Stroke.begin(tool, sketch, points[0], 200.0, has_brick_sizes: true) else continue
     for point in points {
       stroke.move_to(point)
       expect stroke.refusal is not none or is_true_to(stroke.draft, mark)
     }
 
+    stroke.finish()
     if stroke.refusal is none { sketch = stroke.draft }
+    expect is_true_to(sketch, mark)
     expect sketch.corners.all(it => 0 <= it.x <= plot_width)
       and sketch.corners[0].x < sketch.corners[sketch.corners.size - 1].x
     expect sketch.openings.all(it => it.kind == :bullseye or 370 <= 2 * it.half <= 2530)

@@ -25,6 +25,14 @@ pub fn open_panels() -> BrowserTab {
 
 pub fn headline(tab: BrowserTab) -> Text { tab.texts(css("h2")).join("") }
 
+// The tape's figures, as the panel gives them.
+pub fn figures(tab: BrowserTab) -> Text { tab.texts(css(".readings li")).join(" ") }
+
+pub fn figures_at(tab: BrowserTab, level: Int) -> Text {
+  point(tab, (5000, level * 80 + 40))
+  figures(tab)
+}
+
 pub fn finish_wall(tab: BrowserTab) {
   tab.click("Flat out")
   wait(500ms)
