@@ -22,7 +22,10 @@ pub fn follow(edit fittings: List<Fitting>, heads: [Head], drawn: Sketch, second
   fittings.truncate(heads.size)
   for k, head in heads {
     filling = doors.filling(head.opening, drawn.openings)
-    if k == fittings.size { fittings.push(Fitting { hole: Hole.of(head.opening), filling }) }
+    if k == fittings.size {
+      fittings.push(Fitting { hole: Hole.of(head.opening), filling })
+    }
+
     edit fitting = fittings[k]
     fitting.filling = filling
     fitting.age += seconds
