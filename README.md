@@ -105,7 +105,15 @@ The proofs hold for any sketch, and after any changes to it. They begin at the s
 - Proved: its walls and gaps take turns, from a wall to a wall, and each begins where the last one ends.
 - Only tested: that they match the drawing, which are amber, which course is measured, and what the page shows.
 
-Where cuts show least is a matter of taste, which prices.stet sets out and a few examples test. Nothing about the picture is proved. Tests open the page on a software GPU and read its pixels, for the sketch, the plan, bricks, arches, forms, flags, patterns, the yard, the apprentice and the light. It hasn't been run on a real GPU.
+**Centering moves one opening sideways, and only once** (centering.stet).
+- Proved: the opening keeps its kind, width and levels, and the rest of the sketch stays as it was. Centering it a second time never moves it. With Brick sizes on, every face stays true.
+- Checked on every call: the two lengths that it measures end within 1 mm of each other, or 120 mm if the opening keeps to brick sizes, since it only stops sliding when they do.
+- Only tested, against nudging the opening along by the tape on generated sketches: that those lengths are the tape's, that it goes no further than it has to, and when it's refused and why. Refusing every tap would satisfy the proofs. Which opening a tap takes, where the tape then lies, and Undo are only tested too.
+
+**Doors** (doors.stet).
+- Only tested: which doorways get one, and that one which stays standing gains or loses its door as others come and go.
+
+Where cuts show least is a matter of taste, which prices.stet sets out and a few examples test. Nothing about the picture is proved. Tests open the page on a software GPU and read its pixels, for the sketch, the plan, bricks, arches, forms, doors, flags, patterns, the yard, the apprentice and the light. It hasn't been run on a real GPU.
 
 ## The code
 It's all in site/src.
@@ -113,8 +121,8 @@ It's all in site/src.
 | Part | Start with | And then |
 |-|-|-|
 | The rules | job.stet, which builds a sketch one deed at a time | progress, sketch, opening, bond, pattern, planner, prices, outlook, headroom, run, wall, balance, head, stock, and history, which is only a proof |
-| The site in time | world.stet | masonry, fittings, apprentice, puffs |
+| The site in time | world.stet | masonry, fittings, doors, apprentice, puffs |
 | The picture | picture.stet | relief (the raking light), stencil, piece, form, joinery, chalk, marks, hatching, yard, landscape |
-| The page | app.stet | desk, drawing, sizes, tape, dimensions, pointer, stroke, outline, panels, keys |
+| The page | app.stet | desk, drawing, sizes, tape, centering, dimensions, pointer, stroke, outline, panels, keys |
 
 The page uses Stet's look, icons, tooltips, toasts, shortcuts, undo and gestures. From extra/zoomable it takes the rules of zooming, but not the `Zoomable` view, which enlarges markup and takes drags for itself. Here the GPU has to draw afresh at each scale, and a drag is usually a stroke. The tape's line is markup over the picture, so that its figures are one size at any zoom.

@@ -5,43 +5,88 @@ import ./sizes
 import ./sketch { Refusal, Sketch }
 import ./span { Span }
 
+// An opening slides by millimeters, or from mark to mark if its faces have to stay true.
+type Step = Int where it == 1 or it == sizes.spacing
+
 // The course that an opening is centered along.
 pub fn level_of(opening: Opening) -> Int {
   if opening.kind == :bullseye { opening.spring } else { opening.sill }
 }
 
-// The sketch with one of its openings centered. True faces have to stay true, so with brick sizes
-// the opening only slides from mark to mark.
+// The sketch with one of its openings centered. Fails with a Refusal if that can't be done.
 pub fn centered(drawn: Sketch, index: Int, has_brick_sizes: Bool) -> Sketch {
-  var after = drawn
-  var moved = after.openings.remove(index)
-  step = if has_brick_sizes and moved.kind != :bullseye { sizes.spacing } else { 1 }
-  level = level_of(moved)
-  walls = span.merged(after.wall_along(level, gauge / 2))
-
-  // One slide is enough, unless it uncovers a notch that the opening was stranded across. That
-  // shortens the wall behind it, so the next slide goes the same way.
-  loop {
-    (left, right) = lengths_beside(moved.across(level, gauge / 2), walls) else fail Refusal.outside
-    if (right - left).abs() <= step { break }
-    moved.center += slide(left, right, step)
+  // Only this opening moves, and only sideways.
+  claim if succeeds {
+    result == Sketch { ..drawn, openings: result.openings }
+      and result.openings.size == drawn.openings.size
+      and (every i, it in drawn.openings {
+        result.openings[i]
+          == if i == index { Opening { ..it, center: result.openings[i].center } } else { it }
+      })
   }
 
+  claim if succeeds and has_brick_sizes and sizes.is_in_brick_sizes(drawn.corners, drawn.openings) {
+    sizes.is_in_brick_sizes(result.corners, result.openings)
+  }
+
+  var after = drawn
+  opening = after.openings.remove(index)
+  step = if has_brick_sizes and opening.kind != :bullseye { sizes.spacing } else { 1 }
+  moved = slid_to_middle(opening, after, step)
   if after.refusal(moved) is some(refusal) { fail refusal }
   after.openings.insert(index, moved)
   after
 }
 
-// The lengths of wall against a gap's two sides, if it has both. `walls` are as they'd be without
-// it.
-fn lengths_beside(gap: Span, walls: [Span]) -> (Int, Int)? {
+// Centering the same opening a second time changes nothing.
+pub proof fn stays_centered(drawn: Sketch, index: Int, has_brick_sizes: Bool) {
+  claim if centered(drawn, index, has_brick_sizes) returns once {
+    if centered(once, index, has_brick_sizes) returns twice { twice == once }
+  }
+}
+
+// `rest` is the sketch without this opening.
+fn slid_to_middle(opening: Opening, rest: Sketch, step: Step) -> Opening {
+  claim if succeeds { is_in_middle(result, rest, step) }
+  claim if is_in_middle(opening, rest, step) { succeeds and result == opening }
+  claim if succeeds {
+    result == Opening { ..opening, center: result.center }
+      and (result.center - opening.center).floor_mod(step) == 0
+  }
+
+  // One slide is enough, unless it uncovers a notch that the opening was stranded across. That
+  // shortens the wall behind it, so the next slide goes the same way.
+  var moved = opening
+  loop {
+    invariant if is_in_middle(opening, rest, step) { moved == opening }
+
+    (left, right) = lengths_beside(moved, rest) else fail Refusal.outside
+    if (right - left).abs() <= step { break }
+    moved.center += slide(left, right, step)
+  }
+
+  moved
+}
+
+spec fn is_in_middle(opening: Opening, rest: Sketch, step: Step) -> Bool {
+  lengths_beside(opening, rest) is some((left, right)) and -step <= right - left <= step
+}
+
+// The lengths of wall that the tape shows against an opening's two sides, if it has both.
+fn lengths_beside(opening: Opening, rest: Sketch) -> (Int, Int)? {
+  level = level_of(opening)
+  (walls, gap) = (span.merged(rest.wall_along(level, gauge / 2)), opening.across(level, gauge / 2))
   left = try walls.first_where(it => it.from < gap.from <= it.to)
   right = try walls.first_where(it => it.from <= gap.to < it.to)
   (gap.from - left.from, right.to - gap.to)
 }
 
 // The shortest slide to the right, in whole steps, that brings two lengths within a step of equal.
-fn slide(left: Int, right: Int, step: Int) -> Int {
+fn slide(left: Int, right: Int, step: Step) -> Int {
+  spec difference = (right - result) - (left + result)
+  claim result.floor_mod(step) == 0 and -step <= difference <= step
+  claim (if result > 0 { difference > -step }) and (if result < 0 { difference < step })
+
   distance = ((right - left).abs() - step).ceil_div(2 * step) * step
   if left < right { distance } else { -distance }
 }
