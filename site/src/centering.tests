@@ -76,13 +76,15 @@ test "a window that's across two notches can slide clear of one and then the oth
     == [735, 20, 80, 20, 357, 900, 358]
 }
 
-test "a wall that has all the openings that it can take still centers one" {
+test "a wall that has all the openings and corners that it can take still centers one" {
   openings = List.filled_by(12, k => {
     (from, bottom) = (800 + k % 6 * 800, 5 + k / 6 * 15)
     boxed(:window, from, from + 400, bottom: bottom, top: bottom + 8)
   })
 
-  expect lengths(centered(Sketch { ..blank, openings }, 5, false), 5)[10..] == [777, 400, 778]
+  skyline = List.filled_by(45, k => (365 + k * 130, 50 + k % 2 * 2))
+  corners = corners_at([(365, 0)] + skyline + [(6355, 52), (6355, 0)])
+  expect lengths(centered(Sketch { corners, openings }, 5, false), 5)[10..] == [777, 400, 778]
 }
 
 test "in brick sizes, an opening goes to the true place nearest the middle, or stays at a tie" {

@@ -2,6 +2,7 @@
 // here uses the program's slices, or its sums on spans, except that the weighing merges spans, and
 // takes the tops and the undersides of courses and heads as the wall records them.
 import random
+import ./centering
 import ./facades { Facade }
 import ./head { Head }
 import ./job { Job }
@@ -516,6 +517,19 @@ test "a plain wall of any size is built whole, with any openings that it accepts
   var rng = random.new(seed)
   built = build(samples.plain_wall(edit rng, [24, 52][rng.below(2)]))
   expect built.job.now.omissions == [] and built.closed.size == built.job.sketch.openings.size
+  built.expect_sound()
+}
+
+test "a plain wall is built whole with its openings centered, on any millimeter" (seed: Int) {
+  set_time_limit(4m)
+  var rng = random.new(seed)
+  var drawn = samples.plain_wall(edit rng, 24)
+  for index in 0..drawn.openings.size {
+    drawn = centering.centered(drawn, index, false) catch _ { continue }
+  }
+
+  built = build(drawn)
+  expect built.job.now.omissions == [] and built.closed.size == drawn.openings.size
   built.expect_sound()
 }
 
