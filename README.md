@@ -58,57 +58,70 @@ A *doorway* is any opening on the ground but a bullseye. A wall's only doorway g
 - **The planner looks one course ahead at slim runs, and two at the joints of heads.** So a wider run, a sloping one or the joint beside a lintel can still get a flag that other courses below would have saved. At an offset of 60 or so, where flags come back course after course, making room for a head can cost more of them higher up.
 
 ## The rules
-They're kept in whole millimeters. A stretcher is 230 long, a header 110, and a joint 10, give or take 3. A *run* is an unbroken part of a course. A *slice* is what the sketch asks of one course, measured 10 mm inside that course's top and bottom. It has the shape of the next course too, and the joints of heads in the next two.
+They're kept in whole millimeters. A stretcher is 230 long, a header 110, and a joint 10, give or take 3. A *run* is an unbroken part of a course, a *head* is an arch or a lintel, and a *slice* is what the sketch asks of one course.
 
-The proofs hold for any sketch, and after any changes to it. They begin at the slices, and end at the wall and the stocks as the program records them. They don't show that the work never panics, or that it comes to an end. Tests cover the rest, on generated walls as large as the plot, in every bond, at every offset and with dark bricks, and on walls that are undercut or stand on thin legs. survey.tests measures those against the drawing's own edges and circles, and recounts their flags and figures from the bricks.
+The proofs hold for any sketch, and after any changes to it. They share these gaps:
+- **Measuring the drawing is only tested.** That's where each course has wall, taken 10 mm inside its top and bottom, which bricks need trimming and by how much, and where a head has its feet, its back and its joints. The proofs about the wall take those measures as given.
+- **What the page does and shows is only tested,** from the pointer and the slider to the pennants, the hatching and the figures. The proofs are about the wall and the stocks as the program records them.
+- **It isn't proved that anything gets built.** Leaving everything out would satisfy the proofs. Nor do they show that the work never panics, or that it comes to an end.
+
+The tests use generated walls as large as the plot, in every bond, at every offset and with dark bricks, and walls that are undercut or stand on thin legs. survey.tests measures those against the drawing's own edges and circles, and recounts their flags and figures from the bricks.
 
 **Bricks and joints add up exactly** (run.stet, planner.stet, progress.stet).
 - Proved: in every run they take turns with no gap or overlap, they add up to its length, and each joint in it is from 7 to 13 mm. No two runs or bricks of a course overlap or touch.
-- Proved: each millimeter of a slice is either built or recorded as left out, and nothing else is built. The work only stops at the top of the sketch, with every arch and lintel finished or recorded as left out.
-- Proved: the planner makes no piece too short. One inside a run is at least 50 mm long, and one at an end at least 100, or 30 if it's trimmed to a slope or a curve. A run of just one piece may be shorter.
-- Checked on every call: a plan covers just the stretch that was asked for, since the planner only stops when it has reached that length.
-- Only tested: that the slices match the drawing, which bricks need trimming, and that what's left out is hatched in red, with all of a missing lintel or arch. Hatched parts that touch count as one unsupported spot. Leaving everything out would satisfy the proofs, so it's also only tested that a plan is found if there is one, that sound sketches are built whole, and that nothing is left out where it has 110 mm of solid bed, unless it would tip the wall. A scrap of a course that's under 30 mm long, as at the tip of a gable, is neither built nor hatched.
+- Proved: each millimeter of a slice is either built or recorded as left out, and nothing else is built. The work only stops at the top of the sketch, with every head finished or recorded as left out.
+- Proved: the planner makes no piece too short. One inside a run is at least 50 mm long, and one at an end at least 100, or 30 if it's trimmed to a slope or a curve. A trimmed piece is measured along its longest edge. A run of just one piece may be shorter.
+- Checked on every call: a run's plan covers just the stretch that was asked for.
+- Only tested: that a plan is found if there is one, and that nothing is left out where it has 110 mm of solid bed, unless it would tip the wall. So is that sound sketches are built whole, and REVIEWS.md has one that isn't: a large bullseye close to another head.
+- What's left out is hatched in red, with all of a missing head, and hatched parts that touch count as one unsupported spot. A scrap of a course that's under 30 mm long, as at the tip of a gable, is neither built nor hatched.
 
 **Joints keep their offset, or are flagged** (wall.stet, planner.stet, outlook.stet, headroom.stet). The offset is the clear distance between two joints. A gap of up to 13 mm between two runs, as at the foot of a notch, counts as a joint. So does the upright joint at the end of a lintel, or at the foot of a round or a pointed arch. The joints that slope or curve round an arch don't.
 - Proved: each joint is at least the sketch's offset from all those in the course below, or is flagged, and only those that are too close are flagged. A flagged joint is still laid.
-- Only tested: where the joints beside a lintel or an arch are, that the slider sets the sketch's offset, and that each flag gets a red pennant.
-- Only tested, against a search of every millimeter on runs of up to 1,700 mm: the planner stacks as few joints as any layout of that run could. A layout has to keep to the sizes of joints and pieces above, and have the middle of each brick carried.
-- Only tested, against the same search on short walls with slim piers: a course is planned with the next one's *slim runs* in view, which are those of up to 350 mm with square ends. It leaves each of them a layout with no flag, wherever it can do so without an extra flag of its own. Two slim runs may compete for room, and then only one gets it. Each run sees to the places that are over it, and supposes that the rest of its course will be built. Where it still has a choice, it keeps clear of the joints that a lintel or an arch will have in the next course.
-- Only tested, against a search of every millimeter of two courses at once: a course also leaves the next one room to clear the joints of the heads above that, wherever this costs no flag of its own or on a slim run. A flag on a head's joint in the very next course counts as its own. It sees to the 460 mm on each side of such a joint, and the next course may still give that room up to a slim run. It looks no further ahead.
+- Only tested, on a few examples: that the bricks follow the chosen bond. Where the bond would break the offset it gives way, and the page doesn't say so. At an offset of 55, Header bond is laid mostly in stretchers.
+
+A flag doesn't prove that the spot couldn't be built some other way. How well the planner avoids flags is only tested, against searches of every millimeter:
+- A run of up to 1,700 mm gets as few flags as any layout of it could, on the course that's already below it. A layout has to keep to the sizes above, and have the middle of each brick carried.
+- A course leaves the next one's *slim runs* a layout with no flag, wherever that costs no flag of its own. Those are runs of up to 350 mm with square ends. If two compete for room, only one gets it. Each run sees to the places that are over it, and supposes that the rest of its course will be built.
+- Where it still has a choice, a course keeps clear of the joints that a head will have in the next.
+- A course also leaves the next one room to clear the joints of the heads above that, for 460 mm on each side. It does so wherever that costs no flag of its own, on a slim run, or on a head's joint in the very next course. The next course may still give that room up to a slim run.
 
 **No brick is laid without support** (wall.stet, head.stet).
-- Proved: the middle of every brick is over the ground, a run of the course below where that has its full height, or the back of a lintel or of an arch that has its keystone. So are the feet of every arch and lintel. No brick has its underside trimmed away at its middle. The wall refuses a planned run if and only if one of its bricks would break these rules, or it would tip the wall. A course is complete before anything more is begun, and an arch keeps its form until its keystone is in.
-- Only tested: where a course has its underside and its full height, and where an arch's back and feet are, which are worked out from the outline and the circles. An overhang steps out by up to 45 mm a course. A lintel needs wall under its two ends, and an arch also needs a sill to prop its form on.
+- Proved: the middle of every brick is over the ground, a full-height part of the course below, a lintel, or an arch that has its keystone. So are the feet of every head. No brick has its underside trimmed away at its middle. Only the middle has to be carried, and it may be over a joint.
+- Proved: the wall refuses a planned run if and only if one of its bricks would break that rule, or it would tip the wall.
+- Proved: a course is complete before anything more is begun, and an arch keeps its form until its keystone is in.
+- Only tested: an overhang steps out by up to 45 mm a course. A lintel needs wall under its two ends, and an arch also needs a sill to prop its form on.
 
 **The wall balances** (balance.stet, wall.stet). At the ground and at every bed joint, each connected part of the brickwork above has its center of weight between the outermost points on which it rests. A run weighs its length. A course's runs are taken from left to right, and one that would tip a part is left out and hatched.
 
-*A lintel or an arch weighs nothing, and ties together what's under its two bearings and what's laid on its back.* It belongs to the course at which it's begun. For the bed joints above that, its back is something to rest on. The balance doesn't weigh an arch's thrust, a form, a door or a window, or a course that's only partly laid, and it takes nothing off a run for its trimmed corners. Mortar holds nothing sideways, so two runs of a course are only connected through what's over or under them.
-- Proved: the wall balances after every run and head that it takes, and so after every course. All of its runs and heads are in the balance, once each. A run is only left out for tipping if the wall wouldn't balance with it, and a head never is.
+*A lintel or an arch weighs nothing, and ties together what's under its two bearings and what's laid on its back.* It belongs to the course at which it's begun. For the bed joints above that, its back is something to rest on. The balance doesn't weigh an arch's thrust, a form, a door or a window, or a course that's only partly laid, and it takes nothing off a run for its trimmed corners. Mortar holds nothing sideways, so two runs of a course are only connected through what's over or under them. So a wall that balances here might not stand in real brick.
+- Proved: the wall balances in that sense after every course, with each of its runs and heads counted once. A run is only left out for tipping if the wall wouldn't balance with it, before the runs to its right are added. A head never is.
 - Only tested: where one run or head lies on another, and that no more is hatched than the run that would tip. The survey finds the connected parts and weighs them afresh, on walls that lean, spread and fork too.
 
-**Offcuts are reused before a whole brick is cut** (stock.stet, progress.stet).
-- Proved: a new brick is cut only if no offcut of that color is long enough. Otherwise the shortest that will do is used, and the others stay on the bench. Every millimeter that's drawn from the pallet is counted once: as in the wall, an offcut, scrap, a trimming or dust. Nothing of 50 mm or more is scrapped, and a trimming never goes on the bench.
+**Offcuts are reused before a whole brick is cut** (stock.stet, progress.stet). A header is a whole brick laid through the wall, so it needs no cut, takes no offcut, and counts as 230 mm. The stones of arches come ready-made.
+- Proved: a new brick is cut only if no offcut of that color is long enough. Otherwise the shortest that will do is used, and the others stay on the bench.
+- Proved: every millimeter that's drawn from the pallet is counted once: as in the wall, an offcut, scrap, a trimming or dust. No leftover of 50 mm or more is scrapped. A trimming, of whatever size, never goes on the bench.
 - Proved: for each color, the length that's counted as in the wall and the number of cuts agree with the bricks that have been laid, less their trimmings.
-- Only tested: the size of a trimming. A shaped brick wastes its length times the share of its face that's trimmed away, which is measured along seven lines, 10 mm apart. Waste is the scraps, trimmings and dust, as a share of all that's drawn, to the nearest tenth of a percent.
-- Only tested: that the dark bricks are where the brush went, and the figures on the page. Headers are whole bricks laid through the wall, and the stones of arches come ready-made.
+- Only tested: the figure for waste. It's the scraps, trimmings and dust, as a share of all that's drawn, to the nearest tenth of a percent. A brick's trimming is its length times the share of its face that's trimmed away, measured along seven lines, 10 mm apart.
+- Only tested: that the dark bricks are where the brush went.
 
 **A changed sketch ends as a fresh build would** (job.stet, history.stet).
-- Proved: any two jobs that have finished the same sketch have the same wall, flags, omissions and stocks, whatever changes they went through and whenever those were made. A change takes the wall down to the lowest slice that it alters, or to the ground if it alters the offset, and leaves the courses below as they were.
+- Proved: a finished sketch has the same wall, flags, left-out parts and stocks, whatever changes it went through and whenever those were made.
+- Proved: a change takes the wall down to the lowest slice that it alters, or to the ground if it alters the offset, and leaves the courses below as they were. A slice includes the shape of the next course, and the joints of heads in the next two.
 - Only tested: that the pieces, frames and figures on show end the same too.
 
 **While Brick sizes is on, every face is true** (drawing.stet, sizes.stet).
-- Proved: every drawing that has the switch on is true, including those that Undo and Redo bring back. For the outline that's checked on every call, and one that's still untrue is refused. Which side of a plumb edge has brickwork is only tested.
-- Proved: setting out leaves a true sketch just as it is, and so does turning the switch off. It keeps every corner and opening, in order, and moves no corner or side by as much as 120 mm. Levels, bullseyes, the left foot, the bond and the pattern stay.
-- Only tested: that faces go to the nearest true places, how ties are settled, that other corners stay, and that an untrue sketch is only refused if there's no room. So is what each stroke does: that it's true while it's drawn, that the marks stay put, and that a moved opening keeps its width.
+- Proved: with the switch on, the sides of openings are true, even after Undo and Redo. The outline's faces are too, since they're checked on every call and an untrue outline is refused. Which side of a plumb edge has brickwork is only tested.
+- Proved: setting out keeps every corner and opening, in order, and moves no corner or side by as much as 120 mm. Levels, bullseyes, the left foot, the bond and the pattern stay. A sketch that's already true doesn't move, and turning the switch off moves nothing.
+- Only tested: that faces go to the nearest true places, how ties are settled, that other corners stay, that openings end inside the wall and clear of each other, and that a sketch is only refused if there's no room. So is what each stroke does: that it's true while it's drawn, that the marks stay put, and that a moved opening keeps its width.
 
 **The tape** (tape.stet).
 - Proved: its walls and gaps take turns, from a wall to a wall, and each begins where the last one ends.
-- Only tested: that they match the drawing, which are amber, which course is measured, and what the page shows.
+- Only tested: that its lengths are right, which are amber, and which course is measured.
 
 **Centering moves one opening sideways, and only once** (centering.stet).
 - Proved: the opening keeps its kind, width and levels, and the rest of the sketch stays as it was. Centering it a second time never moves it. With Brick sizes on, every face stays true.
-- Checked on every call: the two lengths that it measures end within 1 mm of each other, or 120 mm if the opening keeps to brick sizes, since it only stops sliding when they do.
-- Only tested, against nudging the opening along by the tape on generated sketches: that those lengths are the tape's, that it goes no further than it has to, and when it's refused and why. Refusing every tap would satisfy the proofs. Which opening a tap takes, where the tape then lies, and Undo are only tested too.
+- Checked on every call: the two lengths that it measures end within 1 mm of each other, or 120 mm if the opening keeps to brick sizes.
+- Only tested, against nudging the opening along by the tape on generated sketches: that those lengths are the tape's, that it goes no further than it has to, and when it's refused and why. Refusing every tap would satisfy the proofs.
 
 **Doors** (doors.stet).
 - Only tested: which doorways get one, and that one which stays standing gains or loses its door as others come and go.
