@@ -30,3 +30,29 @@ The limits that were settled earlier still hold where I tried them: a run of 240
 - In Chromium, on the software GPU: changes, Undo and Redo part way through a build, which ended with the same figures as a fresh build outside the browser; replacing a drawing with a facade and getting it back; lifting the pointer over a panel; dragging the slider; keys after Undo is disabled; and a pinch in the middle of an Erase on a phone.
 
 Nothing was tried on a real GPU.
+
+## 2027-01-09, a second review, at 2cb8fc1
+The code is the same as above, so the bullseye bug is still open. This review looked mostly at the page, its input and its picture. Cases start as above, in a window of 1120 by 540 unless they say otherwise.
+
+### Bugs
+**1. If a skyline is begun just below the ground, dragging its left foot knocks the wall down and doesn't move it.** It's a small one, and nothing is lost.
+- **Input.** With Outline, draw from 1000 mm across and 100 mm below the ground, up to (1000,30), across to (5000,30) and down to where it's 100 mm below the ground again. Finish the wall, which has 525 bricks. With Move, drag its left foot from 1000 to 1600.
+- **Right answer.** The wall's left side slopes from (1600,0) to (1000,30), and the tape reads 3,410 at level 0. README.md says that a corner goes as far as the pointer has, and that's what happens if the same line is begun on the ground.
+- **What it did.** Every brick fell, and the wall was built again in its old shape, with 525 bricks. The tape still reads 4,000. A second drag from the same place does move it.
+- **How widely.** It happens from 80 mm below the ground, which is 8 pixels here, and not at 70. A wobbly freehand line does it too. The right foot follows the first drag.
+
+### For the owner to decide
+- **Rubbing out a pattern near a corner erases the corner, and rubs out nothing.** On a phone of 390 by 700, rub along the Chapel's dark band from about 1000 mm across: a corner of the gable goes, and the band stays. A finger reaches about 470 mm there. With a mouse, a rub that begins at (450,39) makes the Blank wall a triangle. Undo brings the corner back.
+- **Brick sizes can add a false "unbuildable" flag to a clean wall.** In Header bond, box a round arch from 4960 to 5980 and level 22 to 38. That's "Finished". Turn Brick sizes on, and a joint beside the arch's right foot is flagged, though the other six bonds build the same sketch with no flag. This is README.md's limit on sloping runs. It came up in 3 of 600 ordinary walls, all in Header bond.
+- **With Brick sizes on, Center can leave 830 and 950 and say nothing.** Tap the left window of the set-out Chapel. README.md settles this, but the ticket asks for 1 mm, and on the page the tool just seems not to work.
+- **Undo keeps only 100 steps, and nothing says so.** Draw a window, choose the Arcade, and dab with the brush 100 times. Undo then stops at the Arcade, and the drawing with the window is gone. A reload loses it too, as README.md says.
+- **"Least offset" shows the old figure until the slider is let go.** Held at 80, it still says 30 mm. So the only way to learn the figure is to let go, which knocks the wall down.
+
+### What else I tried, and found sound
+- The built page in Chromium, against the same rules outside the browser: 90 sessions of up to 22 random strokes, choices, Undos and Redos, made while the wall was going up. All ended with the same figures, and none logged an error.
+- The page in real time, with no GPU: zigzags and scribbles of 46 points, and twelve windows at offsets up to 100. No frame took more than about 0.1 s.
+- Pictures on the software GPU: the narrowest and the widest arches, the widest bullseye, forms, low doors, stranded openings, 23 spires with their heap, and a phone held both ways.
+- 200 gables in random bonds, with no flag or hatching, and 600 walls with openings, none of which had more left out once it was set out.
+- A whole round of the tour, Caps Lock, Escape or a change of tool in the middle of a stroke, a second mouse button, and drawing with the page's text selected.
+
+Nothing was tried on a real GPU.
