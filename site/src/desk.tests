@@ -130,3 +130,28 @@ test "on a phone a finger centers a window, and the tape stays along its lowest 
   expect figures(tab) == "912 620 913 1,100 980 620 845"
   expect tab.has_text(css(".readings p"), "Course 11,")
 }
+
+test "two large bullseyes are both built, with only a slim pier between them" {
+  set_time_limit(4m)
+  tab = open_panels()
+  tab.type("Facade", "blank")
+  tab.click("Bullseye")
+  for x in [2000, 3360] { drag(tab, [(x, 1200), (x + 800, 2000)]) }
+  expect figures_at(tab, 20) == "1,396 1,278 82 1,278 1,956"
+  finish_wall(tab)
+  expect headline(tab) == "Finished" and not tab.is_visible("Unsupported spots")
+}
+
+test "a large bullseye is still built when Brick sizes brings a window closer to it" {
+  set_time_limit(4m)
+  tab = open_panels()
+  tab.type("Facade", "blank")
+  tab.click("Bullseye")
+  drag(tab, [(2000, 1200), (2800, 2000)])
+  tab.click("Window")
+  drag(tab, [(3270, 640), (3870, 1520)])
+  tab.click("Brick sizes")
+  expect figures_at(tab, 20) == "1,396 1,278 76 850 2,390"
+  finish_wall(tab)
+  expect headline(tab) == "Finished" and not tab.is_visible("Unsupported spots")
+}
