@@ -27,6 +27,34 @@ pub fn plain_wall(edit rng: Rng, tallest: Int) -> Sketch {
   drawn
 }
 
+// A plain wall with openings of every kind and size, each about as close to another, or to an end
+// of the wall, as it's accepted.
+pub fn crowded_wall(edit rng: Rng) -> Sketch {
+  var drawn = Sketch { ..plain_wall(edit rng, 40), openings: [] }
+  for _ in 0..30 {
+    kind = if rng.below(3) == 0 { Kind.bullseye } else { Kind.all[rng.below(5)] }
+    (half, bottom) = (180 + rng.below([400, 1121][rng.below(2)]), rng.below(20))
+    var new = Opening.in_box(kind, Span.around(0, half), bottom, bottom + 3 + rng.below(20))
+    (is_leftward, spare) = (rng.below(2) == 0, rng.below([1, 60][rng.below(2)]))
+    var room = drawn.footing().widened(-new.depth() / 2)
+    if drawn.openings.get(rng.below(drawn.openings.size + 1)) is some(other) {
+      room = Span { from: other.extent().to + 60, to: other.extent().from - 60 }
+      if rng.below(4) == 0 {
+        // This one goes just over the other.
+        rise = other.top() + 1 - new.sill
+        (new.sill, new.spring) = (new.sill + rise, new.spring + rise)
+        room = other.extent().widened(-rng.below(other.half))
+      }
+    }
+
+    reach = new.extent().to + spare
+    new.center = if is_leftward { room.to - reach } else { room.from + reach }
+    if drawn.refusal(new) is none { drawn.openings.push(new) }
+  }
+
+  drawn
+}
+
 pub fn any_sketch(edit rng: Rng, tallest: Int) -> Sketch {
   var drawn = plain_wall(edit rng, tallest)
   for _ in 0..rng.below(6) { change(edit drawn, edit rng, tallest) }

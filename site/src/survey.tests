@@ -11,6 +11,7 @@ import ./opening { Opening }
 import ./pattern { Clay }
 import ./progress { Laid }
 import ./samples
+import ./sizes
 import ./sketch { Sketch }
 import ./span { Span }
 import ./stock { Source }
@@ -500,6 +501,12 @@ fn Built.expect_sound(self) {
   @expect_no_needless_refusal()
 }
 
+fn expect_built_whole(drawn: Sketch) {
+  built = build(drawn)
+  expect built.job.now.omissions == [] and built.closed.size == drawn.openings.size
+  built.expect_sound()
+}
+
 test "any sketch is built as it was drawn, and by the rules" (seed: Int) {
   set_time_limit(4m)
   var rng = random.new(seed)
@@ -515,9 +522,20 @@ test "each facade is built by the rules, at the least and the greatest offset" {
 test "a plain wall of any size is built whole, with any openings that it accepts" (seed: Int) {
   set_time_limit(4m)
   var rng = random.new(seed)
-  built = build(samples.plain_wall(edit rng, [24, 52][rng.below(2)]))
-  expect built.job.now.omissions == [] and built.closed.size == built.job.sketch.openings.size
-  built.expect_sound()
+  expect_built_whole(samples.plain_wall(edit rng, [24, 52][rng.below(2)]))
+}
+
+test "a plain wall is built whole however close its openings are, in brick sizes or not" (
+  seed: Int,
+) {
+  set_time_limit(4m)
+  var rng = random.new(seed)
+  var drawn = samples.crowded_wall(edit rng)
+  expect_built_whole(drawn)
+
+  // The switch is refused unless all the openings can be fitted, so the last ones make way.
+  while sizes.set_out(drawn) is none and drawn.openings.pop() is not none {}
+  expect_built_whole(sizes.set_out(drawn) else panic("a bare wall has no room"))
 }
 
 test "a plain wall is built whole with its openings centered, on any millimeter" (seed: Int) {
@@ -528,9 +546,7 @@ test "a plain wall is built whole with its openings centered, on any millimeter"
     drawn = centering.centered(drawn, index, false) catch _ { continue }
   }
 
-  built = build(drawn)
-  expect built.job.now.omissions == [] and built.closed.size == drawn.openings.size
-  built.expect_sound()
+  expect_built_whole(drawn)
 }
 
 test "a wall that's undercut by any wedge is built by the rules" (seed: Int) {
