@@ -72,7 +72,7 @@ The tests use generated walls as large as the plot, in every bond, at every offs
 - Proved: each millimeter of a slice is either built or recorded as left out, and nothing else is built. The work only stops at the top of the sketch, with every head finished or recorded as left out.
 - Proved: the planner makes no piece too short. One inside a run is at least 50 mm long, and one at an end at least 100, or 30 if it's trimmed to a slope or a curve. A trimmed piece is measured along its longest edge. A run of just one piece may be shorter.
 - Checked on every call: a run's plan covers just the stretch that was asked for.
-- Only tested: that a plan is found if there is one, and that nothing is left out where it has 110 mm of solid bed, unless it would tip the wall. So is that sound sketches are built whole, and REVIEWS.md has one that isn't: a large bullseye close to another head.
+- Only tested: that a plan is found if there is one, and that nothing is left out where it has 110 mm of solid bed, unless it would tip the wall. So is that any openings that a plain wall accepts get built, however close they are, with Brick sizes on or off.
 - What's left out is hatched in red, with all of a missing head, and hatched parts that touch count as one unsupported spot. A scrap of a course that's under 30 mm long, as at the tip of a gable, is neither built nor hatched.
 
 **Joints keep their offset, or are flagged** (wall.stet, planner.stet, outlook.stet, headroom.stet). The offset is the clear distance between two joints. A gap of up to 13 mm between two runs, as at the foot of a notch, counts as a joint. So does the upright joint at the end of a lintel, or at the foot of a round or a pointed arch. The joints that slope or curve round an arch don't.
@@ -89,7 +89,7 @@ A flag doesn't prove that the spot couldn't be built some other way. How well th
 - Proved: the middle of every brick is over the ground, a full-height part of the course below, a lintel, or an arch that has its keystone. So are the feet of every head. No brick has its underside trimmed away at its middle. Only the middle has to be carried, and it may be over a joint.
 - Proved: the wall refuses a planned run if and only if one of its bricks would break that rule, or it would tip the wall.
 - Proved: a course is complete before anything more is begun, and an arch keeps its form until its keystone is in.
-- Only tested: an overhang steps out by up to 45 mm a course. A lintel needs wall under its two ends, and an arch also needs a sill to prop its form on.
+- Only tested: an overhang steps out by up to 45 mm a course. A lintel needs wall under its two ends, and an arch also needs a sill to prop its form on. A bullseye of any size has its feet 50 mm outside its ring, so the slimmest pier between two openings will carry it.
 
 **The wall balances** (balance.stet, wall.stet). At the ground and at every bed joint, each connected part of the brickwork above has its center of weight between the outermost points on which it rests. A run weighs its length. A course's runs are taken from left to right, and one that would tip a part is left out and hatched.
 

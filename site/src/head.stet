@@ -1,7 +1,7 @@
 // What spans an opening: a lintel, which is one stone, or an arch, which is built over a form.
 import math { pi }
 import ./balance { Block }
-import ./brick { gauge }
+import ./brick { gauge, header }
 import ./opening { Opening }
 import ./span { Span }
 
@@ -73,9 +73,11 @@ pub fn Head.strike_form(edit self) {
   if @is_closed() { @has_form = false }
 }
 
-// A head bears on the wall at each side.
+// A head bears on the wall at each side. A bullseye does so outside its ring, where there may be
+// only a slim pier, so it takes no more than a header however deep the ring is.
 fn bearings_of(opening: Opening) -> List<Span> {
-  (gap, reach) = (opening.gap(opening.head_level() - 1), opening.depth() / 2 - 5)
+  length = if opening.kind == :bullseye { header } else { opening.depth() }
+  (gap, reach) = (opening.gap(opening.head_level() - 1), length / 2 - 5)
   [Span.around(gap.from - reach, reach), Span.around(gap.to + reach, reach)]
 }
 

@@ -346,7 +346,8 @@ data Body { level: Int, from: Int, to: Int, head: Head? = none, on: List<(Int, I
 fn Built.placed(self, take body: Body, earlier: [Body]) -> Body {
   (level, courses) = (body.level, @job.now.wall.courses)
   soles = if body.head is some(head) {
-    head.feet[..2].map(foot => Span.around(foot.x, head.opening.depth() / 2 - 5))
+    reach = if head.opening.kind == :bullseye { 50 } else { head.opening.depth() / 2 - 5 }
+    head.feet[..2].map(foot => Span.around(foot.x, reach))
   } else {
     courses[level].underside
   }
