@@ -1,6 +1,6 @@
-import test_tabs { css, wait }
+import test_tabs { becomes_true, css, wait }
 import ./tabs {
-  color, drag, draw_frame, finish_wall, headline, is_alarm, is_along, is_brick, is_dark,
+  color, drag, draw_frame, figures_at, finish_wall, headline, is_alarm, is_along, is_brick, is_dark,
   open_panels, open_site, point,
 }
 
@@ -171,4 +171,34 @@ test "an opening that's off the wall is refused, with the reason" {
   tab = open_panels()
   drag(tab, [(700, 3200), (1400, 4000)])
   expect tab.is_visible("That opening isn't inside the wall.") and tab.is_disabled("Undo")
+}
+
+test "a click or a drag in the yard is refused, and leaves the Chapel standing" {
+  set_time_limit(4m)
+  tab = open_panels()
+  finish_wall(tab)
+  tab.click("Pause")
+  for (tool, path) in [
+    ("Round arch", [(2850, -450)][..]),
+    ("Window", [(2850, -900), (3500, -600)][..]),
+  ] {
+    expect becomes_true(20s, () => not tab.is_visible("That opening isn't inside the wall."))
+    tab.click(tool)
+    drag(tab, path)
+    wait(500ms)
+    expect tab.is_visible("That opening isn't inside the wall.")
+    expect headline(tab) == "Finished" and tab.value("Facade") == "chapel"
+    expect figures_at(tab, 2) == "2,445 1,100 2,445" and tab.is_disabled("Undo")
+  }
+}
+
+test "a box with one end in the yard makes a doorway, and so does a tap just above the ground" {
+  set_time_limit(4m)
+  tab = open_panels()
+  tab.type("Facade", "blank")
+  drag(tab, [(2000, -450), (3000, 2000)])
+  expect figures_at(tab, 0) == "1,635 1,000 3,355"
+  tab.click("Undo")
+  drag(tab, [(3000, 40)])
+  expect figures_at(tab, 0) == "2,325 620 3,045"
 }
