@@ -27,6 +27,41 @@ test "a new opening replaces one in its way, but can't stick out of the wall" {
   expect dragged(:window, blank, (100, 800), (900, 1600)).refusal == :outside
 }
 
+test "an opening's stroke is refused if both ends are in the yard, and is a doorway if one is" (
+  seed: Int,
+) {
+  var rng = random.new(seed)
+  var sketch = Facade.all[rng.below(5)].sketch()
+  has_brick_sizes = rng.below(2) == 0
+  if has_brick_sizes {
+    sketch = sizes.set_out(sketch) else panic("there isn't room")
+  }
+
+  // The places are close to each other and to the ground as often as not.
+  (x, spread) = (rng.below(plot_width), [2, 100, 3000][rng.below(3)])
+  path = List.filled_by(1 + rng.below(4), _ => Point {
+    x: x + rng.below(spread),
+    y: rng.below(2 * spread) - spread,
+  })
+
+  ends_in_yard = [path[0], path[path.size - 1]].count(it => it.y < 0)
+  for tool in Tool.all.filter(it => it.kind is not none) {
+    var stroke = Stroke.begin(tool, sketch, path[0], 120.0, has_brick_sizes: has_brick_sizes)
+      else panic("nothing to hold")
+    for point in path[1..] { stroke.move_to(point) }
+    stroke.finish()
+    if ends_in_yard == 2 {
+      expect stroke.refusal == :outside and stroke.draft.openings == sketch.openings
+      continue
+    }
+
+    var others = copy stroke.draft
+    drawn = others.openings.pop() else panic("nothing was drawn")
+    expect drawn.kind == tool.kind and stroke.refusal == others.refusal(drawn)
+    if ends_in_yard == 1 and tool != :bullseye { expect drawn.sill == 0 }
+  }
+}
+
 test "an opening can be moved, but not onto another" {
   two = dragged(:window, with_door(), (4900, 800), (5500, 1600)).draft
   moved = dragged(:move, two, (5200, 1000), (4700, 1250))
