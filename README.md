@@ -6,11 +6,13 @@ Sketch a facade, pick a bond, and watch an apprentice build it. Each course is p
     stet prove   # proves the rules
     stet test    # runs the tests, some of them in Chromium
 
-- **Draw** round, pointed and segmental arches, windows and bullseyes by dragging a box. Draw a new skyline freehand, or pull the corners about. Move does nothing until the pointer has gone 5 pixels, and then a corner goes as far as the pointer has, snapping to plumb and to courses.
+- **Draw** round, pointed and segmental arches, windows and bullseyes by dragging a box. A box with one end below the ground makes a doorway, and a stroke that's both pressed and lifted there is refused, as not inside the wall. Draw a new skyline freehand, or pull the corners about. Move does nothing until the pointer has gone 5 pixels, and then a corner goes as far as the pointer has, snapping to plumb and to courses.
 - **Measure** with the tape, **Center** an opening with a tap, and turn on **Brick sizes** to set the wall out so that its piers and openings take whole and half bricks.
 - **Brush** a pattern ahead of the work. If a change reaches what's already built, the wall is knocked down to that course and built again, and the figures go back with it. A change of shape takes down the course under it too, and a change to the joints of a head the two under it, since those were planned with it in view.
 - **Choose** among seven bonds and five facades. The Folly asks for too much, and so does a large least offset.
 - **Look** closer with the wheel or a pinch, and drag the sun about. Each tool's tip gives its key, and P pauses, or goes on at the pace from before the pause.
+
+A stroke that's refused knocks down no brick, and leaves nothing new to undo.
 
 Left alone, it builds one facade after another.
 

@@ -102,6 +102,9 @@ pub fn Stroke.move_to(edit self, at: Point) {
   @is_only_held = false
   match copy @grip {
     :line(points) => @draw_line(points + [at])
+    // A box that's all in the yard is no doorway, though the nearest course to it is the lowest.
+    :box(_, from) if from.y < 0 and at.y < 0 =>
+      (@draft, @refusal, @tape_level) = (@before, some(Refusal.outside), none)
     :box(kind, from) => @draw_opening(boxed(kind, from, at))
     :corner(index, shift) => @move_corner(index, at.plus(shift))
     // Pulling on an edge makes a new corner in it.
