@@ -1,7 +1,7 @@
-import test_tabs { becomes_true, css, wait }
+import test_tabs { BrowserTab, becomes_true, css, open_blank_tab, wait }
 import ./tabs {
-  color, drag, draw_frame, figures_at, finish_wall, headline, is_alarm, is_along, is_brick, is_dark,
-  open_panels, open_site, point,
+  color, drag, draw_frame, figures, figures_at, finish_wall, headline, is_alarm, is_along, is_brick,
+  is_dark, open_panels, open_site, point,
 }
 
 with test_tabs
@@ -201,4 +201,87 @@ test "a box with one end in the yard makes a doorway, and so does a tap just abo
   tab.click("Undo")
   drag(tab, [(3000, 40)])
   expect figures_at(tab, 0) == "2,325 620 3,045"
+}
+
+test "a rub that begins by a corner takes the pattern, and a tap there takes the corner as it lifts" {
+  set_time_limit(4m)
+  tab = open_panels()
+  tab.type("Facade", "blank")
+  for tool in ["Brush", "Erase"] {
+    tab.click(tool)
+    drag(tab, [(450, 3120), (1500, 3120)])
+  }
+
+  // The menu wouldn't name a wall that had any of the pattern left.
+  tab.press("m")
+  expect figures_at(tab, 30) == "5,990" and tab.value("Facade") == "blank"
+
+  // With Move in hand again, the tape shows the stroke that's still held.
+  tab.press("e")
+  point(tab, (450, 3120))
+  tab.pointer_down()
+  tab.press("m")
+  expect figures(tab) == "5,990"
+  tab.pointer_up()
+  expect figures_at(tab, 30) == "1,423"
+
+  // The tap was one step, and so was the rub.
+  for facade in ["blank", "", "blank"] {
+    tab.click("Undo")
+    expect tab.value("Facade") == facade and figures_at(tab, 30) == "5,990"
+  }
+}
+
+// Where a place on the site is on a phone's canvas.
+fn on_phone(tab: BrowserTab, place: (Int, Int)) -> (F64, F64) {
+  canvas = tab.bounding_box(css("canvas"))
+  size = vec2(F32(canvas.width), F32(canvas.height))
+  at = Lens.fitting(size, 1).uv_of(vec2(F32(place.0), F32(place.1))) * size
+  (F64(at.x), F64(at.y))
+}
+
+fn touch(tab: BrowserTab, tool: Str, path: [(Int, Int)]) {
+  tab.click(tool)
+  places = path.map(it => on_phone(tab, it))
+  tab.finger_down(css("canvas"), places[0].0, places[0].1)
+  for (x, y) in places[1..] { tab.finger_move(css("canvas"), x, y) }
+  tab.finger_up()
+}
+
+// What the tape reads through the doorway, and at each step of the gable.
+fn chapel_on_phone(tab: BrowserTab) -> List<Text> {
+  [2, 30, 32, 40, 50].map(level => {
+    touch(tab, "Center", [(100, level * 80 + 40)])
+    figures(tab)
+  })
+}
+
+test "on a phone a finger rubs out the Chapel's band, and only a tap takes its doorway" {
+  set_time_limit(15m)
+  tab = open_blank_tab()
+  tab.add_gpu()
+  tab.add_touch_screen()
+  tab.resize(390, 700)
+  tab.set_frame_rate(4)
+  tab.set_gpu_drawing(false)
+  tab.visit("/")
+  wait(300ms)
+  before = chapel_on_phone(tab)
+  touch(tab, "Erase", [(1000, 2440), (1050, 2440), (2500, 2440), (4000, 2440)])
+  expect chapel_on_phone(tab) == before
+
+  finish_wall(tab)
+  wait(1s)
+  draw_frame(tab)
+  band = [1020, 2460, 3900, 4620].map(x => {
+    (across, down) = on_phone(tab, (x, 2440))
+    is_dark(tab.color_at(css("canvas"), across, down))
+  })
+
+  expect band == [false, false, false, true]
+
+  touch(tab, "Erase", [(3360, 1000), (2000, 1000)])
+  expect chapel_on_phone(tab) == before and before[0] == "2,445 1,100 2,445"
+  touch(tab, "Erase", [(3360, 1000)])
+  expect chapel_on_phone(tab) == ["5,990"] + before[1..]
 }
