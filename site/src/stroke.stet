@@ -36,6 +36,8 @@ pub type Stroke {
   mark: Int?,
 }
 
+spec fn Stroke.is_eraser(self) -> Bool { @grip is :brush(_, false) }
+
 // Returns none if there's nothing here for this tool to take hold of. `reach` is how near the
 // pointer has to be to a corner or an edge to touch it.
 pub fn Stroke.begin(
@@ -45,10 +47,12 @@ pub fn Stroke.begin(
   reach: F64,
   has_brick_sizes: Bool = false,
 ) -> Stroke? {
-  // Taking hold of something with Move changes nothing.
-  claim if tool == :move and result is some(stroke) {
+  // A press with Move or Erase changes nothing.
+  claim if tool is :move | :erase and result is some(stroke) {
     stroke.draft == old sketch and stroke.refusal is none
   }
+
+  claim if tool == :erase { result is some(stroke) and stroke.is_eraser() }
 
   grip: Grip = match tool {
     :outline => :line([])
@@ -99,6 +103,13 @@ fn is_on(opening: Opening, at: Point) -> Bool {
 }
 
 pub fn Stroke.move_to(edit self, at: Point) {
+  // A rub changes only the pattern, and goes on being a rub.
+  claim if (old self).is_eraser() {
+    @is_eraser()
+      and not @is_only_held
+      and @draft == Sketch { ..old @draft, pattern: @draft.pattern }
+  }
+
   @is_only_held = false
   match copy @grip {
     :line(points) => @draw_line(points + [at])
@@ -125,6 +136,9 @@ pub fn Stroke.move_to(edit self, at: Point) {
 
 // The pointer has lifted, which is when Center acts.
 pub fn Stroke.finish(edit self) {
+  // Lifting adds nothing to a rub.
+  claim if (old self).is_eraser() and not old @is_only_held { identical(self, old self) }
+
   :tapped(index) = @grip else return
   @draft = centering.centered(@before, index, @mark is not none) catch refusal {
     @refusal = refusal

@@ -1,6 +1,7 @@
 import random
 import ./facades { Facade }
 import ./faces { is_true_to }
+import ./pattern { Pattern }
 import ./samples { corners_at }
 import ./sketch { Corner, levels, plot_width }
 
@@ -112,6 +113,27 @@ test "the eraser rubs out a pattern, and spares an opening that it only passes o
   expect brushed != with_door()
   expect dragged(:erase, brushed, (1000, 1000), (4000, 1000)).draft == with_door()
   expect dragged(:erase, with_door(), (2500, 1000), (2500, 1000)).draft == blank
+}
+
+test "a rub clears its whole path from the press and nothing else, wherever it begins" (seed: Int) {
+  var rng = random.new(seed)
+  sketch = Sketch { ..Facade.all[rng.below(5)].sketch(), pattern: Pattern.of((_, _) => true) }
+  middles = sketch.openings.map(it => Point { x: it.center, y: it.spring * gauge })
+  places = sketch.corners.map(Point.of) + middles
+  path = List.filled_by(2 + rng.below(3), _ => {
+    places[rng.below(places.size)].plus(Point { x: rng.below(601) - 300, y: rng.below(601) - 300 })
+  })
+
+  var stroke = Stroke.begin(:erase, sketch, path[0], 470.0) else panic("nothing to hold")
+  var wanted = copy sketch
+  for i in 1..path.size {
+    stroke.move_to(path[i])
+    wanted.pattern.sweep(path[i - 1], path[i], 170.0, false)
+  }
+
+  stroke.finish()
+  expect stroke.draft.corners == sketch.corners and stroke.draft.openings == sketch.openings
+  expect stroke.draft == wanted and stroke.refusal is none
 }
 
 test "no strokes take the outline off the plot or its ends off the ground" (
