@@ -9,6 +9,7 @@ Sketch a facade, pick a bond, and watch an apprentice build it. Each course is p
 - **Draw** round, pointed and segmental arches, windows and bullseyes by dragging a box. A box with one end below the ground makes a doorway, and a stroke that's both pressed and lifted there is refused, as not inside the wall. Draw a new skyline freehand, or pull the corners about. Move does nothing until the pointer has gone 5 pixels, and then a corner goes as far as the pointer has, snapping to plumb and to courses.
 - **Measure** with the tape, **Center** an opening with a tap, and turn on **Brick sizes** to set the wall out so that its piers and openings take whole and half bricks.
 - **Brush** a pattern ahead of the work. If a change reaches what's already built, the wall is knocked down to that course and built again, and the figures go back with it. A change of shape takes down the course under it too, and a change to the joints of a head the two under it, since those were planned with it in view.
+- **Erase** with a rub or a tap, each one step of Undo. Once the pointer has gone 5 pixels it's a rub, which takes only the pattern, from the press onward. A tap acts when the pointer lifts. It takes the opening under the press, or else a corner near it that the outline can spare, or else a dab of the pattern.
 - **Choose** among seven bonds and five facades. The Folly asks for too much, and so does a large least offset.
 - **Look** closer with the wheel or a pinch, and drag the sun about. Each tool's tip gives its key, and P pauses, or goes on at the pace from before the pause.
 
@@ -124,6 +125,10 @@ A flag doesn't prove that the spot couldn't be built some other way. How well th
 - Proved: the opening keeps its kind, width and levels, and the rest of the sketch stays as it was. Centering it a second time never moves it. With Brick sizes on, every face stays true.
 - Checked on every call: the two lengths that it measures end within 1 mm of each other, or 120 mm if the opening keeps to brick sizes.
 - Only tested, against nudging the opening along by the tape on generated sketches: that those lengths are the tape's, that it goes no further than it has to, and when it's refused and why. Refusing every tap would satisfy the proofs.
+
+**A rub never changes the outline or an opening** (stroke.stet).
+- Proved: a press with Erase changes nothing, and once it has moved, the stroke changes nothing but the pattern, up to and including its lift.
+- Only tested: the 5 pixels that tell a rub from a tap, which part of the pattern goes, and what a tap takes.
 
 **Doors** (doors.stet).
 - Only tested: which doorways get one, and that one which stays standing gains or loses its door as others come and go.

@@ -9,7 +9,7 @@ import ./outline { Point }
 
 const closest_zoom = 7.0
 
-// A press with Move is only a click until the pointer has gone this many pixels.
+// A press with Move or Erase is only a tap until the pointer has gone this many pixels.
 const least_drag = 5.0
 
 pub var zoomed = Zoom()

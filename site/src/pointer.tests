@@ -232,6 +232,25 @@ test "a rub that begins by a corner takes the pattern, and a tap there takes the
   }
 }
 
+test "Erase taps where it was pressed until the pointer has gone 5 pixels, and from then on rubs" {
+  set_time_limit(4m)
+  tab = open_panels()
+
+  // This is just inside the Chapel's doorway, and a pixel is 10 mm. The tap lifts outside it.
+  (x, y) = (2830, 400)
+  for (path, wanted) in [
+    ([(x, y), (x - 30, y + 40), (x, y)], "2,445 1,100 2,445"),
+    ([(x, y), (x + 30, y + 30), (x - 40, y)], "5,990"),
+  ] {
+    tab.press("e")
+    drag(tab, path)
+    tab.press("m")
+    expect figures_at(tab, 2) == wanted and tab.value("Facade") == ""
+    tab.click("Undo")
+    expect tab.is_disabled("Undo")
+  }
+}
+
 // Where a place on the site is on a phone's canvas.
 fn on_phone(tab: BrowserTab, place: (Int, Int)) -> (F64, F64) {
   canvas = tab.bounding_box(css("canvas"))

@@ -20,11 +20,10 @@ type Grip =
   | opening(index: Int, from: Point)
   | tapped(index: Int)
   | brush(last: Point, is_dark: Bool)
-  | spent
 
-// A stroke of Move `is_only_held` until it's first moved. `tape_level` is the course to measure, if
-// the stroke has an opening in hand. `corners` are where the stroke has put them, before they're
-// made true. There's a `mark` if it has to keep to brick sizes.
+// A stroke of Move or Erase `is_only_held` until it's first moved. `tape_level` is the course to
+// measure, if the stroke has an opening in hand. `corners` are where the stroke has put them,
+// before they're made true. There's a `mark` if it has to keep to brick sizes.
 pub type Stroke {
   pub readonly draft: Sketch,
   pub readonly refusal: Refusal? = none,
@@ -32,6 +31,7 @@ pub type Stroke {
   pub readonly tape_level: Int? = none,
   before: Sketch,
   grip: Grip,
+  reach: F64,
   corners: List<Corner>,
   mark: Int?,
 }
@@ -65,14 +65,14 @@ pub fn Stroke.begin(
 
   var stroke = Stroke {
     draft: sketch,
-    is_only_held: tool == :move,
+    is_only_held: tool is :move | :erase,
     before: sketch,
     grip,
+    reach,
     corners: sketch.corners,
     mark: if has_brick_sizes { sketch.corners[0].x } else { none },
   }
 
-  if tool == :erase and stroke.erase(at, reach) { stroke.grip = :spent }
   if not stroke.is_only_held { stroke.move_to(at) }
   stroke
 }
@@ -130,16 +130,22 @@ pub fn Stroke.move_to(edit self, at: Point) {
       @draft.pattern.sweep(last, at, if is_dark { brush_radius } else { eraser_radius }, is_dark)
       @grip = :brush(at, is_dark)
     }
-    :spent => {}
   }
 }
 
-// The pointer has lifted, which is when Center acts.
+// The pointer has lifted, which is when Center acts, and Erase if it was only a tap.
 pub fn Stroke.finish(edit self) {
   // Lifting adds nothing to a rub.
   claim if (old self).is_eraser() and not old @is_only_held { identical(self, old self) }
 
-  :tapped(index) = @grip else return
+  match copy @grip {
+    :tapped(index) => @center(index)
+    :brush(at, false) if @is_only_held => if not @erase(at) { @move_to(at) }
+    else => {}
+  }
+}
+
+fn Stroke.center(edit self, index: Int) {
   @draft = centering.centered(@before, index, @mark is not none) catch refusal {
     @refusal = refusal
     return
@@ -229,13 +235,13 @@ fn Stroke.move_corner(edit self, index: Int, at: Point) {
 }
 
 // Returns false if there's no opening here, and no corner that the outline can do without.
-fn Stroke.erase(edit self, at: Point, reach: F64) -> Bool {
+fn Stroke.erase(edit self, at: Point) -> Bool {
   if @draft.openings.find_where(it => is_on(it, at)) is some(index) {
     _ = @draft.openings.remove(index)
     return true
   }
 
-  index = corner_near(@draft, at, reach) else return false
+  index = corner_near(@draft, at, @reach) else return false
   is_spare = 0 < index < @corners.size - 1 and @corners.size > 3
   if is_spare { @draw_outline(@corners[..index] + @corners[index + 1..]) }
   is_spare

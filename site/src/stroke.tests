@@ -14,6 +14,19 @@ fn dragged(tool: Tool, sketch: Sketch, from: (Int, Int), to: (Int, Int)) -> Stro
   stroke
 }
 
+// A tap with Erase.
+fn erased(sketch: Sketch, at: (Int, Int), has_brick_sizes: Bool = false) -> Sketch {
+  var stroke = Stroke.begin(
+    :erase,
+    sketch,
+    Point { x: at.0, y: at.1 },
+    120.0,
+    has_brick_sizes: has_brick_sizes,
+  ) else panic("nothing to hold")
+  stroke.finish()
+  stroke.draft
+}
+
 fn with_door() -> Sketch { dragged(:round, blank, (3000, 2000), (2000, 70)).draft }
 
 test "a box that reaches the ground makes a doorway" {
@@ -104,7 +117,7 @@ test "wherever a corner or an edge is held from, it moves by as far as the point
 test "pulling an edge makes a corner, which can be erased" {
   gabled = dragged(:move, blank, (3000, 3250), (3300, 4050)).draft
   expect gabled.corners[2] == Corner { x: 3300, level: 50 }
-  expect dragged(:erase, gabled, (3300, 3950), (3300, 3950)).draft == blank
+  expect erased(gabled, (3300, 3950)) == blank
   expect Stroke.begin(:move, blank, Point { x: 3000, y: 1000 }, 120.0) is none
 }
 
@@ -112,7 +125,13 @@ test "the eraser rubs out a pattern, and spares an opening that it only passes o
   brushed = dragged(:brush, with_door(), (1000, 1000), (4000, 1000)).draft
   expect brushed != with_door()
   expect dragged(:erase, brushed, (1000, 1000), (4000, 1000)).draft == with_door()
-  expect dragged(:erase, with_door(), (2500, 1000), (2500, 1000)).draft == blank
+  expect erased(with_door(), (2500, 1000)) == blank
+}
+
+test "a tap with Erase dabs out the pattern where there's no opening, and no corner to spare" {
+  at = each((3000, 1000), (365, 40))
+  brushed = dragged(:brush, blank, at, at).draft
+  expect brushed != blank and erased(brushed, at) == blank
 }
 
 test "a rub clears its whole path from the press and nothing else, wherever it begins" (seed: Int) {
@@ -144,7 +163,11 @@ test "no strokes take the outline off the plot or its ends off the ground" (
     points = path.map(((x, y)) => Point { x: Int(x) * 32 - 700, y: Int(y) * 22 - 700 })
     start = points.first() else continue
     var stroke = Stroke.begin(tool, sketch, start, 900.0) else continue
-    for point in points { stroke.move_to(point) }
+    is_tap = tool == :erase and points.size % 3 > 0
+    if not is_tap {
+      for point in points { stroke.move_to(point) }
+    }
+
     stroke.finish()
     if stroke.refusal is none { sketch = stroke.draft }
 
@@ -220,7 +243,7 @@ test "in brick sizes, an edge is true while it's plumb, and goes back if the poi
 test "in brick sizes, erasing a corner makes true the plumb edge that it leaves" {
   tower = [(1000, 20), (700, 25), (1000, 30)]
   drawn = Sketch { ..blank, corners: corners_at([(365, 0)] + tower[..] + [(6355, 0)]) }
-  expect sized(:erase, drawn, [(700, 2000)]).draft.corners
+  expect erased(drawn, (700, 2000), has_brick_sizes: true).corners
     == corners_at([(365, 0), (965, 20), (965, 30), (6355, 0)])
 }
 
@@ -255,8 +278,9 @@ test "in brick sizes, every face is true after any strokes, to the same marks" (
 
     tool = [Tool.move, Tool.erase, Tool.all[rng.below(10)]][rng.below(3)]
     var stroke = Stroke.begin(tool, sketch, points[0], 200.0, has_brick_sizes: true) else continue
+    is_tap = tool == :erase and rng.below(4) > 0
     for point in points {
-      stroke.move_to(point)
+      if not is_tap { stroke.move_to(point) }
       expect stroke.refusal is not none or is_true_to(stroke.draft, mark)
     }
 
