@@ -166,6 +166,24 @@ test "a new outline sets the height of the wall" {
   expect tab.value("Facade") == "chapel"
 }
 
+test "a foot that was drawn from below the ground follows the first drag, at either end" {
+  set_time_limit(4m)
+  tab = open_panels()
+  tab.type("Facade", "blank")
+  tab.click("Outline")
+  drag(tab, [(1000, -100), (1000, 2400), (5000, 2400), (5000, -100)])
+  tab.click("Move")
+  drag(tab, [(1000, 0), (1600, 0)])
+  expect figures_at(tab, 0) == "3,410" and figures_at(tab, 15) == "3,710"
+
+  tab.click("Outline")
+  drag(tab, [(5000, -300), (5000, 2400), (1000, 2400), (1000, -300)])
+  tab.click("Move")
+  drag(tab, [(5000, 0), (4400, 0)])
+  drag(tab, [(1000, 0), (1600, 0)])
+  expect figures_at(tab, 0) == "2,820"
+}
+
 test "an opening that's off the wall is refused, with the reason" {
   set_time_limit(4m)
   tab = open_panels()
