@@ -114,6 +114,42 @@ test "wherever a corner or an edge is held from, it moves by as far as the point
     == blank.corners.filter(it => Point.of(it) != Point { x: near.0, y: near.1 })
 }
 
+// A skyline from 2,000 to 5,000 across. Before it rises, each end may wander off along the ground
+// or under it, and come back.
+fn line_from_the_yard(edit rng: random.Rng) -> List<(Int, Int)> {
+  ends = [2000, 5000].map(x => {
+    var path: List<(Int, Int)> = [(x, 0)]
+    for _ in 0..rng.below(3) { path.extend([(x + rng.below(801) - 400, 0), (x, 0)]) }
+    path.map(((across, _)) => (across, -rng.below(2) * rng.below(900))) + [(x, 2400)]
+  })
+
+  line = ends[0] + ends[1].reversed()
+  if rng.below(2) == 0 { line } else { line.reversed() }
+}
+
+test "a line that begins or ends in the yard makes the outline that it would on the ground" (
+  seed: Int,
+) {
+  var rng = random.new(seed)
+  line = line_from_the_yard(edit rng).map(((x, y)) => Point { x, y })
+  expect outline.from_line(line) == corners_at([(2000, 0), (2000, 30), (5000, 30), (5000, 0)])
+}
+
+test "either side of the wall follows its foot, whatever other corners are on the ground" (
+  seed: Int,
+) {
+  var rng = random.new(seed)
+
+  // Move can leave corners like these, and so can Erase and Brick sizes.
+  ends = [2000, 5000].map(x => List.filled_by(rng.below(4), _ => (x + (rng.below(3) - 1) * 200, 0)))
+  wall = [(2000, 0), (2000, 30), (5000, 30), (5000, 0)]
+  sketch = Sketch { corners: corners_at(ends[0] + wall[..] + ends[1]) }
+  (foot, to, bottom) = each((2000, 2600, (2590, 5000)), (5000, 4400, (2000, 4410)))
+  beside = rng.below(101) - 50
+  moved = dragged(:move, sketch, (foot + beside, 0), (to + beside, 0)).draft
+  expect moved.wall_along(0, 40).map(it => (it.from, it.to)) == [bottom]
+}
+
 test "pulling an edge makes a corner, which can be erased" {
   gabled = dragged(:move, blank, (3000, 3250), (3300, 4050)).draft
   expect gabled.corners[2] == Corner { x: 3300, level: 50 }
