@@ -6,7 +6,7 @@ Sketch a facade, pick a bond, and watch an apprentice build it. Each course is p
     stet prove   # proves the rules
     stet test    # runs the tests, some of them in Chromium
 
-- **Draw** round, pointed and segmental arches, windows and bullseyes by dragging a box. A box with one end below the ground makes a doorway, and a stroke that's both pressed and lifted there is refused, as not inside the wall. Draw a new skyline freehand, or pull the corners about. Move does nothing until the pointer has gone 5 pixels, and then a corner goes as far as the pointer has, snapping to plumb and to courses.
+- **Draw** round, pointed and segmental arches, windows and bullseyes by dragging a box. A box with one end below the ground makes a doorway, and a stroke that's both pressed and lifted there is refused, as not inside the wall. Draw a new skyline freehand, or pull the corners about. Move does nothing until the pointer has gone 5 pixels, and then a corner goes as far as the pointer has, snapping to plumb and to courses. A line that begins or ends below the ground has its foot on the ground, which follows Move like any other.
 - **Measure** with the tape, **Center** an opening with a tap, and turn on **Brick sizes** to set the wall out so that its piers and openings take whole and half bricks.
 - **Brush** a pattern ahead of the work. If a change reaches what's already built, the wall is knocked down to that course and built again, and the figures go back with it. A change of shape takes down the course under it too, and a change to the joints of a head the two under it, since those were planned with it in view.
 - **Erase** with a rub or a tap, each one step of Undo. Once the pointer has gone 5 pixels it's a rub, which takes only the pattern, from the press onward. A tap acts when the pointer lifts. It takes the opening under the press, or else a corner near it that the outline can spare, or else a dab of the pattern.

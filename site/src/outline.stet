@@ -44,12 +44,22 @@ pub fn from_line(line: [Point]) -> List<Corner>? {
   ordered = if first.x < last.x { line.list() } else { line.reversed() }
   (left, right) = (min(first.x, last.x), max(first.x, last.x))
   path = [Point { x: left, y: 0 }] + ordered[..] + [Point { x: right, y: 0 }]
-  var corners = salient(path).map(point => point.corner())
+  var corners = try without_wandering(salient(path).map(point => point.corner()))
   for i in 1..corners.size {
     if (corners[i].x - corners[i - 1].x).abs() < plumb_snap * 2 { corners[i].x = corners[i - 1].x }
   }
 
-  if corners.all(corner => corner.level == 0) { none } else { corners }
+  // A foot is one corner, so that Move takes all of it.
+  if corners[0] == corners[1] { _ = corners.remove(0) }
+  if corners[corners.size - 1] == corners[corners.size - 2] { _ = corners.pop() }
+  corners
+}
+
+// Goes straight from each end to where the line leaves the ground. Returns none if it never does.
+fn without_wandering(corners: [Corner]) -> List<Corner>? {
+  first_up = try corners.find_where(it => it.level > 0)
+  last_up = try corners.find_last_where(it => it.level > 0)
+  corners[..1] + corners[first_up - 1..last_up + 2] + corners[corners.size - 1..]
 }
 
 // Starts with the two ends, and keeps adding whichever point is furthest from the outline so far.

@@ -78,7 +78,8 @@ pub fn Stroke.begin(
 }
 
 fn grab(sketch: Sketch, at: Point, reach: F64) -> Grip? {
-  if corner_near(sketch, at, reach) is some(index) {
+  if corner_near(sketch, at, reach) is some(nearest) {
+    index = wall_corner(sketch.corners, nearest)
     return :corner(index, Point.of(sketch.corners[index]).minus(at))
   }
 
@@ -90,6 +91,17 @@ fn grab(sketch: Sketch, at: Point, reach: F64) -> Grip? {
   }
 
   none
+}
+
+// Of the corners that are in the same place as this one, the first that has an edge off the ground.
+// Moving any other would leave the wall's shape as it was.
+fn wall_corner(corners: [Corner], index: Int) -> Int {
+  for i, corner in corners {
+    with_neighbors = corners[max(i - 1, 0)..min(i + 2, corners.size)]
+    if corner == corners[index] and with_neighbors.any(it => it.level > 0) { return i }
+  }
+
+  index
 }
 
 fn corner_near(sketch: Sketch, at: Point, reach: F64) -> Int? {
