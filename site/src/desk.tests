@@ -1,5 +1,5 @@
 import test_tabs { BrowserTab, css, open_blank_tab, wait }
-import ./tabs { drag, figures, figures_at, finish_wall, headline, open_panels, point }
+import ./tabs { drag, figures, figures_at, finish_wall, headline, open_panels, open_site, point }
 
 with test_tabs
 
@@ -80,6 +80,18 @@ test "Center leaves a stranded window where it is, and says why" {
   expect tab.is_visible("That opening isn't inside the wall.") and figures(tab) == "3,990"
   for _ in 0..2 { tab.click("Undo") }
   expect figures_at(tab, 10) == "4,635 900 455"
+}
+
+test "Center tells the Merchant's upper windows that it's their new place that's outside" {
+  set_time_limit(4m)
+  tab = open_site()
+  tab.type("Facade", "merchant")
+  tab.click("Center")
+  drag(tab, [(each(2810, 3910), 2680)])
+  expect tab.is_visible("Centered, it wouldn't be inside the wall.")
+  expect figures_at(tab, 30) == "1,825 520 580 520 1,825" and tab.value("Facade") == "merchant"
+  tab.click("Undo")
+  expect tab.value("Facade") == "chapel"
 }
 
 test "the Chapel keeps its name until Center moves something" {
