@@ -29,6 +29,10 @@ pub fn centered(drawn: Sketch, index: Int, has_brick_sizes: Bool) -> Sketch {
     sizes.is_in_brick_sizes(result.corners, result.openings)
   }
 
+  // An opening is never said to be outside a wall that would accept it where it is.
+  spec is_inside = Sketch { ..drawn, openings: [] }.refusal(drawn.openings[index]) is none
+  claim if fails Refusal.outside { not is_inside }
+
   var after = drawn
   opening = after.openings.remove(index)
   step = if has_brick_sizes and opening.kind != :bullseye { sizes.spacing } else { 1 }
