@@ -40,7 +40,7 @@ These cases were left open, and are settled so for now:
 Tap an opening with **Center** (C), and it slides sideways just far enough to make the two lengths of wall beside it equal, to within 1 mm. Its width and levels never change, nothing else moves, and centering it a second time changes nothing.
 - Those lengths are the tape's, along the opening's lowest course, or for a bullseye the course that begins at its center. After a tap on an opening the tape lies along that course, until the pointer moves.
 - A tap takes the opening under the press, and acts when the pointer lifts. Dragging does nothing more.
-- If Move would refuse the new place, nothing changes, and the page gives Move's reason. If one side has no wall against it, the page says that the opening isn't inside the wall.
+- If Move would refuse the new place, nothing changes, and the page gives Move's reason. But where the opening is inside the wall and only its new place isn't, the page says "Centered, it wouldn't be inside the wall." *Inside* means that the outline would accept it where it is. If one side has no wall against it, the page says that the opening isn't inside the wall.
 - Centering is one step of Undo. A tap that moves nothing knocks down no brick, and leaves nothing new to undo.
 
 These cases were left open, and are settled so for now:
@@ -123,8 +123,9 @@ A flag doesn't prove that the spot couldn't be built some other way. How well th
 
 **Centering moves one opening sideways, and only once** (centering.stet).
 - Proved: the opening keeps its kind, width and levels, and the rest of the sketch stays as it was. Centering it a second time never moves it. With Brick sizes on, every face stays true.
+- Proved: it only says that an opening isn't inside the wall if the outline wouldn't accept it where it is, and only blames the centered place if the outline would. What an outline accepts is only tested.
 - Checked on every call: the two lengths that it measures end within 1 mm of each other, or 120 mm if the opening keeps to brick sizes.
-- Only tested, against nudging the opening along by the tape on generated sketches: that those lengths are the tape's, that it goes no further than it has to, and when it's refused and why. Refusing every tap would satisfy the proofs.
+- Only tested, against nudging the opening along by the tape on generated sketches: that those lengths are the tape's, that it goes no further than it has to, and when it's refused and for which reason. Refusing every tap would satisfy the proofs.
 
 **A rub never changes the outline or an opening** (stroke.stet).
 - Proved: a press with Erase changes nothing, and once it has moved, the stroke changes nothing but the pattern, up to and including its lift.

@@ -29,17 +29,28 @@ pub fn centered(drawn: Sketch, index: Int, has_brick_sizes: Bool) -> Sketch {
     sizes.is_in_brick_sizes(result.corners, result.openings)
   }
 
-  // An opening is never said to be outside a wall that would accept it where it is.
+  // It's only said to be outside if the wall wouldn't accept it where it is, and its new place is
+  // only blamed if the wall would.
   spec is_inside = Sketch { ..drawn, openings: [] }.refusal(drawn.openings[index]) is none
   claim if fails Refusal.outside { not is_inside }
+  claim if fails Refusal.outside_if_centered { is_inside }
 
   var after = drawn
   opening = after.openings.remove(index)
   step = if has_brick_sizes and opening.kind != :bullseye { sizes.spacing } else { 1 }
-  moved = slid_to_middle(opening, after, step)
-  if after.refusal(moved) is some(refusal) { fail refusal }
+  moved = slid_to_middle(opening, after, step) catch refusal {
+    fail reworded(refusal, drawn, opening)
+  }
+
+  if after.refusal(moved) is some(refusal) { fail reworded(refusal, drawn, opening) }
   after.openings.insert(index, moved)
   after
+}
+
+// Move's reason is about the new place, which nobody sees when Center is refused.
+fn reworded(refusal: Refusal, drawn: Sketch, opening: Opening) -> Refusal {
+  bare = Sketch { ..drawn, openings: [] }
+  if refusal == :outside and bare.refusal(opening) is none { :outside_if_centered } else { refusal }
 }
 
 // Centering the same opening a second time changes nothing.

@@ -27,12 +27,16 @@ test "a window slides just far enough to be midway between its neighbors" {
   expect lengths(centered(first, 1, false), 10) == [1367, 900, 1561, 600, 1562]
 }
 
-test "a place that Move would refuse is refused for the same reason" {
+test "a place that Move would refuse is refused, as too close to another or outside the wall" {
   crowded = Sketch { ..blank, openings: [window, boxed(:window, 3000, 3700, bottom: 20, top: 30)] }
   expect centered(crowded, 0, false) fails Refusal.crowded
 
   valley = corners_at([(365, 0), (365, 40), (3360, 15), (6355, 40), (6355, 0)])
-  expect centered(Sketch { corners: valley, openings: [window] }, 0, false) fails Refusal.outside
+  expect centered(
+    Sketch { corners: valley, openings: [window] },
+    0,
+    false,
+  ) fails Refusal.outside_if_centered
 }
 
 test "a bullseye is centered along the course that begins at its center" {
@@ -124,7 +128,13 @@ fn nudged(drawn: Sketch, index: Int, step: Int) -> Sketch {
     now.openings[index].center += shift
   }
 
-  if others.refusal(now.openings[index]) is some(refusal) { fail refusal }
+  was_inside = Sketch { corners: drawn.corners }.refusal(drawn.openings[index]) is none
+  match others.refusal(now.openings[index]) {
+    some(:outside) if was_inside => fail Refusal.outside_if_centered
+    some(refusal) => fail refusal
+    none => {}
+  }
+
   now
 }
 

@@ -157,11 +157,12 @@ fn Sketch.inside_at(self, height: Int) -> List<Span> {
   List.filled_by(crossings.size / 2, k => Span { from: crossings[2 * k], to: crossings[2 * k + 1] })
 }
 
-pub table Refusal | reason: Str {
-  outside         | "That opening isn't inside the wall."
-  crowded         | "That's too close to another opening."
-  too_many        | "This wall has all the openings that it can take."
-  no_room         | "There isn't room for brick sizes here."
+pub table Refusal     | reason: Str {
+  outside             | "That opening isn't inside the wall."
+  outside_if_centered | "Centered, it wouldn't be inside the wall."
+  crowded             | "That's too close to another opening."
+  too_many            | "This wall has all the openings that it can take."
+  no_room             | "There isn't room for brick sizes here."
 }
 
 // Why an opening can't be added, or none if it can.
