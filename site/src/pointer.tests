@@ -210,6 +210,27 @@ test "a click or a drag in the yard is refused, and leaves the Chapel standing" 
   }
 }
 
+test "a refused stroke of any tool knocks down no brick, and leaves nothing new to undo" {
+  set_time_limit(4m)
+  tab = open_site()
+  tab.type("Facade", "merchant")
+  finish_wall(tab)
+  tab.click("Pause")
+  for (tool, from, to, reason) in [
+    ("Window", (400, 800), (1500, 1600), "That opening isn't inside the wall."),
+    ("Move", (3360, 800), (2400, 800), "That's too close to another opening."),
+    ("Center", (2810, 2680), (2810, 2680), "Centered, it wouldn't be inside the wall."),
+  ] {
+    tab.click(tool)
+    drag(tab, [from, to])
+    wait(500ms)
+    expect tab.is_visible(reason) and headline(tab) == "Finished"
+  }
+
+  tab.click("Undo")
+  expect tab.value("Facade") == "chapel" and tab.is_disabled("Undo")
+}
+
 test "a box with one end in the yard makes a doorway, and so does a tap just above the ground" {
   set_time_limit(4m)
   tab = open_panels()
