@@ -43,7 +43,7 @@ Tap an opening with **Center** (C), and it slides sideways just far enough to ma
 - If Move would refuse the new place, nothing changes, and the page gives Move's reason. But where the opening is inside the wall and only its new place isn't, the page says "Centered, it wouldn't be inside the wall." *Inside* means that the outline would accept it where it is. If one side has no wall against it, the page says that the opening isn't inside the wall.
 - Centering is one step of Undo. A tap that moves nothing knocks down no brick, and leaves nothing new to undo.
 
-These cases were left open, and are settled so for now:
+The owner has settled these cases:
 - **While Brick sizes is on, every face stays true, so the two lengths may differ by up to 120 mm.** The opening goes to the true place that's nearest the middle, and a tie goes to the shorter slide. So the windows of the set-out Chapel stay between their 830 and 950. A bullseye has no faces, and is still centered to within 1 mm.
 - An opening that was stranded across a notch may slide clear of it. It then goes on to the middle of the stretch of wall that it has come to, or else a second tap would move it again.
 - An opening that's already in the middle, in a place that Move would refuse, gets Move's reason.
@@ -56,6 +56,12 @@ A *doorway* is any opening on the ground but a bullseye. A wall's only doorway g
 - **A square end is at least 100 mm,** since a shorter one would work loose. So a pier of 240 mm is flagged in every course above the first, though 170 + 10 + 60 would clear 110 + 10 + 120. The Folly's slim pier is such a case.
 - **The widest gap that's a joint is 13 mm.** A wider one is an opening, and isn't flagged even if it's right over a joint.
 - **The thinnest parts get no special care.** A spike that's under 30 mm wide is left out with no mark, however tall it is. Under a very shallow slope, a brick may be trimmed to a few millimeters high.
+- **At the tip of a narrow notch, two runs may stand only 1 mm apart.** A thin, nearly level spike may be only partly hatched.
+- **An arch may rise above the roof.**
+- **A new opening removes those in its way, and a new outline those that no longer fit,** with no message.
+- **An outline that ends within 350 mm across of where it began is ignored.**
+- **The offset and its figure change when the slider is let go.**
+- **Undo keeps 100 steps.**
 - **Nothing is saved.** A reload loses the drawing, with no warning.
 - **Drawing needs a pointer.** Keys choose the tools, the facade, the bond and the offset. None draws, brushes, moves, centers, erases, zooms, moves the tape or holds the sun.
 - **The planner looks one course ahead at slim runs, and two at the joints of heads.** So a wider run, a sloping one or the joint beside a lintel can still get a flag that other courses below would have saved. At an offset of 60 or so, where flags come back course after course, making room for a head can cost more of them higher up.
@@ -65,7 +71,7 @@ They're kept in whole millimeters. A stretcher is 230 long, a header 110, and a 
 
 The proofs hold for any sketch, and after any changes to it. They share these gaps:
 - **Measuring the drawing is only tested.** That's where each course has wall, taken 10 mm inside its top and bottom, which bricks need trimming and by how much, and where a head has its feet, its back and its joints. The proofs about the wall take those measures as given.
-- **What the page does and shows is only tested,** from the pointer and the slider to the pennants, the hatching and the figures. The proofs are about the wall and the stocks as the program records them.
+- **What the page does and shows is only tested,** from the pointer and the slider to the pennants, the hatching and the figures. So is that a refused stroke changes nothing. The proofs are about the wall and the stocks as the program records them.
 - **It isn't proved that anything gets built.** Leaving everything out would satisfy the proofs. Nor do they show that the work never panics, or that it comes to an end.
 
 The tests use generated walls as large as the plot, in every bond, at every offset and with dark bricks, and walls that are undercut or stand on thin legs. survey.tests measures those against the drawing's own edges and circles, and recounts their flags and figures from the bricks.
