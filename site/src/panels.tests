@@ -1,7 +1,7 @@
 import test_tabs { css, wait }
 import ./desk { Pace }
 import ./facades { Facade }
-import ./tabs { drag, finish_wall, headline, open_panels }
+import ./tabs { drag, figures_at, finish_wall, headline, open_panels }
 import ./tools { Tool }
 
 with test_tabs
@@ -65,6 +65,24 @@ test "the figures for a blank wall are as worked out by hand" {
   expect tab.texts(css("dd")) == ["1,490", "10", "30", "0.1%"]
 }
 
+test "each facade has its own figures, as drawn and with Brick sizes on" {
+  set_time_limit(4m)
+  (facade, as_drawn, set_out) = each(
+    ("chapel", "1,068 148 68 2.6%", "1,063 119 72 2.3%"),
+    ("arcade", "932 138 29 1.7%", "909 69 33 1.7%"),
+    ("merchant", "775 119 83 2.5%", "763 78 89 2.1%"),
+    ("folly", "709 203 71 4.8%", "714 191 71 4.6%"),
+  )
+
+  tab = open_panels()
+  tab.type("Facade", facade)
+  finish_wall(tab)
+  expect tab.texts(css("dd"))[..4].join(" ") == as_drawn
+  tab.click("Brick sizes")
+  finish_wall(tab)
+  expect tab.texts(css("dd"))[..4].join(" ") == set_out
+}
+
 test "the folly's faults are counted" {
   set_time_limit(4m)
   tab = open_panels()
@@ -105,6 +123,21 @@ test "a choice can be undone and redone" {
   expect tab.value("Bond") == "monk"
 }
 
+test "Undo keeps 100 steps" {
+  set_time_limit(4m)
+  tab = open_panels()
+  for k in 0..101 {
+    tab.type("Bond", if k % 2 == 0 { "stretcher" } else { "monk" })
+  }
+
+  for _ in 0..100 {
+    expect not tab.is_disabled("Undo")
+    tab.click("Undo")
+  }
+
+  expect tab.is_disabled("Undo") and tab.value("Bond") == "stretcher"
+}
+
 test "turning Brick sizes on or off is one step of Undo, and a true wall stays standing" {
   set_time_limit(4m)
   tab = open_panels()
@@ -132,6 +165,17 @@ test "with Brick sizes on, each facade keeps its name, and so does a change of b
     tab.type("Bond", "garden")
     expect tab.is_checked("Brick sizes") and tab.value("Facade") == facade.name
   }
+}
+
+test "a chosen facade keeps the offset, and its name and sizes when Brick sizes goes off" {
+  set_time_limit(4m)
+  tab = open_panels()
+  tab.type("Least offset", "45")
+  tab.click("Brick sizes")
+  tab.type("Facade", "merchant")
+  tab.click("Brick sizes")
+  expect tab.is_visible("Least offset: 45 mm") and tab.value("Facade") == "merchant"
+  expect figures_at(tab, 30) == "1,790 610 470 610 1,790" and not tab.is_checked("Brick sizes")
 }
 
 test "if there's no room for brick sizes, the page says so and nothing changes" {

@@ -166,6 +166,24 @@ test "a new outline sets the height of the wall" {
   expect tab.value("Facade") == "chapel"
 }
 
+test "a closed outline is ignored, and a new one drops for good the openings that don't fit" {
+  set_time_limit(4m)
+  tab = open_panels()
+  tab.click("Outline")
+  drag(tab, [(1000, 0), (1000, 2400), (5000, 2400), (5000, 0), (1200, 0)])
+  expect tab.value("Facade") == "chapel" and tab.is_disabled("Undo")
+
+  drag(tab, [(400, 0), (400, 2400), (4600, 2400), (4600, 0)])
+  expect figures_at(tab, 12) == "810 620 980 1,100 690"
+  drag(tab, [(400, 0), (400, 3600), (6400, 3600), (6400, 0)])
+  expect figures_at(tab, 12) == "810 620 980 1,100 2,490" and figures_at(tab, 38) == "6,000"
+
+  for _ in 0..2 { tab.press("ctrl+z") }
+  expect tab.value("Facade") == "chapel"
+  tab.press("ctrl+shift+z")
+  expect figures_at(tab, 12) == "810 620 980 1,100 690"
+}
+
 test "a foot that was drawn from below the ground follows the first drag, at either end" {
   set_time_limit(4m)
   tab = open_panels()
@@ -189,6 +207,51 @@ test "an opening that's off the wall is refused, with the reason" {
   tab = open_panels()
   drag(tab, [(700, 3200), (1400, 4000)])
   expect tab.is_visible("That opening isn't inside the wall.") and tab.is_disabled("Undo")
+}
+
+test "a thirteenth opening is refused, but one of the twelve can be replaced and moved" {
+  set_time_limit(4m)
+  tab = open_panels()
+  tab.type("Facade", "blank")
+  tab.click("Window")
+  for (bottom, top) in [(400, 1040), (1600, 2240)] {
+    for x in 800..=4800 by 800 { drag(tab, [(x, bottom), (x + 400, top)]) }
+  }
+
+  full = "This wall has all the openings that it can take."
+  first_five = "435 400 400 400 400 400 400 400 400 400"
+  expect not tab.is_visible(full)
+  drag(tab, [(5600, 400), (6000, 1040)])
+  expect tab.is_visible(full) and figures_at(tab, 8) == "{first_five} 400 400 1,155"
+
+  drag(tab, [(4900, 400), (5500, 1040)])
+  expect figures_at(tab, 8) == "{first_five} 500 600 855"
+  tab.click("Move")
+  drag(tab, [(5200, 700), (5500, 700)])
+  expect figures_at(tab, 8) == "{first_five} 800 600 555"
+}
+
+test "an arch may rise above the roof, and is built" {
+  set_time_limit(4m)
+  tab = open_panels()
+  tab.type("Facade", "blank")
+  drag(tab, [(1000, 2400), (2600, 3920)])
+  expect figures_at(tab, 32) == "635 1,600 3,755"
+  finish_wall(tab)
+  expect headline(tab) == "Finished" and tab.texts(css("dd")) == ["961", "18", "2", "0.1%"]
+}
+
+test "with Brick sizes on, a bullseye doesn't keep to the marks as it's drawn or moved" {
+  set_time_limit(4m)
+  tab = open_panels()
+  tab.type("Facade", "blank")
+  tab.click("Brick sizes")
+  tab.click("Bullseye")
+  drag(tab, [(2000, 1200), (2600, 2000)])
+  expect figures_at(tab, 20) == "1,517 836 3,637"
+  tab.click("Move")
+  drag(tab, [(2300, 1600), (2370, 1600)])
+  expect figures_at(tab, 20) == "1,587 836 3,567"
 }
 
 test "a click or a drag in the yard is refused, and leaves the Chapel standing" {
@@ -269,6 +332,21 @@ test "a rub that begins by a corner takes the pattern, and a tap there takes the
     tab.click("Undo")
     expect tab.value("Facade") == facade and figures_at(tab, 30) == "5,990"
   }
+}
+
+test "Erase spares the feet, and the last corner between them" {
+  set_time_limit(4m)
+  tab = open_panels()
+  tab.type("Facade", "blank")
+  tab.click("Erase")
+  drag(tab, [(365, 0)])
+  expect tab.value("Facade") == "blank"
+
+  for x in [365, 6355] { drag(tab, [(x, 3200)]) }
+  tab.click("Move")
+  expect figures_at(tab, 30) == "1,423"
+  tab.click("Undo")
+  expect tab.value("Facade") == "blank"
 }
 
 test "Erase taps where it was pressed until the pointer has gone 5 pixels, and from then on rubs" {
