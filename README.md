@@ -150,6 +150,6 @@ It's all in site/src.
 | The rules | job.stet, which builds a sketch one deed at a time | progress, sketch, opening, bond, pattern, planner, prices, outlook, headroom, run, wall, balance, head, stock, and history, which is only a proof |
 | The site in time | world.stet | masonry, fittings, doors, apprentice, puffs |
 | The picture | picture.stet | relief (the raking light), stencil, piece, form, joinery, chalk, marks, hatching, yard, landscape |
-| The page | app.stet | desk, drawing, sizes, tape, centering, dimensions, pointer, stroke, outline, panels, keys |
+| The page | app.stet | desk, drawing, sizes, tape, centering, dimensions, pointer, stroke and a file for each tool in strokes/, outline, panels, keys |
 
 The page uses Stet's look, icons, tooltips, toasts, shortcuts, undo and gestures. From extra/zoomable it takes the rules of zooming, but not the `Zoomable` view, which enlarges markup and takes drags for itself. Here the GPU has to draw afresh at each scale, and a drag is usually a stroke. The tape's line is markup over the picture, so that its figures are one size at any zoom.

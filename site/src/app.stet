@@ -64,8 +64,8 @@ task tour {
 
 fn overlay() -> Overlay {
   Overlay {
-    draft: desk.stroke?.draft,
-    is_refused: desk.stroke?.refusal is not none,
+    draft: desk.stroke?.draft.sketch,
+    is_refused: desk.stroke?.draft.refusal is not none,
     shows_corners: desk.tool is :move | :erase,
     marks_cuts: desk.marks_cuts,
   }

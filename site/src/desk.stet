@@ -38,7 +38,7 @@ pub live sketch = @drawn.sketch
 pub live facade = Facade.of(@sketch)
 
 pub live measured: Tape? = if @tool.has_tape() {
-  Tape.across(@stroke?.draft else @sketch, @tape_level)
+  Tape.across(@stroke?.draft.sketch else @sketch, @tape_level)
 } else {
   none
 }
@@ -75,7 +75,9 @@ pub fn hold_sun(at: Point) {
 
 pub fn switch_brick_sizes(is_on: Bool) { change_to(Drawing.of(@sketch, is_on)) }
 
-pub fn move_tape(to: Point) { @tape_level = @stroke?.tape_level else to.y.floor_div(gauge) }
+pub fn move_tape(to: Point) {
+  @tape_level = @stroke?.draft.tape_level else to.y.floor_div(gauge)
+}
 
 pub fn choose_facade(chosen: Facade) {
   redraw(Sketch { ..chosen.sketch(), offset: @sketch.offset })
@@ -97,7 +99,8 @@ pub fn continue_stroke(at: Point) {
 pub fn end_stroke() {
   var done = @stroke.take() else return
   done.finish()
-  if done.refusal is some(refusal) { toasts.show(refusal.reason) } else { redraw(done.draft) }
+  if done.draft.refusal is some(refusal) { return toasts.show(refusal.reason) }
+  redraw(done.draft.sketch)
 }
 
 pub fn drop_stroke() { @stroke = none }

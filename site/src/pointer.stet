@@ -42,7 +42,7 @@ fn carry_on(event: PointerEvent) {
   moved = @pointers.move(event)
   if desk.stroke is some(stroke) {
     gone = (event.x - @pressed_at.0).hypot(event.y - @pressed_at.1)
-    if not stroke.is_only_held or gone >= least_drag { desk.continue_stroke(place_of(event)) }
+    if not stroke.is_waiting() or gone >= least_drag { desk.continue_stroke(place_of(event)) }
     return
   }
 

@@ -1,9 +1,12 @@
 import random
+import ./brick { gauge }
 import ./facades { Facade }
 import ./faces { is_true_to }
+import ./opening { Kind, Opening }
 import ./pattern { Pattern }
 import ./samples { corners_at }
-import ./sketch { Corner, levels, plot_width }
+import ./sizes
+import ./sketch { Corner, levels, most_corners, plot_width }
 
 const blank = Facade.blank.sketch()
 
@@ -24,10 +27,12 @@ fn erased(sketch: Sketch, at: (Int, Int), has_brick_sizes: Bool = false) -> Sket
     has_brick_sizes: has_brick_sizes,
   ) else panic("nothing to hold")
   stroke.finish()
-  stroke.draft
+  stroke.draft.sketch
 }
 
-fn with_door() -> Sketch { dragged(:round, blank, (3000, 2000), (2000, 70)).draft }
+fn with_door() -> Sketch {
+  dragged(:round, blank, (3000, 2000), (2000, 70)).draft.sketch
+}
 
 test "a box that reaches the ground makes a doorway" {
   expect with_door().openings
@@ -35,10 +40,11 @@ test "a box that reaches the ground makes a doorway" {
 }
 
 test "a new opening replaces one in its way, but can't stick out of the wall" {
-  expect dragged(:window, with_door(), (2900, 800), (3500, 1600)).draft.openings.map(it => it.kind)
+  expect dragged(:window, with_door(), (2900, 800), (3500, 1600)).draft.sketch.openings
+      .map(it => it.kind)
     == [Kind.window]
-  expect dragged(:window, with_door(), (4900, 800), (5500, 1600)).draft.openings.size == 2
-  expect dragged(:window, blank, (100, 800), (900, 1600)).refusal == :outside
+  expect dragged(:window, with_door(), (4900, 800), (5500, 1600)).draft.sketch.openings.size == 2
+  expect dragged(:window, blank, (100, 800), (900, 1600)).draft.refusal == :outside
 }
 
 test "an opening's stroke is refused if both ends are in the yard, and is a doorway if one is" (
@@ -65,28 +71,28 @@ test "an opening's stroke is refused if both ends are in the yard, and is a door
     for point in path[1..] { stroke.move_to(point) }
     stroke.finish()
     if ends_in_yard == 2 {
-      expect stroke.refusal == :outside and stroke.draft.openings == sketch.openings
+      expect stroke.draft.refusal == :outside and stroke.draft.sketch.openings == sketch.openings
       continue
     }
 
-    var others = copy stroke.draft
+    var others = copy stroke.draft.sketch
     drawn = others.openings.pop() else panic("nothing was drawn")
-    expect drawn.kind == tool.kind and stroke.refusal == others.refusal(drawn)
+    expect drawn.kind == tool.kind and stroke.draft.refusal == others.refusal(drawn)
     if ends_in_yard == 1 and tool != :bullseye { expect drawn.sill == 0 }
   }
 }
 
 test "an opening can be moved, but not onto another" {
-  two = dragged(:window, with_door(), (4900, 800), (5500, 1600)).draft
+  two = dragged(:window, with_door(), (4900, 800), (5500, 1600)).draft.sketch
   moved = dragged(:move, two, (5200, 1000), (4700, 1250))
-  expect moved.refusal is none
-  expect moved.draft.openings[1]
+  expect moved.draft.refusal is none
+  expect moved.draft.sketch.openings[1]
     == Opening { kind: :window, center: 4700, half: 300, sill: 13, spring: 23 }
-  expect dragged(:move, two, (5200, 1000), (3400, 1000)).refusal == :crowded
+  expect dragged(:move, two, (5200, 1000), (3400, 1000)).draft.refusal == :crowded
 }
 
 test "a corner that's held from beside it doesn't jump to the pointer" {
-  expect dragged(:move, blank, (450, 3150), (1050, 3150)).draft.corners[1]
+  expect dragged(:move, blank, (450, 3150), (1050, 3150)).draft.sketch.corners[1]
     == Corner { x: 965, level: 40 }
 }
 
@@ -106,7 +112,7 @@ test "wherever a corner or an edge is held from, it moves by as far as the point
   )
 
   from = (near.0 + x, near.1 + y)
-  corners = dragged(:move, blank, from, (from.0 + right, from.1 + up * 80)).draft.corners
+  corners = dragged(:move, blank, from, (from.0 + right, from.1 + up * 80)).draft.sketch.corners
   is_plumb = (held.0 + right - 365).abs() < 60
   expect corners[index]
     == Corner { x: if is_plumb { 365 } else { held.0 + right }, level: (held.1 + 40) / 80 + up }
@@ -146,27 +152,27 @@ test "either side of the wall follows its foot, whatever other corners are on th
   sketch = Sketch { corners: corners_at(ends[0] + wall[..] + ends[1]) }
   (foot, to, bottom) = each((2000, 2600, (2590, 5000)), (5000, 4400, (2000, 4410)))
   beside = rng.below(101) - 50
-  moved = dragged(:move, sketch, (foot + beside, 0), (to + beside, 0)).draft
+  moved = dragged(:move, sketch, (foot + beside, 0), (to + beside, 0)).draft.sketch
   expect moved.wall_along(0, 40).map(it => (it.from, it.to)) == [bottom]
 }
 
 test "pulling an edge makes a corner, which can be erased" {
-  gabled = dragged(:move, blank, (3000, 3250), (3300, 4050)).draft
+  gabled = dragged(:move, blank, (3000, 3250), (3300, 4050)).draft.sketch
   expect gabled.corners[2] == Corner { x: 3300, level: 50 }
   expect erased(gabled, (3300, 3950)) == blank
   expect Stroke.begin(:move, blank, Point { x: 3000, y: 1000 }, 120.0) is none
 }
 
 test "the eraser rubs out a pattern, and spares an opening that it only passes over" {
-  brushed = dragged(:brush, with_door(), (1000, 1000), (4000, 1000)).draft
+  brushed = dragged(:brush, with_door(), (1000, 1000), (4000, 1000)).draft.sketch
   expect brushed != with_door()
-  expect dragged(:erase, brushed, (1000, 1000), (4000, 1000)).draft == with_door()
+  expect dragged(:erase, brushed, (1000, 1000), (4000, 1000)).draft.sketch == with_door()
   expect erased(with_door(), (2500, 1000)) == blank
 }
 
 test "a tap with Erase dabs out the pattern where there's no opening, and no corner to spare" {
   at = each((3000, 1000), (365, 40))
-  brushed = dragged(:brush, blank, at, at).draft
+  brushed = dragged(:brush, blank, at, at).draft.sketch
   expect brushed != blank and erased(brushed, at) == blank
 }
 
@@ -187,8 +193,9 @@ test "a rub clears its whole path from the press and nothing else, wherever it b
   }
 
   stroke.finish()
-  expect stroke.draft.corners == sketch.corners and stroke.draft.openings == sketch.openings
-  expect stroke.draft == wanted and stroke.refusal is none
+  expect stroke.draft.sketch.corners == sketch.corners
+    and stroke.draft.sketch.openings == sketch.openings
+  expect stroke.draft.sketch == wanted and stroke.draft.refusal is none
 }
 
 test "no strokes take the outline off the plot or its ends off the ground" (
@@ -205,7 +212,7 @@ test "no strokes take the outline off the plot or its ends off the ground" (
     }
 
     stroke.finish()
-    if stroke.refusal is none { sketch = stroke.draft }
+    if stroke.draft.refusal is none { sketch = stroke.draft.sketch }
 
     expect 3 <= sketch.corners.size <= most_corners
     expect sketch.corners[0].level == 0 and sketch.corners[sketch.corners.size - 1].level == 0
@@ -224,23 +231,25 @@ fn sized(tool: Tool, sketch: Sketch, path: [(Int, Int)]) -> Stroke {
 }
 
 fn sides_of(stroke: Stroke) -> List<(Int, Int)> {
-  stroke.draft.openings.map(it => (it.center - it.half, it.center + it.half))
+  stroke.draft.sketch.openings.map(it => (it.center - it.half, it.center + it.half))
 }
 
-fn with_true_window() -> Sketch { sized(:window, blank, [(1000, 800), (1900, 1760)]).draft }
+fn with_true_window() -> Sketch {
+  sized(:window, blank, [(1000, 800), (1900, 1760)]).draft.sketch
+}
 
 test "in brick sizes, a new opening gets the nearest true sides, from 370 to 2,530 mm apart" {
   expect sides_of(sized(:window, blank, [(1000, 800), (1900, 1760)])) == [(955, 1925)]
   expect sides_of(sized(:round, blank, [(2760, 0), (3960, 2080)])) == [(2755, 3965)]
   expect sides_of(sized(:window, blank, [(1200, 800), (1300, 1760)])) == [(1075, 1445)]
   expect sides_of(sized(:window, blank, [(1000, 800), (5000, 1760)])) == [(1675, 4205)]
-  expect sized(:bullseye, blank, [(1000, 800), (1900, 1760)]).draft
-    == dragged(:bullseye, blank, (1000, 800), (1900, 1760)).draft
+  expect sized(:bullseye, blank, [(1000, 800), (1900, 1760)]).draft.sketch
+    == dragged(:bullseye, blank, (1000, 800), (1900, 1760)).draft.sketch
 }
 
 test "in brick sizes, it's the true opening that's refused or put in place of others" {
-  expect dragged(:window, blank, (545, 800), (1300, 1760)).refusal is none
-  expect sized(:window, blank, [(530, 800), (1300, 1760)]).refusal == :outside
+  expect dragged(:window, blank, (545, 800), (1300, 1760)).draft.refusal is none
+  expect sized(:window, blank, [(530, 800), (1300, 1760)]).draft.refusal == :outside
 
   // From 2,155 its lintel would crowd the first window's, and from 2,275 it doesn't.
   expect sides_of(sized(:window, with_true_window(), [(2200, 800), (3000, 1760)])) == [(2155, 3005)]
@@ -256,12 +265,12 @@ test "in brick sizes, a moved opening keeps its width and goes to the nearest tr
 
 test "in brick sizes, a foot goes from mark to mark, and the marks stay put" {
   moved = sized(:move, with_true_window(), [(365, 0), (565, 0)])
-  expect moved.draft.corners == corners_at([(605, 0), (365, 40), (6355, 40), (6355, 0)])
-  expect moved.refusal is none and sides_of(moved) == [(955, 1925)]
+  expect moved.draft.sketch.corners == corners_at([(605, 0), (365, 40), (6355, 40), (6355, 0)])
+  expect moved.draft.refusal is none and sides_of(moved) == [(955, 1925)]
 
   // The window is stranded, and stays.
   stranded = sized(:move, with_true_window(), [(365, 0), (1500, 0)])
-  expect stranded.refusal is none and sides_of(stranded) == [(955, 1925)]
+  expect stranded.draft.refusal is none and sides_of(stranded) == [(955, 1925)]
 }
 
 test "in brick sizes, an edge is true while it's plumb, and goes back if the pointer moves on" {
@@ -270,9 +279,9 @@ test "in brick sizes, an edge is true while it's plumb, and goes back if the poi
     corners: corners_at([(365, 0), (365, 20), (3000, 40), (6355, 20), (6355, 0)]),
   }
 
-  plumb = sized(:move, gable, [(365, 1600), (2980, 1600)]).draft
+  plumb = sized(:move, gable, [(365, 1600), (2980, 1600)]).draft.sketch
   expect plumb.corners[1..3] == corners_at([(3005, 20), (3005, 40)])
-  passed = sized(:move, gable, [(365, 1600), (2980, 1600), (2500, 1600)]).draft
+  passed = sized(:move, gable, [(365, 1600), (2980, 1600), (2500, 1600)]).draft.sketch
   expect passed.corners[1..3] == corners_at([(2500, 20), (3000, 40)])
 }
 
@@ -285,8 +294,8 @@ test "in brick sizes, erasing a corner makes true the plumb edge that it leaves"
 
 test "in brick sizes, a new outline is set out from the old marks" {
   drawn = sized(:outline, with_true_window(), [(700, 100), (700, 2400), (5000, 2400), (5000, 100)])
-  expect drawn.draft.corners == corners_at([(725, 0), (725, 30), (5035, 30), (5035, 0)])
-  expect drawn.refusal is none and sides_of(drawn) == [(955, 1925)]
+  expect drawn.draft.sketch.corners == corners_at([(725, 0), (725, 30), (5035, 30), (5035, 0)])
+  expect drawn.draft.refusal is none and sides_of(drawn) == [(955, 1925)]
 }
 
 test "in brick sizes, a stroke is refused for just as long as it can't be made true" {
@@ -295,8 +304,8 @@ test "in brick sizes, a stroke is refused for just as long as it can't be made t
 
   // This leaves a plumb edge that's crossed by the slope, with brickwork on both sides.
   path = [(1300, 1600), (700, 1600)]
-  expect sized(:move, drawn, path).refusal == :no_room
-  expect sized(:move, drawn, path[..] + [(1400, 1600)]).refusal is none
+  expect sized(:move, drawn, path).draft.refusal == :no_room
+  expect sized(:move, drawn, path[..] + [(1400, 1600)]).draft.refusal is none
 }
 
 test "in brick sizes, every face is true after any strokes, to the same marks" (seed: Int) {
@@ -317,11 +326,11 @@ test "in brick sizes, every face is true after any strokes, to the same marks" (
     is_tap = tool == :erase and rng.below(4) > 0
     for point in points {
       if not is_tap { stroke.move_to(point) }
-      expect stroke.refusal is not none or is_true_to(stroke.draft, mark)
+      expect stroke.draft.refusal is not none or is_true_to(stroke.draft.sketch, mark)
     }
 
     stroke.finish()
-    if stroke.refusal is none { sketch = stroke.draft }
+    if stroke.draft.refusal is none { sketch = stroke.draft.sketch }
     expect is_true_to(sketch, mark)
     expect sketch.corners.all(it => 0 <= it.x <= plot_width)
       and sketch.corners[0].x < sketch.corners[sketch.corners.size - 1].x
