@@ -1,10 +1,9 @@
-// The slim runs of the next course, as the run under them sees them. Such a run has so few places
-// for its joints that the course below can easily spoil them all.
+// What a run has to leave for the next course: room for its slim runs, and headroom.
 //
-// A slim run can be laid with no flag if it has room for a first joint, and room for a last. Mostly
-// those are the same joint. From left to right, each of these needs is either met by a brick that
-// has no joint near one of its places, or lost. A *stage* is how many have been settled so far,
-// together with the stage of the run's headroom.
+// A slim run has so few places for its joints that the course below can easily spoil them all. It
+// can be laid with no flag if it has room for a first joint, and room for a last. Mostly those are
+// the same joint. From left to right, each of these *needs* is either met by a brick that has no
+// joint near one of its places, or lost.
 import ./brick { stretcher, tightest_joint, widest_joint }
 import ./headroom { Headroom }
 import ./prices { Brief, Prices, impossible, no_headroom, spoiled_slim_run, stacked_joint }
@@ -12,8 +11,9 @@ import ./span { Span }
 
 const longest_slim_run = 350
 
-// Only the slim run that's overhead can be in doubt, so there are at most this many stages at once.
-const most_stages = 3
+// Only the slim run that's overhead can be in doubt. So at any one place, the next need is its
+// first, its last, or the one after those.
+const most_needs_at_once = 3
 
 // `firsts` and `lasts` are the millimeters at which those joints could begin.
 pub data SlimRun { span: Span, firsts: List<Span>, lasts: List<Span> }
@@ -41,18 +41,26 @@ pub fn SlimRun.of(brief: Brief) -> SlimRun? {
 }
 
 // Room for a joint at one of the `places`. It's no use to look before `opens`, and if there's no
-// room, the plan goes on to the stage `after_run`.
+// room, the plan goes on to the need at the index `after_run`.
 data Need { places: List<Span>, opens: Int, after_run: Int }
 
 fn Need.closes(self) -> Int { @places[@places.size - 1].to }
 
 // Its methods measure from the left end of the run that's being planned.
-pub type Outlook { run: Span, offset: Int, needs: List<Need>, pub headroom: Headroom }
+pub type Outlook { run: Span, offset: Int, needs: List<Need>, pub readonly headroom: Headroom }
 
-pub data Stage { needs: Int = 0, headroom: Int = 0 }
+// How far a plan has got: the index of the first need that's neither met nor lost, and of the first
+// of the headroom's milestones that the next course hasn't passed.
+pub data Stage { next_need: Int = 0, next_milestone: Int = 0 }
 
+// `next_runs` are all those of the next course, and `slim_runs` the slim ones among them.
 // `neighbors` are the other runs of this course. What's over those is left to them.
-pub fn Outlook.new(brief: Brief, slim_runs: [SlimRun] = [], neighbors: [Span] = []) -> Outlook {
+pub fn Outlook.new(
+  brief: Brief,
+  slim_runs: [SlimRun] = [],
+  next_runs: [Brief] = [],
+  neighbors: [Span] = [],
+) -> Outlook {
   var needs = List<Need>()
   for slim in slim_runs {
     (firsts, lasts) = (span.without(slim.firsts, neighbors), span.without(slim.lasts, neighbors))
@@ -65,20 +73,25 @@ pub fn Outlook.new(brief: Brief, slim_runs: [SlimRun] = [], neighbors: [Span] = 
     }
   }
 
-  Outlook { run: brief.span, offset: brief.offset, needs, headroom: Headroom(brief) }
+  Outlook { run: brief.span, offset: brief.offset, needs, headroom: Headroom(brief, next_runs) }
 }
 
-// The planner keeps this many tables, and the stages take turns in them.
+pub fn Outlook.without_headroom(self) -> Outlook {
+  Outlook { run: @run, offset: @offset, needs: @needs, headroom: @headroom.waived() }
+}
+
+// The planner keeps this many tables, and the stages take turns in them. That's enough for all the
+// stages that a plan could be in at one place to have a table each.
 pub fn Outlook.tables(self) -> Int {
-  (if @needs.is_empty() { 1 } else { most_stages }) * @headroom.tables()
+  (if @needs.is_empty() { 1 } else { most_needs_at_once }) * @headroom.most_at_once()
 }
 
 pub fn Outlook.table_for(self, stage: Stage) -> Int {
-  stage.needs % most_stages * @headroom.tables() + stage.headroom % @headroom.tables()
+  milestones = @headroom.most_at_once()
+  stage.next_need % most_needs_at_once * milestones + stage.next_milestone % milestones
 }
 
-// The fewest and the most needs that a plan could have settled at `x`, which may be just past a
-// joint.
+// The first and the last need that a plan could have next at `x`, which may be just past a joint.
 pub fn Outlook.needs_at(self, x: Int) -> (Int, Int) {
   at = @run.from + x
   earliest = @needs.find_where(need => x == 0 or at < need.closes() + widest_joint) else @needs.size
@@ -91,7 +104,7 @@ pub data Passing { stage: Stage, table: Int, cost: Size, up_to: Int }
 
 pub fn Outlook.past_brick(self, stage: Stage, x: Int, length: Int) -> Passing {
   from = @run.from + x
-  var next = stage.needs, spoiled = 0, changes_at = @run.to
+  var next = stage.next_need, spoiled = 0, changes_at = @run.to
   while @needs.get(next) is some(need) {
     (met_at, lost_at) = (@end_for_room(need, from), min(need.closes(), @run.to))
     if from + length >= met_at {
@@ -104,14 +117,15 @@ pub fn Outlook.past_brick(self, stage: Stage, x: Int, length: Int) -> Passing {
     }
   }
 
-  var headroom = stage.headroom, cost = spoiled * spoiled_slim_run, up_to = changes_at - from - 1
-  if not @headroom.is_settled(headroom) {
-    crossing = @headroom.past_brick(headroom, x, length)
-    (headroom, up_to) = (crossing.stage, min(up_to, crossing.up_to))
+  var next_milestone = stage.next_milestone
+  var cost = spoiled * spoiled_slim_run, up_to = changes_at - from - 1
+  if not @headroom.is_settled(next_milestone) {
+    crossing = @headroom.past_brick(next_milestone, x, length)
+    (next_milestone, up_to) = (crossing.next_milestone, min(up_to, crossing.up_to))
     cost += crossing.flags * no_headroom
   }
 
-  after = Stage { needs: next, headroom }
+  after = Stage { next_need: next, next_milestone }
   Passing { stage: after, table: @table_for(after), cost, up_to }
 }
 

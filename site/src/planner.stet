@@ -22,16 +22,15 @@ pub fn plan(brief: Brief, ahead: Outlook) -> Run? {
   claim if result is some(run) { run.span == brief.span }
 
   // No piece is a sliver, unless it's the whole of the run.
-  claim if result is some(run) {
-    every brick in run.bricks {
-      is_sound(
-        brick.from - brief.span.from,
-        brick.length,
-        brick.is_shaped,
-        brief.span.to - brief.span.from,
-      )
-    }
-  }
+  claim if result is some(run) { has_no_sliver(run, brief) }
+
+  // It's slow to plan for headroom, and most runs leave it anyway.
+  run = try cheapest_run(brief, ahead.without_headroom())
+  if ahead.headroom.is_left_by(run) { run } else { cheapest_run(brief, ahead) }
+}
+
+fn cheapest_run(brief: Brief, ahead: Outlook) -> Run? {
+  claim if result is some(run) { run.span == brief.span and has_no_sliver(run, brief) }
 
   size = brief.span.length()
   if size <= 0 { return none }
@@ -42,19 +41,19 @@ pub fn plan(brief: Brief, ahead: Outlook) -> Run? {
   for x in reverse 0..size {
     invariant every ways in by_brick { are_brick_ways(prices, ways) }
 
-    (earliest, latest) = ahead.needs_at(x)
-    (least_room, most_room) = ahead.headroom.stages_at(x)
-    for needs in earliest..latest + 1 {
+    (first_need, last_need) = ahead.needs_at(x)
+    (first_milestone, last_milestone) = ahead.headroom.milestones_at(x)
+    for next_need in first_need..last_need + 1 {
       invariant every ways in by_brick { are_brick_ways(prices, ways) }
 
       var way = no_way
-      for headroom in reverse least_room..most_room + 1 {
+      for next_milestone in reverse first_milestone..last_milestone + 1 {
         invariant every ways in by_brick { are_brick_ways(prices, ways) }
         invariant is_brick_way(prices, x, way)
 
-        // Less headroom is never cheaper, so a brick that costs no more with it is still the best.
-        stage = Stage { needs, headroom }
-        if headroom == most_room or costs_more(way, prices, ahead, by_joint, stage, x) {
+        // An earlier milestone is never cheaper, so a brick that costs no more is still the best.
+        stage = Stage { next_need, next_milestone }
+        if next_milestone == last_milestone or costs_more(way, prices, ahead, by_joint, stage, x) {
           way = best_brick(prices, ahead, by_joint, stage, x)
         }
 
@@ -79,6 +78,13 @@ pub fn plan(brief: Brief, ahead: Outlook) -> Run? {
   }
 
   run
+}
+
+spec fn has_no_sliver(run: Run, brief: Brief) -> Bool {
+  (left, right) = (brief.span.from, brief.span.to)
+  every brick in run.bricks {
+    is_sound(brick.from - left, brick.length, brick.is_shaped, right - left)
+  }
 }
 
 spec fn is_sound(x: Int, length: Int, is_shaped: Bool, size: Int) -> Bool {

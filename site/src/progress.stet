@@ -2,7 +2,6 @@
 // the sketch can't matter to it unless one of those slices changes.
 import ./brick { Brick, header }
 import ./head { Head }
-import ./headroom { Headroom }
 import ./opening { Opening }
 import ./outlook { Outlook, SlimRun }
 import ./pattern { Clay }
@@ -295,19 +294,9 @@ fn plan_runs(built: Wall, slice: Slice, bed: [Span]) -> List<Run> {
       offset: built.offset,
     }
 
-    ahead = Outlook(brief, slim_runs, parts.filter(other => other != part))
-    plan_with_headroom(brief, ahead, Headroom(brief, next_runs))
+    neighbors = parts.filter(other => other != part)
+    planner.plan(brief, Outlook(brief, slim_runs, next_runs, neighbors))
   })
-}
-
-// It's slow to plan for headroom, and most runs leave it anyway.
-fn plan_with_headroom(brief: Brief, take ahead: Outlook, take room: Headroom) -> Run? {
-  claim if result is some(run) { run.span == brief.span }
-
-  run = try planner.plan(brief, ahead)
-  if room.is_left_by(run) { return run }
-  ahead.headroom = room
-  planner.plan(brief, ahead)
 }
 
 // The runs that the next course will have, if these parts of this one are built.
