@@ -61,8 +61,8 @@ fn places_in(stretch: Span, next: Brief) -> List<Span> {
   span.merged(places)
 }
 
-// A reach only needs a milestone if it's a place for a joint. Among those, it has to be a stride from
-// another, or else be the last before a gap.
+// A reach only needs a milestone if it's a place for a joint. Among those, it has to be a stride
+// from another, or else be the last before a gap.
 fn Headroom.follow(edit self, stretch: Span, take places: List<Span>) {
   @milestones.push(Milestone { from: @end, reach: stretch.from + stretcher })
   for part in places {
@@ -80,7 +80,11 @@ fn Headroom.follow(edit self, stretch: Span, take places: List<Span>) {
 pub fn Headroom.is_settled(self, next_milestone: Int) -> Bool { next_milestone == @milestones.size }
 
 fn Headroom.milestone_for(self, reach: Int) -> Int {
-  if reach >= @end { @milestones.size } else { @milestones.partition_point(it => it.from <= reach) - 1 }
+  if reach >= @end {
+    @milestones.size
+  } else {
+    @milestones.partition_point(it => it.from <= reach) - 1
+  }
 }
 
 // The most milestones that `milestones_at` can give for one place, where being past them all counts
@@ -102,8 +106,8 @@ pub fn Headroom.milestones_at(self, x: Int) -> (Int, Int) {
   )
 }
 
-// The milestone that's next after a brick, and the flags that it leaves the next course no way to avoid. A longer
-// brick would do just the same, `up_to` that length.
+// The milestone that's next after a brick, and the flags that it leaves the next course no way to
+// avoid. A longer brick would do just the same, `up_to` that length.
 pub data Crossing { next_milestone: Int, flags: Size, up_to: Int }
 
 pub fn Headroom.past_brick(self, next_milestone: Int, x: Int, length: Int) -> Crossing {
@@ -123,7 +127,8 @@ pub fn Headroom.past_brick(self, next_milestone: Int, x: Int, length: Int) -> Cr
       changes_at = min(changes_at, first_useful + tightest_joint + @offset)
     }
 
-    further = @last_joint(first, last, now.reach).map(joint => @milestone_for(joint + stride)) else next
+    further =
+      @last_joint(first, last, now.reach).map(joint => @milestone_for(joint + stride)) else next
     if further > next {
       // Another joint over the same brick would have to leave room for a closer.
       earliest = @places.first_where(it => it.to > first) else panic("a joint was just found")

@@ -103,6 +103,8 @@ pub fn Outlook.needs_at(self, x: Int) -> (Int, Int) {
 pub data Passing { stage: Stage, table: Int, cost: Size, up_to: Int }
 
 pub fn Outlook.past_brick(self, stage: Stage, x: Int, length: Int) -> Passing {
+  claim result.up_to >= length
+
   from = @run.from + x
   var next = stage.next_need, spoiled = 0, changes_at = @run.to
   while @needs.get(next) is some(need) {
@@ -126,7 +128,7 @@ pub fn Outlook.past_brick(self, stage: Stage, x: Int, length: Int) -> Passing {
   }
 
   after = Stage { next_need: next, next_milestone }
-  Passing { stage: after, table: @table_for(after), cost, up_to }
+  Passing { stage: after, table: @table_for(after), cost, up_to: max(up_to, length) }
 }
 
 // How far a brick has to reach for one of a need's places to be clear of the joints at its ends.

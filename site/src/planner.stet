@@ -12,10 +12,13 @@ import ./run { Run }
 // He only measures more finely to save a flag.
 const cut_step = 10
 
+type Cost = Int where 0 <= it <= impossible
+
 // The cheapest way to finish the run from a place, and the length of the first thing on that way.
-data Way { cost: Size, length: Int }
+data Way { cost: Cost, length: Int }
 
 const no_way = Way { cost: impossible, length: 0 }
+const at_end = Way { cost: 0, length: 0 }
 
 // Returns none if the span can't be filled with bricks that all have something under them.
 pub fn plan(brief: Brief, ahead: Outlook) -> Run? {
@@ -36,8 +39,12 @@ fn cheapest_run(brief: Brief, ahead: Outlook) -> Run? {
   if size <= 0 { return none }
   prices = Prices(brief)
   tables = ahead.tables()
+
+  // Each table has the ways from every place that begin with a brick, or with a joint. A brick may
+  // also come to the end of the run, where there's no more to pay.
   var by_brick = List.filled_by(tables, _ => List.filled(size, no_way))
-  var by_joint = List.filled_by(tables, _ => List.filled(size, no_way))
+  var by_joint = List.filled_by(tables, _ => List.filled(size + 1, no_way))
+  for edit ways in by_joint { ways[size] = at_end }
   for x in reverse 0..size {
     invariant every ways in by_brick { are_brick_ways(prices, ways) }
 
@@ -53,9 +60,8 @@ fn cheapest_run(brief: Brief, ahead: Outlook) -> Run? {
 
         // An earlier milestone is never cheaper, so a brick that costs no more is still the best.
         stage = Stage { next_need, next_milestone }
-        if next_milestone == last_milestone or costs_more(way, prices, ahead, by_joint, stage, x) {
-          way = best_brick(prices, ahead, by_joint, stage, x)
-        }
+        choice = Choice { prices, ahead, by_joint, stage, x }
+        if next_milestone == last_milestone or choice.costs_more(way) { way = choice.best_brick() }
 
         own = ahead.table_for(stage)
         by_joint[own][x] = best_joint(prices, by_brick[own], x)
@@ -110,71 +116,82 @@ fn best_joint(prices: Prices, by_brick: [Way], x: Int) -> Way {
   best
 }
 
-fn best_brick(prices: Prices, ahead: Outlook, by_joint: [List<Way>], stage: Stage, x: Int) -> Way {
-  claim is_brick_way(prices, x, result)
+// The choice of the brick that begins at `x`, in one stage. The ways on from every place that's
+// further right are already in `by_joint`.
+data Choice {
+  prices: read Prices,
+  ahead: read Outlook,
+  by_joint: read List<List<Way>>,
+  stage: Stage,
+  x: Int,
+}
 
-  var best = no_way
-  room = prices.size - x
-  if room <= stretcher {
-    best.consider(ahead.past_brick(stage, x, room).cost + prices.brick(x, room), room)
-  }
+fn Choice.best_brick(self) -> Way {
+  claim is_brick_way(@prices, @x, result)
+
+  room = @prices.size - @x
+  var best = if room <= stretcher { @way_with(room) } else { no_way }
 
   // The first brick may be any length, since it's cut to whatever is left.
-  (shortest, step) = if x == 0 { (1, 1) } else { (shortest_closer, cut_step) }
-  var length = shortest, passing = ahead.past_brick(stage, x, length)
-  while length <= min(stretcher, room - 1) {
-    invariant is_brick_way(prices, x, best) and best.cost <= impossible and length >= shortest
+  (shortest, step) = if @x == 0 { (1, 1) } else { (shortest_closer, cut_step) }
+  longest = min(stretcher, room - 1)
+  @try_lengths(edit best, shortest, longest, step, (rest, so_far) => rest < so_far.cost)
 
-    if length > passing.up_to { passing = ahead.past_brick(stage, x, length) }
-    rest = passing.cost + by_joint[passing.table][x + length].cost
-    if rest < best.cost { best.consider(rest + prices.brick(x, length), length) }
-    length += step
+  if best.cost >= no_headroom {
+    // Any way that costs this much has flags that are as bad as those of the best so far.
+    no_better = best.cost / no_headroom * no_headroom
+    @try_lengths(edit best, shortest_closer, longest, 1, (rest, _) => rest < no_better)
   }
 
-  if best.cost >= no_headroom { try_fine_cuts(edit best, prices, ahead, by_joint, stage, x) }
   best
 }
 
-fn costs_more(
-  way: Way,
-  prices: Prices,
-  ahead: Outlook,
-  by_joint: [List<Way>],
-  stage: Stage,
-  x: Int,
-) -> Bool {
-  if way == no_way { return false }
-  passing = ahead.past_brick(stage, x, way.length)
-  rest = if x + way.length == prices.size {
-    0
-  } else {
-    by_joint[passing.table][x + way.length].cost
-  }
-
-  passing.cost + rest + prices.brick(x, way.length) > way.cost
+// Whether a way that was found for another stage is dearer in this one.
+fn Choice.costs_more(self, way: Way) -> Bool {
+  way != no_way and @way_with(way.length).cost > way.cost
 }
 
-fn try_fine_cuts(
+fn Choice.way_with(self, length: Int) -> Way {
+  var way = no_way
+  @try_lengths(edit way, length, length, 1, (_, _) => true)
+  way
+}
+
+// A way costs its brick, and then the rest: what that spoils for the next course, and the way on
+// from its end. The brick is only priced if the rest `is_promising`, given the best way so far.
+// Most of the planner's time is spent here.
+fn Choice.try_lengths(
+  self,
   edit best: Way,
-  prices: Prices,
-  ahead: Outlook,
-  by_joint: [List<Way>],
-  stage: Stage,
-  x: Int,
+  shortest: Length,
+  longest: Int,
+  step: Length,
+  is_promising: fn(Int, Way) -> Bool,
 ) {
-  proved require is_brick_way(prices, x, best) and best.cost <= impossible
-  claim is_brick_way(prices, x, best)
+  require longest <= stretcher
+  claim best == old best or @is_among(best, shortest, longest)
 
-  // Any way that costs this much has flags that are as bad as those of the best so far.
-  no_better = best.cost / no_headroom * no_headroom
-  var passing = ahead.past_brick(stage, x, shortest_closer)
-  for length in shortest_closer..=min(stretcher, prices.size - x - 1) {
-    invariant is_brick_way(prices, x, best) and best.cost <= impossible
+  var length = Int(shortest)
+  while length <= longest {
+    invariant best == old best or @is_among(best, shortest, longest)
 
-    if length > passing.up_to { passing = ahead.past_brick(stage, x, length) }
-    rest = passing.cost + by_joint[passing.table][x + length].cost
-    if rest < no_better { best.consider(rest + prices.brick(x, length), length) }
+    // Many lengths pass alike, so the outlook is only asked about the first of them.
+    passing = @ahead.past_brick(@stage, @x, length)
+    (ways_on, last_alike) = (@by_joint[passing.table], min(passing.up_to, longest))
+    while length <= last_alike {
+      invariant best == old best or @is_among(best, shortest, longest)
+
+      rest = passing.cost + ways_on[@x + length].cost
+      if is_promising(rest, best) { best.consider(rest + @prices.brick(@x, length), length) }
+      length += step
+    }
   }
+}
+
+// The brick is one of those lengths, and is no sliver if it's at an end of the run.
+spec fn Choice.is_among(self, way: Way, shortest: Int, longest: Int) -> Bool {
+  shortest <= way.length <= longest
+    and (if @x == 0 or @x + way.length == @prices.size { is_brick_way(@prices, @x, way) })
 }
 
 fn Way.consider(edit self, cost: Int, length: Int) {
