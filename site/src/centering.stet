@@ -31,26 +31,26 @@ pub fn centered(drawn: Sketch, index: Int, has_brick_sizes: Bool) -> Sketch {
 
   // It's only said to be outside if the wall wouldn't accept it where it is, and its new place is
   // only blamed if the wall would.
-  spec is_inside = Sketch { ..drawn, openings: [] }.refusal(drawn.openings[index]) is none
+  spec is_inside = sketch.outline_accepts(drawn.corners, drawn.openings[index])
   claim if fails Refusal.outside { not is_inside }
   claim if fails Refusal.outside_if_centered { is_inside }
 
-  var after = drawn
-  opening = after.openings.remove(index)
-  step = if has_brick_sizes and opening.kind != :bullseye { sizes.spacing } else { 1 }
-  moved = slid_to_middle(opening, after, step) catch refusal {
-    fail reworded(refusal, drawn, opening)
+  opening = drawn.openings[index]
+  rest = Sketch { ..drawn, openings: drawn.openings_besides(index) }
+  step = if has_brick_sizes and opening.has_faces() { sizes.spacing } else { 1 }
+  moved = slid_to_middle(opening, rest, step) else fail reason_outside(drawn, opening)
+  if drawn.refusal_to_move(index, moved) is some(refusal) {
+    fail if refusal == :outside { reason_outside(drawn, opening) } else { refusal }
   }
 
-  if after.refusal(moved) is some(refusal) { fail reworded(refusal, drawn, opening) }
-  after.openings.insert(index, moved)
+  var after = Sketch { ..rest, openings: drawn.openings }
+  after.openings[index] = moved
   after
 }
 
-// Move's reason is about the new place, which nobody sees when Center is refused.
-fn reworded(refusal: Refusal, drawn: Sketch, opening: Opening) -> Refusal {
-  bare = Sketch { ..drawn, openings: [] }
-  if refusal == :outside and bare.refusal(opening) is none { :outside_if_centered } else { refusal }
+// Nobody sees the new place when Center is refused, so it has to say which of the two is outside.
+fn reason_outside(drawn: Sketch, opening: Opening) -> Refusal {
+  if sketch.outline_accepts(drawn.corners, opening) { :outside_if_centered } else { :outside }
 }
 
 // Centering the same opening a second time changes nothing.
@@ -60,13 +60,13 @@ pub proof fn stays_centered(drawn: Sketch, index: Int, has_brick_sizes: Bool) {
   }
 }
 
-// `rest` is the sketch without this opening.
-fn slid_to_middle(opening: Opening, rest: Sketch, step: Step) -> Opening {
-  claim if succeeds { is_in_middle(result, rest, step) }
-  claim if is_in_middle(opening, rest, step) { succeeds and result == opening }
-  claim if succeeds {
-    result == Opening { ..opening, center: result.center }
-      and (result.center - opening.center).floor_mod(step) == 0
+// `rest` is the sketch without this opening. Returns none if a side has no wall against it.
+fn slid_to_middle(opening: Opening, rest: Sketch, step: Step) -> Opening? {
+  claim if result is some(slid) { is_in_middle(slid, rest, step) }
+  claim if is_in_middle(opening, rest, step) { result == opening }
+  claim if result is some(slid) {
+    slid == Opening { ..opening, center: slid.center }
+      and (slid.center - opening.center).floor_mod(step) == 0
   }
 
   // One slide is enough, unless it uncovers a notch that the opening was stranded across. That
@@ -75,7 +75,7 @@ fn slid_to_middle(opening: Opening, rest: Sketch, step: Step) -> Opening {
   loop {
     invariant if is_in_middle(opening, rest, step) { moved == opening }
 
-    (left, right) = lengths_beside(moved, rest) else fail Refusal.outside
+    (left, right) = try lengths_beside(moved, rest)
     if (right - left).abs() <= step { break }
     moved.center += slide(left, right, step)
   }

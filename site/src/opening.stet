@@ -35,6 +35,9 @@ pub fn Opening.in_box(kind: Kind, across: Span, bottom: Int, top: Int) -> Openin
   opening
 }
 
+// Whether it has plumb sides, which Brick sizes makes true.
+pub fn Opening.has_faces(self) -> Bool { @kind != :bullseye }
+
 pub fn Opening.arc(self) -> Arc {
   match @kind {
     :segmental => Arc { radius: @half * 145 / 100, drop: @half * 105 / 100 }

@@ -1,7 +1,7 @@
 // Sets a sketch out to brick sizes, so that its piers and openings take whole and half bricks.
 import ./brick { header, usual_joint }
 import ./opening { Opening, narrowest, widest }
-import ./sketch { Corner, Sketch, plot_width }
+import ./sketch { Corner, Sketch, outline_accepts, plot_width }
 import ./span { Span }
 
 // From one mark to the next.
@@ -73,18 +73,19 @@ pub fn set_out(drawn: Sketch) -> Sketch? {
   if is_true(drawn) { return drawn }
 
   corners = try true_outline(drawn.corners, mark)
-  (before, after) = (Sketch { corners: drawn.corners }, Sketch { corners })
-  bullseyes = drawn.openings.filter(it => it.kind == :bullseye)
-  if bullseyes.any(it => before.refusal(it) is none and after.refusal(it) is not none) {
+
+  // An opening with no faces stays where it is, and the outline mustn't strand it.
+  staying = drawn.openings.filter(it => not it.has_faces())
+  if staying.any(it => outline_accepts(drawn.corners, it) and not outline_accepts(corners, it)) {
     return none
   }
 
-  var done = Sketch { corners, openings: bullseyes }, openings = drawn.openings
+  var done = Sketch { corners, openings: staying }, openings = drawn.openings
   order = left_to_right(openings)
   for step, at in order {
     invariant every i in order[..step] { has_true_sides(openings[i], mark) }
 
-    if openings[at].kind == :bullseye { continue }
+    if not openings[at].has_faces() { continue }
     openings[at] =
       try true_choices(drawn.openings[at], mark).first_where(it => done.refusal(it) is none)
     done.openings.push(openings[at])
@@ -108,7 +109,7 @@ fn is_true(drawn: Sketch) -> Bool {
   mark = drawn.corners[0].x
   are_faces_true(drawn.corners, mark)
     and drawn.openings.all(
-      it => it.kind == :bullseye
+      it => not it.has_faces()
         or (past_true(it.center - it.half, :left, mark) == 0
           and past_true(it.center + it.half, :right, mark) == 0)
     )
@@ -263,7 +264,7 @@ pub fn true_opening(opening: Opening, mark: Int) -> Opening {
   claim has_true_sides(result, mark) and is_shifted(opening, result)
   claim opening.kind == :bullseye or 370 <= 2 * result.half <= 2530
 
-  if opening.kind == :bullseye { return opening }
+  if not opening.has_faces() { return opening }
   true_choices(opening, mark).first() else panic("an opening is too narrow or too wide")
 }
 

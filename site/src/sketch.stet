@@ -126,12 +126,12 @@ pub fn Sketch.slice(self, level: Int) -> Slice {
 
 // Where there's wall along a level line, this far above the bottom of a course.
 pub fn Sketch.wall_along(self, level: Int, up: Int) -> List<Span> {
-  span.without(@inside_at(level * gauge + up), @openings.map(it => it.across(level, up)))
+  span.without(inside_at(@corners, level * gauge + up), @openings.map(it => it.across(level, up)))
 }
 
 fn Sketch.section(self, level: Int) -> Section {
-  low = @inside_at(level * gauge + sample_inset)
-  high = @inside_at((level + 1) * gauge - sample_inset)
+  low = inside_at(@corners, level * gauge + sample_inset)
+  high = inside_at(@corners, (level + 1) * gauge - sample_inset)
   spans = span.without(span.merged(low + high), @openings.map(it => it.gap(level)))
   Section {
     spans: spans.filter(it => it.length() >= shortest_span),
@@ -143,10 +143,10 @@ fn Sketch.section(self, level: Int) -> Section {
 
 // Corners are on the lines between courses, and this is asked of heights within a course. So the
 // outline crosses each such height cleanly, and an even number of times.
-fn Sketch.inside_at(self, height: Int) -> List<Span> {
+fn inside_at(corners: [Corner], height: Int) -> List<Span> {
   var crossings = List<Int>()
-  for i in 1..@corners.size {
-    (a, b) = (@corners[i - 1], @corners[i])
+  for i in 1..corners.size {
+    (a, b) = (corners[i - 1], corners[i])
     (a_height, b_height) = (a.level * gauge, b.level * gauge)
     if (a_height < height) != (b_height < height) {
       crossings.push(a.x + (b.x - a.x) * (height - a_height) / (b_height - a_height))
@@ -166,20 +166,36 @@ pub table Refusal     | reason: Str {
 }
 
 // Why an opening can't be added, or none if it can.
-pub fn Sketch.refusal(self, new: Opening) -> Refusal? {
-  if @openings.size >= most_openings { return :too_many }
-  if @openings.any(other => are_crowded(new, other)) { return :crowded }
-  if new.sill < 0 or new.top() > levels { return :outside }
-  for level in new.sill..=new.head_level() {
-    gap = new.trim(level)
+pub fn Sketch.refusal(self, new: Opening) -> Refusal? { refusal_among(@corners, @openings, new) }
+
+// Why one of the openings can't go to a new place, or none if it can.
+pub fn Sketch.refusal_to_move(self, index: Int, moved: Opening) -> Refusal? {
+  refusal_among(@corners, @openings_besides(index), moved)
+}
+
+pub fn Sketch.openings_besides(self, index: Int) -> List<Opening> {
+  @openings[..index] + @openings[index + 1..]
+}
+
+fn refusal_among(corners: [Corner], others: [Opening], opening: Opening) -> Refusal? {
+  if others.size >= most_openings { return :too_many }
+  if others.any(other => are_crowded(opening, other)) { return :crowded }
+  if outline_accepts(corners, opening) { none } else { :outside }
+}
+
+// Whether an opening is inside the wall that has these corners, whatever other openings it has.
+pub fn outline_accepts(corners: [Corner], opening: Opening) -> Bool {
+  if opening.sill < 0 or opening.top() > levels { return false }
+  for level in opening.sill..=opening.head_level() {
+    trim = opening.trim(level)
 
     // There has to be enough wall at each side for the head to bear on, and for a brick beside it.
-    needed = gap.widened(new.depth() / 2)
-    is_inside = @inside_at(level * gauge + gauge / 2).any(it => it.holds(needed))
-    if gap.length() > 0 and not is_inside { return :outside }
+    needed = trim.widened(opening.depth() / 2)
+    is_inside = inside_at(corners, level * gauge + gauge / 2).any(it => it.holds(needed))
+    if trim.length() > 0 and not is_inside { return false }
   }
 
-  none
+  true
 }
 
 // One opening may be over another if there's a course between them.

@@ -31,6 +31,14 @@ test "an opening has to be in the wall, and clear of the others" {
   expect gable.refusal(Opening { ..window, sill: 20, spring: 29 }) == :outside
 }
 
+test "an opening that's moved is never in its own way, and the outline alone ignores the others" {
+  window = gable.openings[0]
+  nudged = Opening { ..window, center: 1100 }
+  expect gable.refusal(nudged) == :crowded and outline_accepts(gable.corners, nudged)
+  expect gable.refusal_to_move(0, nudged) is none
+  expect gable.refusal_to_move(0, Opening { ..window, center: 2900 }) == :outside
+}
+
 test "an opening needs wall beside it, for its head to bear on and for a brick beside that" {
   arch = Opening { kind: :round, center: 2370, half: 565, sill: 0, spring: 2 }
   expect Sketch { ..gable, openings: [] }.refusal(arch) == :outside

@@ -1,6 +1,6 @@
 // Outline, which draws a new skyline freehand.
 import ../outline { Point }
-import ../sketch { Sketch }
+import ../sketch
 import ./draft { Draft }
 
 pub type LineStroke { points: List<Point> }
@@ -16,6 +16,6 @@ pub fn LineStroke.move_to(edit self, edit draft: Draft, at: Point) {
   }
 
   draft.draw_outline(corners)
-  bare = Sketch { ..draft.sketch, openings: [] }
-  draft.sketch.openings = draft.before.openings.filter(it => bare.refusal(it) is none)
+  draft.sketch.openings =
+    draft.before.openings.filter(it => sketch.outline_accepts(draft.sketch.corners, it))
 }

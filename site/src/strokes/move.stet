@@ -81,13 +81,12 @@ fn move_corner(edit draft: Draft, corners: [Corner], index: Int, at: Point) {
 fn move_opening(edit draft: Draft, index: Int, gone: Point) {
   var moved = draft.before.openings[index]
   rise = max(gone.y / gauge, -moved.sill)
-  keeps_to_marks = draft.has_brick_sizes and moved.kind != :bullseye
+  keeps_to_marks = draft.has_brick_sizes and moved.has_faces()
   shift = if keeps_to_marks { sizes.true_shift(gone.x) } else { gone.x / 10 * 10 }
   (moved.center, moved.sill, moved.spring) =
     (moved.center + shift, moved.sill + rise, moved.spring + rise)
 
-  _ = draft.sketch.openings.remove(index)
-  draft.refusal = draft.sketch.refusal(moved)
-  draft.sketch.openings.insert(index, moved)
+  draft.sketch.openings[index] = moved
+  draft.refusal = draft.before.refusal_to_move(index, moved)
   draft.tape_level = moved.sill
 }
