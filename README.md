@@ -147,7 +147,7 @@ It's all in site/src.
 
 | Part | Start with | And then |
 |-|-|-|
-| The rules | job.stet, which builds a sketch one deed at a time | progress, sketch, opening, bond, pattern, planner, prices, outlook, headroom, run, wall, balance, head, stock, and history, which is only a proof |
+| The rules | job.stet, which builds a sketch one deed at a time | progress, sketch, opening, bond, pattern, coursing, planner, prices, outlook, headroom, run, wall, balance, head, stock, and history, which is only a proof |
 | The site in time | world.stet | masonry, fittings, doors, apprentice, puffs |
 | The picture | picture.stet | relief (the raking light), stencil, piece, form, joinery, chalk, marks, hatching, yard, landscape |
 | The page | app.stet | desk, drawing, sizes, tape, centering, dimensions, pointer, stroke and a file for each tool in strokes/, outline, panels, keys |

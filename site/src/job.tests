@@ -388,7 +388,7 @@ test "whatever is drawn, each brick goes on something that's already there" (
   // All that was sketched is either built or flagged, and the stock accounts for what was built.
   for level, course in job.now.wall.courses {
     omitted = job.now.omissions.filter(it => it.level == level).map(it => it.span)
-    wanted = job.sketch.slice(level).spans
+    wanted = job.sketch.slice(level).section.spans
     built = course.runs.map(run => run.span)
     expect span.without(wanted, built + omitted) == [] and span.without(built, wanted) == []
   }

@@ -243,7 +243,7 @@ fn runs_as_built(drawn: Sketch) -> List<List<(Run, Brief)>> {
     (bed, joints_to_clear) = (building.now.wall.bed(), building.now.wall.top_joints())
     deed = building.step() else return courses
     if deed != :planned_course { continue }
-    slice = drawn.slice(courses.size)
+    section = drawn.slice(courses.size).section
     courses.push(
       building.now.wall.courses[courses.size].runs.map(
         run => (
@@ -251,8 +251,8 @@ fn runs_as_built(drawn: Sketch) -> List<List<(Run, Brief)>> {
           Brief {
             span: run.span,
             slots: [],
-            square: slice.square,
-            bed: span.shared(slice.underside, bed else slice.underside),
+            square: section.square,
+            bed: span.shared(section.underside, bed else section.underside),
             joints_to_clear,
             joints_above: drawn.openings.flat_map(it => it.upright_joints(courses.size + 1)),
             offset: drawn.offset,

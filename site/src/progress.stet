@@ -1,20 +1,14 @@
 // The work so far, and how it goes on. It sees the sketch only a slice at a time, so a change to
 // the sketch can't matter to it unless one of those slices changes.
-import ./brick { Brick, header }
+import ./brick { Brick }
+import ./coursing
 import ./head { Head }
 import ./opening { Opening }
-import ./outlook { Outlook, SlimRun }
 import ./pattern { Clay }
-import ./planner
-import ./prices { Brief }
-import ./run { Run }
 import ./sketch { Slice }
 import ./span { Span }
 import ./stock { Source, Stock }
 import ./wall { Course, Wall }
-
-// How far a course may stand out beyond what's under it.
-pub const corbel = 45
 
 pub data Laid { level: Int, brick: Brick, clay: Clay, source: Source }
 
@@ -40,11 +34,11 @@ pub type Progress {
   pub readonly due: List<Opening> = [],
 }
   claim @wall.courses.size <= @slices.size <= @wall.courses.size + 1
-  claim every slice in @slices { span.are_apart(slice.spans) }
+  claim every slice in @slices { span.are_apart(slice.section.spans) }
   claim @due.is_empty() or @slices.size > @wall.courses.size
   claim every level in 0..@wall.courses.size { not @slices[level].is_past_top }
-  claim every level, course in @wall.courses { course.underside == @slices[level].underside }
-  claim every level, course in @wall.courses { course.full_height == @slices[level].full_height }
+  claim every level, course in @wall.courses { course.underside == @slices[level].section.underside }
+  claim every level, course in @wall.courses { course.full_height == @slices[level].section.full_height }
   // Each millimeter of a slice is built or hatched, but not both, and no other is either.
   claim every level, course in @wall.courses {
     is_accounted_for(@slices[level], course, @omissions, level)
@@ -102,7 +96,7 @@ pub spec fn is_accounted_for(
   level: Int,
 ) -> Bool {
   every x: Int {
-    if span.is_in(slice.spans, x) {
+    if span.is_in(slice.section.spans, x) {
       is_built(course, x) != is_hatched(omissions, level, x)
     } else {
       not is_built(course, x) and not is_hatched(omissions, level, x)
@@ -152,7 +146,7 @@ pub spec fn Progress.is_finished(self) -> Bool {
 }
 
 pub fn Progress.take_up(edit self, take slice: Slice) {
-  proved require @needs_slice() and span.are_apart(slice.spans)
+  proved require @needs_slice() and span.are_apart(slice.section.spans)
 
   @due = slice.heads
   @slices.push(slice)
@@ -245,71 +239,16 @@ fn Progress.begin_course(edit self) {
 
   level = @wall.height()
   slice = @slices[level]
-  @wall.begin_course(plan_course(@wall, slice), slice.underside, slice.full_height)
+  runs = coursing.plan_course(@wall, slice)
+  @wall.begin_course(runs, slice.section.underside, slice.section.full_height)
   @omissions.append(left_out(slice, @wall.courses[level], level))
 }
 
 fn left_out(slice: Slice, course: Course, level: Int) -> List<Omission> {
   claim every it in result { it.level == level and it.head is none }
   claim every x: Int {
-    is_hatched(result, level, x) == (span.is_in(slice.spans, x) and not is_built(course, x))
+    is_hatched(result, level, x) == (span.is_in(slice.section.spans, x) and not is_built(course, x))
   }
 
-  span.without(slice.spans, course.runs.map(run => run.span)).map(span => Omission { level, span })
-}
-
-fn plan_course(built: Wall, slice: Slice) -> List<Run> {
-  claim if span.are_apart(slice.spans) { wall.are_in_order(result) }
-  claim every run in result {
-    every x in run.span.from..run.span.to { span.is_in(slice.spans, x) }
-  }
-
-  resting = span.shared(slice.spans, slice.underside)
-  bed = if built.bed() is some(below) { span.shared(below, resting) } else { resting }
-  runs = plan_runs(built, slice, bed)
-
-  // A run has no plan if it reaches out to a scrap of bed that no brick can be centered on. The
-  // course is then planned again, as if that run's scraps weren't there.
-  scraps = bed.filter(part => part.length() < header and not runs.any(run => run.span.holds(part)))
-  if scraps.is_empty() { runs } else { plan_runs(built, slice, span.without(bed, scraps)) }
-}
-
-fn plan_runs(built: Wall, slice: Slice, bed: [Span]) -> List<Run> {
-  claim if span.are_apart(slice.spans) { wall.are_in_order(result) }
-  claim every run in result {
-    every x in run.span.from..run.span.to { span.is_in(slice.spans, x) }
-  }
-
-  parts = span.in_reach(slice.spans, bed, corbel)
-  next_runs = runs_over(parts, built, slice)
-  slim_runs = next_runs.filter_map(SlimRun.of)
-  parts.filter_map(part => {
-    brief = Brief {
-      span: part,
-      slots: slice.setting_out.slots(built.height(), part),
-      square: copy slice.square,
-      bed: bed.list(),
-      joints_to_clear: built.top_joints(),
-      joints_above: copy slice.joints_above,
-      offset: built.offset,
-    }
-
-    neighbors = parts.filter(other => other != part)
-    planner.plan(brief, Outlook(brief, slim_runs, next_runs, neighbors))
-  })
-}
-
-// The runs that the next course will have, if these parts of this one are built.
-fn runs_over(parts: [Span], built: Wall, slice: Slice) -> List<Brief> {
-  resting = span.shared(slice.above.spans, slice.above.underside)
-  bed = span.shared(built.bed_over(parts, slice.full_height, built.height() + 1), resting)
-  span.in_reach(slice.above.spans, bed, corbel).map(part => Brief {
-    span: part,
-    slots: [],
-    square: copy slice.above.square,
-    bed: copy bed,
-    joints_to_clear: built.joints_beside(parts),
-    joints_above: copy slice.joints_beyond,
-    offset: built.offset,
-  })
+  span.without(slice.section.spans, course.runs.map(run => run.span)).map(span => Omission { level, span })
 }

@@ -31,7 +31,9 @@ pub data Sketch {
   pattern: Pattern = Pattern.blank(),
 }
 
-// The shape of a course. A Slice says what these mean.
+// The shape of a course.
+// - Bricks go in `spans`, and need no trimming in the parts that are `square`.
+// - `underside` is where the outline doesn't trim their bottoms away, and `full_height` their tops.
 pub data Section {
   spans: List<Span>,
   square: List<Span>,
@@ -40,18 +42,14 @@ pub data Section {
 }
 
 // All that the work at one level knows of the sketch.
-// - Bricks go in `spans`, and need no trimming in the parts that are `square`.
-// - `underside` is where the outline doesn't trim their bottoms away, and `full_height` their tops.
+// - `section` is its own course.
 // - `face` is where there's wall along each of the face's lines, one line after another.
 // - `heads` are the openings whose arch or lintel has to be built first.
 // - `above` is the next course, and `joints_above` are those that it will have with its heads,
 //   which can't be moved. `joints_beyond` are those of the course above that.
 // - A slice that `is_past_top` gets no course, and the work ends there.
 pub data Slice {
-  spans: List<Span>,
-  square: List<Span>,
-  underside: List<Span>,
-  full_height: List<Span>,
+  section: Section,
   face: List<Span>,
   heads: List<Opening>,
   above: Section,
@@ -95,30 +93,29 @@ pub fn Sketch.height(self) -> Int {
 }
 
 pub fn Sketch.slice(self, level: Int) -> Slice {
-  claim span.are_apart(result.spans)
+  claim span.are_apart(result.section.spans)
 
   // No part of a course is in a doorway or a window, or in the way of its head.
   claim every opening in @openings {
     every x: Int {
-      not (span.is_in(result.spans, x) and opening.gap(level).from <= x < opening.gap(level).to)
+      not (span.is_in(result.section.spans, x)
+        and opening.gap(level).from <= x < opening.gap(level).to)
     }
   }
 
   claim result.is_past_top == (level >= @height())
   claim every opening in @openings { result.heads.has(opening) == (opening.head_level() == level) }
 
-  Section { spans, square, underside, full_height } = @section(level)
+  section = @section(level)
+  brushed = @pattern.columns_in(section.spans, level)
   Slice {
-    spans,
-    square,
-    underside,
-    full_height,
+    section,
     face: face_lines.flat_map(up => @wall_along(level, up)),
     heads: @openings.filter(it => it.head_level() == level),
     above: @section(level + 1),
     joints_above: @openings.flat_map(it => it.upright_joints(level + 1)),
     joints_beyond: @openings.flat_map(it => it.upright_joints(level + 2)),
-    brushed: @pattern.columns_in(spans, level),
+    brushed,
     setting_out: @setting_out(),
     is_past_top: level >= @height(),
   }

@@ -10,15 +10,15 @@ const gable = Sketch {
 }
 
 test "a window splits the courses beside it" {
-  expect gable.slice(4).spans == [Span { from: 0, to: 3200 }]
-  expect gable.slice(5).spans == [Span { from: 0, to: 700 }, Span { from: 1300, to: 3200 }]
+  expect gable.slice(4).section.spans == [Span { from: 0, to: 3200 }]
+  expect gable.slice(5).section.spans == [Span { from: 0, to: 700 }, Span { from: 1300, to: 3200 }]
   expect gable.slice(12).heads == gable.openings and gable.slice(11).heads.is_empty()
 }
 
 test "a course under a slope is as long as its lower edge, and square only under its upper one" {
-  expect gable.slice(20).spans == [Span { from: 20, to: 3180 }]
-  expect gable.slice(20).square == [Span { from: 140, to: 3060 }]
-  expect gable.height() == 30 and gable.slice(30).spans.is_empty()
+  expect gable.slice(20).section.spans == [Span { from: 20, to: 3180 }]
+  expect gable.slice(20).section.square == [Span { from: 140, to: 3060 }]
+  expect gable.height() == 30 and gable.slice(30).section.spans.is_empty()
 }
 
 test "an opening has to be in the wall, and clear of the others" {
