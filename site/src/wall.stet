@@ -141,12 +141,12 @@ spec fn keeps_clear(joint: Span, course: Course, below: Course, offset: Int) -> 
 }
 
 // A head only has a joint with a course where one of the runs comes up to it.
-spec fn all_head_joints(heads: [Head], level: Int, runs: [Run]) -> [Span] {
+spec fn all_head_joints(heads: [Head], level: Int, runs: [Span]) -> [Span] {
   heads
     .flat_map(head => head.abutments)
     .filter(it => it.level == level)
     .map(it => it.joint)
-    .filter(joint => runs.any(run => run.span.from <= joint.to and joint.from <= run.span.to))
+    .filter(joint => runs.any(run => run.from <= joint.to and joint.from <= run.to))
 }
 
 spec fn is_carried(courses: [Course], heads: [Head], level: Int, x: Int) -> Bool {
@@ -163,21 +163,22 @@ spec fn is_carried(courses: [Course], heads: [Head], level: Int, x: Int) -> Bool
   level == 0 or on_course or on_head
 }
 
-fn joints_of(runs: [Run]) -> List<Span> {
-  claim result == brick_joints(runs)
+fn spans_of(runs: [Run]) -> List<Span> { runs.map(run => run.span) }
 
-  runs.flat_map(run => run.joints) + gaps_of(runs).filter(gap => gap.to - gap.from <= widest_joint)
-}
+// The gaps between these runs that are narrow enough to be joints.
+fn joints_between(runs: [Span]) -> List<Span> {
+  claim result
+    == range_list(1, runs.size)
+      .map(i => Span { from: runs[i - 1].to, to: runs[i].from })
+      .filter(gap => gap.to - gap.from <= 13)
 
-fn gaps_of(runs: [Run]) -> List<Span> {
-  claim result == all_gaps(runs)
-
-  var gaps = List<Span>()
+  var joints = List<Span>()
   for i in 1..runs.size {
-    gaps.push(Span { from: runs[i - 1].span.to, to: runs[i].span.from })
+    gap = Span { from: runs[i - 1].to, to: runs[i].from }
+    if gap.length() <= widest_joint { joints.push(gap) }
   }
 
-  gaps
+  joints
 }
 
 pub fn Wall.new(offset: Int) -> Wall { Wall { offset } }
@@ -192,7 +193,7 @@ pub fn Wall.top_joints(self) -> List<Span> {
 // What the next course can be built on. It's none at first, when that's the whole of the ground.
 pub fn Wall.bed(self) -> List<Span>? {
   top = try @courses.last()
-  @bed_over(top.runs.map(run => run.span), top.full_height, @height())
+  @bed_over(spans_of(top.runs), top.full_height, @height())
 }
 
 // What the course at a level could be built on, with these runs under it.
@@ -209,21 +210,13 @@ pub fn Wall.bed_over(self, runs: [Span], full_height: [Span], level: Int) -> Lis
 
 // The joints that the next course would have beside these runs, however they were laid.
 pub fn Wall.joints_beside(self, runs: [Span]) -> List<Span> {
-  var joints =
-    @heads.flat_map(head => head.abutments).filter(it => it.level == @height()).map(it => it.joint)
-  joints.retain(joint => runs.any(run => run.distance_to(joint) <= 0))
-  for i in 1..runs.size {
-    gap = Span { from: runs[i - 1].to, to: runs[i].from }
-    if gap.length() <= widest_joint { joints.push(gap) }
-  }
-
-  joints
+  @head_joints(runs) + joints_between(runs)
 }
 
 fn Course.joints(self) -> List<Span> {
   claim result == all_joints(self)
 
-  joints_of(@runs) + @head_joints
+  @runs.flat_map(run => run.joints) + joints_between(spans_of(@runs)) + @head_joints
 }
 
 // The joints that are too close to one in the course below.
@@ -255,12 +248,13 @@ fn Wall.carries(self, level: Int, x: Int) -> Bool {
     or @heads.any(head => head.carries(level, x))
 }
 
-fn Wall.head_joints(self, runs: [Run]) -> List<Span> {
+// The joints that the next course has with heads, if it has these runs.
+fn Wall.head_joints(self, runs: [Span]) -> List<Span> {
   claim result == all_head_joints(@heads, @courses.size, runs)
 
   var joints = List<Span>()
   for it in @heads.flat_map(head => head.abutments) {
-    if it.level == @height() and runs.any(run => run.span.distance_to(it.joint) <= 0) {
+    if it.level == @height() and runs.any(run => run.distance_to(it.joint) <= 0) {
       joints.push(it.joint)
     }
   }
@@ -341,14 +335,18 @@ pub fn Wall.begin_course(
   }
 
   claim every run in @courses[old @courses.size].runs { proposed.has(run) }
-  claim @courses[old @courses.size].head_joints
-    == all_head_joints(@heads, old @courses.size, @courses[old @courses.size].runs)
+  claim @courses[old @courses.size].head_joints == all_head_joints(
+    @heads,
+    old @courses.size,
+    @courses[old @courses.size].runs.map(run => run.span),
+  )
   claim @unlaid == @courses[old @courses.size].runs.flat_map(run => run.bricks)
 
   carried = proposed.filter(run => @can_bear(run, underside))
   var weighed = copy @balance
   runs = keep_balanced(edit weighed, carried, @height(), underside, full_height)
-  var course = Course { runs, underside, full_height, head_joints: @head_joints(runs), stacked: [] }
+  head_joints = @head_joints(spans_of(runs))
+  var course = Course { runs, underside, full_height, head_joints, stacked: [] }
   if @courses.last() is some(below) { course.stacked = course.stacked_on(below, @offset) }
   @unlaid = runs.flat_map(run => run.bricks)
   prove every brick in @unlaid {
