@@ -1,22 +1,11 @@
 import random
 import ./facades { Facade }
 import ./faces { is_true_to }
-import ./opening { Kind }
-import ./samples { corners_at }
+import ./helpers { blank, boxed, corners_at, fitted, lengths }
+import ./samples
 import ./tape { Tape }
 
-const blank = Facade.blank.sketch()
 const window = boxed(:window, 1000, 1900)
-
-fn boxed(kind: Kind, from: Int, to: Int, bottom: Int = 10, top: Int = 22) -> Opening {
-  Opening.in_box(kind, Span { from, to }, bottom, top)
-}
-
-fn lengths(drawn: Sketch, level: Int) -> List<Int> {
-  Tape.across(drawn, level).readings.map(it => it.span.length())
-}
-
-fn fitted(drawn: Sketch) -> Sketch { sizes.set_out(drawn) else panic("there isn't room") }
 
 test "a window slides just far enough to be midway between its neighbors" {
   expect lengths(centered(Sketch { ..blank, openings: [window] }, 0, false), 10)

@@ -2,11 +2,11 @@ import random
 import ./bond { Bond }
 import ./brick { gauge, stretcher }
 import ./facades { Facade }
+import ./helpers { corners_at, finished }
 import ./opening { Kind, Opening }
 import ./outline { Point }
 import ./progress { Laid }
 import ./samples
-import ./sketch { Corner }
 import ./span { Span }
 import ./tally { Tally }
 
@@ -15,14 +15,6 @@ fn Job.finish(edit self) -> List<Deed> {
   while @step() is some(deed) { deeds.push(deed) }
   deeds
 }
-
-fn finished(sketch: Sketch) -> Job {
-  var job = Job(sketch)
-  _ = job.finish()
-  job
-}
-
-fn outline(points: [(Int, Int)]) -> List<Corner> { points.map(((x, level)) => Corner { x, level }) }
 
 test "the sound facades are built whole, with no flags, in any bond" {
   set_time_limit(2m)
@@ -62,7 +54,7 @@ test "every ready-made opening could have been drawn by hand" (facade: Facade) {
 
 test "a steep overhang is corbelled as far as it can be, and the rest is left out" {
   job = finished(Sketch {
-    corners: outline([(0, 0), (0, 4), (2000, 4), (2000, 2), (950, 2), (950, 0)]),
+    corners: corners_at([(0, 0), (0, 4), (2000, 4), (2000, 2), (950, 2), (950, 0)]),
   })
 
   expect job.now.wall.courses.map(course => course.runs[0].span.to) == [950, 950, 995, 1040]
@@ -73,7 +65,7 @@ test "a steep overhang is corbelled as far as it can be, and the rest is left ou
 test "nothing is laid over the air in a wedge-shaped notch" {
   // The second course runs out to 1,812 along its bottom, but only to 687 along its top.
   job = finished(Sketch {
-    corners: outline([(0, 0), (0, 4), (2000, 4), (2000, 2), (500, 2), (2000, 1), (2000, 0)]),
+    corners: corners_at([(0, 0), (0, 4), (2000, 4), (2000, 2), (500, 2), (2000, 1), (2000, 0)]),
   })
 
   expect job.now.wall.courses.map(course => course.runs[0].span.to) == [2000, 1812, 732, 777]
@@ -82,13 +74,13 @@ test "nothing is laid over the air in a wedge-shaped notch" {
 test "no brick hangs in the air where the outline trims its underside away" {
   // The first course runs out to 1,063 along its top, but is only on the ground from 4,438.
   undercut =
-    finished(Sketch { corners: outline([(5000, 0), (500, 1), (500, 3), (6000, 3), (6000, 0)]) })
+    finished(Sketch { corners: corners_at([(5000, 0), (500, 1), (500, 3), (6000, 3), (6000, 0)]) })
 
   expect undercut.now.wall.courses.map(course => course.runs[0].span.from) == [4393, 4348, 4303]
 
   // The third course runs out to 1,813 along its top, but is only on the second as far as 688.
   notched = finished(Sketch {
-    corners: outline([(0, 0), (0, 4), (2000, 4), (2000, 3), (500, 2), (2000, 2), (2000, 0)]),
+    corners: corners_at([(0, 0), (0, 4), (2000, 4), (2000, 3), (500, 2), (2000, 2), (2000, 0)]),
   })
 
   expect notched.now.wall.courses.map(course => course.runs[0].span.to) == [2000, 2000, 733, 778]
@@ -97,7 +89,7 @@ test "no brick hangs in the air where the outline trims its underside away" {
 test "a leg that's too thin to carry the end of a course doesn't cost the rest of it" {
   // No brick that ends at 5,120 has its middle over either the leg or the wall.
   leg = [(5120, 0), (5090, 0), (5090, 2), (5000, 2), (5000, 0)]
-  job = finished(Sketch { corners: outline([(0, 0), (0, 6), (5120, 6)] + leg[..]) })
+  job = finished(Sketch { corners: corners_at([(0, 0), (0, 6), (5120, 6)] + leg[..]) })
   expect job.now.omissions.map(it => (it.level, it.span.from, it.span.to))
     == [(2, 5045, 5120), (3, 5090, 5120)]
 }
@@ -105,7 +97,10 @@ test "a leg that's too thin to carry the end of a course doesn't cost the rest o
 test "a course doesn't reach out from a bed that's across a gap from it" {
   // The second course has a gap from 244 to 262, and the part before it has a bed from 45 to 172.
   left = [(0, 0), (45, 0), (45, 1), (0, 1), (0, 2), (244, 2), (244, 1), (172, 1), (172, 0)]
-  job = finished(Sketch { corners: outline(left[..] + [(262, 0), (262, 2), (600, 2), (600, 0)]) })
+  job = finished(Sketch {
+    corners: corners_at(left[..] + [(262, 0), (262, 2), (600, 2), (600, 0)]),
+  })
+
   expect job.now.wall.courses[1].runs.map(it => (it.span.from, it.span.to))
     == [(0, 217), (262, 600)]
 }
@@ -116,7 +111,7 @@ fn courses_built(job: Job) -> Int {
 
 test "a leaning pier stops before it would fall over" {
   job = finished(Sketch {
-    corners: outline([(1000, 0), (3300, 52), (3650, 52), (1350, 0)]),
+    corners: corners_at([(1000, 0), (3300, 52), (3650, 52), (1350, 0)]),
     bond: :stretcher,
   })
 
@@ -129,13 +124,13 @@ test "a leaning pier stops before it would fall over" {
 test "a wall that leans or spreads is built whole, so long as it balances" {
   leaning = [(1000, 0), (1200, 40), (1550, 40), (1350, 0)]
   spreading = [(3000, 0), (2200, 20), (4510, 20), (3710, 0)]
-  job = finished(Sketch { corners: outline(each(leaning, spreading)), bond: :stretcher })
+  job = finished(Sketch { corners: corners_at(each(leaning, spreading)), bond: :stretcher })
   expect job.now.omissions == []
 }
 
 test "a leaning chimney stops, though the wall as a whole would balance" {
   chimney = [(1000, 20), (2200, 50), (2550, 50), (1350, 20)]
-  corners = outline([(365, 0), (365, 20)] + chimney[..] + [(6355, 20), (6355, 0)])
+  corners = corners_at([(365, 0), (365, 20)] + chimney[..] + [(6355, 20), (6355, 0)])
   job = finished(Sketch { corners, bond: :stretcher })
   expect job.now.omissions.all(it => it.level >= 20) and 8 <= courses_built(job) - 20 <= 10
 }
@@ -144,7 +139,7 @@ test "a head that has nothing to bear on is left out, and so is the wall over it
   kind = each(Kind.window, Kind.round, Kind.segmental, Kind.pointed, Kind.bullseye)
   opening = Opening.in_box(kind, Span.around(950, 300), 0, 12)
   job = finished(Sketch {
-    corners: outline([(0, 0), (0, 20), (950, 20), (950, 0)]),
+    corners: corners_at([(0, 0), (0, 20), (950, 20), (950, 0)]),
     openings: [opening],
   })
 
@@ -157,7 +152,10 @@ test "a head that has nothing to bear on is left out, and so is the wall over it
 test "a lintel needs only its bearings, but an arch needs a sill to prop its form on" {
   (kind, heads) = each((Kind.window, 1), (Kind.round, 0))
   gateway = [(0, 0), (800, 0), (800, 4), (1200, 4), (1200, 0), (2000, 0)]
-  var sketch = Sketch { corners: outline(gateway[..] + [(2000, 20), (0, 20), (0, 0), (2000, 0)]) }
+  var sketch = Sketch {
+    corners: corners_at(gateway[..] + [(2000, 20), (0, 20), (0, 0), (2000, 0)]),
+  }
+
   opening = Opening { kind, center: 1000, half: 300, sill: 5, spring: 10 }
   expect sketch.refusal(opening) is none
   sketch.openings.push(opening)
@@ -165,7 +163,7 @@ test "a lintel needs only its bearings, but an arch needs a sill to prop its for
 }
 
 test "a pier that's too slim to bond is flagged" {
-  job = finished(Sketch { corners: outline([(0, 0), (0, 3), (240, 3), (240, 0)]) })
+  job = finished(Sketch { corners: corners_at([(0, 0), (0, 3), (240, 3), (240, 0)]) })
   expect job.now.wall.courses.map(course => course.stacked.size) == [0, 1, 1]
 }
 
@@ -176,7 +174,7 @@ fn flags_by_course(job: Job) -> List<Int> {
 test "a pier of 250 mm beside a doorway has no flag, but one of 240 can't be bonded" {
   (left, flags) = each((750, 0), (760, 18))
   job = finished(Sketch {
-    corners: outline([(left, 0), (left, 30), (6355, 30), (6355, 0)]),
+    corners: corners_at([(left, 0), (left, 30), (6355, 30), (6355, 0)]),
     openings: [Opening.in_box(:segmental, Span { from: 1000, to: 1700 }, 0, 20)],
     bond: :stretcher,
   })
@@ -193,13 +191,13 @@ test "the course under a sill leaves room for the joint of a slim pier" {
 
 test "a pier that can't keep clear of a lintel's joint doesn't stack on its own as well" {
   window = Opening { kind: :window, center: 550, half: 300, sill: 0, spring: 6 }
-  corners = outline([(0, 0), (0, 10), (1790, 10), (1790, 0)])
+  corners = corners_at([(0, 0), (0, 10), (1790, 10), (1790, 0)])
   job = finished(Sketch { corners, openings: [window], bond: each(Bond.all) })
   expect job.now.wall.courses.flat_map(course => course.stacked) == [Span { from: 130, to: 140 }]
 }
 
 test "a slit over a joint is flagged, until it's too wide to be one" {
-  corners = outline([(0, 0), (0, 10), (315, 10), (355, 2), (395, 10), (950, 10), (950, 0)])
+  corners = corners_at([(0, 0), (0, 10), (315, 10), (355, 2), (395, 10), (950, 10), (950, 0)])
   courses = finished(Sketch { corners, bond: :stretcher }).now.wall.courses
   expect courses[1].runs[0].joints.has(Span { from: 350, to: 360 })
   expect courses[2].stacked == [Span { from: 354, to: 355 }]
@@ -210,7 +208,7 @@ test "a slit over a joint is flagged, until it's too wide to be one" {
 test "the course that closes a slit keeps its joints clear of it" {
   // Stretcher bond would put a joint at 230 to 240 in the third course.
   slit = [(240, 0), (240, 2), (230, 2), (230, 0)]
-  corners = outline([(0, 0), (0, 4), (950, 4), (950, 0)] + slit[..] + [(950, 0)])
+  corners = corners_at([(0, 0), (0, 4), (950, 4), (950, 0)] + slit[..] + [(950, 0)])
   courses = finished(Sketch { corners, bond: :stretcher }).now.wall.courses
   expect courses.map(course => course.runs.size) == [2, 2, 1, 1]
   expect courses.map(course => course.stacked.size) == [0, 1, 0, 0]
@@ -220,7 +218,7 @@ test "the course that closes a slit keeps its joints clear of it" {
 test "no joint stacks on the one at the end of a lintel, or at the foot of an arch" {
   (kind, neighbors) = each((Kind.window, [5, 8]), (Kind.round, [5, 7]), (Kind.pointed, [5, 7]))
   opening = Opening { kind, center: 1200, half: 245, sill: 0, spring: 6 }
-  corners = outline([(5, 0), (5, 14), (2395, 14), (2395, 0)])
+  corners = corners_at([(5, 0), (5, 14), (2395, 14), (2395, 0)])
   job = finished(Sketch { corners, openings: [opening], bond: each(Bond.all) })
 
   // The head goes 110 mm into the wall at each side, and then there's a joint.
@@ -297,9 +295,9 @@ test "after any changes at any moments, the job goes on just as a fresh one woul
 }
 
 test "no empty courses are left over when what called for them is rubbed out" {
-  wall = Sketch { corners: outline([(0, 0), (0, 3), (950, 3), (950, 0)]) }
+  wall = Sketch { corners: corners_at([(0, 0), (0, 3), (950, 3), (950, 0)]) }
   above_the_roof = Opening { kind: :window, center: 470, half: 180, sill: 6, spring: 9 }
-  spike = outline([(0, 0), (0, 9), (0, 3), (950, 3), (950, 0)])
+  spike = corners_at([(0, 0), (0, 9), (0, 3), (950, 3), (950, 0)])
   (drawn, level) =
     each((Sketch { ..wall, openings: [above_the_roof] }, 3), (Sketch { corners: spike }, 2))
   var job = finished(drawn)
@@ -329,14 +327,14 @@ test "dark bricks go where the brush went, and come from their own stock" {
 // A small wall with any corners, even ones that cross, and openings that needn't be inside it.
 fn odd_sketch(bond: Bond, points: [(u8, u8)], holes: [(Kind, u8, u8, u8)]) -> Sketch {
   between = points[..min(points.size, 5)].map(((x, y)) => (Int(x) * 9, Int(y) % 24))
-  var sketch = Sketch { corners: outline([(0, 0), (0, 22), (2300, 22), (2300, 0)]), bond }
+  var sketch = Sketch { corners: corners_at([(0, 0), (0, 22), (2300, 22), (2300, 0)]), bond }
   for (kind, x, y, width) in holes {
     bottom = Int(y) % 8
     opening = Opening.in_box(kind, Span.around(500 + Int(x) * 5, 180 + width), bottom, bottom + 10)
     if sketch.refusal(opening) is none { sketch.openings.push(opening) }
   }
 
-  Sketch { ..sketch, corners: outline([(0, 0), (100, 20)] + between + [(2200, 20), (2300, 0)]) }
+  Sketch { ..sketch, corners: corners_at([(0, 0), (100, 20)] + between + [(2200, 20), (2300, 0)]) }
 }
 
 test "any openings that a plain wall accepts get built, with nothing left out" (
@@ -344,7 +342,7 @@ test "any openings that a plain wall accepts get built, with nothing left out" (
   holes: List<(Kind, u8, u8, u8)>,
 ) {
   set_time_limit(4m)
-  var sketch = Sketch { corners: outline([(0, 0), (0, 30), (2300, 30), (2300, 0)]), bond }
+  var sketch = Sketch { corners: corners_at([(0, 0), (0, 30), (2300, 30), (2300, 0)]), bond }
   for (kind, x, y, width) in holes {
     bottom = Int(y) % 16
     opening =

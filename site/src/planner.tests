@@ -1,6 +1,7 @@
 import random
 import ./bond { Bond, SettingOut }
 import ./headroom { Headroom }
+import ./helpers { corners_at, finished }
 import ./job { Job }
 import ./outlook { SlimRun }
 import ./samples
@@ -174,9 +175,9 @@ test "no course of a wall stacks more joints than the chosen offset forces" (
   steps: u8,
 ) {
   (width, offset) = (231 + Int(extra) * 3, 20 + Int(steps) % 17 * 5)
-  corners = samples.corners_at([(0, 0), (0, 4), (width, 4), (width, 0)])
-  var building = Job(Sketch { corners, bond, offset }), below = List<Span>()
-  while building.step() is not none {}
+  corners = corners_at([(0, 0), (0, 4), (width, 4), (width, 0)])
+  building = finished(Sketch { corners, bond, offset })
+  var below = List<Span>()
   for level, course in building.now.wall.courses {
     expect_best(Brief { ..plain_brief(bond, level, width, below), offset }, course.runs[0])
     below = course.runs[0].joints

@@ -37,8 +37,12 @@ pub type Progress {
   claim every slice in @slices { span.are_apart(slice.section.spans) }
   claim @due.is_empty() or @slices.size > @wall.courses.size
   claim every level in 0..@wall.courses.size { not @slices[level].is_past_top }
-  claim every level, course in @wall.courses { course.underside == @slices[level].section.underside }
-  claim every level, course in @wall.courses { course.full_height == @slices[level].section.full_height }
+  claim every level, course in @wall.courses {
+    course.underside == @slices[level].section.underside
+  }
+  claim every level, course in @wall.courses {
+    course.full_height == @slices[level].section.full_height
+  }
   // Each millimeter of a slice is built or hatched, but not both, and no other is either.
   claim every level, course in @wall.courses {
     is_accounted_for(@slices[level], course, @omissions, level)
@@ -250,5 +254,6 @@ fn left_out(slice: Slice, course: Course, level: Int) -> List<Omission> {
     is_hatched(result, level, x) == (span.is_in(slice.section.spans, x) and not is_built(course, x))
   }
 
-  span.without(slice.section.spans, course.runs.map(run => run.span)).map(span => Omission { level, span })
+  span.without(slice.section.spans, course.runs.map(run => run.span))
+    .map(span => Omission { level, span })
 }

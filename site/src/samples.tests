@@ -1,14 +1,11 @@
 // Sketches for tests to build, made from a seed.
 import random { Rng }
 import ./bond { Bond }
+import ./helpers { corners_at }
 import ./opening { Kind, Opening }
 import ./outline { Point }
 import ./sketch { Corner, Sketch, plot_width }
 import ./span { Span }
-
-pub fn corners_at(points: [(Int, Int)]) -> List<Corner> {
-  points.map(((x, level)) => Corner { x, level })
-}
 
 // A wall of any width that the plot allows and up to `tallest` courses, with any bond, offset,
 // openings and brushwork.

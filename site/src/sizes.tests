@@ -1,38 +1,19 @@
 import random
 import ./faces { is_true_to, model_faces }
 import ./facades { Facade }
-import ./job { Job }
-import ./opening { Kind }
-import ./samples { corners_at }
-import ./tally { Tally }
-
-const blank = Facade.blank.sketch()
+import ./helpers { blank, boxed, corners_at, fitted, sides_of, tally_of }
+import ./samples
 
 fn with_windows(sides: [(Int, Int)]) -> Sketch {
-  Sketch {
-    ..blank,
-    openings: sides.map(((from, to)) => Opening.in_box(:window, Span { from, to }, 10, 22)),
-  }
+  Sketch { ..blank, openings: sides.map(((from, to)) => boxed(:window, from, to)) }
 }
-
-fn sides_of(drawn: Sketch) -> List<(Int, Int)> {
-  drawn.openings.map(it => (it.center - it.half, it.center + it.half))
-}
-
-fn fitted(drawn: Sketch) -> Sketch { set_out(drawn) else panic("there isn't room") }
 
 fn outlined(points: [(Int, Int)]) -> Sketch { Sketch { ..blank, corners: corners_at(points) } }
-
-fn figures(drawn: Sketch) -> Tally {
-  var building = Job(drawn)
-  while building.step() is not none {}
-  Tally.of(building, true)
-}
 
 test "a window that's set out needs few cuts" {
   drawn = with_windows([(1000, 1900)])
   expect sides_of(fitted(drawn)) == [(955, 1925)]
-  expect figures(fitted(drawn)).cuts <= 6 and figures(drawn).cuts == 14
+  expect tally_of(fitted(drawn)).cuts <= 6 and tally_of(drawn).cuts == 14
 }
 
 test "an opening's sides move least, and a tie goes to the narrower and then left" {
@@ -53,7 +34,7 @@ test "a pier of 240 mm loses its flags when it's set out to 230" {
   }
 
   expect sides_of(fitted(drawn)) == [(990, 1720)] and fitted(drawn).footing().to == 6390
-  expect figures(drawn).stacked == 18 and figures(fitted(drawn)).stacked == 0
+  expect tally_of(drawn).stacked == 18 and tally_of(fitted(drawn)).stacked == 0
 }
 
 test "plumb edges go to the nearest true place, a tie goes inward, and other corners stay" {
@@ -116,8 +97,8 @@ test "a true sketch stays as it is, even if an opening is stranded" {
 test "set out, the sound facades are built whole, with no flags and fewer cuts" {
   set_time_limit(2m)
   drawn = each(Facade.chapel, Facade.arcade, Facade.merchant).sketch()
-  after = figures(fitted(drawn))
-  expect after.stacked == 0 and after.unsupported == 0 and after.cuts < figures(drawn).cuts
+  after = tally_of(fitted(drawn))
+  expect after.stacked == 0 and after.unsupported == 0 and after.cuts < tally_of(drawn).cuts
 }
 
 test "set out, the Folly's two small windows are 370 and 490 mm wide" {

@@ -2,37 +2,22 @@ import random
 import ./brick { gauge }
 import ./facades { Facade }
 import ./faces { is_true_to }
+import ./helpers { blank, corners_at, fitted, sides_of }
 import ./opening { Kind, Opening }
 import ./pattern { Pattern }
-import ./samples { corners_at }
-import ./sizes
 import ./sketch { Corner, levels, most_corners, plot_width }
 
-const blank = Facade.blank.sketch()
-
-fn dragged(tool: Tool, sketch: Sketch, from: (Int, Int), to: (Int, Int)) -> Stroke {
-  var stroke =
-    Stroke.begin(tool, sketch, Point { x: from.0, y: from.1 }, 120.0) else panic("nothing to hold")
-  stroke.move_to(Point { x: to.0, y: to.1 })
-  stroke
-}
-
-// A tap with Erase.
-fn erased(sketch: Sketch, at: (Int, Int), has_brick_sizes: Bool = false) -> Sketch {
-  var stroke = Stroke.begin(
-    :erase,
-    sketch,
-    Point { x: at.0, y: at.1 },
-    120.0,
-    has_brick_sizes: has_brick_sizes,
-  ) else panic("nothing to hold")
+// Presses at the first place of a path, moves through the others, and lifts.
+fn stroked(tool: Tool, sketch: Sketch, path: [(Int, Int)], has_brick_sizes: Bool = false) -> Draft {
+  points = path.map(((x, y)) => Point { x, y })
+  var stroke = Stroke.begin(tool, sketch, points[0], 120.0, has_brick_sizes: has_brick_sizes)
+    else panic("nothing to hold")
+  for point in points[1..] { stroke.move_to(point) }
   stroke.finish()
-  stroke.draft.sketch
+  stroke.draft
 }
 
-fn with_door() -> Sketch {
-  dragged(:round, blank, (3000, 2000), (2000, 70)).draft.sketch
-}
+fn with_door() -> Sketch { stroked(:round, blank, [(3000, 2000), (2000, 70)]).sketch }
 
 test "a box that reaches the ground makes a doorway" {
   expect with_door().openings
@@ -40,11 +25,11 @@ test "a box that reaches the ground makes a doorway" {
 }
 
 test "a new opening replaces one in its way, but can't stick out of the wall" {
-  expect dragged(:window, with_door(), (2900, 800), (3500, 1600)).draft.sketch.openings
+  expect stroked(:window, with_door(), [(2900, 800), (3500, 1600)]).sketch.openings
       .map(it => it.kind)
     == [Kind.window]
-  expect dragged(:window, with_door(), (4900, 800), (5500, 1600)).draft.sketch.openings.size == 2
-  expect dragged(:window, blank, (100, 800), (900, 1600)).draft.refusal == :outside
+  expect stroked(:window, with_door(), [(4900, 800), (5500, 1600)]).sketch.openings.size == 2
+  expect stroked(:window, blank, [(100, 800), (900, 1600)]).refusal == :outside
 }
 
 test "an opening's stroke is refused if both ends are in the yard, and is a doorway if one is" (
@@ -53,46 +38,40 @@ test "an opening's stroke is refused if both ends are in the yard, and is a door
   var rng = random.new(seed)
   var sketch = Facade.all[rng.below(5)].sketch()
   has_brick_sizes = rng.below(2) == 0
-  if has_brick_sizes {
-    sketch = sizes.set_out(sketch) else panic("there isn't room")
-  }
+  if has_brick_sizes { sketch = fitted(sketch) }
 
   // The places are close to each other and to the ground as often as not.
   (x, spread) = (rng.below(plot_width), [2, 100, 3000][rng.below(3)])
-  path = List.filled_by(1 + rng.below(4), _ => Point {
-    x: x + rng.below(spread),
-    y: rng.below(2 * spread) - spread,
+  path = List.filled_by(1 + rng.below(4), _ => {
+    (x + rng.below(spread), rng.below(2 * spread) - spread)
   })
 
-  ends_in_yard = [path[0], path[path.size - 1]].count(it => it.y < 0)
+  ends_in_yard = [path[0], path[path.size - 1]].count(((_, y)) => y < 0)
   for tool in Tool.all.filter(it => it.kind is not none) {
-    var stroke = Stroke.begin(tool, sketch, path[0], 120.0, has_brick_sizes: has_brick_sizes)
-      else panic("nothing to hold")
-    for point in path[1..] { stroke.move_to(point) }
-    stroke.finish()
+    draft = stroked(tool, sketch, path, has_brick_sizes: has_brick_sizes)
     if ends_in_yard == 2 {
-      expect stroke.draft.refusal == :outside and stroke.draft.sketch.openings == sketch.openings
+      expect draft.refusal == :outside and draft.sketch.openings == sketch.openings
       continue
     }
 
-    var others = copy stroke.draft.sketch
+    var others = copy draft.sketch
     drawn = others.openings.pop() else panic("nothing was drawn")
-    expect drawn.kind == tool.kind and stroke.draft.refusal == others.refusal(drawn)
+    expect drawn.kind == tool.kind and draft.refusal == others.refusal(drawn)
     if ends_in_yard == 1 and tool != :bullseye { expect drawn.sill == 0 }
   }
 }
 
 test "an opening can be moved, but not onto another" {
-  two = dragged(:window, with_door(), (4900, 800), (5500, 1600)).draft.sketch
-  moved = dragged(:move, two, (5200, 1000), (4700, 1250))
-  expect moved.draft.refusal is none
-  expect moved.draft.sketch.openings[1]
+  two = stroked(:window, with_door(), [(4900, 800), (5500, 1600)]).sketch
+  moved = stroked(:move, two, [(5200, 1000), (4700, 1250)])
+  expect moved.refusal is none
+  expect moved.sketch.openings[1]
     == Opening { kind: :window, center: 4700, half: 300, sill: 13, spring: 23 }
-  expect dragged(:move, two, (5200, 1000), (3400, 1000)).draft.refusal == :crowded
+  expect stroked(:move, two, [(5200, 1000), (3400, 1000)]).refusal == :crowded
 }
 
 test "a corner that's held from beside it doesn't jump to the pointer" {
-  expect dragged(:move, blank, (450, 3150), (1050, 3150)).draft.sketch.corners[1]
+  expect stroked(:move, blank, [(450, 3150), (1050, 3150)]).sketch.corners[1]
     == Corner { x: 965, level: 40 }
 }
 
@@ -112,7 +91,7 @@ test "wherever a corner or an edge is held from, it moves by as far as the point
   )
 
   from = (near.0 + x, near.1 + y)
-  corners = dragged(:move, blank, from, (from.0 + right, from.1 + up * 80)).draft.sketch.corners
+  corners = stroked(:move, blank, [from, (from.0 + right, from.1 + up * 80)]).sketch.corners
   is_plumb = (held.0 + right - 365).abs() < 60
   expect corners[index]
     == Corner { x: if is_plumb { 365 } else { held.0 + right }, level: (held.1 + 40) / 80 + up }
@@ -152,28 +131,28 @@ test "either side of the wall follows its foot, whatever other corners are on th
   sketch = Sketch { corners: corners_at(ends[0] + wall[..] + ends[1]) }
   (foot, to, bottom) = each((2000, 2600, (2590, 5000)), (5000, 4400, (2000, 4410)))
   beside = rng.below(101) - 50
-  moved = dragged(:move, sketch, (foot + beside, 0), (to + beside, 0)).draft.sketch
+  moved = stroked(:move, sketch, [(foot + beside, 0), (to + beside, 0)]).sketch
   expect moved.wall_along(0, 40).map(it => (it.from, it.to)) == [bottom]
 }
 
 test "pulling an edge makes a corner, which can be erased" {
-  gabled = dragged(:move, blank, (3000, 3250), (3300, 4050)).draft.sketch
+  gabled = stroked(:move, blank, [(3000, 3250), (3300, 4050)]).sketch
   expect gabled.corners[2] == Corner { x: 3300, level: 50 }
-  expect erased(gabled, (3300, 3950)) == blank
+  expect stroked(:erase, gabled, [(3300, 3950)]).sketch == blank
   expect Stroke.begin(:move, blank, Point { x: 3000, y: 1000 }, 120.0) is none
 }
 
 test "the eraser rubs out a pattern, and spares an opening that it only passes over" {
-  brushed = dragged(:brush, with_door(), (1000, 1000), (4000, 1000)).draft.sketch
+  brushed = stroked(:brush, with_door(), [(1000, 1000), (4000, 1000)]).sketch
   expect brushed != with_door()
-  expect dragged(:erase, brushed, (1000, 1000), (4000, 1000)).draft.sketch == with_door()
-  expect erased(with_door(), (2500, 1000)) == blank
+  expect stroked(:erase, brushed, [(1000, 1000), (4000, 1000)]).sketch == with_door()
+  expect stroked(:erase, with_door(), [(2500, 1000)]).sketch == blank
 }
 
 test "a tap with Erase dabs out the pattern where there's no opening, and no corner to spare" {
   at = each((3000, 1000), (365, 40))
-  brushed = dragged(:brush, blank, at, at).draft.sketch
-  expect brushed != blank and erased(brushed, at) == blank
+  brushed = stroked(:brush, blank, [at, at]).sketch
+  expect brushed != blank and stroked(:erase, brushed, [at]).sketch == blank
 }
 
 test "a rub clears its whole path from the press and nothing else, wherever it begins" (seed: Int) {
@@ -221,56 +200,46 @@ test "no strokes take the outline off the plot or its ends off the ground" (
   }
 }
 
-// A stroke along a path, with Brick sizes on.
-fn sized(tool: Tool, sketch: Sketch, path: [(Int, Int)]) -> Stroke {
-  points = path.map(((x, y)) => Point { x, y })
-  var stroke = Stroke.begin(tool, sketch, points[0], 120.0, has_brick_sizes: true)
-    else panic("nothing to hold")
-  for point in points[1..] { stroke.move_to(point) }
-  stroke
+fn sized(tool: Tool, sketch: Sketch, path: [(Int, Int)]) -> Draft {
+  stroked(tool, sketch, path, has_brick_sizes: true)
 }
 
-fn sides_of(stroke: Stroke) -> List<(Int, Int)> {
-  stroke.draft.sketch.openings.map(it => (it.center - it.half, it.center + it.half))
-}
-
-fn with_true_window() -> Sketch {
-  sized(:window, blank, [(1000, 800), (1900, 1760)]).draft.sketch
-}
+fn with_true_window() -> Sketch { sized(:window, blank, [(1000, 800), (1900, 1760)]).sketch }
 
 test "in brick sizes, a new opening gets the nearest true sides, from 370 to 2,530 mm apart" {
-  expect sides_of(sized(:window, blank, [(1000, 800), (1900, 1760)])) == [(955, 1925)]
-  expect sides_of(sized(:round, blank, [(2760, 0), (3960, 2080)])) == [(2755, 3965)]
-  expect sides_of(sized(:window, blank, [(1200, 800), (1300, 1760)])) == [(1075, 1445)]
-  expect sides_of(sized(:window, blank, [(1000, 800), (5000, 1760)])) == [(1675, 4205)]
-  expect sized(:bullseye, blank, [(1000, 800), (1900, 1760)]).draft.sketch
-    == dragged(:bullseye, blank, (1000, 800), (1900, 1760)).draft.sketch
+  expect sides_of(sized(:window, blank, [(1000, 800), (1900, 1760)]).sketch) == [(955, 1925)]
+  expect sides_of(sized(:round, blank, [(2760, 0), (3960, 2080)]).sketch) == [(2755, 3965)]
+  expect sides_of(sized(:window, blank, [(1200, 800), (1300, 1760)]).sketch) == [(1075, 1445)]
+  expect sides_of(sized(:window, blank, [(1000, 800), (5000, 1760)]).sketch) == [(1675, 4205)]
+  expect sized(:bullseye, blank, [(1000, 800), (1900, 1760)]).sketch
+    == stroked(:bullseye, blank, [(1000, 800), (1900, 1760)]).sketch
 }
 
 test "in brick sizes, it's the true opening that's refused or put in place of others" {
-  expect dragged(:window, blank, (545, 800), (1300, 1760)).draft.refusal is none
-  expect sized(:window, blank, [(530, 800), (1300, 1760)]).draft.refusal == :outside
+  expect stroked(:window, blank, [(545, 800), (1300, 1760)]).refusal is none
+  expect sized(:window, blank, [(530, 800), (1300, 1760)]).refusal == :outside
 
   // From 2,155 its lintel would crowd the first window's, and from 2,275 it doesn't.
-  expect sides_of(sized(:window, with_true_window(), [(2200, 800), (3000, 1760)])) == [(2155, 3005)]
-  expect sides_of(sized(:window, with_true_window(), [(2220, 800), (3000, 1760)]))
+  expect sides_of(sized(:window, with_true_window(), [(2200, 800), (3000, 1760)]).sketch)
+    == [(2155, 3005)]
+  expect sides_of(sized(:window, with_true_window(), [(2220, 800), (3000, 1760)]).sketch)
     == [(955, 1925), (2275, 3005)]
 }
 
 test "in brick sizes, a moved opening keeps its width and goes to the nearest true place" {
   (across, left) = each((200, 1195), (59, 955), (60, 955), (61, 1075), (-60, 835), (-59, 955))
-  expect sides_of(sized(:move, with_true_window(), [(1400, 1000), (1400 + across, 1000)]))
+  expect sides_of(sized(:move, with_true_window(), [(1400, 1000), (1400 + across, 1000)]).sketch)
     == [(left, left + 970)]
 }
 
 test "in brick sizes, a foot goes from mark to mark, and the marks stay put" {
   moved = sized(:move, with_true_window(), [(365, 0), (565, 0)])
-  expect moved.draft.sketch.corners == corners_at([(605, 0), (365, 40), (6355, 40), (6355, 0)])
-  expect moved.draft.refusal is none and sides_of(moved) == [(955, 1925)]
+  expect moved.sketch.corners == corners_at([(605, 0), (365, 40), (6355, 40), (6355, 0)])
+  expect moved.refusal is none and sides_of(moved.sketch) == [(955, 1925)]
 
   // The window is stranded, and stays.
   stranded = sized(:move, with_true_window(), [(365, 0), (1500, 0)])
-  expect stranded.draft.refusal is none and sides_of(stranded) == [(955, 1925)]
+  expect stranded.refusal is none and sides_of(stranded.sketch) == [(955, 1925)]
 }
 
 test "in brick sizes, an edge is true while it's plumb, and goes back if the pointer moves on" {
@@ -279,23 +248,23 @@ test "in brick sizes, an edge is true while it's plumb, and goes back if the poi
     corners: corners_at([(365, 0), (365, 20), (3000, 40), (6355, 20), (6355, 0)]),
   }
 
-  plumb = sized(:move, gable, [(365, 1600), (2980, 1600)]).draft.sketch
+  plumb = sized(:move, gable, [(365, 1600), (2980, 1600)]).sketch
   expect plumb.corners[1..3] == corners_at([(3005, 20), (3005, 40)])
-  passed = sized(:move, gable, [(365, 1600), (2980, 1600), (2500, 1600)]).draft.sketch
+  passed = sized(:move, gable, [(365, 1600), (2980, 1600), (2500, 1600)]).sketch
   expect passed.corners[1..3] == corners_at([(2500, 20), (3000, 40)])
 }
 
 test "in brick sizes, erasing a corner makes true the plumb edge that it leaves" {
   tower = [(1000, 20), (700, 25), (1000, 30)]
   drawn = Sketch { ..blank, corners: corners_at([(365, 0)] + tower[..] + [(6355, 0)]) }
-  expect erased(drawn, (700, 2000), has_brick_sizes: true).corners
+  expect sized(:erase, drawn, [(700, 2000)]).sketch.corners
     == corners_at([(365, 0), (965, 20), (965, 30), (6355, 0)])
 }
 
 test "in brick sizes, a new outline is set out from the old marks" {
   drawn = sized(:outline, with_true_window(), [(700, 100), (700, 2400), (5000, 2400), (5000, 100)])
-  expect drawn.draft.sketch.corners == corners_at([(725, 0), (725, 30), (5035, 30), (5035, 0)])
-  expect drawn.draft.refusal is none and sides_of(drawn) == [(955, 1925)]
+  expect drawn.sketch.corners == corners_at([(725, 0), (725, 30), (5035, 30), (5035, 0)])
+  expect drawn.refusal is none and sides_of(drawn.sketch) == [(955, 1925)]
 }
 
 test "in brick sizes, a stroke is refused for just as long as it can't be made true" {
@@ -304,14 +273,14 @@ test "in brick sizes, a stroke is refused for just as long as it can't be made t
 
   // This leaves a plumb edge that's crossed by the slope, with brickwork on both sides.
   path = [(1300, 1600), (700, 1600)]
-  expect sized(:move, drawn, path).draft.refusal == :no_room
-  expect sized(:move, drawn, path[..] + [(1400, 1600)]).draft.refusal is none
+  expect sized(:move, drawn, path).refusal == :no_room
+  expect sized(:move, drawn, path[..] + [(1400, 1600)]).refusal is none
 }
 
 test "in brick sizes, every face is true after any strokes, to the same marks" (seed: Int) {
   set_time_limit(2m)
   var rng = random.new(seed)
-  var sketch = sizes.set_out(Facade.all[rng.below(5)].sketch()) else panic("there isn't room")
+  var sketch = fitted(Facade.all[rng.below(5)].sketch())
   mark = sketch.corners[0].x
   for _ in 0..12 {
     // Most places are near a corner, so that edges come plumb and cross.

@@ -1,25 +1,13 @@
 import random
 import ./facades { Facade }
-import ./opening { Kind, Opening }
-import ./samples { corners_at }
-
-const blank = Facade.blank.sketch()
-
-fn boxed(kind: Kind, from: Int, to: Int, bottom: Int = 10, top: Int = 22) -> Opening {
-  Opening.in_box(kind, Span { from, to }, bottom, top)
-}
-
-fn lengths(drawn: Sketch, level: Int) -> List<Int> {
-  Tape.across(drawn, level).readings.map(it => it.span.length())
-}
+import ./helpers { blank, boxed, corners_at, fitted, lengths }
+import ./samples
 
 fn amber(drawn: Sketch, level: Int) -> List<Int> {
   Tape.across(drawn, level).readings
     .filter(it => not it.is_brick_size())
     .map(it => it.span.length())
 }
-
-fn fitted(drawn: Sketch) -> Sketch { sizes.set_out(drawn) else panic("there isn't room") }
 
 test "the tape gives each wall and gap, and a lintel and its joints are gap" {
   drawn = Sketch { ..blank, openings: [boxed(:window, 1000, 1900)] }

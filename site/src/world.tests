@@ -2,6 +2,7 @@ import random
 import ./bond { Bond }
 import ./doors { Filling }
 import ./facades { Facade }
+import ./helpers { corners_at }
 import ./lens { Lens }
 import ./opening { Opening }
 import ./outline { Point }
@@ -40,7 +41,7 @@ fn World.is_apprentice_cut_off(self) -> Bool {
 test "on a phone the apprentice is wholly in the picture, at work and at rest" {
   set_time_limit(4m)
   (left, right) = each((365, 6355), (0, 6720), (0, 350), (6370, 6720))
-  corners = samples.corners_at([(left, 0), (left, 12), (right, 12), (right, 0)])
+  corners = corners_at([(left, 0), (left, 12), (right, 12), (right, 0)])
   var world = World(Sketch { corners })
   for bond in [Bond.flemish, Bond.english] {
     world.follow(Sketch { corners, bond })
@@ -68,7 +69,7 @@ test "the pieces on show are those of the wall, even after part of it is taken d
 
 test "a moved window gets a new frame, even if its lintel is set again in the same frame" {
   window = Opening { kind: :window, center: 2000, half: 300, sill: 0, spring: 2 }
-  corners = samples.corners_at([(1000, 0), (1000, 6), (3000, 6), (3000, 0)])
+  corners = corners_at([(1000, 0), (1000, 6), (3000, 6), (3000, 0)])
   var world = World(Sketch { corners, openings: [window] })
   world.finish()
   moved = Opening { ..window, center: 2100 }
@@ -80,7 +81,7 @@ test "a moved window gets a new frame, even if its lintel is set again in the sa
 test "a doorway that stays standing gains or loses its door, as a stranded one goes or comes" {
   wide = Opening { kind: :window, center: 2000, half: 600, sill: 0, spring: 2 }
   stranded = Opening { ..wide, center: 5000, spring: 9 }
-  corners = samples.corners_at([(1000, 0), (1000, 10), (3000, 10), (3000, 0)])
+  corners = corners_at([(1000, 0), (1000, 10), (3000, 10), (3000, 0)])
   var world = World(Sketch { corners, openings: [wide, stranded] })
   world.finish()
 
@@ -99,7 +100,7 @@ fn World.finish(edit self) {
 }
 
 test "a finished wall is still finished if the sky is brushed while the work is paused" {
-  var sketch = Sketch { corners: samples.corners_at([(1000, 0), (1000, 6), (3000, 6), (3000, 0)]) }
+  var sketch = Sketch { corners: corners_at([(1000, 0), (1000, 6), (3000, 6), (3000, 0)]) }
   var world = World(sketch)
   world.finish()
   sketch.pattern.sweep(Point { x: 1000, y: 2000 }, Point { x: 2000, y: 2000 }, 90.0, true)

@@ -1,6 +1,6 @@
 import ./bond { Bond }
 import ./facades { Facade }
-import ./job { Job }
+import ./helpers { finished }
 import ./sketch { Sketch }
 
 test "each offcut and each scrap is in the yard, at its own length" (cuts: List<u8>) {
@@ -30,8 +30,7 @@ fn expect_heap_in_its_place(red: Stock, dark: Stock) {
 }
 
 test "the Folly's heap is off the bench" {
-  var building = Job(Sketch { ..Facade.folly.sketch(), bond: each(Bond.monk, Bond.header) })
-  while building.step() is not none {}
+  building = finished(Sketch { ..Facade.folly.sketch(), bond: each(Bond.monk, Bond.header) })
   expect_heap_in_its_place(building.now.red, building.now.dark)
 }
 
