@@ -1,8 +1,12 @@
 import random
+import test_tabs { BrowserTab, css, wait }
 import ./facades { Facade }
 import ./faces { is_true_to }
 import ./helpers { blank, boxed, corners_at, fitted, lengths }
 import ./samples
+import ./tabs {
+  drag, figures, figures_at, finish_wall, headline, open_panels, open_phone, open_site, point,
+}
 import ./tape { Tape }
 
 const window = boxed(:window, 1000, 1900)
@@ -152,4 +156,143 @@ test "on any sketch, centering does what nudging by the tape would, once and for
 fn refusal_of(drawn: Sketch, index: Int, has_brick_sizes: Bool) -> Refusal? {
   _ = centered(drawn, index, has_brick_sizes) catch reason { return reason }
   none
+}
+
+// The rest are tests of the page. This opens the Blank wall, with a window from 1,000 to 1,900 and
+// from level 10 to 22.
+fn open_with_window() -> BrowserTab {
+  tab = open_panels()
+  tab.type("Facade", "blank")
+  tab.click("Window")
+  drag(tab, [(1000, 800), (1900, 1760)])
+  tab
+}
+
+test "Center is one step of Undo, and a tap that moves nothing leaves the wall standing"
+    with test_tabs {
+  set_time_limit(4m)
+  tab = open_with_window()
+  tab.press("c")
+  drag(tab, [(1450, 1480)])
+  expect figures(tab) == "2,545 900 2,545" and tab.has_text(css(".readings p"), "Course 11,")
+
+  finish_wall(tab)
+  tab.click("Pause")
+  for place in [(3360, 1480), (5000, 1480)] {
+    drag(tab, [place])
+    wait(500ms)
+    expect headline(tab) == "Finished"
+  }
+
+  tab.click("Undo")
+  expect figures_at(tab, 10) == "635 900 4,455"
+  tab.click("Redo")
+  expect figures_at(tab, 10) == "2,545 900 2,545"
+}
+
+test "Center takes the opening under the press, and acts when the pointer lifts, wherever that is"
+    with test_tabs {
+  set_time_limit(4m)
+  tab = open_with_window()
+  drag(tab, [(4000, 800), (4600, 1760)])
+  tab.click("Center")
+  drag(tab, [(2500, 1480), (1450, 1480)])
+
+  // The first press is given up.
+  for is_given_up in [true, false] {
+    point(tab, (1450, 1480))
+    tab.pointer_down()
+    point(tab, (4300, 1800))
+    expect figures(tab) == "635 900 2,100 600 1,755"
+    if is_given_up { tab.press("escape") }
+    tab.pointer_up()
+  }
+
+  expect figures(tab) == "1,367 900 1,368 600 1,755"
+  drag(tab, [(4300, 1480)])
+  expect figures(tab) == "1,367 900 1,561 600 1,562"
+  expect figures_at(tab, 5) == "5,990"
+}
+
+test "Center gives Move's reason for a place that's too close to another opening" with test_tabs {
+  set_time_limit(4m)
+  tab = open_with_window()
+  drag(tab, [(3000, 1600), (3700, 2400)])
+  tab.click("Center")
+  drag(tab, [(1450, 1700)])
+  expect tab.is_visible("That's too close to another opening.") and figures(tab) == "635 900 4,455"
+  tab.click("Undo")
+  expect figures_at(tab, 21) == "635 900 4,455"
+}
+
+test "Center leaves a stranded window where it is, and says why" with test_tabs {
+  set_time_limit(4m)
+  tab = open_panels()
+  tab.type("Facade", "blank")
+  tab.click("Window")
+  drag(tab, [(5000, 800), (5900, 1760)])
+  tab.click("Move")
+  for y in [3200, 0] { drag(tab, [(6355, y), (4355, y)]) }
+  tab.click("Center")
+  drag(tab, [(5450, 1480)])
+  expect tab.is_visible("That opening isn't inside the wall.") and figures(tab) == "3,990"
+  for _ in 0..2 { tab.click("Undo") }
+  expect figures_at(tab, 10) == "4,635 900 455"
+}
+
+test "Center tells the Merchant's upper windows that it's their new place that's outside"
+    with test_tabs {
+  set_time_limit(4m)
+  tab = open_site()
+  tab.type("Facade", "merchant")
+  tab.click("Center")
+  drag(tab, [(each(2810, 3910), 2680)])
+  expect tab.is_visible("Centered, it wouldn't be inside the wall.")
+  expect figures_at(tab, 30) == "1,825 520 580 520 1,825" and tab.value("Facade") == "merchant"
+  tab.click("Undo")
+  expect tab.value("Facade") == "chapel"
+}
+
+test "the Chapel keeps its name until Center moves something" with test_tabs {
+  set_time_limit(4m)
+  tab = open_panels()
+  tab.click("Center")
+  for (y, course) in [(800, 1), (2900, 39)] {
+    drag(tab, [(3360, y)])
+    expect tab.value("Facade") == "chapel" and tab.is_disabled("Undo")
+    expect tab.has_text(css(".readings p"), "Course {course},")
+      and not tab.screen().contains("That")
+  }
+
+  for x in [1520, 5200] { drag(tab, [(x, 1480)]) }
+  expect figures(tab) == "912 620 913 1,100 913 620 912"
+  expect tab.value("Facade") == "" and tab.texts(css("option")).has("Your own")
+}
+
+test "with Brick sizes on, a centered window keeps its width, and its piers their brick sizes"
+    with test_tabs {
+  set_time_limit(4m)
+  tab = open_with_window()
+  tab.click("Brick sizes")
+  drag(tab, [(1000, 800), (1800, 1760)])
+  tab.click("Center")
+  for x in [1400, 3300] {
+    drag(tab, [(x, 1480)])
+    expect figures(tab) == "2,510 850 2,630" and tab.count(css(".readings .amber")) == 0
+  }
+
+  tab.click("Undo")
+  expect figures(tab) == "590 850 4,550" and tab.is_checked("Brick sizes")
+}
+
+test "on a phone a finger centers a window, and the tape stays along its lowest course"
+    with test_tabs {
+  set_time_limit(4m)
+  tab = open_phone(390, 780, has_gpu: true)
+  tab.click("Center")
+  tab.finger_down(css("canvas"), 94.0, 235.0)
+  tab.finger_up()
+  wait(1s)
+  expect figures(tab) == "912 620 913 1,100 980 620 845"
+  expect tab.has_text(css(".readings p"), "Course 11,")
 }

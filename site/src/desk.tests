@@ -1,169 +1,110 @@
-import test_tabs { BrowserTab, css, open_blank_tab, wait }
-import ./tabs { drag, figures, figures_at, finish_wall, headline, open_panels, open_site, point }
+import test_tabs { css, wait }
+import ./tabs { drag, figures_at, finish_wall, headline, open_panels }
 
 with test_tabs
 
-// The Blank wall, with a window from 1,000 to 1,900 and from level 10 to 22.
-fn open_with_window() -> BrowserTab {
+test "a choice can be undone and redone" {
+  set_time_limit(4m)
   tab = open_panels()
-  tab.type("Facade", "blank")
-  tab.click("Window")
-  drag(tab, [(1000, 800), (1900, 1760)])
-  tab
+  expect tab.is_disabled("Undo")
+  tab.type("Bond", "monk")
+  tab.click("Undo")
+  expect tab.value("Bond") == "cross"
+  tab.click("Redo")
+  expect tab.value("Bond") == "monk"
 }
 
-test "Center is one step of Undo, and a tap that moves nothing leaves the wall standing" {
+test "Undo keeps 100 steps" {
   set_time_limit(4m)
-  tab = open_with_window()
-  tab.press("c")
-  drag(tab, [(1450, 1480)])
-  expect figures(tab) == "2,545 900 2,545" and tab.has_text(css(".readings p"), "Course 11,")
+  tab = open_panels()
+  for k in 0..101 {
+    tab.type("Bond", if k % 2 == 0 { "stretcher" } else { "monk" })
+  }
 
+  for _ in 0..100 {
+    expect not tab.is_disabled("Undo")
+    tab.click("Undo")
+  }
+
+  expect tab.is_disabled("Undo") and tab.value("Bond") == "stretcher"
+}
+
+test "turning Brick sizes on or off is one step of Undo, and a true wall stays standing" {
+  set_time_limit(4m)
+  tab = open_panels()
+  tab.type("Facade", "blank")
   finish_wall(tab)
   tab.click("Pause")
-  for place in [(3360, 1480), (5000, 1480)] {
-    drag(tab, [place])
+  expect not tab.is_checked("Brick sizes")
+  for (control, is_on) in [
+    ("Brick sizes", true), ("Brick sizes", false), ("Undo", true), ("Undo", false), ("Redo", true),
+  ] {
+    tab.click(control)
     wait(500ms)
-    expect headline(tab) == "Finished"
+    expect tab.is_checked("Brick sizes") == is_on and tab.value("Facade") == "blank"
+    expect headline(tab) == "Finished" and tab.texts(css("dd"))[0] == "1,020"
   }
-
-  tab.click("Undo")
-  expect figures_at(tab, 10) == "635 900 4,455"
-  tab.click("Redo")
-  expect figures_at(tab, 10) == "2,545 900 2,545"
 }
 
-test "Center takes the opening under the press, and acts when the pointer lifts, wherever that is" {
-  set_time_limit(4m)
-  tab = open_with_window()
-  drag(tab, [(4000, 800), (4600, 1760)])
-  tab.click("Center")
-  drag(tab, [(2500, 1480), (1450, 1480)])
-
-  // The first press is given up.
-  for is_given_up in [true, false] {
-    point(tab, (1450, 1480))
-    tab.pointer_down()
-    point(tab, (4300, 1800))
-    expect figures(tab) == "635 900 2,100 600 1,755"
-    if is_given_up { tab.press("escape") }
-    tab.pointer_up()
-  }
-
-  expect figures(tab) == "1,367 900 1,368 600 1,755"
-  drag(tab, [(4300, 1480)])
-  expect figures(tab) == "1,367 900 1,561 600 1,562"
-  expect figures_at(tab, 5) == "5,990"
-}
-
-test "Center gives Move's reason for a place that's too close to another opening" {
-  set_time_limit(4m)
-  tab = open_with_window()
-  drag(tab, [(3000, 1600), (3700, 2400)])
-  tab.click("Center")
-  drag(tab, [(1450, 1700)])
-  expect tab.is_visible("That's too close to another opening.") and figures(tab) == "635 900 4,455"
-  tab.click("Undo")
-  expect figures_at(tab, 21) == "635 900 4,455"
-}
-
-test "Center leaves a stranded window where it is, and says why" {
+test "with Brick sizes on, each facade keeps its name, and so does a change of bond" {
   set_time_limit(4m)
   tab = open_panels()
-  tab.type("Facade", "blank")
-  tab.click("Window")
-  drag(tab, [(5000, 800), (5900, 1760)])
-  tab.click("Move")
-  for y in [3200, 0] { drag(tab, [(6355, y), (4355, y)]) }
-  tab.click("Center")
-  drag(tab, [(5450, 1480)])
-  expect tab.is_visible("That opening isn't inside the wall.") and figures(tab) == "3,990"
-  for _ in 0..2 { tab.click("Undo") }
-  expect figures_at(tab, 10) == "4,635 900 455"
-}
-
-test "Center tells the Merchant's upper windows that it's their new place that's outside" {
-  set_time_limit(4m)
-  tab = open_site()
-  tab.type("Facade", "merchant")
-  tab.click("Center")
-  drag(tab, [(each(2810, 3910), 2680)])
-  expect tab.is_visible("Centered, it wouldn't be inside the wall.")
-  expect figures_at(tab, 30) == "1,825 520 580 520 1,825" and tab.value("Facade") == "merchant"
-  tab.click("Undo")
+  tab.click("Brick sizes")
   expect tab.value("Facade") == "chapel"
+  for facade in Facade.all.reversed() {
+    tab.type("Facade", facade.name)
+    tab.type("Bond", "garden")
+    expect tab.is_checked("Brick sizes") and tab.value("Facade") == facade.name
+  }
 }
 
-test "the Chapel keeps its name until Center moves something" {
+test "a chosen facade keeps the offset, and its name and sizes when Brick sizes goes off" {
   set_time_limit(4m)
   tab = open_panels()
-  tab.click("Center")
-  for (y, course) in [(800, 1), (2900, 39)] {
-    drag(tab, [(3360, y)])
-    expect tab.value("Facade") == "chapel" and tab.is_disabled("Undo")
-    expect tab.has_text(css(".readings p"), "Course {course},")
-      and not tab.screen().contains("That")
-  }
-
-  for x in [1520, 5200] { drag(tab, [(x, 1480)]) }
-  expect figures(tab) == "912 620 913 1,100 913 620 912"
-  expect tab.value("Facade") == "" and tab.texts(css("option")).has("Your own")
-}
-
-test "with Brick sizes on, a centered window keeps its width, and its piers their brick sizes" {
-  set_time_limit(4m)
-  tab = open_with_window()
+  tab.type("Least offset", "45")
   tab.click("Brick sizes")
-  drag(tab, [(1000, 800), (1800, 1760)])
-  tab.click("Center")
-  for x in [1400, 3300] {
-    drag(tab, [(x, 1480)])
-    expect figures(tab) == "2,510 850 2,630" and tab.count(css(".readings .amber")) == 0
-  }
-
-  tab.click("Undo")
-  expect figures(tab) == "590 850 4,550" and tab.is_checked("Brick sizes")
+  tab.type("Facade", "merchant")
+  tab.click("Brick sizes")
+  expect tab.is_visible("Least offset: 45 mm") and tab.value("Facade") == "merchant"
+  expect figures_at(tab, 30) == "1,790 610 470 610 1,790" and not tab.is_checked("Brick sizes")
 }
 
-test "on a phone a finger centers a window, and the tape stays along its lowest course" {
-  set_time_limit(4m)
-  tab = open_blank_tab()
-  tab.add_gpu()
-  tab.add_touch_screen()
-  tab.resize(390, 780)
-  tab.set_frame_rate(4)
-  tab.set_gpu_drawing(false)
-  tab.visit("/")
-  wait(300ms)
-  tab.click("Center")
-  tab.finger_down(css("canvas"), 94.0, 235.0)
-  tab.finger_up()
-  wait(1s)
-  expect figures(tab) == "912 620 913 1,100 980 620 845"
-  expect tab.has_text(css(".readings p"), "Course 11,")
-}
-
-test "two large bullseyes are both built, with only a slim pier between them" {
+test "if there's no room for brick sizes, the page says so and nothing changes" {
   set_time_limit(4m)
   tab = open_panels()
   tab.type("Facade", "blank")
-  tab.click("Bullseye")
-  for x in [2000, 3360] { drag(tab, [(x, 1200), (x + 800, 2000)]) }
-  expect figures_at(tab, 20) == "1,396 1,278 82 1,278 1,956"
+
+  // This pulls out a spike from 1,030 to 1,060. A spare corner keeps its sides from snapping
+  // together, and is then erased.
+  tab.click("Move")
+  drag(tab, [(2000, 3200), (1030, 3200)])
+  drag(tab, [(3000, 3200), (1030, 4000)])
+  drag(tab, [(3690, 3600), (2000, 4160)])
+  drag(tab, [(4180, 3680), (1060, 4000)])
+  drag(tab, [(3710, 3600), (1060, 3200)])
+  tab.click("Erase")
+  drag(tab, [(2000, 4160)])
   finish_wall(tab)
-  expect headline(tab) == "Finished" and not tab.is_visible("Unsupported spots")
+  tab.click("Pause")
+  (before, figures) = (headline(tab), tab.texts(css("dd")))
+  tab.click("Brick sizes")
+  wait(500ms)
+  expect tab.is_visible("There isn't room for brick sizes here.")
+  expect not tab.is_checked("Brick sizes")
+  expect headline(tab) == before and tab.texts(css("dd")) == figures
+  for _ in 0..6 { tab.click("Undo") }
+  expect tab.value("Facade") == "blank"
 }
 
-test "a large bullseye is still built when Brick sizes brings a window closer to it" {
+test "left alone, the page goes on to the next facade, but it never replaces someone's own work" {
   set_time_limit(4m)
   tab = open_panels()
-  tab.type("Facade", "blank")
-  tab.click("Bullseye")
-  drag(tab, [(2000, 1200), (2800, 2000)])
-  tab.click("Window")
-  drag(tab, [(3270, 640), (3870, 1520)])
-  tab.click("Brick sizes")
-  expect figures_at(tab, 20) == "1,396 1,278 76 850 2,390"
   finish_wall(tab)
-  expect headline(tab) == "Finished" and not tab.is_visible("Unsupported spots")
+  wait(29s)
+  expect tab.value("Facade") == "arcade"
+
+  tab.type("Bond", "monk")
+  finish_wall(tab)
+  wait(40s)
+  expect tab.value("Facade") == "arcade" and headline(tab) == "Finished"
 }

@@ -1,6 +1,7 @@
-import test_tabs { BrowserTab, css, open_blank_tab, wait }
+import test_tabs { BrowserTab, css, wait }
 import ./tabs {
-  drag, draw_frame, figures, figures_at, finish_wall, headline, open_panels, open_site, point,
+  drag, draw_frame, figures, figures_at, finish_wall, headline, open_panels, open_phone, open_site,
+  point,
 }
 import ./tools { Tool }
 
@@ -99,12 +100,7 @@ test "the dimension line lies on the wall, from face to face, and follows the zo
 test "on a phone the tape stays when the finger lifts, and its figures are in view" {
   set_time_limit(4m)
   (width, height) = each((390, 780), (780, 360))
-  tab = open_blank_tab()
-  tab.add_touch_screen()
-  tab.resize(width, height)
-  tab.set_frame_rate(4)
-  tab.visit("/")
-  wait(300ms)
+  tab = open_phone(width, height)
   tab.click("Move")
   before = figures(tab)
 

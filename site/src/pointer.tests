@@ -1,7 +1,7 @@
-import test_tabs { BrowserTab, becomes_true, css, open_blank_tab, wait }
+import test_tabs { BrowserTab, becomes_true, css, wait }
 import ./tabs {
   color, drag, draw_frame, figures, figures_at, finish_wall, headline, is_alarm, is_along, is_brick,
-  is_dark, open_panels, open_site, point,
+  is_dark, open_panels, open_phone, open_site, point,
 }
 
 with test_tabs
@@ -231,16 +231,6 @@ test "a thirteenth opening is refused, but one of the twelve can be replaced and
   expect figures_at(tab, 8) == "{first_five} 800 600 555"
 }
 
-test "an arch may rise above the roof, and is built" {
-  set_time_limit(4m)
-  tab = open_panels()
-  tab.type("Facade", "blank")
-  drag(tab, [(1000, 2400), (2600, 3920)])
-  expect figures_at(tab, 32) == "635 1,600 3,755"
-  finish_wall(tab)
-  expect headline(tab) == "Finished" and tab.texts(css("dd")) == ["961", "18", "2", "0.1%"]
-}
-
 test "with Brick sizes on, a bullseye doesn't keep to the marks as it's drawn or moved" {
   set_time_limit(4m)
   tab = open_panels()
@@ -394,14 +384,7 @@ fn chapel_on_phone(tab: BrowserTab) -> List<Text> {
 
 test "on a phone a finger rubs out the Chapel's band, and only a tap takes its doorway" {
   set_time_limit(15m)
-  tab = open_blank_tab()
-  tab.add_gpu()
-  tab.add_touch_screen()
-  tab.resize(390, 700)
-  tab.set_frame_rate(4)
-  tab.set_gpu_drawing(false)
-  tab.visit("/")
-  wait(300ms)
+  tab = open_phone(390, 700, has_gpu: true)
   before = chapel_on_phone(tab)
   touch(tab, "Erase", [(1000, 2440), (1050, 2440), (2500, 2440), (4000, 2440)])
   expect chapel_on_phone(tab) == before

@@ -2,22 +2,27 @@
 import test_tabs { BrowserTab, TestColor, becomes_true, css, open_blank_tab, wait }
 
 // Opens the page with a canvas of 1120 by 540, on which a pixel is a centimeter.
-pub fn open_site() -> BrowserTab {
-  tab = open_blank_tab()
-  tab.add_gpu()
-  tab.resize(1120, 540)
-  tab.set_frame_rate(4)
-  tab.set_gpu_drawing(false)
-  tab.visit("/")
-  wait(300ms)
-  tab
-}
+pub fn open_site() -> BrowserTab { open_page(1120, 540, has_gpu: true) }
 
 // Opens the page with no GPU, which is much quicker, and still builds the wall.
-pub fn open_panels() -> BrowserTab {
+pub fn open_panels() -> BrowserTab { open_page(1120, 540) }
+
+pub fn open_phone(width: Int, height: Int, has_gpu: Bool = false) -> BrowserTab {
+  open_page(width, height, has_gpu: has_gpu, has_touch: true)
+}
+
+fn open_page(
+  width: Int,
+  height: Int,
+  has_gpu: Bool = false,
+  has_touch: Bool = false,
+) -> BrowserTab {
   tab = open_blank_tab()
-  tab.resize(1120, 540)
+  if has_gpu { tab.add_gpu() }
+  if has_touch { tab.add_touch_screen() }
+  tab.resize(width, height)
   tab.set_frame_rate(4)
+  if has_gpu { tab.set_gpu_drawing(false) }
   tab.visit("/")
   wait(300ms)
   tab
