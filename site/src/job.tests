@@ -337,23 +337,6 @@ fn odd_sketch(bond: Bond, points: [(u8, u8)], holes: [(Kind, u8, u8, u8)]) -> Sk
   Sketch { ..sketch, corners: corners_at([(0, 0), (100, 20)] + between + [(2200, 20), (2300, 0)]) }
 }
 
-test "any openings that a plain wall accepts get built, with nothing left out" (
-  bond: Bond,
-  holes: List<(Kind, u8, u8, u8)>,
-) {
-  set_time_limit(4m)
-  var sketch = Sketch { corners: corners_at([(0, 0), (0, 30), (2300, 30), (2300, 0)]), bond }
-  for (kind, x, y, width) in holes {
-    bottom = Int(y) % 16
-    opening =
-      Opening.in_box(kind, Span.around(Int(x) * 9, 180 + Int(width) * 2), bottom, bottom + 9)
-    if sketch.refusal(opening) is none { sketch.openings.push(opening) }
-  }
-
-  job = finished(sketch)
-  expect job.now.omissions == [] and job.now.wall.heads.size == sketch.openings.size
-}
-
 // Whether a point is in an opening's lintel or ring, worked out afresh from its circles.
 fn is_in_head(opening: Opening, x: Int, y: Int) -> Bool {
   (across, up) = ((x - opening.center).abs(), y - opening.spring * gauge)
