@@ -44,7 +44,7 @@ fn plan_runs(built: Wall, slice: Slice, bed: [Span]) -> List<Run> {
   parts.filter_map(part => {
     brief = Brief {
       span: part,
-      slots: slice.setting_out.slots(built.height(), part),
+      slots: slice.grid.slots(built.height(), part),
       square: copy slice.section.square,
       bed: bed.list(),
       joints_to_clear: built.top_joints(),

@@ -103,16 +103,16 @@ fn door(hole: Hole, at: Vec2, light: Light, lens: Lens) -> Surface {
   groove = lens.cover(to_lines(p.x, board) - (if p.x < board / 2 { 6 } else { 2.5 }))
   grain = noise(vec2(at.x / 9, at.y / 260))
   paint = rgb(0.025, 0.13, 0.14) * (0.8 + grain * 0.4) * (1 - groove * 0.7)
-  var face = painted(paint, -72 - groove * 5 + grain * 0.6)
+  var leaves = painted(paint, -72 - groove * 5 + grain * 0.6)
 
   strap = vec2(hole.half - p.x, abs(abs(at.y - hole.origin.y / 2) - hole.origin.y * 0.3))
   to_strap = shapes.line(strap, Vec2.zero(), vec2(hole.half * 0.7, 0)) - 20 + strap.x * 0.025
   to_ring = abs((vec2(p.x, at.y) - vec2(75, hole.origin.y * 0.52)).length() - 32) - 7
-  face = face.under(painted(lead, -64), lens.cover(min(to_strap, to_ring)))
-  if p.y > 0 { face = fanlight(p, at, light, lens) }
+  leaves = leaves.under(painted(lead, -64), lens.cover(min(to_strap, to_ring)))
+  if p.y > 0 { leaves = fanlight(p, at, light, lens) }
 
   to_frame = min(-hole.to_void(at) - frame_width, abs(p.y) - 24)
-  framed = face.under(painted(white_paint, -52), lens.cover(to_frame))
+  framed = leaves.under(painted(white_paint, -52), lens.cover(to_frame))
   Surface { ..framed, cover: lens.cover(hole.to_void(at) - 4) * lens.cover(-at.y) }
 }
 

@@ -7,8 +7,8 @@ import ./landscape
 import ./lens { Lens }
 import ./marks
 import ./relief { Relief }
+import ./renderer { Renderer, Solids }
 import ./scaffold
-import ./setting { Setting, Solids }
 import ./sketch { Sketch }
 import ./stencil { Stencil }
 import ./world { World }
@@ -20,24 +20,24 @@ pub data Overlay { draft: Sketch?, is_refused: Bool, shows_corners: Bool, marks_
 pub fn draw(world: World, overlay: Overlay, lens: Lens, canvas: HTMLCanvasElement) {
   var frame = g.Frame.new(canvas)
   (light, stencil) = (world.light(), Stencil.of(world.job.sketch, edit frame))
-  setting = Setting { lens, light, stencil }
+  renderer = Renderer { lens, light, stencil }
   drafted = if overlay.draft is some(draft) { Stencil.of(draft, edit frame) } else { stencil }
   solids = solids_of(world, overlay.marks_cuts)
   relief =
-    Relief(edit frame, lens, (edit pass, layer) => setting.draw_solids(edit pass, layer, solids))
+    Relief(edit frame, lens, (edit pass, layer) => renderer.draw_solids(edit pass, layer, solids))
 
   frame.render_to_screen(black, (edit pass) => {
     pass.camera = lens.camera
     pass.fill(pixel => landscape.color_at(pixel.position_2d(), light, lens))
-    draw_behind_wall(edit pass, setting, world, drafted)
+    draw_behind_wall(edit pass, renderer, world, drafted)
     pass.fill_with_alpha(:alpha, pixel => relief.lit(pixel.uv, light))
-    setting.draw_marks(edit pass, marks.flags(world.job))
-    if world.is_apprentice_in_front() { setting.draw_apprentice(edit pass, world.apprentice) }
-    setting.draw_flying(edit pass, world.masonry.in_air(), relief)
-    setting.draw_puffs(edit pass, world.dust)
-    if overlay.draft is not none { setting.draw_draft(edit pass, drafted, overlay.is_refused) }
+    renderer.draw_marks(edit pass, marks.flags(world.job))
+    if world.is_apprentice_in_front() { renderer.draw_apprentice(edit pass, world.apprentice) }
+    renderer.draw_flying(edit pass, world.masonry.in_air(), relief)
+    renderer.draw_puffs(edit pass, world.dust)
+    if overlay.draft is not none { renderer.draw_draft(edit pass, drafted, overlay.is_refused) }
     if overlay.shows_corners {
-      setting.draw_marks(edit pass, marks.handles(overlay.draft else world.job.sketch))
+      renderer.draw_marks(edit pass, marks.handles(overlay.draft else world.job.sketch))
     }
   })
 }
@@ -53,11 +53,11 @@ fn solids_of(world: World, marks_cuts: Bool) -> Solids {
   }
 }
 
-fn draw_behind_wall(edit pass: g.RenderPass, setting: Setting, world: World, drafted: Stencil) {
+fn draw_behind_wall(edit pass: g.RenderPass, renderer: Renderer, world: World, drafted: Stencil) {
   footing = world.job.sketch.footing()
-  setting.draw_puffs(edit pass, yard.stains(world.job.now, footing, setting.light.shadow_reach()))
-  setting.draw_loose(edit pass, scaffold.pieces(footing, world.apprentice.at.y))
-  setting.draw_sheet(edit pass, drafted)
-  if not world.is_apprentice_in_front() { setting.draw_apprentice(edit pass, world.apprentice) }
-  if not world.is_finished { setting.draw_marks(edit pass, marks.plan(world.job)) }
+  renderer.draw_puffs(edit pass, yard.stains(world.job.now, footing, renderer.light.shadow_reach()))
+  renderer.draw_loose(edit pass, scaffold.pieces(footing, world.apprentice.at.y))
+  renderer.draw_sheet(edit pass, drafted)
+  if not world.is_apprentice_in_front() { renderer.draw_apprentice(edit pass, world.apprentice) }
+  if not world.is_finished { renderer.draw_marks(edit pass, marks.plan(world.job)) }
 }

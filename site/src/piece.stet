@@ -69,7 +69,7 @@ fn Piece.to_edge(self, p: Vec2) -> F32 {
 }
 
 // `marked` is how strongly a cut brick is picked out, from 0 to 1.
-pub fn Piece.face(self, at: Vec2, stencil: Stencil, lens: Lens, marked: F32 = 0) -> Surface {
+pub fn Piece.surface(self, at: Vec2, stencil: Stencil, lens: Lens, marked: F32 = 0) -> Surface {
   p = @local(at)
   grain = p + vec2(@seed * 900, @seed * 517)
   var edge = @to_edge(p) + (noise(grain / 19) - 0.55) * 2.6

@@ -1,5 +1,5 @@
 import random
-import ./bond { Bond, SettingOut }
+import ./bond { Bond, BondGrid }
 import ./headroom { Headroom }
 import ./helpers { corners_at, finished }
 import ./job { Job }
@@ -8,10 +8,10 @@ import ./samples
 import ./sketch { Sketch }
 import ./span { Span }
 
-// A run with square ends on a sound bed, in a bond that was set out for it.
+// A run with square ends on a sound bed, in a bond that was spaced for it.
 fn plain_brief(bond: Bond, level: Int, length: Int, joints_to_clear: [Span] = []) -> Brief {
   span = Span { from: 0, to: length }
-  slots = SettingOut(bond, span).slots(level, span)
+  slots = BondGrid(bond, span).slots(level, span)
   Brief { span, slots, square: [span], bed: [span], joints_to_clear, offset: 30 }
 }
 
@@ -155,7 +155,7 @@ fn random_brief(seed: Int) -> Brief {
 
   Brief {
     span: run,
-    slots: SettingOut(Bond.all[rng.below(7)], Span { from: 0, to: 6720 }).slots(rng.below(4), run),
+    slots: BondGrid(Bond.all[rng.below(7)], Span { from: 0, to: 6720 }).slots(rng.below(4), run),
     square: span.without([run], slopes),
     bed: span.without([run], holes),
     joints_to_clear,

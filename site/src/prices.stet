@@ -35,14 +35,15 @@ pub const spoiled_slim_run = 2 * flag_above
 pub const stacked_joint = 100 * flag_above
 const any_cut = 320
 const cut_at_end = 380
-const wrong_face = 150
+const out_of_bond = 150
 
-// A joint that's this far from its mark is out of the pattern, and further is no worse.
+// A joint that's this far from its line on the grid is out of the pattern, and further is no worse.
 const worst_drift = 40
 
-// What's true of one millimeter of the run. A brick that begins here is square up to `square_to`.
+// What's true of one millimeter of the run. The bond would have a brick of `bond_length` here. A
+// brick that begins here is square up to `square_to`.
 data Spot {
-  face: Int = stretcher,
+  bond_length: Int = stretcher,
   drift: Int = 0,
   square_to: Int = 0,
   has_bed: Bool = false,
@@ -59,9 +60,9 @@ pub fn Prices.new(brief: Brief) -> Prices {
   (span, size) = (brief.span, brief.span.length())
   var spots = List.filled(size + 1, Spot {})
   for slot in brief.slots {
-    face = if slot.length() > stretcher - header / 2 { stretcher } else { header }
+    bond_length = if slot.length() > stretcher - header / 2 { stretcher } else { header }
     each_spot(edit spots, span, slot, (x, edit spot) => {
-      spot.face = face
+      spot.bond_length = bond_length
       spot.drift = min(min(x - slot.from, slot.to - x), worst_drift)
     })
   }
@@ -124,12 +125,12 @@ pub fn Prices.brick(self, x: Int, length: Int) -> Int {
   }
 
   if length == stretcher or length == header {
-    return if is_at_end or length == middle.face { 0 } else { wrong_face }
+    return if is_at_end or length == middle.bond_length { 0 } else { out_of_bond }
   }
 
   // A piece that's longer than the bond's own brick swallows one of the pattern's joints.
   if not is_at_end {
-    return any_cut + shortfall + (if length > middle.face { wrong_face } else { 0 })
+    return any_cut + shortfall + (if length > middle.bond_length { out_of_bond } else { 0 })
   }
 
   if length < shortest_at_end { impossible } else { any_cut + cut_at_end + shortfall }

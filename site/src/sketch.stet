@@ -1,5 +1,5 @@
 // The apprentice's drawing of a facade, and what it asks of each course.
-import ./bond { Bond, SettingOut }
+import ./bond { Bond, BondGrid }
 import ./brick { Brick, gauge }
 import ./opening { Opening, sample_inset }
 import ./pattern { Pattern }
@@ -16,8 +16,8 @@ const least_pier = 60
 // A scrap of a course that's shorter than this, as at the tip of a gable, is left out.
 const shortest_span = 30
 
-// A brick's face is measured along the middle of each centimeter of its height.
-const face_lines = [10, 20, 30, 40, 50, 60, 70]
+// A brick's trimming is measured along the middle of each centimeter of its height.
+const trimming_lines = [10, 20, 30, 40, 50, 60, 70]
 
 pub data Corner { x: Int, level: Int }
 
@@ -43,20 +43,21 @@ pub data Section {
 
 // All that the work at one level knows of the sketch.
 // - `section` is its own course.
-// - `face` is where there's wall along each of the face's lines, one line after another.
+// - `wall_on_lines` is where there's wall along each of the trimming lines, one after another.
 // - `heads` are the openings whose arch or lintel has to be built first.
 // - `above` is the next course, and `joints_above` are those that it will have with its heads,
 //   which can't be moved. `joints_beyond` are those of the course above that.
+// - `brushed` are the columns of the pattern that are dark, and `grid` is the bond's.
 // - A slice that `is_past_top` gets no course, and the work ends there.
 pub data Slice {
   section: Section,
-  face: List<Span>,
+  wall_on_lines: List<Span>,
   heads: List<Opening>,
   above: Section,
   joints_above: List<Span>,
   joints_beyond: List<Span>,
   brushed: List<Int>,
-  setting_out: SettingOut,
+  grid: BondGrid,
   is_past_top: Bool,
 }
 
@@ -65,14 +66,14 @@ pub fn Slice.trimming(self, brick: Brick) -> Int {
   claim result == brick.length - @length_kept(brick)
 
   if not brick.is_shaped { return 0 }
-  kept = @face.sum(part => max(min(part.to, brick.to()) - max(part.from, brick.from), 0))
-  brick.length - (kept + face_lines.size / 2) / face_lines.size
+  kept = @wall_on_lines.sum(part => max(min(part.to, brick.to()) - max(part.from, brick.from), 0))
+  brick.length - (kept + trimming_lines.size / 2) / trimming_lines.size
 }
 
 // The mean of a brick's length in the wall along seven lines, to the nearest millimeter.
 pub spec fn Slice.length_kept(self, brick: Brick) -> Int {
   (from, to) = (brick.from, brick.from + brick.length)
-  total = @face.sum(part => max(min(part.to, to) - max(part.from, from), 0))
+  total = @wall_on_lines.sum(part => max(min(part.to, to) - max(part.from, from), 0))
   if brick.is_shaped { (total + 3) / 7 } else { Int(brick.length) }
 }
 
@@ -81,7 +82,7 @@ pub fn Sketch.footing(self) -> Span {
   Span { from: min(first, last), to: max(first, last) }
 }
 
-pub fn Sketch.setting_out(self) -> SettingOut { SettingOut(@bond, @footing()) }
+pub fn Sketch.grid(self) -> BondGrid { BondGrid(@bond, @footing()) }
 
 // The number of courses to build. An opening that's been left above the roof counts too, so that
 // the work comes to it and flags it.
@@ -110,13 +111,13 @@ pub fn Sketch.slice(self, level: Int) -> Slice {
   brushed = @pattern.columns_in(section.spans, level)
   Slice {
     section,
-    face: face_lines.flat_map(up => @wall_along(level, up)),
+    wall_on_lines: trimming_lines.flat_map(up => @wall_along(level, up)),
     heads: @openings.filter(it => it.head_level() == level),
     above: @section(level + 1),
     joints_above: @openings.flat_map(it => it.upright_joints(level + 1)),
     joints_beyond: @openings.flat_map(it => it.upright_joints(level + 2)),
     brushed,
-    setting_out: @setting_out(),
+    grid: @grid(),
     is_past_top: level >= @height(),
   }
 }

@@ -13,7 +13,7 @@ import ./puffs { Puff }
 import ./relief { Layer, Relief }
 import ./stencil { Stencil }
 
-pub data Setting { lens: Lens, light: Light, stencil: Stencil }
+pub data Renderer { lens: Lens, light: Light, stencil: Stencil }
 
 // What's in the relief, which is drawn once for each of its layers. Every cut brick is `marked`
 // this much, and those that the evening's gleam is crossing by as much as `gleaming`.
@@ -25,7 +25,7 @@ pub data Solids {
   gleaming: F32,
 }
 
-pub fn Setting.draw_solids(self, edit pass: g.RenderPass, layer: Layer, solids: Solids) {
+pub fn Renderer.draw_solids(self, edit pass: g.RenderPass, layer: Layer, solids: Solids) {
   pass.camera = @lens.camera
   pass.draw_quads(
     solids.wall,
@@ -33,8 +33,8 @@ pub fn Setting.draw_solids(self, edit pass: g.RenderPass, layer: Layer, solids: 
     it => it.quad(),
     (pixel, it) => it.mortar(pixel.position_2d(), @stencil, @lens).for_layer(layer),
   )
-  @draw_faces(edit pass, layer, solids.yard, 0, 0)
-  @draw_faces(edit pass, layer, solids.wall, solids.marked, solids.gleaming)
+  @draw_pieces(edit pass, layer, solids.yard, 0, 0)
+  @draw_pieces(edit pass, layer, solids.wall, solids.marked, solids.gleaming)
   pass.draw_quads(
     solids.fittings,
     :alpha,
@@ -43,7 +43,7 @@ pub fn Setting.draw_solids(self, edit pass: g.RenderPass, layer: Layer, solids: 
   )
 }
 
-fn Setting.draw_faces(
+fn Renderer.draw_pieces(
   self,
   edit pass: g.RenderPass,
   layer: Layer,
@@ -57,12 +57,12 @@ fn Setting.draw_faces(
     it => it.quad(),
     (pixel, it) => {
       strength = max(marked, gleaming * @light.gleam(it.at))
-      it.face(pixel.position_2d(), @stencil, @lens, marked: strength).for_layer(layer)
+      it.surface(pixel.position_2d(), @stencil, @lens, marked: strength).for_layer(layer)
     },
   )
 }
 
-pub fn Setting.draw_puffs(self, edit pass: g.RenderPass, shown: [Puff]) {
+pub fn Renderer.draw_puffs(self, edit pass: g.RenderPass, shown: [Puff]) {
   pass.draw_quads(
     gpu.Buffer.of(shown),
     :alpha,
@@ -72,7 +72,7 @@ pub fn Setting.draw_puffs(self, edit pass: g.RenderPass, shown: [Puff]) {
 }
 
 // What flies in front of the wall throws a shadow on it.
-pub fn Setting.draw_flying(self, edit pass: g.RenderPass, pieces: [Piece], relief: Relief) {
+pub fn Renderer.draw_flying(self, edit pass: g.RenderPass, pieces: [Piece], relief: Relief) {
   shadows = pieces.map(it => Piece { ..it, at: it.at - @light.toward * 45 })
   pass.draw_quads(
     gpu.Buffer.of(shadows),
@@ -88,19 +88,19 @@ pub fn Setting.draw_flying(self, edit pass: g.RenderPass, pieces: [Piece], relie
 }
 
 // These aren't part of the relief, so their edges are simply darkened.
-pub fn Setting.draw_loose(self, edit pass: g.RenderPass, pieces: [Piece]) {
+pub fn Renderer.draw_loose(self, edit pass: g.RenderPass, pieces: [Piece]) {
   pass.draw_quads(
     gpu.Buffer.of(pieces),
     :alpha,
     it => it.quad(),
     (pixel, it) => {
-      face = it.face(pixel.position_2d(), @stencil, @lens)
-      @light.on(face.color, 0.75 + (face.height - it.proud) * 0.25).with_alpha(face.cover)
+      surface = it.surface(pixel.position_2d(), @stencil, @lens)
+      @light.on(surface.color, 0.75 + (surface.height - it.proud) * 0.25).with_alpha(surface.cover)
     },
   )
 }
 
-pub fn Setting.draw_apprentice(self, edit pass: g.RenderPass, apprentice: Apprentice) {
+pub fn Renderer.draw_apprentice(self, edit pass: g.RenderPass, apprentice: Apprentice) {
   pass.draw_quads(
     gpu.Buffer.of([apprentice]),
     :premultiplied,
@@ -109,14 +109,14 @@ pub fn Setting.draw_apprentice(self, edit pass: g.RenderPass, apprentice: Appren
   )
 }
 
-pub fn Setting.draw_sheet(self, edit pass: g.RenderPass, drafted: Stencil) {
+pub fn Renderer.draw_sheet(self, edit pass: g.RenderPass, drafted: Stencil) {
   pass.fill_with_alpha(:alpha, pixel => {
     at = pixel.position_2d()
     chalk.sheet(at, drafted.at(at), @lens)
   })
 }
 
-pub fn Setting.draw_marks(self, edit pass: g.RenderPass, shown: [Mark]) {
+pub fn Renderer.draw_marks(self, edit pass: g.RenderPass, shown: [Mark]) {
   pass.draw_quads(
     gpu.Buffer.of(shown),
     :alpha,
@@ -129,7 +129,7 @@ pub fn Setting.draw_marks(self, edit pass: g.RenderPass, shown: [Mark]) {
 }
 
 // While a stroke is being made, its lines and its fresh ink show over the wall too.
-pub fn Setting.draw_draft(self, edit pass: g.RenderPass, drafted: Stencil, is_refused: Bool) {
+pub fn Renderer.draw_draft(self, edit pass: g.RenderPass, drafted: Stencil, is_refused: Bool) {
   color = if is_refused { marks.alarm } else { chalk.chalk_white }
   pass.fill_with_alpha(:alpha, pixel => {
     at = pixel.position_2d()
