@@ -15,6 +15,24 @@ test "the work stops while it's paused" {
   expect tab.texts(css("dd")) != before and headline(tab).starts_with("Laying course")
 }
 
+test "the first wall in README.md gives the figures that it shows" {
+  set_time_limit(4m)
+  tab = open_panels()
+  for (menu, choice, figures) in [
+    ("Facade", "blank", "1,020 0 0 0.0%"),
+    ("Bond", "english", "1,490 10 30 0.1%"),
+    ("Facade", "chapel", "1,068 148 68 2.6%"),
+  ] {
+    tab.type(menu, choice)
+    finish_wall(tab)
+    expect headline(tab) == "Finished" and tab.texts(css("dd")).join(" ") == figures
+  }
+
+  tab.click("Brick sizes")
+  finish_wall(tab)
+  expect headline(tab) == "Finished" and tab.texts(css("dd")).join(" ") == "1,063 119 72 2.3%"
+}
+
 test "the figures for a blank wall are as worked out by hand" {
   set_time_limit(4m)
   tab = open_panels()
